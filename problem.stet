@@ -1,0 +1,13 @@
+// Why a walk failed, or why a change was refused.
+pub table Problem | message: Str {
+  missing         | "no such name"
+  not_folder      | "not a folder"
+  name_too_long   | "a name can have at most 255 bytes"
+  bad_name        | "a name can't be empty, . or .., or have a slash"
+  exists          | "that name is taken"
+  empty_path      | "the path is empty"
+}
+
+Problem is Shown {
+  fn text(self) -> Text { @message }
+}
