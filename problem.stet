@@ -6,6 +6,7 @@ pub table Problem | message: Str {
   bad_name        | "a name can't be empty, . or .., or have a slash"
   exists          | "that name is taken"
   empty_path      | "the path is empty"
+  stale           | "that place is no longer in the tree"
 }
 
 Problem is Shown {
