@@ -11,6 +11,7 @@ import ./storage/disk { BlockCache }
 import ./storage/slots
 import ./storage/volume { Contents }
 import ./tree/namespace { Namespace, Spot }
+import ./tree/walk { Stop, first_component, walk }
 
 // A file, folder or link. Use it only with the tree that it came from.
 pub type Place = namespace.Place
@@ -25,6 +26,28 @@ pub data Options {
   cached_blocks: Capacity = 256,
 }
 
+pub data WalkError {
+  problem: Problem,
+  // This is none if the walk couldn't begin, because the path was empty or a place was at fault.
+  component: Component? = none,
+}
+
+// The part of a path at which a walk failed.
+pub data Component {
+  name: List<u8>,
+  // The folder that the walk had reached, in which it looked for the name.
+  folder: Place,
+  // Where the name begins in the caller's path.
+  offset: Size,
+}
+
+WalkError is Shown {
+  fn text(self) -> Text {
+    component = @component else return @problem.message
+    "\"{component.name.utf8_lossy()}\" at byte {component.offset}: {@problem}"
+  }
+}
+
 pub type Tree { namespace: Namespace, cache: BlockCache }
 
 // Makes a tree with one empty volume at its root.
@@ -33,6 +56,14 @@ pub fn Tree.new(options: Options = Options {}) -> Tree {
 }
 
 pub fn Tree.root(self) -> Place { @namespace.place(@namespace.root()) }
+
+// Returns what a path names. A relative path is walked from the folder `start`, and an absolute one
+// ignores it.
+pub fn Tree.resolve(edit self, start: Place, path: [u8]) -> Place fails WalkError {
+  first = @first_folder(start, path) catch reason { fail WalkError { problem: reason } }
+  end = walk(@namespace, edit @cache, first, path) catch stop { fail @explain(stop, path) }
+  @namespace.place(end)
+}
 
 pub fn Tree.kind(self, place: Place) -> Kind fails Problem {
   match @namespace.node(@namespace.spot(place)).contents {
@@ -66,4 +97,19 @@ fn Tree.make(edit self, folder: Place, name: [u8], take contents: Contents) -> P
   spot = @namespace.folder(folder)
   node = @namespace.volume(spot).create(edit @cache, spot.node, name, contents)
   @namespace.place(Spot { ..spot, node })
+}
+
+fn Tree.first_folder(self, start: Place, path: [u8]) -> Spot fails Problem {
+  if path.is_empty() { fail :empty_path }
+  if path[0] == '/' { @namespace.root() } else { @namespace.folder(start) }
+}
+
+fn Tree.explain(self, stop: Stop, path: [u8]) -> WalkError {
+  component = Component {
+    name: first_component(path[stop.path_offset..]),
+    folder: @namespace.place(stop.folder),
+    offset: stop.path_offset,
+  }
+
+  WalkError { problem: stop.problem, component }
 }

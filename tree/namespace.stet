@@ -37,3 +37,6 @@ pub fn Namespace.folder(self, place: Place) -> Spot {
   if @node(spot).contents is not :folder(_) { fail Problem.not_folder }
   spot
 }
+
+// Takes the step that `..` does.
+pub fn Namespace.parent(self, spot: Spot) -> Spot { Spot { node: @node(spot).parent } }
