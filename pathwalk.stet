@@ -11,12 +11,13 @@ import ./storage/disk { BlockCache }
 import ./storage/slots
 import ./storage/volume { Contents }
 import ./tree/namespace { Namespace, Spot }
-import ./tree/walk { Stop, first_component, walk }
+import ./tree/walk { Stop }
 
 // A file, folder or link. Use it only with the tree that it came from.
 pub type Place = namespace.Place
 pub type Problem = problem.Problem
 pub type Capacity = slots.Capacity
+pub type LastLink = walk.LastLink
 
 pub type Kind = file | folder | link
 
@@ -37,14 +38,20 @@ pub data Component {
   name: List<u8>,
   // The folder that the walk had reached, in which it looked for the name.
   folder: Place,
-  // Where the name begins in the caller's path.
+  // Where the name begins in the caller's path. If it's in a link's target, this is where the
+  // component that led there begins.
   offset: Size,
+  in_link: InLink? = none,
 }
+
+// The link whose target has a component, and where in the target it begins.
+pub data InLink { link: Place, offset: Size }
 
 WalkError is Shown {
   fn text(self) -> Text {
     component = @component else return @problem.message
-    "\"{component.name.utf8_lossy()}\" at byte {component.offset}: {@problem}"
+    where_it_is = if component.in_link is none { "at" } else { "through the link at" }
+    "\"{component.name.utf8_lossy()}\" {where_it_is} byte {component.offset}: {@problem}"
   }
 }
 
@@ -59,9 +66,13 @@ pub fn Tree.root(self) -> Place { @namespace.place(@namespace.root()) }
 
 // Returns what a path names. A relative path is walked from the folder `start`, and an absolute one
 // ignores it.
-pub fn Tree.resolve(edit self, start: Place, path: [u8]) -> Place fails WalkError {
+pub fn Tree.resolve(edit self, start: Place, path: [u8], last_link: LastLink = :follow) -> Place
+    fails WalkError {
   first = @first_folder(start, path) catch reason { fail WalkError { problem: reason } }
-  end = walk(@namespace, edit @cache, first, path) catch stop { fail @explain(stop, path) }
+  end = walk.walk(@namespace, edit @cache, @namespace.root(), first, path, last_link) catch stop {
+    fail @explain(stop, path)
+  }
+
   @namespace.place(end)
 }
 
@@ -71,6 +82,10 @@ pub fn Tree.kind(self, place: Place) -> Kind fails Problem {
     :folder(_) => :folder
     :link(_) => :link
   }
+}
+
+pub fn Tree.link_target(self, link: Place) -> [u8] fails Problem {
+  @namespace.link_target(@namespace.spot(link)) else fail Problem.not_link
 }
 
 // Returns a folder's names, in the order of their bytes.
@@ -87,6 +102,13 @@ pub fn Tree.make_folder(edit self, folder: Place, name: [u8]) -> Place fails Pro
   @make(folder, name, :folder(Directory()))
 }
 
+// The target is a path, which needn't name anything. If it's relative, it's walked from whichever
+// folder the link is in.
+pub fn Tree.make_link(edit self, folder: Place, name: [u8], target: [u8]) -> Place fails Problem {
+  if target.is_empty() { fail :empty_path }
+  @make(folder, name, :link(target))
+}
+
 // How many directory blocks have been read from all the volumes so far.
 pub fn Tree.block_reads(self) -> Int { @cache.reads }
 
@@ -101,14 +123,16 @@ fn Tree.make(edit self, folder: Place, name: [u8], take contents: Contents) -> P
 
 fn Tree.first_folder(self, start: Place, path: [u8]) -> Spot fails Problem {
   if path.is_empty() { fail :empty_path }
-  if path[0] == '/' { @namespace.root() } else { @namespace.folder(start) }
+  if walk.is_absolute(path) { @namespace.root() } else { @namespace.folder(start) }
 }
 
 fn Tree.explain(self, stop: Stop, path: [u8]) -> WalkError {
+  cursor = stop.component
   component = Component {
-    name: first_component(path[stop.path_offset..]),
+    name: walk.first_component(walk.text_of(@namespace, cursor, path)[cursor.at..]),
     folder: @namespace.place(stop.folder),
     offset: stop.path_offset,
+    in_link: cursor.link.map(link => InLink { link: @namespace.place(link), offset: cursor.at }),
   }
 
   WalkError { problem: stop.problem, component }

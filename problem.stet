@@ -6,6 +6,8 @@ pub table Problem | message: Str {
   bad_name        | "a name can't be empty, . or .., or have a slash"
   exists          | "that name is taken"
   empty_path      | "the path is empty"
+  too_many_links  | "a loop of links, or more than 40 in one walk"
+  not_link        | "not a link"
   stale           | "that place is no longer in the tree"
 }
 

@@ -1,6 +1,7 @@
 import pathwalk { Options, Place, Tree, WalkError }
 
-// Makes a tree from lines such as "etc/" for a folder and "etc/hosts" for a file.
+// Makes a tree from lines such as "etc/" for a folder, "etc/hosts" for a file and "a -> b" for a
+// link.
 pub fn tree_of(lines: [Str], options: Options = Options {}) -> Tree {
   var tree = Tree(options)
   for line in lines { add(edit tree, line) }
@@ -8,9 +9,12 @@ pub fn tree_of(lines: [Str], options: Options = Options {}) -> Tree {
 }
 
 pub fn add(edit tree: Tree, line: Str) {
-  (parent, name) = "/{line.trim_suffix("/")}".cut_last('/')
+  (path, link_target) = line.cut_text(" -> ")
+  (parent, name) = "/{path.trim_suffix("/")}".cut_last('/')
   folder = at(edit tree, "{parent}/")
-  _ = if line.ends_with("/") {
+  _ = if link_target is some(target) {
+    tree.make_link(folder, name else "", target)
+  } else if path.ends_with("/") {
     tree.make_folder(folder, name else "")
   } else {
     tree.make_file(folder, name else "")

@@ -22,6 +22,10 @@ pub fn Namespace.volume(self, _spot: Spot) -> edit Volume { @volumes[0] }
 
 pub fn Namespace.node(self, spot: Spot) -> read Node { @volume(spot).node(spot.node) }
 
+pub fn Namespace.link_target(self, spot: Spot) -> [u8]? {
+  if @node(spot).contents is :link(target) { target } else { none }
+}
+
 pub fn Namespace.place(self, spot: Spot) -> Place {
   Place { spot, node_serial: @node(spot).serial }
 }

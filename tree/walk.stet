@@ -1,40 +1,95 @@
 // Turns a path into a position in the tree.
+//
+// A walk doesn't recurse or join strings. When it meets a link, it saves its place on a fixed stack
+// and reads the link's target where the volume keeps it.
 
 import ../problem { Problem }
 import ../storage/block { max_name_size }
 import ../storage/disk { BlockCache }
 import ./namespace { Namespace, Spot }
 
-// The component at which a walk failed, and the folder that the walk had reached.
-pub data Stop { problem: Problem, folder: Spot, path_offset: Size }
+// The most links that one walk follows. Counting them all, and not just the nested ones, also stops
+// a few links that each name the next one twice from taking exponential time.
+pub const max_links = 40
 
-// Walks a path from `start`, which is a folder.
-pub fn walk(space: Namespace, edit cache: BlockCache, start: Spot, path: [u8]) -> Spot fails Stop {
-  var here = start, next: Size = 0
+// What to do if a path ends in a link. One that's followed by a slash is always followed.
+pub type LastLink = follow | keep
+
+// An offset in a link's target, or in the caller's path if there's no link.
+pub data Cursor { link: Spot? = none, at: Size = 0 }
+
+// Why a walk failed, and where.
+pub data Stop {
+  problem: Problem,
+  folder: Spot,
+  component: Cursor,
+  // The component of the caller's path that failed, or whose link led to the one that did.
+  path_offset: Size,
+}
+
+// Walks a path from `start`. Both `root` and `start` are folders.
+pub fn walk(
+  space: Namespace,
+  edit cache: BlockCache,
+  root: Spot,
+  start: Spot,
+  path: [u8],
+  last_link: LastLink,
+) -> Spot fails Stop {
+  // Each item is a text that was set aside for a link, and has at least a slash left.
+  var stack = [Cursor {}; max_links], depth: Size = 0, links_left: Size = max_links
+  var here = start, next = Cursor {}, text = path, path_offset: Size = 0
   loop {
-    at = path.skip(next, "/")
-    if at == path.size { return here }
+    at = text.skip(next.at, "/")
+    if at == text.size {
+      if depth == 0 { return here }
+      depth -= 1
+      next = stack[depth]
+      text = text_of(space, next, path)
+      continue
+    }
 
-    name = first_component(path[at..])
-    next = at + name.size
+    name = first_component(text[at..])
+    next.at = at + name.size
+    if next.link is none { path_offset = at }
     if name == "." { continue }
     if name == ".." {
       here = space.parent(here)
       continue
     }
 
-    stop = Stop { problem: :missing, folder: here, path_offset: at }
+    stop = Stop { problem: :missing, folder: here, component: Cursor { ..next, at }, path_offset }
     if name.size > max_name_size { fail Stop { ..stop, problem: :name_too_long } }
     node = space.volume(here).lookup(edit cache, here.node, name) else fail stop
     found = Spot { ..here, node }
 
-    needs_folder = next < path.size
-    if needs_folder and space.node(found).contents is not :folder(_) {
-      fail Stop { ..stop, problem: :not_folder }
-    }
+    is_last = next.at == text.size and depth == 0
+    match space.node(found).contents {
+      :folder(_) => here = found
+      :file => if is_last { return found } else { fail Stop { ..stop, problem: :not_folder } }
+      :link(target) => {
+        if is_last and last_link == :keep { return found }
+        if links_left == 0 { fail Stop { ..stop, problem: :too_many_links } }
+        links_left -= 1
+        if next.at < text.size {
+          stack[depth] = next
+          depth += 1
+        }
 
-    here = found
+        next = Cursor { link: found }
+        text = target
+        if is_absolute(target) { here = root }
+      }
+    }
   }
 }
 
+// Returns the whole text that a cursor is in.
+pub fn text_of(space: Namespace, cursor: Cursor, path: [u8]) -> [u8] {
+  link = cursor.link else return path
+  space.link_target(link) else panic("a cursor is only put in a link")
+}
+
 pub fn first_component(text: [u8]) -> [u8] { text[..text.find_or_end('/')] }
+
+pub fn is_absolute(text: [u8]) -> Bool { text.first() == '/' }
