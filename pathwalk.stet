@@ -109,6 +109,21 @@ pub fn Tree.make_link(edit self, folder: Place, name: [u8], target: [u8]) -> Pla
   @make(folder, name, :link(target))
 }
 
+// Removes a file, a link or an empty folder. Its places become stale.
+pub fn Tree.remove(edit self, folder: Place, name: [u8]) fails Problem {
+  spot = @namespace.folder(folder)
+  @namespace.volume(spot).remove(edit @cache, spot.node, name)
+}
+
+// Moves a file, a link or a folder, whose places stay good. If the new name is taken, a folder
+// replaces an empty folder, and anything else replaces a file or a link.
+pub fn Tree.rename(edit self, folder: Place, name: [u8], new_folder: Place, new_name: [u8])
+    fails Problem {
+  from = @namespace.folder(folder)
+  to = @namespace.folder(new_folder)
+  @namespace.volume(from).rename(edit @cache, from.node, name, to.node, new_name)
+}
+
 // How many directory blocks have been read from all the volumes so far.
 pub fn Tree.block_reads(self) -> Int { @cache.reads }
 

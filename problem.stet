@@ -8,6 +8,9 @@ pub table Problem | message: Str {
   empty_path      | "the path is empty"
   too_many_links  | "a loop of links, or more than 40 in one walk"
   not_link        | "not a link"
+  not_empty       | "the folder isn't empty"
+  is_folder       | "only a folder can replace a folder"
+  into_itself     | "a folder can't be moved into itself"
   stale           | "that place is no longer in the tree"
 }
 

@@ -18,7 +18,7 @@ pub data Node {
   contents: Contents,
 }
 
-pub type Volume { disk: Disk, nodes: List<Node>, last_serial: Int = 0 }
+pub type Volume { disk: Disk, nodes: List<Node>, vacant: List<NodeId> = [], last_serial: Int = 0 }
 
 pub fn Volume.new(id: VolumeId) -> Volume {
   root = Node { serial: 0, parent: root_node, contents: :folder(Directory()) }
@@ -48,14 +48,81 @@ pub fn Volume.create(
   if @lookup(edit cache, folder, name) is not none { fail Problem.exists }
 
   @last_serial += 1
-  id = NodeId(@nodes.size)
-  @nodes.push(Node { serial: @last_serial, parent: folder, contents })
+  id = @vacant.pop() else { @grow() }
+  @nodes[id] = Node { serial: @last_serial, parent: folder, contents }
   @add_name(edit cache, folder, name, id)
   id
 }
 
+pub fn Volume.remove(edit self, edit cache: BlockCache, folder: NodeId, name: [u8]) {
+  id = @existing(edit cache, folder, name)
+  if @nodes[id].contents is :folder(directory) and not directory.is_empty() {
+    fail Problem.not_empty
+  }
+
+  @remove_name(edit cache, folder, name)
+  @nodes[id] = vacant_node()
+  @vacant.push(id)
+}
+
+// Moves a name, and replaces whatever has the new one, by the rules of POSIX.
+pub fn Volume.rename(
+  edit self,
+  edit cache: BlockCache,
+  folder: NodeId,
+  name: [u8],
+  new_folder: NodeId,
+  new_name: [u8],
+) {
+  id = @existing(edit cache, folder, name)
+  check_name(new_name)
+  if new_folder == folder and new_name == name { return }
+
+  is_folder = @nodes[id].is_folder()
+  if is_folder and @is_within(new_folder, id) { fail Problem.into_itself }
+  if @lookup(edit cache, new_folder, new_name) is some(replaced) {
+    if @nodes[replaced].is_folder() != is_folder {
+      fail if is_folder { Problem.not_folder } else { Problem.is_folder }
+    }
+
+    // This is the last step that can fail, and the first that changes anything.
+    @remove(edit cache, new_folder, new_name)
+  }
+
+  @remove_name(edit cache, folder, name)
+  @add_name(edit cache, new_folder, new_name, id)
+  @nodes[id].parent = new_folder
+}
+
+// Whether a node is `top` or is somewhere below it.
+pub fn Volume.is_within(self, id: NodeId, top: NodeId) -> Bool {
+  if top == root_node { return true }
+  var at = id
+  while at != top and at != root_node { at = @nodes[at].parent }
+  at == top
+}
+
+pub fn Volume.existing(self, edit cache: BlockCache, folder: NodeId, name: [u8]) -> NodeId {
+  check_name(name)
+  @lookup(edit cache, folder, name) else fail Problem.missing
+}
+
+pub fn Node.is_folder(self) -> Bool { @contents is :folder(_) }
+
+fn Volume.grow(edit self) -> NodeId {
+  @nodes.push(vacant_node())
+  NodeId(@nodes.size - 1)
+}
+
+// No place has this serial number.
+fn vacant_node() -> Node { Node { serial: -1, parent: root_node, contents: :file } }
+
 fn Volume.add_name(edit self, edit cache: BlockCache, folder: NodeId, name: [u8], id: NodeId) {
   @nodes[folder].directory().insert(edit @disk, edit cache, name, id)
+}
+
+fn Volume.remove_name(edit self, edit cache: BlockCache, folder: NodeId, name: [u8]) {
+  @nodes[folder].directory().remove(edit @disk, edit cache, name)
 }
 
 fn Node.directory(self) -> edit Directory {

@@ -1,4 +1,5 @@
-import pathwalk { Tree }
+import pathwalk { Tree, WalkError }
+import ./helpers { at, error_at, tree_of }
 
 test "a folder lists what was made in it, in order" {
   var tree = Tree()
@@ -15,4 +16,58 @@ test "a name can't be made twice, or inside a file" {
   expect tree.make_folder(tree.root(), "a") fails :exists
   expect tree.make_file(file, "b") fails :not_folder
   expect tree.list(file) fails :not_folder
+}
+
+test "a removed place isn't mistaken for the one that takes its node" {
+  var tree = Tree()
+  root = tree.root()
+  first = tree.make_folder(root, "a")
+  tree.remove(root, "a")
+  expect error_at(edit tree, "a").problem == :missing
+  expect tree.make_folder(root, "a") != first
+  expect tree.kind(first) fails :stale
+  expect tree.make_file(first, "b") fails :stale
+  expect tree.resolve(first, ".") fails WalkError { problem: :stale, component: none }
+}
+
+test "removing a link leaves its target, and a folder has to be empty" {
+  var tree = tree_of(["a/", "a/f", "link -> a"])
+  tree.remove(tree.root(), "link")
+  expect tree.remove(tree.root(), "link") fails :missing
+  expect tree.remove(tree.root(), "a") fails :not_empty
+  expect tree.remove(at(edit tree, "a"), "..") fails :bad_name
+}
+
+test "a renamed folder keeps its place, and gets a new parent" {
+  var tree = tree_of(["a/", "a/b/", "a/b/f", "c/"])
+  (a, b, f, c) =
+    (at(edit tree, "a"), at(edit tree, "a/b"), at(edit tree, "a/b/f"), at(edit tree, "c"))
+  tree.rename(a, "b", c, "d")
+  expect at(edit tree, "c/d/f") == f and tree.resolve(b, "..") == c
+  expect error_at(edit tree, "a/b").problem == :missing
+}
+
+test "a rename replaces a file or an empty folder" {
+  var tree = tree_of(["a", "b -> a", "c/", "d/"])
+  (root, b, d) = (tree.root(), tree.resolve(tree.root(), "b", :keep), at(edit tree, "d"))
+  tree.rename(root, "a", root, "b")
+  tree.rename(root, "c", root, "d")
+  tree.rename(root, "d", root, "d")
+  expect tree.list(root).join(" ") == "b d".bytes
+  expect tree.kind(b) fails :stale
+  expect tree.kind(d) fails :stale
+}
+
+test "a rename that's refused changes nothing" {
+  var tree = tree_of(["a/", "a/b/", "empty/", "f"])
+  root = tree.root()
+  expect tree.rename(root, "a", at(edit tree, "a/b"), "x") fails :into_itself
+  expect tree.rename(root, "a", at(edit tree, "a"), "b") fails :into_itself
+  expect tree.rename(root, "empty", root, "a") fails :not_empty
+  expect tree.rename(root, "a", root, "f") fails :not_folder
+  expect tree.rename(root, "f", root, "empty") fails :is_folder
+  expect tree.rename(root, "f", root, "x".repeat(256)) fails :name_too_long
+  expect tree.rename(root, "gone", root, "f") fails :missing
+  expect tree.list(root).join(" ") == "a empty f".bytes
+  expect tree.list(at(edit tree, "a")).join(" ") == "b".bytes
 }

@@ -38,7 +38,7 @@ pub fn Namespace.spot(self, place: Place) -> Spot {
 // Returns the folder that a caller's place stands for.
 pub fn Namespace.folder(self, place: Place) -> Spot {
   spot = @spot(place)
-  if @node(spot).contents is not :folder(_) { fail Problem.not_folder }
+  if not @node(spot).is_folder() { fail Problem.not_folder }
   spot
 }
 
