@@ -7,9 +7,9 @@ pub module
 
 import ./problem
 import ./storage/directory { Directory }
-import ./storage/disk { BlockCache }
+import ./storage/disk { BlockCache, VolumeId }
 import ./storage/slots
-import ./storage/volume { Contents }
+import ./storage/volume { Contents, root_node }
 import ./tree/namespace { Namespace, Spot }
 import ./tree/walk { Stop }
 
@@ -18,6 +18,11 @@ pub type Place = namespace.Place
 pub type Problem = problem.Problem
 pub type Capacity = slots.Capacity
 pub type LastLink = walk.LastLink
+
+// A volume keeps its files whether or not it's mounted. Use it only with the tree that made it.
+pub type Volume { id: VolumeId }
+
+pub Volume is Equal
 
 pub type Kind = file | folder | link
 
@@ -121,8 +126,21 @@ pub fn Tree.rename(edit self, folder: Place, name: [u8], new_folder: Place, new_
     fails Problem {
   from = @namespace.folder(folder)
   to = @namespace.folder(new_folder)
-  @namespace.volume(from).rename(edit @cache, from.node, name, to.node, new_name)
+  @namespace.rename(edit @cache, from, name, to, new_name)
 }
+
+// Makes an empty volume, which isn't mounted anywhere yet.
+pub fn Tree.add_volume(edit self) -> Volume { Volume { id: @namespace.add_volume() } }
+
+// Shows a volume in place of a folder, and returns the mount's top. The folder's own names are
+// hidden until it's unmounted. A volume can be mounted in several places at once.
+pub fn Tree.mount(edit self, source: Volume, on: Place) -> Place fails Problem {
+  @namespace.place(@namespace.attach(source.id, root_node, @namespace.folder(on)))
+}
+
+// Takes away the mount with this top, unless other mounts are on it or inside it. Its places become
+// stale.
+pub fn Tree.unmount(edit self, top: Place) fails Problem { @namespace.detach(@namespace.spot(top)) }
 
 // How many directory blocks have been read from all the volumes so far.
 pub fn Tree.block_reads(self) -> Int { @cache.reads }

@@ -11,6 +11,9 @@ pub table Problem | message: Str {
   not_empty       | "the folder isn't empty"
   is_folder       | "only a folder can replace a folder"
   into_itself     | "a folder can't be moved into itself"
+  busy            | "a mount is in the way"
+  crosses_mounts  | "a rename can't leave its mount"
+  not_mounted     | "not the top of a mount"
   stale           | "that place is no longer in the tree"
 }
 

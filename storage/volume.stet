@@ -1,4 +1,4 @@
-// A simulated volume: a tree of files, folders and links, which knows nothing of mounts or paths.
+// A simulated volume: a tree of files, folders and links, which knows nothing of paths.
 // Its table of nodes is in memory, and its names are in directory blocks on its disk.
 
 import ../problem { Problem }
@@ -16,6 +16,8 @@ pub data Node {
   // The root is its own parent.
   parent: NodeId,
   contents: Contents,
+  // How many mounts are on this folder. It can't be removed or renamed while there are any.
+  mounts_on: Size = 0,
 }
 
 pub type Volume { disk: Disk, nodes: List<Node>, vacant: List<NodeId> = [], last_serial: Int = 0 }
@@ -56,6 +58,7 @@ pub fn Volume.create(
 
 pub fn Volume.remove(edit self, edit cache: BlockCache, folder: NodeId, name: [u8]) {
   id = @existing(edit cache, folder, name)
+  if @nodes[id].mounts_on > 0 { fail Problem.busy }
   if @nodes[id].contents is :folder(directory) and not directory.is_empty() {
     fail Problem.not_empty
   }
@@ -77,6 +80,7 @@ pub fn Volume.rename(
   id = @existing(edit cache, folder, name)
   check_name(new_name)
   if new_folder == folder and new_name == name { return }
+  if @nodes[id].mounts_on > 0 { fail Problem.busy }
 
   is_folder = @nodes[id].is_folder()
   if is_folder and @is_within(new_folder, id) { fail Problem.into_itself }
@@ -93,6 +97,8 @@ pub fn Volume.rename(
   @add_name(edit cache, new_folder, new_name, id)
   @nodes[id].parent = new_folder
 }
+
+pub fn Volume.count_mounts_on(edit self, id: NodeId, change: Int) { @nodes[id].mounts_on += change }
 
 // Whether a node is `top` or is somewhere below it.
 pub fn Volume.is_within(self, id: NodeId, top: NodeId) -> Bool {

@@ -1,24 +1,56 @@
-// Joins volumes into one tree, and says how to move around it. Nothing here reads a block.
+// Joins volumes into one tree, and says how to move around it.
 
 import ../problem { Problem }
 import ../storage/block { NodeId }
+import ../storage/disk { BlockCache, VolumeId }
 import ../storage/volume { Node, Volume, root_node }
 
-// A position in the tree. It's only good until the tree next changes, so callers get a Place.
-pub data Spot { node: NodeId }
+type MountId = u32
 
-// A file, folder or link. It stays the same when that's renamed.
-pub type Place { spot: Spot, node_serial: Int }
+// A position in the tree. A node that's mounted in two places has a spot in each. A spot is only
+// good until the tree next changes, so callers get a Place.
+pub data Spot { mount: MountId, node: NodeId }
+
+// A file, folder or link, as seen through one mount. It stays the same when that's renamed.
+pub type Place { spot: Spot, mount_serial: Int, node_serial: Int }
 
 pub Place is Equal
 
-pub type Namespace { volumes: List<Volume> }
+// Shows the folder `top` of a volume in place of the folder `point`.
+type Mount {
+  // A mount's position is reused after it's unmounted, but its serial number never is.
+  serial: Int,
+  volume: VolumeId,
+  top: NodeId,
+  // Only the first mount, which is the base of the tree, has none.
+  point: Spot?,
+  // How many mounts have their points in this one.
+  children: Size = 0,
+}
 
-pub fn Namespace.new() -> Namespace { Namespace { volumes: [Volume(0)] } }
+pub type Namespace {
+  volumes: List<Volume>,
+  mounts: List<Mount?>,
+  vacant: List<MountId> = [],
+  // Each point has one mount. A second one in the same place goes on the first one's top.
+  mount_at: Map<Spot, MountId> = Map(),
+  last_serial: Int = 0,
+}
 
-pub fn Namespace.root(self) -> Spot { Spot { node: root_node } }
+const base = Spot { mount: 0, node: root_node }
 
-pub fn Namespace.volume(self, _spot: Spot) -> edit Volume { @volumes[0] }
+pub fn Namespace.new() -> Namespace {
+  Namespace {
+    volumes: [Volume(0)],
+    mounts: [Mount { serial: 0, volume: 0, top: root_node, point: none }],
+  }
+}
+
+pub fn Namespace.root(self) -> Spot { @through_mounts(base) }
+
+pub fn Namespace.volume_id(self, spot: Spot) -> VolumeId { @mount(spot).volume }
+
+pub fn Namespace.volume(self, spot: Spot) -> edit Volume { @volumes[@volume_id(spot)] }
 
 pub fn Namespace.node(self, spot: Spot) -> read Node { @volume(spot).node(spot.node) }
 
@@ -27,20 +59,101 @@ pub fn Namespace.link_target(self, spot: Spot) -> [u8]? {
 }
 
 pub fn Namespace.place(self, spot: Spot) -> Place {
-  Place { spot, node_serial: @node(spot).serial }
+  Place { spot, mount_serial: @mount(spot).serial, node_serial: @node(spot).serial }
 }
 
 pub fn Namespace.spot(self, place: Place) -> Spot {
-  if not @volume(place.spot).has(place.spot.node, place.node_serial) { fail Problem.stale }
-  place.spot
+  spot = place.spot
+  is_mounted = spot.mount < @mounts.size and @mounts[spot.mount]?.serial == place.mount_serial
+  if not is_mounted or not @volume(spot).has(spot.node, place.node_serial) { fail Problem.stale }
+  spot
 }
 
 // Returns the folder that a caller's place stands for.
 pub fn Namespace.folder(self, place: Place) -> Spot {
   spot = @spot(place)
   if not @node(spot).is_folder() { fail Problem.not_folder }
-  spot
+  @through_mounts(spot)
 }
 
-// Takes the step that `..` does.
-pub fn Namespace.parent(self, spot: Spot) -> Spot { Spot { node: @node(spot).parent } }
+// Returns what shows at a folder: the top of the last mount on it, or else the folder itself.
+pub fn Namespace.through_mounts(self, folder: Spot) -> Spot {
+  var at = folder
+  for _ in 0..@mounts.size {
+    if @node(at).mounts_on == 0 { return at }
+    id = @mount_at.get(at) else return at
+    at = Spot { mount: id, node: @mount_by_id(id).top }
+  }
+
+  panic("the mounts form a cycle")
+}
+
+// Takes the step that `..` does. From a mount's top, that leads to the parent of its point.
+pub fn Namespace.parent(self, folder: Spot) -> Spot {
+  var at = folder
+  for _ in 0..@mounts.size {
+    mount = @mount(at)
+    if at.node != mount.top {
+      return @through_mounts(Spot { ..at, node: @node(at).parent })
+    }
+
+    at = mount.point else return folder
+  }
+
+  panic("the mounts form a cycle")
+}
+
+pub fn Namespace.add_volume(edit self) -> VolumeId {
+  id = VolumeId(@volumes.size)
+  @volumes.push(Volume(id))
+  id
+}
+
+// Mounts a folder of a volume on a folder that has no mount, and returns the new mount's top.
+pub fn Namespace.attach(edit self, volume: VolumeId, top: NodeId, point: Spot) -> Spot {
+  require not @mount_at.has(point)
+
+  @last_serial += 1
+  id = @vacant.pop() else { @grow() }
+  @mounts[id] = Mount { serial: @last_serial, volume, top, point }
+  @mount_at[point] = id
+  @mount(point).children += 1
+  @volume(point).count_mounts_on(point.node, 1)
+  Spot { mount: id, node: top }
+}
+
+pub fn Namespace.detach(edit self, top: Spot) {
+  mount = @mount(top)
+  if top.node != mount.top { fail Problem.not_mounted }
+  point = mount.point else fail Problem.not_mounted
+  if mount.children > 0 { fail Problem.busy }
+
+  @volume(point).count_mounts_on(point.node, -1)
+  @mount(point).children -= 1
+  _ = @mount_at.swap_remove(point)
+  @mounts[top.mount] = none
+  @vacant.push(top.mount)
+}
+
+pub fn Namespace.rename(
+  edit self,
+  edit cache: BlockCache,
+  from: Spot,
+  name: [u8],
+  to: Spot,
+  new_name: [u8],
+) {
+  if from.mount != to.mount { fail Problem.crosses_mounts }
+  @volume(from).rename(edit cache, from.node, name, to.node, new_name)
+}
+
+fn Namespace.mount(self, spot: Spot) -> edit Mount { @mount_by_id(spot.mount) }
+
+fn Namespace.mount_by_id(self, id: MountId) -> edit Mount {
+  @mounts[id] else panic("a spot outlived its mount")
+}
+
+fn Namespace.grow(edit self) -> MountId {
+  @mounts.push(none)
+  MountId(@mounts.size - 1)
+}

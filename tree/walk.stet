@@ -65,7 +65,7 @@ pub fn walk(
 
     is_last = next.at == text.size and depth == 0
     match space.node(found).contents {
-      :folder(_) => here = found
+      :folder(_) => here = space.through_mounts(found)
       :file => if is_last { return found } else { fail Stop { ..stop, problem: :not_folder } }
       :link(target) => {
         if is_last and last_link == :keep { return found }
