@@ -24,6 +24,10 @@ pub type Volume { id: VolumeId }
 
 pub Volume is Equal
 
+// Which file, folder or link a place is, whatever mount it's seen through. It's never reused, so it
+// suits a key for the caller's own data.
+pub data FileId { volume: Volume, serial: Int }
+
 pub type Kind = file | folder | link
 
 // How much a tree remembers. All of the memory is allocated when the tree is made.
@@ -89,6 +93,11 @@ pub fn Tree.kind(self, place: Place) -> Kind fails Problem {
   }
 }
 
+pub fn Tree.file_id(self, place: Place) -> FileId fails Problem {
+  spot = @namespace.spot(place)
+  FileId { volume: Volume { id: @namespace.volume_id(spot) }, serial: @namespace.node(spot).serial }
+}
+
 pub fn Tree.link_target(self, link: Place) -> [u8] fails Problem {
   @namespace.link_target(@namespace.spot(link)) else fail Problem.not_link
 }
@@ -136,6 +145,12 @@ pub fn Tree.add_volume(edit self) -> Volume { Volume { id: @namespace.add_volume
 // hidden until it's unmounted. A volume can be mounted in several places at once.
 pub fn Tree.mount(edit self, source: Volume, on: Place) -> Place fails Problem {
   @namespace.place(@namespace.attach(source.id, root_node, @namespace.folder(on)))
+}
+
+// Like `mount`, but shows a folder that's already in the tree, without any mounts inside it.
+pub fn Tree.bind(edit self, source: Place, on: Place) -> Place fails Problem {
+  top = @namespace.folder(source)
+  @namespace.place(@namespace.attach(@namespace.volume_id(top), top.node, @namespace.folder(on)))
 }
 
 // Takes away the mount with this top, unless other mounts are on it or inside it. Its places become

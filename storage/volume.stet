@@ -18,6 +18,8 @@ pub data Node {
   contents: Contents,
   // How many mounts are on this folder. It can't be removed or renamed while there are any.
   mounts_on: Size = 0,
+  // How many mounts have this folder as their top. It can't be removed while there are any.
+  mounts_of: Size = 0,
 }
 
 pub type Volume { disk: Disk, nodes: List<Node>, vacant: List<NodeId> = [], last_serial: Int = 0 }
@@ -58,7 +60,7 @@ pub fn Volume.create(
 
 pub fn Volume.remove(edit self, edit cache: BlockCache, folder: NodeId, name: [u8]) {
   id = @existing(edit cache, folder, name)
-  if @nodes[id].mounts_on > 0 { fail Problem.busy }
+  if @nodes[id].mounts_on > 0 or @nodes[id].mounts_of > 0 { fail Problem.busy }
   if @nodes[id].contents is :folder(directory) and not directory.is_empty() {
     fail Problem.not_empty
   }
@@ -99,6 +101,8 @@ pub fn Volume.rename(
 }
 
 pub fn Volume.count_mounts_on(edit self, id: NodeId, change: Int) { @nodes[id].mounts_on += change }
+
+pub fn Volume.count_mounts_of(edit self, id: NodeId, change: Int) { @nodes[id].mounts_of += change }
 
 // Whether a node is `top` or is somewhere below it.
 pub fn Volume.is_within(self, id: NodeId, top: NodeId) -> Bool {

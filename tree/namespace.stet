@@ -66,6 +66,10 @@ pub fn Namespace.spot(self, place: Place) -> Spot {
   spot = place.spot
   is_mounted = spot.mount < @mounts.size and @mounts[spot.mount]?.serial == place.mount_serial
   if not is_mounted or not @volume(spot).has(spot.node, place.node_serial) { fail Problem.stale }
+
+  // A rename through another mount may have moved the node out from under this one's top. Parent
+  // steps from there would miss the top, and wander over the rest of the volume.
+  if not @volume(spot).is_within(spot.node, @mount(spot).top) { fail Problem.stale }
   spot
 }
 
@@ -119,6 +123,7 @@ pub fn Namespace.attach(edit self, volume: VolumeId, top: NodeId, point: Spot) -
   @mount_at[point] = id
   @mount(point).children += 1
   @volume(point).count_mounts_on(point.node, 1)
+  @volumes[volume].count_mounts_of(top, 1)
   Spot { mount: id, node: top }
 }
 
@@ -129,6 +134,7 @@ pub fn Namespace.detach(edit self, top: Spot) {
   if mount.children > 0 { fail Problem.busy }
 
   @volume(point).count_mounts_on(point.node, -1)
+  @volume(top).count_mounts_of(top.node, -1)
   @mount(point).children -= 1
   _ = @mount_at.swap_remove(point)
   @mounts[top.mount] = none
@@ -144,7 +150,22 @@ pub fn Namespace.rename(
   new_name: [u8],
 ) {
   if from.mount != to.mount { fail Problem.crosses_mounts }
+  moved = Spot { ..from, node: @volume(from).existing(edit cache, from.node, name) }
+  if @would_strand_a_mount(moved, to.node) { fail Problem.busy }
   @volume(from).rename(edit cache, from.node, name, to.node, new_name)
+}
+
+// Whether a move would take a mount's point out from under the top of the mount that it's in. No
+// path could then reach the inner mount, so neither of the two could be unmounted.
+fn Namespace.would_strand_a_mount(self, moved: Spot, new_parent: NodeId) -> Bool {
+  volume = @volume(moved)
+  @node(moved).is_folder() and @mount_at.any((point, _) => {
+    top = @mount(point).top
+    @volume_id(point) == @volume_id(moved)
+      and volume.is_within(point.node, moved.node)
+      and not volume.is_within(top, moved.node)
+      and not volume.is_within(new_parent, top)
+  })
 }
 
 fn Namespace.mount(self, spot: Spot) -> edit Mount { @mount_by_id(spot.mount) }
