@@ -77,12 +77,19 @@ pub fn Tree.root(self) -> Place { @namespace.place(@namespace.root()) }
 // ignores it.
 pub fn Tree.resolve(edit self, start: Place, path: [u8], last_link: LastLink = :follow) -> Place
     fails WalkError {
-  first = @first_folder(start, path) catch reason { fail WalkError { problem: reason } }
-  end = walk.walk(@namespace, edit @cache, @namespace.root(), first, path, last_link) catch stop {
-    fail @explain(stop, path)
-  }
+  @resolve_from(none, start, path, last_link)
+}
 
-  @namespace.place(end)
+// Like `resolve`, but as if the folder `root` were the whole tree. An absolute path or link starts
+// there, and `..` stops there. A relative path fails unless `start` is inside it.
+pub fn Tree.resolve_confined(
+  edit self,
+  root: Place,
+  start: Place,
+  path: [u8],
+  last_link: LastLink = :follow,
+) -> Place fails WalkError {
+  @resolve_from(root, start, path, last_link)
 }
 
 pub fn Tree.kind(self, place: Place) -> Kind fails Problem {
@@ -169,9 +176,34 @@ fn Tree.make(edit self, folder: Place, name: [u8], take contents: Contents) -> P
   @namespace.place(Spot { ..spot, node })
 }
 
-fn Tree.first_folder(self, start: Place, path: [u8]) -> Spot fails Problem {
+fn Tree.resolve_from(
+  edit self,
+  confined_to: Place?,
+  start: Place,
+  path: [u8],
+  last_link: LastLink,
+) -> Place fails WalkError {
+  (root, first) = @begin(confined_to, start, path) catch reason {
+    fail WalkError { problem: reason }
+  }
+
+  end = walk.walk(@namespace, edit @cache, root, first, path, last_link) catch stop {
+    fail @explain(stop, path)
+  }
+
+  @namespace.place(end)
+}
+
+// Returns a walk's root, and the folder that it begins in.
+fn Tree.begin(self, confined_to: Place?, start: Place, path: [u8]) -> (Spot, Spot) fails Problem {
   if path.is_empty() { fail :empty_path }
-  if walk.is_absolute(path) { @namespace.root() } else { @namespace.folder(start) }
+  root = if confined_to is some(place) { @namespace.folder(place) } else { @namespace.root() }
+  if walk.is_absolute(path) { return (root, root) }
+
+  // This is checked on each walk, since a rename may have moved the folder out after it was found.
+  first = @namespace.folder(start)
+  if confined_to is not none and not @namespace.is_inside(first, root) { fail :outside_root }
+  (root, first)
 }
 
 fn Tree.explain(self, stop: Stop, path: [u8]) -> WalkError {

@@ -14,6 +14,7 @@ pub table Problem | message: Str {
   busy            | "a mount is in the way"
   crosses_mounts  | "a rename can't leave its mount"
   not_mounted     | "not the top of a mount"
+  outside_root    | "the starting folder is outside the root"
   stale           | "that place is no longer in the tree"
 }
 

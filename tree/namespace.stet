@@ -92,19 +92,31 @@ pub fn Namespace.through_mounts(self, folder: Spot) -> Spot {
   panic("the mounts form a cycle")
 }
 
-// Takes the step that `..` does. From a mount's top, that leads to the parent of its point.
-pub fn Namespace.parent(self, folder: Spot) -> Spot {
+// Takes the step that `..` does, which goes nowhere from `root`. From a mount's top, it leads to
+// the parent of the mount's point.
+pub fn Namespace.parent(self, folder: Spot, root: Spot) -> Spot {
   var at = folder
   for _ in 0..@mounts.size {
-    mount = @mount(at)
-    if at.node != mount.top {
-      return @through_mounts(Spot { ..at, node: @node(at).parent })
-    }
-
-    at = mount.point else return folder
+    if at == root { return root }
+    up = @above(at) else return folder
+    if at.node != @mount(at).top { return @through_mounts(up) }
+    at = up
   }
 
   panic("the mounts form a cycle")
+}
+
+// Whether a spot is `root` or is somewhere below it.
+pub fn Namespace.is_inside(self, spot: Spot, root: Spot) -> Bool {
+  var at = spot
+  while at != root { at = @above(at) else return false }
+  true
+}
+
+// Returns what a spot hangs from: the point if it's a mount's top, and otherwise its folder.
+fn Namespace.above(self, spot: Spot) -> Spot? {
+  mount = @mount(spot)
+  if spot.node == mount.top { mount.point } else { Spot { ..spot, node: @node(spot).parent } }
 }
 
 pub fn Namespace.add_volume(edit self) -> VolumeId {

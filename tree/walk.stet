@@ -54,7 +54,7 @@ pub fn walk(
     if next.link is none { path_offset = at }
     if name == "." { continue }
     if name == ".." {
-      here = space.parent(here)
+      here = space.parent(here, root)
       continue
     }
 
