@@ -8,8 +8,9 @@ pub module
 import ./problem
 import ./storage/directory { Directory }
 import ./storage/disk { BlockCache, VolumeId }
+import ./storage/name_cache { NameCache }
 import ./storage/slots
-import ./storage/volume { Contents, root_node }
+import ./storage/volume { Cache, Contents, root_node }
 import ./tree/namespace { Namespace, Spot }
 import ./tree/walk { Stop }
 
@@ -32,7 +33,10 @@ pub type Kind = file | folder | link
 
 // How much a tree remembers. All of the memory is allocated when the tree is made.
 pub data Options {
-  // Directory blocks, at about 1 KB each.
+  // Names that were found or were missing, at about 300 bytes each.
+  cached_names: Capacity = 4096,
+  // Directory blocks, at about 1 KB each. One read then answers for the names beside the first,
+  // too.
   cached_blocks: Capacity = 256,
 }
 
@@ -64,11 +68,16 @@ WalkError is Shown {
   }
 }
 
-pub type Tree { namespace: Namespace, cache: BlockCache }
+pub type Tree { namespace: Namespace, cache: Cache }
 
 // Makes a tree with one empty volume at its root.
 pub fn Tree.new(options: Options = Options {}) -> Tree {
-  Tree { namespace: Namespace(), cache: BlockCache(options.cached_blocks) }
+  cache = Cache {
+    names: NameCache(options.cached_names),
+    blocks: BlockCache(options.cached_blocks),
+  }
+
+  Tree { namespace: Namespace(), cache }
 }
 
 pub fn Tree.root(self) -> Place { @namespace.place(@namespace.root()) }
@@ -165,10 +174,13 @@ pub fn Tree.bind(edit self, source: Place, on: Place) -> Place fails Problem {
 pub fn Tree.unmount(edit self, top: Place) fails Problem { @namespace.detach(@namespace.spot(top)) }
 
 // How many directory blocks have been read from all the volumes so far.
-pub fn Tree.block_reads(self) -> Int { @cache.reads }
+pub fn Tree.block_reads(self) -> Int { @cache.blocks.reads }
 
 // Drops all that's remembered, so that the next walk is a fresh one. No answer depends on this.
-pub fn Tree.forget(edit self) { @cache.clear() }
+pub fn Tree.forget(edit self) {
+  @cache.names.clear()
+  @cache.blocks.clear()
+}
 
 fn Tree.make(edit self, folder: Place, name: [u8], take contents: Contents) -> Place fails Problem {
   spot = @namespace.folder(folder)

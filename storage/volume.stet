@@ -5,6 +5,7 @@ import ../problem { Problem }
 import ./block { NodeId, max_name_size }
 import ./directory { Directory }
 import ./disk { BlockCache, Disk, VolumeId }
+import ./name_cache { Key, NameCache }
 
 pub const root_node: NodeId = 0
 
@@ -22,6 +23,9 @@ pub data Node {
   mounts_of: Size = 0,
 }
 
+// All that's remembered about a tree's volumes. It can be emptied at any time.
+pub data Cache { names: NameCache, blocks: BlockCache }
+
 pub type Volume { disk: Disk, nodes: List<Node>, vacant: List<NodeId> = [], last_serial: Int = 0 }
 
 pub fn Volume.new(id: VolumeId) -> Volume {
@@ -33,17 +37,29 @@ pub fn Volume.node(self, id: NodeId) -> read Node { @nodes[id] }
 
 pub fn Volume.has(self, id: NodeId, serial: Int) -> Bool { @nodes.get(id)?.serial == serial }
 
-pub fn Volume.lookup(self, edit cache: BlockCache, folder: NodeId, name: [u8]) -> NodeId? {
-  @nodes[folder].directory().find(@disk, edit cache, name)
+pub fn Volume.lookup(self, edit cache: Cache, folder: NodeId, name: [u8]) -> NodeId? {
+  directory = @nodes[folder].directory()
+  if directory.is_empty() { return none }  // This answer is free, so it isn't worth a slot.
+
+  key = @key(folder, name)
+  match cache.names.get(key) {
+    some(:found(id)) => id
+    some(:missing) => none
+    none => {
+      found = directory.find(@disk, edit cache.blocks, name)
+      cache.names.set(key, if found is some(id) { :found(id) } else { :missing })
+      found
+    }
+  }
 }
 
-pub fn Volume.names(self, edit cache: BlockCache, folder: NodeId) -> List<List<u8>> {
-  @nodes[folder].directory().names(@disk, edit cache)
+pub fn Volume.names(self, edit cache: Cache, folder: NodeId) -> List<List<u8>> {
+  @nodes[folder].directory().names(@disk, edit cache.blocks)
 }
 
 pub fn Volume.create(
   edit self,
-  edit cache: BlockCache,
+  edit cache: Cache,
   folder: NodeId,
   name: [u8],
   take contents: Contents,
@@ -58,7 +74,7 @@ pub fn Volume.create(
   id
 }
 
-pub fn Volume.remove(edit self, edit cache: BlockCache, folder: NodeId, name: [u8]) {
+pub fn Volume.remove(edit self, edit cache: Cache, folder: NodeId, name: [u8]) {
   id = @existing(edit cache, folder, name)
   if @nodes[id].mounts_on > 0 or @nodes[id].mounts_of > 0 { fail Problem.busy }
   if @nodes[id].contents is :folder(directory) and not directory.is_empty() {
@@ -73,7 +89,7 @@ pub fn Volume.remove(edit self, edit cache: BlockCache, folder: NodeId, name: [u
 // Moves a name, and replaces whatever has the new one, by the rules of POSIX.
 pub fn Volume.rename(
   edit self,
-  edit cache: BlockCache,
+  edit cache: Cache,
   folder: NodeId,
   name: [u8],
   new_folder: NodeId,
@@ -112,7 +128,7 @@ pub fn Volume.is_within(self, id: NodeId, top: NodeId) -> Bool {
   at == top
 }
 
-pub fn Volume.existing(self, edit cache: BlockCache, folder: NodeId, name: [u8]) -> NodeId {
+pub fn Volume.existing(self, edit cache: Cache, folder: NodeId, name: [u8]) -> NodeId {
   check_name(name)
   @lookup(edit cache, folder, name) else fail Problem.missing
 }
@@ -127,12 +143,23 @@ fn Volume.grow(edit self) -> NodeId {
 // No place has this serial number.
 fn vacant_node() -> Node { Node { serial: -1, parent: root_node, contents: :file } }
 
-fn Volume.add_name(edit self, edit cache: BlockCache, folder: NodeId, name: [u8], id: NodeId) {
-  @nodes[folder].directory().insert(edit @disk, edit cache, name, id)
+// Every change to a folder goes through add_name or remove_name, which keep the remembered answer
+// right. So by the time a folder is removed, all that's remembered of it is that names are missing,
+// and that's true of the next folder to get its node too.
+fn Volume.add_name(edit self, edit cache: Cache, folder: NodeId, name: [u8], id: NodeId) {
+  @nodes[folder].directory().insert(edit @disk, edit cache.blocks, name, id)
+  cache.names.set(@key(folder, name), :found(id))
 }
 
-fn Volume.remove_name(edit self, edit cache: BlockCache, folder: NodeId, name: [u8]) {
-  @nodes[folder].directory().remove(edit @disk, edit cache, name)
+fn Volume.remove_name(edit self, edit cache: Cache, folder: NodeId, name: [u8]) {
+  @nodes[folder].directory().remove(edit @disk, edit cache.blocks, name)
+  cache.names.set(@key(folder, name), :missing)
+}
+
+fn Volume.key(self, folder: NodeId, name: [u8]) -> Key {
+  from name
+
+  Key { volume: @disk.volume, folder, name }
 }
 
 fn Node.directory(self) -> edit Directory {

@@ -1,5 +1,7 @@
+fn small_cache() -> Cache { Cache { names: NameCache(4), blocks: BlockCache(4) } }
+
 test "a name is found in its own folder only" {
-  var volume = Volume(0), cache = BlockCache(4)
+  var volume = Volume(0), cache = small_cache()
   etc = volume.create(edit cache, root_node, "etc", :folder(Directory()))
   hosts = volume.create(edit cache, etc, "hosts", :file)
   expect volume.lookup(edit cache, etc, "hosts") == hosts and volume.node(hosts).parent == etc
@@ -8,7 +10,7 @@ test "a name is found in its own folder only" {
 }
 
 test "a name is any 1 to 255 bytes that a path could spell" {
-  var volume = Volume(0), cache = BlockCache(4)
+  var volume = Volume(0), cache = small_cache()
   for name in ["", ".", "..", "a/b", "/"] {
     expect volume.create(edit cache, root_node, name, :file) fails :bad_name
   }

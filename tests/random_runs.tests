@@ -6,10 +6,11 @@ import ./model { Failure, Model, Spot }
 
 test "a tree agrees with the model, however much it remembers" (seed: u32) {
   var rng = random.new(seed)
-  for size in [0, 1, 3, 1000] {
-    var run = Run(rng.next(), Options { cached_blocks: size })
+  for (cached_names, cached_blocks) in [(0, 0), (0, 2), (1, 0), (5, 1), (1000, 0), (1000, 1000)] {
+    var run = Run(rng.next(), Options { cached_names, cached_blocks })
     for _ in 0..120 {
       run.change()
+      if rng.chance(0.01) { run.tree.forget() }
       for _ in 0..3 { run.walk() }
     }
   }

@@ -2,8 +2,8 @@
 
 import ../problem { Problem }
 import ../storage/block { NodeId }
-import ../storage/disk { BlockCache, VolumeId }
-import ../storage/volume { Node, Volume, root_node }
+import ../storage/disk { VolumeId }
+import ../storage/volume { Cache, Node, Volume, root_node }
 
 type MountId = u32
 
@@ -155,7 +155,7 @@ pub fn Namespace.detach(edit self, top: Spot) {
 
 pub fn Namespace.rename(
   edit self,
-  edit cache: BlockCache,
+  edit cache: Cache,
   from: Spot,
   name: [u8],
   to: Spot,

@@ -5,7 +5,7 @@
 
 import ../problem { Problem }
 import ../storage/block { max_name_size }
-import ../storage/disk { BlockCache }
+import ../storage/volume { Cache }
 import ./namespace { Namespace, Spot }
 
 // The most links that one walk follows. Counting them all, and not just the nested ones, also stops
@@ -30,7 +30,7 @@ pub data Stop {
 // Walks a path from `start`. Both `root` and `start` are folders.
 pub fn walk(
   space: Namespace,
-  edit cache: BlockCache,
+  edit cache: Cache,
   root: Spot,
   start: Spot,
   path: [u8],

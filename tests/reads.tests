@@ -1,0 +1,90 @@
+// Counts the blocks that walks read.
+
+import pathwalk { Options, Tree }
+import ./helpers { add, at, error_at, tree_of }
+
+const names_only = Options { cached_blocks: 0 }
+const remembers_nothing = Options { cached_names: 0, cached_blocks: 0 }
+
+fn sample(options: Options) -> Tree {
+  var tree = tree_of(["usr/", "usr/lib/", "usr/lib/libc", "lib -> usr/lib", "mnt/"], options)
+  tree.forget()
+  tree
+}
+
+fn reads_for(edit tree: Tree, path: Str) -> Int {
+  before = tree.block_reads()
+  _ = at(edit tree, path) catch _ {}
+  tree.block_reads() - before
+}
+
+test "a fresh walk reads one block for each name, and none for dots or an empty folder" {
+  var tree = sample(remembers_nothing)
+  for (path, reads) in [
+    ("usr/lib/libc", 3),
+    ("lib/libc", 4),
+    ("usr/nope/x", 2),
+    ("./..//.", 0),
+    ("mnt/x", 1),
+  ] {
+    for _ in 0..2 { expect reads_for(edit tree, path) == reads }
+  }
+}
+
+test "found and missing names are both remembered, until they're forgotten" {
+  var tree = sample(names_only)
+  path = each("usr/lib/libc", "usr/lib/nope", "usr/lib/" + "x".repeat(255))
+  expect reads_for(edit tree, path) == 3 and reads_for(edit tree, path) == 0
+  tree.forget()
+  expect reads_for(edit tree, path) == 3
+}
+
+test "one read answers for all the names in a block" {
+  var tree = Tree()
+  for n in 0..50 { add(edit tree, "file-{n}") }
+  tree.forget()
+  expect List.filled_by(100, n => n).sum(n => reads_for(edit tree, "file-{n}")) == 1
+}
+
+test "no name is forgotten while there's room" {
+  var tree = tree_of(["f"], Options { cached_names: 500, cached_blocks: 0 })
+  tree.forget()
+  for reads in [1, 0] {
+    for n in 0..500 { expect reads_for(edit tree, "name-{n}") == reads }
+  }
+}
+
+test "a change corrects what was remembered, and costs later walks nothing" {
+  var tree = sample(names_only)
+  libc = at(edit tree, "usr/lib/libc")
+  expect error_at(edit tree, "opt").problem == :missing
+  tree.rename(tree.root(), "usr", tree.root(), "opt")
+
+  before = tree.block_reads()
+  expect at(edit tree, "opt/lib/libc") == libc
+    and error_at(edit tree, "usr/lib").problem == :missing
+  expect tree.block_reads() == before
+}
+
+test "what's remembered of a volume outlasts its mount, and isn't taken for another's" {
+  var tree = sample(names_only)
+  usb = tree.add_volume()
+  top = tree.mount(usb, at(edit tree, "mnt"))
+  add(edit tree, "mnt/photo")
+  expect error_at(edit tree, "mnt/usr").problem == :missing
+  tree.unmount(top)
+  expect error_at(edit tree, "mnt/photo").problem == :missing
+  expect error_at(edit tree, "photo").problem == :missing
+
+  _ = tree.mount(usb, at(edit tree, "usr"))
+  expect reads_for(edit tree, "usr/photo") == 0 and tree.kind(at(edit tree, "usr/photo")) == :file
+}
+
+test "a folder doesn't inherit the names of the one whose node it took" {
+  var tree = tree_of(["a/", "a/f", "b/"], names_only)
+  tree.rename(at(edit tree, "a"), "f", at(edit tree, "b"), "f")
+  tree.remove(tree.root(), "a")
+  add(edit tree, "a/")
+  add(edit tree, "a/g")
+  expect error_at(edit tree, "a/f").problem == :missing
+}
