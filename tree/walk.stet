@@ -36,10 +36,16 @@ pub fn walk(
   path: [u8],
   last_link: LastLink,
 ) -> Spot fails Stop {
+  claim terminates  // It does even if the links form a loop.
+  claim never allocates
+
   // Each item is a text that was set aside for a link, and has at least a slash left.
   var stack = [Cursor {}; max_links], depth: Size = 0, links_left: Size = max_links
   var here = start, next = Cursor {}, text = path, path_offset: Size = 0
   loop {
+    decreases (links_left, depth, text.size - next.at)
+    invariant depth + links_left <= max_links
+
     at = text.skip(next.at, "/")
     if at == text.size {
       if depth == 0 { return here }
