@@ -11,7 +11,7 @@ import ./storage/disk { BlockCache, VolumeId }
 import ./storage/name_cache { NameCache }
 import ./storage/slots
 import ./storage/volume { Cache, Contents, root_node }
-import ./tree/namespace { Namespace, Spot }
+import ./tree/namespace { Namespace, Spot, contains_itself, spot_of }
 import ./tree/walk { Stop }
 
 // A file, folder or link. Use it only with the tree that it came from.
@@ -98,6 +98,10 @@ pub fn Tree.resolve_confined(
   path: [u8],
   last_link: LastLink = :follow,
 ) -> Place fails WalkError {
+  // No place outside the root is ever given out, even in an error.
+  claim if succeeds { @contains(root, result) }
+  claim if fails WalkError { component: some(failed), .. } { @shows_only(root, failed) }
+
   @resolve_from(root, start, path, last_link)
 }
 
@@ -195,6 +199,11 @@ fn Tree.resolve_from(
   path: [u8],
   last_link: LastLink,
 ) -> Place fails WalkError {
+  claim if confined_to is some(outer) and succeeds { @contains(outer, result) }
+  claim if confined_to is some(outer) and fails WalkError { component: some(failed), .. } {
+    @shows_only(outer, failed)
+  }
+
   (root, first) = @begin(confined_to, start, path) catch reason {
     fail WalkError { problem: reason }
   }
@@ -208,8 +217,13 @@ fn Tree.resolve_from(
 
 // Returns a walk's root, and the folder that it begins in.
 fn Tree.begin(self, confined_to: Place?, start: Place, path: [u8]) -> (Spot, Spot) fails Problem {
+  claim if succeeds and confined_to is some(outer) {
+    @namespace.contains(spot_of(outer), result.0) and @namespace.contains(result.0, result.1)
+  }
+
   if path.is_empty() { fail :empty_path }
   root = if confined_to is some(place) { @namespace.folder(place) } else { @namespace.root() }
+  proof contains_itself(@namespace, root)
   if walk.is_absolute(path) { return (root, root) }
 
   // This is checked on each walk, since a rename may have moved the folder out after it was found.
@@ -228,4 +242,17 @@ fn Tree.explain(self, stop: Stop, path: [u8]) -> WalkError {
   }
 
   WalkError { problem: stop.problem, component }
+}
+
+// The claims above are written in these terms, which are never compiled.
+
+// Whether climbing from a place, through its folders and mount points, reaches `root`.
+pub spec fn Tree.contains(self, root: Place, place: Place) -> Bool {
+  @namespace.contains(spot_of(root), spot_of(place))
+}
+
+// Whether both of a component's places are inside `root`.
+pub spec fn Tree.shows_only(self, root: Place, component: Component) -> Bool {
+  @contains(root, component.folder)
+    and if component.in_link is some(in_link) { @contains(root, in_link.link) }
 }

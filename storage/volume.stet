@@ -35,6 +35,8 @@ pub fn Volume.new(id: VolumeId) -> Volume {
 
 pub fn Volume.node(self, id: NodeId) -> read Node { @nodes[id] }
 
+pub spec fn Volume.parent_of(self, id: NodeId) -> NodeId? { @nodes.get(id)?.parent }
+
 pub fn Volume.has(self, id: NodeId, serial: Int) -> Bool { @nodes.get(id)?.serial == serial }
 
 pub fn Volume.lookup(self, edit cache: Cache, folder: NodeId, name: [u8]) -> NodeId? {

@@ -1,5 +1,7 @@
 // Joins volumes into one tree, and says how to move around it.
 
+part namespace_proofs
+
 import ../problem { Problem }
 import ../storage/block { NodeId }
 import ../storage/disk { VolumeId }
@@ -15,6 +17,8 @@ pub data Spot { mount: MountId, node: NodeId }
 pub type Place { spot: Spot, mount_serial: Int, node_serial: Int }
 
 pub Place is Equal
+
+pub spec fn spot_of(place: Place) -> Spot { place.spot }
 
 // Shows the folder `top` of a volume in place of the folder `point`.
 type Mount {
@@ -75,18 +79,39 @@ pub fn Namespace.spot(self, place: Place) -> Spot {
 
 // Returns the folder that a caller's place stands for.
 pub fn Namespace.folder(self, place: Place) -> Spot {
+  claim if succeeds { @contains(spot_of(place), result) }
+
   spot = @spot(place)
   if not @node(spot).is_folder() { fail Problem.not_folder }
   @through_mounts(spot)
 }
 
+// Returns the spot of a node that a lookup found in a folder. Checking it here means that not even
+// a wrong block or a wrong remembered name could lead a confined walk out of its root.
+pub fn Namespace.child(self, folder: Spot, node: NodeId) -> Spot {
+  claim @contains(folder, result)
+
+  spot = Spot { ..folder, node }
+  if @above(spot) != folder { panic("a folder names a node that isn't its child") }
+  proof step_down(self, folder, spot)
+  spot
+}
+
 // Returns what shows at a folder: the top of the last mount on it, or else the folder itself.
 pub fn Namespace.through_mounts(self, folder: Spot) -> Spot {
+  claim @contains(folder, result)
+
   var at = folder
+  proof contains_itself(self, folder)
   for _ in 0..@mounts.size {
+    invariant @contains(folder, at)
+
     if @node(at).mounts_on == 0 { return at }
     id = @mount_at.get(at) else return at
-    at = Spot { mount: id, node: @mount_by_id(id).top }
+    top = Spot { mount: id, node: @mount_by_id(id).top }
+    if @above(top) != at { panic("a mount is listed at a point that isn't its own") }
+    proof step_down(self, at, top)
+    at = top
   }
 
   panic("the mounts form a cycle")
@@ -95,10 +120,15 @@ pub fn Namespace.through_mounts(self, folder: Spot) -> Spot {
 // Takes the step that `..` does, which goes nowhere from `root`. From a mount's top, it leads to
 // the parent of the mount's point.
 pub fn Namespace.parent(self, folder: Spot, root: Spot) -> Spot {
+  claim if @contains(root, folder) { @contains(root, result) }
+
   var at = folder
   for _ in 0..@mounts.size {
+    invariant if @contains(root, folder) { @contains(root, at) }
+
     if at == root { return root }
     up = @above(at) else return folder
+    proof step_up(self, root, at, up)
     if at.node != @mount(at).top { return @through_mounts(up) }
     at = up
   }
@@ -108,13 +138,25 @@ pub fn Namespace.parent(self, folder: Spot, root: Spot) -> Spot {
 
 // Whether a spot is `root` or is somewhere below it.
 pub fn Namespace.is_inside(self, spot: Spot, root: Spot) -> Bool {
+  claim if result { @contains(root, spot) }
+
   var at = spot
-  while at != root { at = @above(at) else return false }
+  proof contains_itself(self, spot)
+  while at != root {
+    invariant @contains(at, spot)
+
+    up = @above(at) else return false
+    proof step_down(self, up, at)
+    at = up
+  }
+
   true
 }
 
 // Returns what a spot hangs from: the point if it's a mount's top, and otherwise its folder.
 fn Namespace.above(self, spot: Spot) -> Spot? {
+  claim result == @hangs_from(spot)
+
   mount = @mount(spot)
   if spot.node == mount.top { mount.point } else { Spot { ..spot, node: @node(spot).parent } }
 }

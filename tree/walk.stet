@@ -6,7 +6,7 @@
 import ../problem { Problem }
 import ../storage/block { max_name_size }
 import ../storage/volume { Cache }
-import ./namespace { Namespace, Spot }
+import ./namespace { Namespace, Spot, contains_itself }
 
 // The most links that one walk follows. Counting them all, and not just the nested ones, also stops
 // a few links that each name the next one twice from taking exponential time.
@@ -39,12 +39,24 @@ pub fn walk(
   claim terminates  // It does even if the links form a loop.
   claim never allocates
 
+  // From inside the root, a walk ends inside it, whether it finds its file or fails.
+  spec is_confined = space.contains(root, start)
+  claim if is_confined and succeeds { space.contains(root, result) }
+  claim if is_confined and fails Stop { folder, component, .. } {
+    space.contains(root, folder) and component.is_inside(space, root)
+  }
+
   // Each item is a text that was set aside for a link, and has at least a slash left.
   var stack = [Cursor {}; max_links], depth: Size = 0, links_left: Size = max_links
   var here = start, next = Cursor {}, text = path, path_offset: Size = 0
+  proof contains_itself(space, root)
   loop {
     decreases (links_left, depth, text.size - next.at)
     invariant depth + links_left <= max_links
+    invariant if is_confined { space.contains(root, here) and next.is_inside(space, root) }
+    invariant if is_confined {
+      every i in 0..depth { stack[i].is_inside(space, root) }
+    }
 
     at = text.skip(next.at, "/")
     if at == text.size {
@@ -67,7 +79,7 @@ pub fn walk(
     stop = Stop { problem: :missing, folder: here, component: Cursor { ..next, at }, path_offset }
     if name.size > max_name_size { fail Stop { ..stop, problem: :name_too_long } }
     node = space.volume(here).lookup(edit cache, here.node, name) else fail stop
-    found = Spot { ..here, node }
+    found = space.child(here, node)
 
     is_last = next.at == text.size and depth == 0
     match space.node(found).contents {
@@ -99,3 +111,7 @@ pub fn text_of(space: Namespace, cursor: Cursor, path: [u8]) -> [u8] {
 pub fn first_component(text: [u8]) -> [u8] { text[..text.find_or_end('/')] }
 
 pub fn is_absolute(text: [u8]) -> Bool { text.first() == '/' }
+
+pub spec fn Cursor.is_inside(self, space: Namespace, root: Spot) -> Bool {
+  if @link is some(link) { space.contains(root, link) }
+}

@@ -1,0 +1,76 @@
+// What it means for one spot to be inside another, and the lemmas that carry that along a walk.
+
+part of namespace
+
+// Whether climbing from a spot reaches `root`. Every spot contains itself.
+pub spec fn Namespace.contains(self, root: Spot, spot: Spot) -> Bool {
+  any steps: Steps { @ancestor(spot, steps.count) == root }
+}
+
+spec data Steps { count: Int }
+
+spec fn Namespace.ancestor(self, spot: Spot, steps: Int) -> Spot? {
+  if steps <= 0 { spot } else { @ancestor(try @hangs_from(spot), steps - 1) }
+}
+
+// A mount's top hangs from the mount's point, and anything else from its folder.
+spec fn Namespace.hangs_from(self, spot: Spot) -> Spot? {
+  mount = try (try @mounts.get(spot.mount))
+  if spot.node == mount.top { return mount.point }
+  Spot { ..spot, node: try (try @volumes.get(mount.volume)).parent_of(spot.node) }
+}
+
+proof fn reaches(space: Namespace, root: Spot, spot: Spot, steps: Steps) {
+  require space.ancestor(spot, steps.count) == root
+  claim space.contains(root, spot)
+}
+
+pub proof fn contains_itself(space: Namespace, spot: Spot) {
+  claim space.contains(spot, spot)
+
+  reaches(space, spot, spot, Steps { count: 0 })
+}
+
+proof fn step_down(space: Namespace, spot: Spot, child: Spot) {
+  require space.hangs_from(child) == spot
+  claim space.contains(spot, child)
+
+  reaches(space, spot, child, Steps { count: 1 })
+}
+
+proof fn step_up(space: Namespace, root: Spot, spot: Spot, up: Spot) {
+  require spot != root, space.hangs_from(spot) == up
+  claim if space.contains(root, spot) { space.contains(root, up) }
+
+  prove every steps: Steps {
+    if space.ancestor(spot, steps.count) == root { space.contains(root, up) }
+  } by {
+    reaches(space, root, up, Steps { count: steps.count - 1 })
+  }
+}
+
+pub proof fn transitive(space: Namespace, outer: Spot, middle: Spot, inner: Spot) {
+  about space.contains(outer, middle), space.contains(middle, inner)
+  claim if space.contains(outer, middle) and space.contains(middle, inner) {
+    space.contains(outer, inner)
+  }
+
+  prove every lower: Steps, upper: Steps {
+    if space.ancestor(inner, lower.count) == middle
+        and space.ancestor(middle, upper.count) == outer {
+      space.contains(outer, inner)
+    }
+  } by {
+    climbs_add(space, inner, middle, max(lower.count, 0), max(upper.count, 0))
+    reaches(space, outer, inner, Steps { count: max(lower.count, 0) + max(upper.count, 0) })
+  }
+}
+
+proof fn climbs_add(space: Namespace, spot: Spot, middle: Spot, first: Int, second: Int) {
+  require first >= 0, second >= 0, space.ancestor(spot, first) == middle
+  claim space.ancestor(spot, first + second) == space.ancestor(middle, second)
+
+  if first > 0 and space.hangs_from(spot) is some(up) {
+    climbs_add(space, up, middle, first - 1, second)
+  }
+}
