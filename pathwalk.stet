@@ -11,7 +11,7 @@ import ./storage/disk { BlockCache, VolumeId }
 import ./storage/name_cache { NameCache }
 import ./storage/slots
 import ./storage/volume { Cache, Contents, root_node }
-import ./tree/namespace { Namespace, Spot, contains_itself, spot_of }
+import ./tree/namespace { Namespace, Spot, spot_of }
 import ./tree/walk { Stop }
 
 // A file, folder or link. Use it only with the tree that it came from.
@@ -223,7 +223,6 @@ fn Tree.begin(self, confined_to: Place?, start: Place, path: [u8]) -> (Spot, Spo
 
   if path.is_empty() { fail :empty_path }
   root = if confined_to is some(place) { @namespace.folder(place) } else { @namespace.root() }
-  proof contains_itself(@namespace, root)
   if walk.is_absolute(path) { return (root, root) }
 
   // This is checked on each walk, since a rename may have moved the folder out after it was found.

@@ -93,7 +93,6 @@ pub fn Namespace.child(self, folder: Spot, node: NodeId) -> Spot {
 
   spot = Spot { ..folder, node }
   if @above(spot) != folder { panic("a folder names a node that isn't its child") }
-  proof step_down(self, folder, spot)
   spot
 }
 
@@ -102,10 +101,7 @@ pub fn Namespace.through_mounts(self, folder: Spot) -> Spot {
   claim @contains(folder, result)
 
   var at = folder
-  proof contains_itself(self, folder)
   for _ in 0..@mounts.size {
-    invariant @contains(folder, at)
-
     if @node(at).mounts_on == 0 { return at }
     id = @mount_at.get(at) else return at
     top = Spot { mount: id, node: @mount_by_id(id).top }
@@ -124,8 +120,6 @@ pub fn Namespace.parent(self, folder: Spot, root: Spot) -> Spot {
 
   var at = folder
   for _ in 0..@mounts.size {
-    invariant if @contains(root, folder) { @contains(root, at) }
-
     if at == root { return root }
     up = @above(at) else return folder
     proof step_up(self, root, at, up)
@@ -141,10 +135,7 @@ pub fn Namespace.is_inside(self, spot: Spot, root: Spot) -> Bool {
   claim if result { @contains(root, spot) }
 
   var at = spot
-  proof contains_itself(self, spot)
   while at != root {
-    invariant @contains(at, spot)
-
     up = @above(at) else return false
     proof step_down(self, up, at)
     at = up

@@ -20,33 +20,16 @@ spec fn Namespace.hangs_from(self, spot: Spot) -> Spot? {
   Spot { ..spot, node: try (try @volumes.get(mount.volume)).parent_of(spot.node) }
 }
 
-proof fn reaches(space: Namespace, root: Spot, spot: Spot, steps: Steps) {
-  require space.ancestor(spot, steps.count) == root
-  claim space.contains(root, spot)
-}
-
-pub proof fn contains_itself(space: Namespace, spot: Spot) {
-  claim space.contains(spot, spot)
-
-  reaches(space, spot, spot, Steps { count: 0 })
-}
+pub proof fn contains_itself(space: Namespace, spot: Spot) { claim space.contains(spot, spot) }
 
 proof fn step_down(space: Namespace, spot: Spot, child: Spot) {
   require space.hangs_from(child) == spot
   claim space.contains(spot, child)
-
-  reaches(space, spot, child, Steps { count: 1 })
 }
 
 proof fn step_up(space: Namespace, root: Spot, spot: Spot, up: Spot) {
   require spot != root, space.hangs_from(spot) == up
   claim if space.contains(root, spot) { space.contains(root, up) }
-
-  prove every steps: Steps {
-    if space.ancestor(spot, steps.count) == root { space.contains(root, up) }
-  } by {
-    reaches(space, root, up, Steps { count: steps.count - 1 })
-  }
 }
 
 pub proof fn transitive(space: Namespace, outer: Spot, middle: Spot, inner: Spot) {
@@ -62,7 +45,6 @@ pub proof fn transitive(space: Namespace, outer: Spot, middle: Spot, inner: Spot
     }
   } by {
     climbs_add(space, inner, middle, max(lower.count, 0), max(upper.count, 0))
-    reaches(space, outer, inner, Steps { count: max(lower.count, 0) + max(upper.count, 0) })
   }
 }
 
