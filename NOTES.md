@@ -13,3 +13,14 @@
 5. A walk uses a small fixed stack, however long the path is.
 6. A name costs at most one block read, and a remembered name, found or missing, costs none.
 7. A place that was removed or unmounted never turns into some other file, and a change that's refused changes nothing.
+
+## Other rules that a user would notice
+- An absolute path ignores its starting folder, even a stale one. A confined walk of a relative path fails with `:outside_root` if it starts outside the root, and finding that out takes a step in memory for each folder between them.
+- A folder with a mount on it stands for what's mounted there, as a start, as a root and in every call that takes a folder. A place that's hidden below it still works, but is outside a root at the covered folder.
+- Mounts on one folder stack, and come off from the top. `unmount` takes the place that `mount` or `bind` returned, or that a walk to it did, and is `:busy` while other mounts are on it or inside it.
+- A mount belongs to one place in the tree. If the folder under it also shows elsewhere, the mount doesn't, and `bind` doesn't carry the mounts inside its folder.
+- A mount point can't be removed, replaced or renamed, and a bound folder can't be removed or replaced. The folders above them can be renamed.
+- A rename can't go from one mount to another, even of the same volume. It's `:busy` if it would move a mount point out of the bound folder that it was mounted through.
+- A place that was found through a bound folder is `:stale` while its file is moved out of that folder.
+- Names are compared byte for byte. A file has one name, since there are no hard links.
+- A place or a volume means nothing to another tree. Passing one there may fail, panic or name some other file.
