@@ -2,7 +2,7 @@
 // where each block's range of names begins, so finding a name, or finding that it's missing, reads
 // one block however large the folder is. An empty folder has no blocks.
 
-import ./block { Block, NodeId }
+import ./block { Block, NodeId, max_name_size }
 import ./disk { BlockCache, BlockId, Disk }
 
 // A block has the names from `first` up to the next span's `first`. The first span also has any
@@ -28,6 +28,8 @@ pub fn Directory.insert(
   name: [u8],
   node: NodeId,
 ) {
+  require name.size <= max_name_size
+
   if @is_empty() {
     var block = Block()
     block.insert(name, node)

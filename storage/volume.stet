@@ -40,6 +40,8 @@ pub spec fn Volume.parent_of(self, id: NodeId) -> NodeId? { @nodes.get(id)?.pare
 pub fn Volume.has(self, id: NodeId, serial: Int) -> Bool { @nodes.get(id)?.serial == serial }
 
 pub fn Volume.lookup(self, edit cache: Cache, folder: NodeId, name: [u8]) -> NodeId? {
+  require name.size <= max_name_size
+
   directory = @nodes[folder].directory()
   if directory.is_empty() { return none }  // This answer is free, so it isn't worth a slot.
 

@@ -18,6 +18,14 @@ test "a name can't be made twice, or inside a file" {
   expect tree.list(file) fails :not_folder
 }
 
+test "every change refuses a name that's too long for a block" {
+  var tree = tree_of(["f"])
+  (root, long) = (tree.root(), "x".repeat(256))
+  expect tree.make_file(root, long) fails :name_too_long
+  expect tree.remove(root, long) fails :name_too_long
+  expect tree.rename(root, long, root, "f") fails :name_too_long
+}
+
 test "a removed place isn't mistaken for the one that takes its node" {
   var tree = Tree()
   root = tree.root()

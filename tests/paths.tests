@@ -49,6 +49,7 @@ test "a name that's too long is reported whole" {
 test "an empty path names nothing" {
   var tree = sample()
   expect error_at(edit tree, "") == WalkError { problem: :empty_path }
+  expect "{error_at(edit tree, "")}" == "the path is empty"
 }
 
 test "only a relative path needs a folder to start from" {
