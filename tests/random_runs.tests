@@ -11,7 +11,8 @@ test "a tree agrees with the model, however much it remembers" (seed: u32) {
     for _ in 0..120 {
       run.change()
       if rng.chance(0.01) { run.tree.forget() }
-      for _ in 0..3 { run.walk() }
+      for _ in 0..3 { run.walk(run.some_walk()) }
+      run.repeat_a_walk()
     }
   }
 }
@@ -25,6 +26,16 @@ type Run {
   // Every place that a call has returned, even those that are stale by now.
   places: List<(Place, Spot)> = [],
   files: List<(FileId, Int)> = [],
+  // A few walks that are made again and again, as the tree changes under them.
+  regulars: List<Walk> = [],
+}
+
+data Walk {
+  start: (Place, Spot),
+  root: (Place, Spot),
+  is_confined: Bool,
+  follows_last: Bool,
+  path: Text,
 }
 
 fn Run.new(seed: u64, options: Options) -> Run {
@@ -80,9 +91,25 @@ fn Run.change(edit self) {
   }
 }
 
-fn Run.walk(edit self) {
-  ((start, start_spot), (root, root_spot)) = (@some_place(), @some_place())
-  (is_confined, follows_last, path) = (@rng.chance(0.5), @rng.chance(0.8), @some_path())
+fn Run.some_walk(edit self) -> Walk {
+  Walk {
+    start: @some_place(),
+    root: @some_place(),
+    is_confined: @rng.chance(0.5),
+    follows_last: @rng.chance(0.8),
+    path: @some_path(),
+  }
+}
+
+fn Run.repeat_a_walk(edit self) {
+  if @regulars.size == 4 and @rng.chance(0.1) { _ = @regulars.remove(0) }
+  if @regulars.size < 4 { @regulars.push(@some_walk()) }
+  @walk(copy @regulars[@rng.below(@regulars.size)])
+}
+
+fn Run.walk(edit self, walk: Walk) {
+  ((start, start_spot), (root, root_spot)) = (walk.start, walk.root)
+  Walk { is_confined, follows_last, path, .. } = walk
   last_link: LastLink = if follows_last { :follow } else { :keep }
   actual = outcome(() => if is_confined {
     @tree.resolve_confined(root, start, path, last_link)
