@@ -7,9 +7,8 @@ pub module
 
 import ./problem
 import ./storage/directory { Directory }
-import ./storage/disk { BlockCache, VolumeId }
-import ./storage/name_cache { NameCache }
-import ./storage/slots
+import ./storage/disk { Disk }
+import ./storage/name_cache { NameCache, VolumeId }
 import ./storage/volume { Cache, Contents, root_node }
 import ./tree/namespace { Namespace, Spot, spot_of }
 import ./tree/walk { Stop }
@@ -17,7 +16,7 @@ import ./tree/walk { Stop }
 // A file, folder or link. Use it only with the tree that it came from.
 pub type Place = namespace.Place
 pub type Problem = problem.Problem
-pub type Capacity = slots.Capacity
+pub type Capacity = disk.Capacity
 pub type LastLink = walk.LastLink
 
 // A volume keeps its files whether or not it's mounted. Use it only with the tree that made it.
@@ -72,10 +71,7 @@ pub type Tree { namespace: Namespace, cache: Cache }
 
 // Makes a tree with one empty volume at its root.
 pub fn Tree.new(options: Options = Options {}) -> Tree {
-  cache = Cache {
-    names: NameCache(options.cached_names),
-    blocks: BlockCache(options.cached_blocks),
-  }
+  cache = Cache { names: NameCache(options.cached_names), disk: Disk(options.cached_blocks) }
 
   Tree { namespace: Namespace(), cache }
 }
@@ -178,12 +174,12 @@ pub fn Tree.bind(edit self, source: Place, on: Place) -> Place fails Problem {
 pub fn Tree.unmount(edit self, top: Place) fails Problem { @namespace.detach(@namespace.spot(top)) }
 
 // How many directory blocks have been read from all the volumes so far.
-pub fn Tree.block_reads(self) -> Int { @cache.blocks.reads }
+pub fn Tree.block_reads(self) -> Int { @cache.disk.reads }
 
 // Drops all that's remembered, so that the next walk is a fresh one. No answer depends on this.
 pub fn Tree.forget(edit self) {
   @cache.names.clear()
-  @cache.blocks.clear()
+  @cache.disk.forget()
 }
 
 fn Tree.make(edit self, folder: Place, name: [u8], take contents: Contents) -> Place fails Problem {

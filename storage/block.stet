@@ -1,114 +1,164 @@
-// The format of a directory block, which holds some of one folder's names, in order.
+// The format of a directory block, which holds some of one folder's names, in no order.
 //
-//   | count | entry 0 | entry 1 | ...  free space  ... | name 1 | name 0 |
+//   | the disk's own | count | slots | tags ... | bounds ... | record 0 | record 1 | ...
 //
-// The count takes two bytes. An entry has a node's number (four bytes) and the offset of its name
-// (two), and the name ends where the one before it starts. All numbers are little-endian. Since
-// entries have a fixed size, a name is found by a binary search.
+// The count and the number of slots take a byte each. A slot has a tag, which is one byte of its
+// name's hash, so a search compares 32 tags at once and seldom looks at a wrong name. It also has a
+// two-byte bound, where its record ends, and one more bound comes first. A record is a node's
+// number (four bytes) and a name. Bounds count from record 0, and all numbers are little-endian.
+//
+// These functions take the start of a block, as much of it as the disk stores.
 
-pub const block_size = 1024
-
-// Three of the longest names fit in a block, so either half of a split block has room for one more.
-pub const max_name_size = 255
-
-const header_size = 2
-const entry_size = 6
+import masks
+import ./disk { block_size, line_size, reserved_size }
+import ./name { Name, sort_key }
 
 // A position in a volume's table of nodes.
 pub type NodeId = u32
 
-pub type Block { bytes: [u8; block_size] }
+const count_at = reserved_size
+const slots_at = count_at + 1
+const tags_at = slots_at + 1
+const node_size = 4
 
-pub fn Block.new() -> Block { Block { bytes: [0; block_size] } }
+// Slots are added this many at a time, since adding any moves all the records.
+const slot_step = 8
 
-pub fn Block.count(self) -> Size { @bytes.load_le16(0) }
+pub fn clear(edit block: [u8]) { block[count_at..records_at(0)].fill(0) }
 
-pub fn Block.node(self, entry: Size) -> NodeId { @bytes.load_le32(entry_offset(entry)) }
+pub fn count(block: [u8]) -> u8 { block[count_at] }
 
-pub fn Block.name(self, entry: Size) -> [u8] { @bytes[@name_start(entry)..@name_end(entry)] }
+pub fn name_of(block: [u8], entry: u8) -> [u8] { record(block, entry)[node_size..] }
 
-pub fn Block.find(self, name: [u8]) -> NodeId? { @node(try @entry_named(name)) }
+pub fn node_of(block: [u8], entry: u8) -> NodeId { record(block, entry).load_le32(0) }
 
-pub fn Block.has_room_for(self, name: [u8]) -> Bool {
-  entry_offset(@count() + 1) + name.size <= @name_end(@count())
+// Returns the entry that has a name.
+pub inline fn find(block: [u8], name: Name) -> u8? {
+  tag = tag_of(name)
+  entries = Int(count(block))
+  for first in 0..entries by 32 {
+    tags = block[tags_at + first..tags_at + first + 32]
+    var matches = u64(masks.bitmask_x32(k => tags[k] == tag))
+    matches &= (u64(1) << min(entries - first, 32)) - 1
+    while matches != 0 {
+      decreases matches
+
+      entry = u8(first + masks.first_set_bit(matches))
+      if name_of(block, entry) == name.bytes { return entry }
+      matches = masks.clear_first_set_bit(matches)
+    }
+  }
+
+  none
+}
+
+// How many of the block's bytes are in use.
+pub fn size(block: [u8]) -> Size { records_at(block[slots_at]) + bound(block, count(block)) }
+
+// How many would be in use with one more name.
+pub fn size_with(block: [u8], name: Name) -> Size {
+  more_slots = if count(block) == block[slots_at] { slot_step } else { 0 }
+  size(block) + 3 * more_slots + node_size + name.bytes.size
 }
 
 // Adds a name that isn't in the block yet.
-pub fn Block.insert(edit self, name: [u8], node: NodeId) {
-  require name.size <= max_name_size, @has_room_for(name)
+pub inline fn insert(edit block: [u8], name: Name, node: NodeId) {
+  require size_with(block, name) <= block.size
 
-  count = @count()
-  entry = @count_before(name)
-  lowest = @name_end(count)
-  end = @name_end(entry)
+  if count(block) == block[slots_at] { add_slots(edit block) }
+  (entry, start) = (count(block), size(block))
+  block.store_le32(start, node)
+  block[start + node_size..start + node_size + name.bytes.size].copy_from(name.bytes)
+  block[tags_at + Int(entry)] = tag_of(name)
+  set_bound(edit block, entry + 1, bound(block, entry) + node_size + name.bytes.size)
+  block[count_at] = entry + 1
+}
 
-  @bytes.copy_items(lowest, lowest - name.size, end - lowest)
-  for later in reverse entry..count {
-    @set_entry(later + 1, @node(later), @name_start(later) - name.size)
+pub fn remove(edit block: [u8], entry: u8) {
+  removed = record(block, entry).size
+  start = records_at(block[slots_at]) + bound(block, entry)
+  block.copy_items(start + removed, start, size(block) - start - removed)
+  for later in entry + 1..count(block) {
+    block[tags_at + Int(later) - 1] = block[tags_at + Int(later)]
+    set_bound(edit block, later, bound(block, later + 1) - removed)
   }
 
-  @bytes[end - name.size..end].copy_from(name)
-  @set_entry(entry, node, end - name.size)
-  @set_count(count + 1)
+  block[count_at] -= 1
 }
 
-// Removes a name that's in the block.
-pub fn Block.remove(edit self, name: [u8]) {
-  count = @count()
-  entry = @entry_named(name) else panic("the name to remove isn't in its block")
-  lowest = @name_end(count)
+// Returns the entries in the order of their names.
+pub fn sorted_entries(block: [u8]) -> List<u8> {
+  var prefix = name_of(block, 0)
+  for entry in 1..count(block) { prefix = prefix.common_prefix(name_of(block, entry)) }
 
-  @bytes.copy_items(lowest, lowest + name.size, @name_start(entry) - lowest)
-  for later in entry + 1..count {
-    @set_entry(later - 1, @node(later), @name_start(later) + name.size)
+  keys = List.filled_by(count(block), entry => sort_key(name_of(block, u8(entry))[prefix.size..]))
+  var entries = List.filled_by(count(block), entry => u8(entry))
+  entries.sort_with((a, b) => {
+    if keys[a] != keys[b] { keys[a] < keys[b] } else { name_of(block, a).less(name_of(block, b)) }
+  })
+
+  entries
+}
+
+// Returns how many of the first of these entries come nearest to half of their bytes.
+pub fn half_of(block: [u8], entries: [u8]) -> Size {
+  var kept: Size = 0, balance = entries.sum(entry => space_for(block, entry))
+  for entry in entries {
+    if kept > 0 and space_for(block, entry) > balance { break }
+    balance -= 2 * space_for(block, entry)
+    kept += 1
   }
 
-  @set_count(count - 1)
+  kept
 }
 
-// Moves the later half of a full block, measured in bytes, to a new block.
-pub fn Block.split(edit self) -> Block {
-  count = @count()
-  var kept = 1
-  while @space_for(kept) + @space_for(kept + 1) <= @space_for(count) { kept += 1 }
-
-  var upper = Block()
-  for entry in kept..count { upper.insert(@name(entry), @node(entry)) }
-  @set_count(kept)
-  upper
+// How many bytes a block with just these entries would use.
+pub fn size_of_part(block: [u8], entries: [u8]) -> Size {
+  records_at(u8(entries.size.round_up(slot_step))) + entries.sum(entry => record(block, entry).size)
 }
 
-fn entry_offset(entry: Size) -> Int { header_size + entry * entry_size }
+// Makes `part` a block with just these entries.
+pub fn copy_part(block: [u8], entries: [u8], edit part: [u8]) {
+  slots = u8(entries.size.round_up(slot_step))
+  part[count_at] = u8(entries.size)
+  part[slots_at] = slots
+  set_bound(edit part, 0, 0)
 
-fn Block.name_start(self, entry: Size) -> Size { @bytes.load_le16(entry_offset(entry) + 4) }
-
-fn Block.name_end(self, entry: Size) -> Size {
-  if entry == 0 { block_size } else { @name_start(entry - 1) }
-}
-
-// The bytes that the first entries take up, with their names.
-fn Block.space_for(self, entries: Size) -> Int {
-  entries * entry_size + block_size - @name_end(entries)
-}
-
-fn Block.entry_named(self, name: [u8]) -> Size? {
-  entry = @count_before(name)
-  if entry < @count() and @name(entry) == name { entry } else { none }
-}
-
-fn Block.count_before(self, name: [u8]) -> Size {
-  var low: Size = 0, high = @count()
-  while low < high {
-    middle = (low + high) / 2
-    if @name(middle).less(name) { low = middle + 1 } else { high = middle }
+  var end = records_at(slots)
+  for i, entry in entries {
+    bytes = record(block, entry)
+    part[end..end + bytes.size].copy_from(bytes)
+    end += bytes.size
+    part[tags_at + i] = block[tags_at + Int(entry)]
+    set_bound(edit part, u8(i + 1), end - records_at(slots))
   }
-
-  low
 }
 
-fn Block.set_count(edit self, count: Int) { @bytes.store_le16(0, u16(count)) }
+fn tag_of(name: Name) -> u8 { u8.wrap(name.hash) }
 
-fn Block.set_entry(edit self, entry: Size, node: NodeId, name_start: Int) {
-  @bytes.store_le32(entry_offset(entry), node)
-  @bytes.store_le16(entry_offset(entry) + 4, u16(name_start))
+fn bounds_at(slots: u8) -> Size { tags_at + Int(slots) }
+
+fn records_at(slots: u8) -> Size { bounds_at(slots) + 2 * (Int(slots) + 1) }
+
+fn bound(block: [u8], entry: u8) -> Size {
+  block.load_le16(bounds_at(block[slots_at]) + 2 * Int(entry))
+}
+
+fn set_bound(edit block: [u8], entry: u8, offset: Int) {
+  block.store_le16(bounds_at(block[slots_at]) + 2 * Int(entry), u16(offset))
+}
+
+inline fn record(block: [u8], entry: u8) -> [u8] {
+  first = records_at(block[slots_at])
+  block[first + bound(block, entry)..first + bound(block, entry + 1)]
+}
+
+// The bytes that an entry takes up, with its slot.
+fn space_for(block: [u8], entry: u8) -> Int { record(block, entry).size + 3 }
+
+fn add_slots(edit block: [u8]) {
+  slots = block[slots_at]
+  block.copy_items(records_at(slots), records_at(slots + slot_step), bound(block, count(block)))
+  block.copy_items(bounds_at(slots), bounds_at(slots + slot_step), 2 * (Int(slots) + 1))
+  block[slots_at] = slots + slot_step
 }

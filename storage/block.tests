@@ -1,39 +1,64 @@
-fn Block.entries(self) -> List<(List<u8>, NodeId)> {
-  List.filled_by(@count(), entry => (copy @name(entry), @node(entry)))
+import ./name { max_name_size }
+
+fn empty_block() -> List<u8> {
+  var block = List.filled(block_size, u8(0xee))
+  clear(edit block)
+  block
 }
 
+fn entries_of(block: [u8]) -> List<(List<u8>, NodeId)> {
+  if count(block) == 0 { return [] }
+  sorted_entries(block).map(entry => (copy name_of(block, entry), node_of(block, entry)))
+}
+
+fn node_named(block: [u8], name: [u8]) -> NodeId? { node_of(block, try find(block, Name(name))) }
+
+fn has_room(block: [u8], name: [u8]) -> Bool { size_with(block, Name(name)) <= block_size }
+
 test "a block's bytes are laid out as its comment says" {
-  var block = Block()
-  block.insert("lib", 7)
-  block.insert("bin", 0x0102_0304)
-  expect block.bytes[..14] == [2, 0, 4, 3, 2, 1, 0xfd, 3, 7, 0, 0, 0, 0xfa, 3]
-  expect block.bytes[block_size - 6..] == "libbin".bytes
+  var block = empty_block()
+  insert(edit block, Name("lib"), 7)
+  insert(edit block, Name("sbin"), 0x0102_0304)
+  expect block[8..12] == [2, 8, tag_of(Name("lib")), tag_of(Name("sbin"))]
+  expect block[18..24] == [0, 0, 7, 0, 15, 0]
+  expect block[36..size(block)] == concat([[7, 0, 0, 0], "lib", [4, 3, 2, 1], "sbin"])
 }
 
 test "a block can be filled to its last byte" {
-  var block = Block()
-  for letter in "abc".bytes { block.insert(List.filled(max_name_size, letter), 1) }
-  expect not block.has_room_for("d".repeat(234))
-  block.insert("d".repeat(233), 2)
-  expect block.find("d".repeat(233)) == 2 and block.find("c".repeat(255)) == 1
+  var block = empty_block()
+  for letter in "abc".bytes {
+    insert(edit block, Name(List.filled(max_name_size, letter)), 1)
+  }
+
+  expect not has_room(block, "d".repeat(208))
+  insert(edit block, Name("d".repeat(207)), 2)
+  expect node_named(block, "d".repeat(207)) == 2 and node_named(block, "c".repeat(255)) == 1
+}
+
+test "a block of the shortest names finds each of them, and no others" {
+  var block = empty_block()
+  for n in 0..120 { insert(edit block, Name([u8(n)]), u32(n)) }
+  for n in 0..256 {
+    expect node_named(block, [u8(n)]) == if n < 120 { some(u32(n)) } else { none }
+  }
 }
 
 type Letter = u8 where 'a' <= it <= 'c'
 type NameSize = Int where 1 <= it <= max_name_size
 
 test "a block agrees with a Map" (steps: List<(Letter, NameSize, NodeId)>) {
-  var block = Block(), model = Map<List<u8>, NodeId>()
-  for (letter, size, node) in steps {
-    name = List.filled(size, u8(letter))
-    expect block.find(name) == model.get(name)
+  var block = empty_block(), model = Map<List<u8>, NodeId>()
+  for (letter, name_size, node) in steps {
+    name = List.filled(name_size, u8(letter))
+    expect node_named(block, name) == model.get(name)
     if model.swap_remove(name) is not none {
-      block.remove(name)
-    } else if block.has_room_for(name) {
-      block.insert(name, node)
+      remove(edit block, find(block, Name(name)) else panic("it was just found"))
+    } else if has_room(block, name) {
+      insert(edit block, Name(name), node)
       model[name] = node
     }
 
-    expect block.entries() == model.map((key, value) => (copy key, value)).sorted()
+    expect entries_of(block) == model.map((key, value) => (copy key, value)).sorted()
   }
 }
 
@@ -42,23 +67,32 @@ test "a split loses nothing, and leaves room in both halves" (sizes: List<NameSi
 }
 
 test "a long name that straddles the middle goes to the emptier half" {
-  check_split([245, 255, 249, 249])
-  check_split([249, 249, 255, 245])
+  check_split([225, 255, 243, 243])
+  check_split([243, 243, 255, 225])
 }
 
 // Fills a block with names of these sizes, and then with short ones, and splits it.
 fn check_split(sizes: [NameSize]) {
-  var block = Block()
+  var block = empty_block()
   for n in 0..block_size {
     name = List.filled(sizes.get(n) else 9, u8(n))
-    if not block.has_room_for(name) { break }
-    block.insert(name, u32(n))
+    if not has_room(block, name) { break }
+    insert(edit block, Name(name), u32(n))
   }
 
-  before = block.entries()
-  upper = block.split()
-  expect block.entries() + upper.entries() == before
-  for half in [block, upper] {
-    expect half.count() > 0 and half.has_room_for("x".repeat(max_name_size))
+  entries = sorted_entries(block)
+  half = half_of(block, entries)
+  (lower, upper) = (part_of(block, entries[..half]), part_of(block, entries[half..]))
+  expect entries_of(lower) + entries_of(upper) == entries_of(block)
+  for part in [lower, upper] {
+    expect count(part) > 0 and has_room(part, "x".repeat(max_name_size))
+    expect entries_of(part).all(((name, node)) => node_named(part, name) == node)
   }
+}
+
+fn part_of(block: [u8], entries: [u8]) -> List<u8> {
+  var part = empty_block()
+  copy_part(block, entries, edit part)
+  expect size(part) == size_of_part(block, entries)
+  part
 }

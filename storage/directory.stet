@@ -1,9 +1,10 @@
-// One folder's names, kept in order across as many blocks as they need. An index in memory says
-// where each block's range of names begins, so finding a name, or finding that it's missing, reads
-// one block however large the folder is. An empty folder has no blocks.
+// One folder's names, across as many blocks as they need. Each block has a range of names, and an
+// index in memory says where each range begins. So finding a name, or finding that it's missing,
+// reads one block however large the folder is. An empty folder has no blocks.
 
-import ./block { Block, NodeId, max_name_size }
-import ./disk { BlockCache, BlockId, Disk }
+import ./block { NodeId }
+import ./disk { BlockId, Disk, block_size }
+import ./name { Name }
 
 // A block has the names from `first` up to the next span's `first`. The first span also has any
 // that come before its own.
@@ -15,61 +16,46 @@ pub fn Directory.new() -> Directory { Directory {} }
 
 pub fn Directory.is_empty(self) -> Bool { @spans.is_empty() }
 
-pub fn Directory.find(self, disk: Disk, edit cache: BlockCache, name: [u8]) -> NodeId? {
+pub fn Directory.find(self, edit disk: Disk, name: Name) -> NodeId? {
   if @is_empty() { return none }
-  disk.read(edit cache, @spans[@span_for(name)].block, block => block.find(name))
+  bytes = disk.read(@spans[@span_for(name.bytes)].block)
+  block.node_of(bytes, try block.find(bytes, name))
 }
 
 // Adds a name that isn't in the folder yet.
-pub fn Directory.insert(
-  edit self,
-  edit disk: Disk,
-  edit cache: BlockCache,
-  name: [u8],
-  node: NodeId,
-) {
-  require name.size <= max_name_size
-
+pub fn Directory.insert(edit self, edit disk: Disk, name: Name, node: NodeId) {
   if @is_empty() {
-    var block = Block()
-    block.insert(name, node)
-    @spans.push(Span { first: [], block: disk.add(edit cache, block) })
-    return
+    @spans.push(Span { first: [], block: disk.add(1, block.clear) })
   }
 
-  at = @span_for(name)
-  var block = disk.read(edit cache, @spans[at].block, stored => copy stored)
-  if block.has_room_for(name) {
-    block.insert(name, node)
-  } else {
-    var upper = block.split()
-    first = copy upper.name(0)
-    if name.less(first) { block.insert(name, node) } else { upper.insert(name, node) }
-    @spans.insert(at + 1, Span { first, block: disk.add(edit cache, upper) })
+  var at = @span_for(name.bytes)
+  var size = block.size_with(disk.read(@spans[at].block), name)
+  if size > block_size {
+    (lower, first, upper) = split(edit disk, @spans[at].block)
+    @spans[at].block = lower
+    @spans.insert(at + 1, Span { first, block: upper })
+    at = @span_for(name.bytes)
+    size = block.size_with(disk.read(@spans[at].block), name)
   }
 
-  disk.write(edit cache, @spans[at].block, block)
+  @spans[at].block =
+    disk.write(@spans[at].block, size, (edit bytes) => { block.insert(edit bytes, name, node) })
 }
 
 // Removes a name that's in the folder.
-pub fn Directory.remove(edit self, edit disk: Disk, edit cache: BlockCache, name: [u8]) {
-  at = @span_for(name)
-  var block = disk.read(edit cache, @spans[at].block, stored => copy stored)
-  block.remove(name)
-  if block.count() == 0 {
-    disk.release(@spans.remove(at).block)
-  } else {
-    disk.write(edit cache, @spans[at].block, block)
-  }
+pub fn Directory.remove(edit self, edit disk: Disk, name: Name) {
+  at = @span_for(name.bytes)
+  edit bytes = disk.read(@spans[at].block)
+  block.remove(edit bytes, block.find(bytes, name) else panic("the name isn't in its block"))
+  if block.count(bytes) == 0 { disk.release(@spans.remove(at).block) }
 }
 
 // Returns the names in order.
-pub fn Directory.names(self, disk: Disk, edit cache: BlockCache) -> List<List<u8>> {
+pub fn Directory.names(self, edit disk: Disk) -> List<List<u8>> {
   var names = List<List<u8>>()
   for span in @spans {
-    disk.read(edit cache, span.block, block => {
-      for entry in 0..block.count() { names.push(copy block.name(entry)) }
-    })
+    bytes = disk.read(span.block)
+    for entry in block.sorted_entries(bytes) { names.push(copy block.name_of(bytes, entry)) }
   }
 
   names
@@ -77,4 +63,21 @@ pub fn Directory.names(self, disk: Disk, edit cache: BlockCache) -> List<List<u8
 
 fn Directory.span_for(self, name: [u8]) -> Int {
   @spans[1..].partition_point(span => not name.less(span.first))
+}
+
+// Replaces a full block by two, and returns them with the first name of the upper one.
+fn split(edit disk: Disk, id: BlockId) -> (BlockId, List<u8>, BlockId) {
+  full = copy disk.read(id)
+  disk.release(id)
+  entries = block.sorted_entries(full)
+  half = block.half_of(full, entries)
+  first = copy block.name_of(full, entries[half])
+  (add_part(edit disk, full, entries[..half]), first, add_part(edit disk, full, entries[half..]))
+}
+
+fn add_part(edit disk: Disk, full: [u8], entries: [u8]) -> BlockId {
+  disk.add(
+    block.size_of_part(full, entries),
+    (edit part) => block.copy_part(full, entries, edit part),
+  )
 }

@@ -1,75 +1,169 @@
-// A volume's simulated disk, and the cache of blocks that all the disks share. A disk's blocks are
-// private, so nothing can read one without being counted, or write one behind the cache's back.
+// The simulated disk that holds every volume's directory blocks, and the cache in front of it.
+//
+// A block has room for 1 KB, but the simulation only stores the lines of it that are in use, packed
+// into one list. Nor does it keep a second copy of a cached block, since writes go straight through
+// and the two would always be equal. Instead a block gets a numbered ticket when it enters the
+// cache, and has left once that ticket is older than the cache's capacity.
+//
+// The list is private, so nothing can look at a block without going through the cache.
 
-import ./block { Block }
-import ./slots { Capacity, Slots, mix }
+pub const block_size = 1024
 
-// A position in the tree's list of volumes.
-pub type VolumeId = u32
+// The size of a line in the processor's cache.
+pub const line_size = 64
 
-pub type BlockId = u32
+// The first bytes of each block, which hold its ticket.
+pub const reserved_size = 8
 
-pub type Disk { pub readonly volume: VolumeId, blocks: List<Block> = [], free: List<BlockId> = [] }
+const block_lines = block_size / line_size
 
-pub type BlockCache {
-  slots: Slots,
-  keys: List<u64>,
-  blocks: List<Block>,
-  // How many blocks have been read from a disk.
+// How many items a cache can hold.
+pub type Capacity = Int where 0 <= it <= 0xffff_ffff
+
+// Where a block is stored: its offset, plus its number of lines in the low bits. This changes when
+// the block grows.
+pub type BlockId = u64
+
+// Some free lines.
+data Gap { at: Size, size: Size }
+
+pub type Disk {
+  bytes: List<u8> = [],
+  // The offsets of the gaps with each number of lines that a block can have.
+  gaps: List<List<Size>> = List.filled(block_lines + 1, []),
+  long_gaps: List<Gap> = [],
+  free_size: Size = 0,
+  // How many bytes have been released since the gaps were last joined.
+  released_size: Size = 0,
+  capacity: Capacity,
+  last_ticket: u64,
+  // The cache is full from this ticket on.
+  full_at: u64,
+  // How many blocks have been read.
   pub readonly reads: Int = 0,
 }
 
-pub fn Disk.new(volume: VolumeId) -> Disk { Disk { volume } }
-
-// Shows a block to `look`, from the cache if it's there.
-pub fn Disk.read<R: Owned>(self, edit cache: BlockCache, id: BlockId, look: fn(Block) -> R) -> R {
-  key = @key(id)
-  if cache.find(key) is some(slot) { return look(cache.blocks[slot]) }
-
-  cache.reads += 1
-  cache.add(key, @blocks[id])
-  look(@blocks[id])
+pub fn Disk.new(capacity: Capacity) -> Disk {
+  Disk { capacity, last_ticket: 0, full_at: u64(capacity) }
 }
 
-pub fn Disk.write(edit self, edit cache: BlockCache, id: BlockId, block: Block) {
-  @blocks[id] = block
-  key = @key(id)
-  if cache.find(key) is some(slot) { cache.blocks[slot] = block } else { cache.add(key, block) }
+pub fn stored_size(id: BlockId) -> Size { Int(id % line_size) * line_size }
+
+// Returns a block, and counts a read unless it's in the cache.
+pub inline fn Disk.read(edit self, id: BlockId) -> edit [u8] {
+  (at, size) = (offset_of(id), stored_size(id))
+  for line in at..at + size by line_size { @bytes.prefetch(line) }
+
+  age = @last_ticket - @bytes.load_le64(at)
+  if age >= u64(@capacity) {
+    @reads += 1
+    @admit(at)
+  } else if age > u64(@capacity) / 2 and @last_ticket > @full_at {
+    @admit(at)  // A block that's in use moves to the back of the queue.
+  }
+
+  @bytes[at..at + size]
 }
 
-// Writes a block to a free place on the disk.
-pub fn Disk.add(edit self, edit cache: BlockCache, block: Block) -> BlockId {
-  id = @free.pop() else { @grow() }
-  @write(edit cache, id, block)
+// Writes a new block of at least `size` bytes, which `fill` has to set up.
+pub inline fn Disk.add(edit self, size: Size, fill: fn(edit [u8])) -> BlockId {
+  id = @allocate(size)
+  @admit(offset_of(id))
+  fill(edit @bytes[offset_of(id)..offset_of(id) + stored_size(id)])
   id
 }
 
-// The cache may keep its copy, since the block will be written before it's read again.
-pub fn Disk.release(edit self, id: BlockId) { @free.push(id) }
-
-fn Disk.grow(edit self) -> BlockId {
-  @blocks.push(Block())
-  BlockId(@blocks.size - 1)
+// Changes a block that has just been read, after making room for `size` bytes. Returns its new id.
+pub inline fn Disk.write(edit self, id: BlockId, size: Size, change: fn(edit [u8])) -> BlockId {
+  new_id = if size <= stored_size(id) { id } else { @move(id, size) }
+  change(edit @bytes[offset_of(new_id)..offset_of(new_id) + stored_size(new_id)])
+  new_id
 }
 
-fn Disk.key(self, id: BlockId) -> u64 { (u64(@volume) << 32) | id }
+pub fn Disk.release(edit self, id: BlockId) {
+  @released_size += stored_size(id)
+  @add_gap(Gap { at: offset_of(id), size: stored_size(id) })
+}
 
-pub fn BlockCache.new(capacity: Capacity) -> BlockCache {
-  BlockCache {
-    slots: Slots(capacity),
-    keys: List.filled(capacity, u64(0)),
-    blocks: List.filled(capacity, Block()),
+// Empties the cache.
+pub fn Disk.forget(edit self) {
+  @last_ticket += u64(@capacity)
+  @full_at = @last_ticket + u64(@capacity)
+}
+
+fn offset_of(id: BlockId) -> Size { Int(id - id % line_size) }
+
+inline fn Disk.admit(edit self, at: Size) {
+  @last_ticket += 1
+  @bytes.store_le64(at, @last_ticket)
+}
+
+fn Disk.move(edit self, id: BlockId, size: Size) -> BlockId {
+  new_id = @allocate(size)
+  @bytes.copy_items(offset_of(id), offset_of(new_id), stored_size(id))
+  @release(id)
+  new_id
+}
+
+fn Disk.allocate(edit self, needed: Size) -> BlockId {
+  require 0 < needed <= block_size
+
+  lines = needed.ceil_div(line_size)
+  size = lines * line_size
+  if @gaps[lines].pop() is some(at) {
+    @free_size -= size
+    return u64(at + lines)
+  }
+
+  // Folders that all grow together leave gaps that are too small for any of them.
+  if @long_gaps.is_empty() and min(@free_size, @released_size) > @bytes.size / 8 + 16 * block_size {
+    @join_gaps()
+  }
+
+  gap = @take_gap(lines) else {
+    @bytes.grow_by(size, 0)
+    return u64(@bytes.size - size + lines)
+  }
+
+  @free_size -= gap.size
+  if gap.size > size { @add_gap(Gap { at: gap.at + size, size: gap.size - size }) }
+  u64(gap.at + lines)
+}
+
+fn Disk.take_gap(edit self, min_lines: Size) -> Gap? {
+  if @long_gaps.pop() is some(gap) { return gap }
+  for lines in min_lines..=block_lines {
+    if @gaps[lines].pop() is some(at) { return Gap { at, size: lines * line_size } }
+  }
+
+  none
+}
+
+fn Disk.add_gap(edit self, gap: Gap) {
+  @free_size += gap.size
+  if gap.size > block_size {
+    @long_gaps.push(gap)
+  } else {
+    @gaps[gap.size / line_size].push(gap.at)
   }
 }
 
-pub fn BlockCache.clear(edit self) { @slots.clear() }
+fn Disk.join_gaps(edit self) {
+  var all_gaps = @long_gaps.take()
+  for lines in 1..=block_lines {
+    for at in @gaps[lines].take() { all_gaps.push(Gap { at, size: lines * line_size }) }
+  }
 
-fn BlockCache.find(edit self, key: u64) -> u32? {
-  @slots.find(mix(0, key), slot => @keys[slot] == key)
-}
+  all_gaps.sort_by_int(gap => gap.at)
+  (@free_size, @released_size) = (0, 0)
+  var joined = copy (all_gaps.first() else return)
+  for gap in all_gaps[1..] {
+    if gap.at == joined.at + joined.size {
+      joined.size += gap.size
+    } else {
+      @add_gap(replace(edit joined, gap))
+    }
+  }
 
-fn BlockCache.add(edit self, key: u64, block: Block) {
-  slot = @slots.assign(mix(0, key)) else return
-  @keys[slot] = key
-  @blocks[slot] = block
+  @add_gap(joined)
 }

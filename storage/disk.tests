@@ -1,51 +1,106 @@
-fn block_of(node: u32) -> Block {
-  var block = Block()
-  block.insert("name", node)
-  block
+import random
+
+fn Disk.add_filled(edit self, size: Size, byte: u8) -> BlockId {
+  @add(size, (edit block) => block[reserved_size..].fill(byte))
 }
 
-fn node_in(block: Block) -> u32? { block.find("name") }
+fn Disk.holds(edit self, id: BlockId, byte: u8) -> Bool {
+  @read(id)[reserved_size..].all(stored => stored == byte)
+}
 
 test "a cached block is read from the disk once" {
-  var disk = Disk(0), cache = BlockCache(1)
-  id = disk.add(edit cache, block_of(7))
-  cache.clear()
-  for _ in 0..3 { expect disk.read(edit cache, id, node_in) == 7 }
-  expect cache.reads == 1
+  var disk = Disk(1)
+  id = disk.add_filled(100, 7)
+  disk.forget()
+  for _ in 0..3 { expect disk.holds(id, 7) }
+  expect disk.reads == 1
 }
 
 test "without a cache, every read counts" {
-  var disk = Disk(0), cache = BlockCache(0)
-  id = disk.add(edit cache, block_of(7))
-  for _ in 0..3 { expect disk.read(edit cache, id, node_in) == 7 }
-  expect cache.reads == 3
+  var disk = Disk(0)
+  id = disk.add_filled(100, 7)
+  for _ in 0..3 { expect disk.holds(id, 7) }
+  expect disk.reads == 3
 }
 
 test "a released block is reused, and shows its new contents" {
-  var disk = Disk(0), cache = BlockCache(4)
-  id = disk.add(edit cache, block_of(1))
+  var disk = Disk(4)
+  id = disk.add_filled(100, 1)
   disk.release(id)
-  expect disk.add(edit cache, block_of(2)) == id
-  expect disk.read(edit cache, id, node_in) == 2
+  expect disk.add_filled(100, 2) == id
+  expect disk.holds(id, 2)
 }
 
-type Few = u32 where it < 3
-type Step = read(Few, Few) | write(Few, Few, u32)
+test "a block that's in use outlasts blocks that are read once" {
+  var disk = Disk(8)
+  ids = List.filled_by(100, _ => disk.add_filled(1, 0))
+  for id in ids[1..90] { expect disk.holds(ids[0], 0) and disk.holds(id, 0) }
+  expect disk.reads == 90
+}
 
-test "disks that share a cache read what was last written" (steps: List<Step>, capacity: Few) {
-  var disks = List.filled_by(3, volume => Disk(u32(volume))), cache = BlockCache(capacity)
-  var model = [[u32(0); 3]; 3]
-  for edit disk in disks {
-    for _ in 0..3 { _ = disk.add(edit cache, block_of(0)) }
+type Few = Int where 0 <= it < 8
+
+fn Disk.would_read(self, id: BlockId) -> Bool {
+  var other = copy self
+  _ = other.read(id)
+  other.reads > @reads
+}
+
+test "the cache keeps blocks while it has room, and never has too many" (
+  reads: List<Few>,
+  capacity: Few,
+) {
+  var disk = Disk(capacity), seen = Set<Int>()
+  ids = List.filled_by(8, _ => disk.add_filled(1, 0))
+  disk.forget()
+  for at in reads {
+    _ = disk.read(ids[at])
+    seen.add(at)
+    expect ids.count(id => not disk.would_read(id)) <= capacity
+    if seen.size <= capacity { expect disk.reads == seen.size }
+  }
+}
+
+test "blocks show what was last written, as they grow and are released" (seed: u32) {
+  var rng = random.new(seed), disk = Disk(rng.below(3)), blocks = List<(BlockId, u8)>()
+  for step in 0..300 {
+    (size, byte) = (rng.between(1, block_size), u8.wrap(step))
+    if step < 100 or rng.chance(0.3) {
+      blocks.push((disk.add_filled(size, byte), byte))
+      continue
+    }
+
+    (id, old_byte) = blocks.swap_remove(rng.below(blocks.size))
+    expect disk.holds(id, old_byte)
+    if blocks.size > 1 and rng.chance(0.7) {
+      disk.release(id)
+    } else {
+      blocks.push(
+        (
+          disk.write(id, size, (edit block) => {
+            expect block.size >= size and block[stored_size(id) - 1] == old_byte
+            block[reserved_size..].fill(byte)
+          }),
+          byte,
+        )
+      )
+    }
+
+    if step % 50 == 0 { disk.join_gaps() }
   }
 
-  for step in steps {
-    match step {
-      :read(volume, id) => expect disks[volume].read(edit cache, id, node_in) == model[volume][id]
-      :write(volume, id, node) => {
-        disks[volume].write(edit cache, id, block_of(node))
-        model[volume][id] = node
-      }
+  for (id, byte) in blocks { expect disk.holds(id, byte) }
+  expect blocks.sum(((id, _)) => stored_size(id)) + disk.free_size == disk.bytes.size
+}
+
+test "blocks that all grow together leave little space unused" {
+  var disk = Disk(0)
+  var ids = List.filled_by(500, _ => disk.add_filled(1, 0))
+  for size in line_size..=block_size by line_size {
+    for edit id in ids {
+      id = disk.write(id, size, (edit _) => {})
     }
   }
+
+  expect disk.bytes.size < 500 * block_size * 5 / 4
 }

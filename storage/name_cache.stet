@@ -3,9 +3,13 @@
 // A key is a volume, a folder's node and one name. It holds no path or mount, so renaming a folder
 // or changing the mounts makes nothing here stale, and all mounts of a volume share its entries.
 
-import ./block { NodeId, max_name_size }
-import ./disk { VolumeId }
-import ./slots { Capacity, Slots, mix }
+import ./block { NodeId }
+import ./disk { Capacity }
+import ./name { max_name_size }
+import ./slots { Slots, mix }
+
+// A position in the tree's list of volumes.
+pub type VolumeId = u32
 
 pub data Key { volume: VolumeId, folder: NodeId, name: [u8] }
 

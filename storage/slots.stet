@@ -5,13 +5,12 @@
 // that, a hand sweeps the slots and takes the first that hasn't been found since it last passed
 // (the clock algorithm). Nothing here allocates after `new`.
 
+import ./disk { Capacity }
+
 // Marks the end of a chain.
 const no_slot: u32 = 0xffff_ffff
 
 const buckets_per_slot = 2
-
-// A slot's number has to fit in a u32.
-pub type Capacity = Int where 0 <= it <= 0xffff_ffff
 
 type Slot { hash: u64 = 0, next: u32 = no_slot, was_found: Bool = false }
 

@@ -2,10 +2,11 @@
 // Its table of nodes is in memory, and its names are in directory blocks on its disk.
 
 import ../problem { Problem }
-import ./block { NodeId, max_name_size }
+import ./block { NodeId }
 import ./directory { Directory }
-import ./disk { BlockCache, Disk, VolumeId }
-import ./name_cache { Key, NameCache }
+import ./disk { Disk }
+import ./name { Name, max_name_size }
+import ./name_cache { Key, NameCache, VolumeId }
 
 pub const root_node: NodeId = 0
 
@@ -23,14 +24,14 @@ pub data Node {
   mounts_of: Size = 0,
 }
 
-// All that's remembered about a tree's volumes. It can be emptied at any time.
-pub data Cache { names: NameCache, blocks: BlockCache }
+// The disk that a tree's volumes share, and the names that are remembered from it.
+pub data Cache { names: NameCache, disk: Disk }
 
-pub type Volume { disk: Disk, nodes: List<Node>, vacant: List<NodeId> = [], last_serial: Int = 0 }
+pub type Volume { id: VolumeId, nodes: List<Node>, vacant: List<NodeId> = [], last_serial: Int = 0 }
 
 pub fn Volume.new(id: VolumeId) -> Volume {
   root = Node { serial: 0, parent: root_node, contents: :folder(Directory()) }
-  Volume { disk: Disk(id), nodes: [root] }
+  Volume { id, nodes: [root] }
 }
 
 pub fn Volume.node(self, id: NodeId) -> read Node { @nodes[id] }
@@ -50,7 +51,7 @@ pub fn Volume.lookup(self, edit cache: Cache, folder: NodeId, name: [u8]) -> Nod
     some(:found(id)) => id
     some(:missing) => none
     none => {
-      found = directory.find(@disk, edit cache.blocks, name)
+      found = directory.find(edit cache.disk, Name(name))
       cache.names.set(key, if found is some(id) { :found(id) } else { :missing })
       found
     }
@@ -58,7 +59,7 @@ pub fn Volume.lookup(self, edit cache: Cache, folder: NodeId, name: [u8]) -> Nod
 }
 
 pub fn Volume.names(self, edit cache: Cache, folder: NodeId) -> List<List<u8>> {
-  @nodes[folder].directory().names(@disk, edit cache.blocks)
+  @nodes[folder].directory().names(edit cache.disk)
 }
 
 pub fn Volume.create(
@@ -151,19 +152,19 @@ fn vacant_node() -> Node { Node { serial: -1, parent: root_node, contents: :file
 // right. So by the time a folder is removed, all that's remembered of it is that names are missing,
 // and that's true of the next folder to get its node too.
 fn Volume.add_name(edit self, edit cache: Cache, folder: NodeId, name: [u8], id: NodeId) {
-  @nodes[folder].directory().insert(edit @disk, edit cache.blocks, name, id)
+  @nodes[folder].directory().insert(edit cache.disk, Name(name), id)
   cache.names.set(@key(folder, name), :found(id))
 }
 
 fn Volume.remove_name(edit self, edit cache: Cache, folder: NodeId, name: [u8]) {
-  @nodes[folder].directory().remove(edit @disk, edit cache.blocks, name)
+  @nodes[folder].directory().remove(edit cache.disk, Name(name))
   cache.names.set(@key(folder, name), :missing)
 }
 
 fn Volume.key(self, folder: NodeId, name: [u8]) -> Key {
   from name
 
-  Key { volume: @disk.volume, folder, name }
+  Key { volume: @id, folder, name }
 }
 
 fn Node.directory(self) -> edit Directory {

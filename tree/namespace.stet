@@ -4,7 +4,7 @@ part namespace_proofs
 
 import ../problem { Problem }
 import ../storage/block { NodeId }
-import ../storage/disk { VolumeId }
+import ../storage/name_cache { VolumeId }
 import ../storage/volume { Cache, Node, Volume, root_node }
 
 type MountId = u32

@@ -4,7 +4,7 @@
 // and reads the link's target where the volume keeps it.
 
 import ../problem { Problem }
-import ../storage/block { max_name_size }
+import ../storage/name { max_name_size }
 import ../storage/volume { Cache }
 import ./namespace { Namespace, Spot, contains_itself }
 
