@@ -6,8 +6,8 @@
 pub module
 
 import ./problem
-import ./storage/directory { Directory }
-import ./storage/disk { Disk }
+import ./storage/directory { Directories, Directory }
+import ./storage/disk
 import ./storage/name_cache { NameCache, VolumeId }
 import ./storage/volume { Cache, Contents, root_node }
 import ./tree/namespace { Namespace, Spot, spot_of }
@@ -71,7 +71,10 @@ pub type Tree { namespace: Namespace, cache: Cache }
 
 // Makes a tree with one empty volume at its root.
 pub fn Tree.new(options: Options = Options {}) -> Tree {
-  cache = Cache { names: NameCache(options.cached_names), disk: Disk(options.cached_blocks) }
+  cache = Cache {
+    names: NameCache(options.cached_names),
+    directories: Directories(options.cached_blocks),
+  }
 
   Tree { namespace: Namespace(), cache }
 }
@@ -174,12 +177,12 @@ pub fn Tree.bind(edit self, source: Place, on: Place) -> Place fails Problem {
 pub fn Tree.unmount(edit self, top: Place) fails Problem { @namespace.detach(@namespace.spot(top)) }
 
 // How many directory blocks have been read from all the volumes so far.
-pub fn Tree.block_reads(self) -> Int { @cache.disk.reads }
+pub fn Tree.block_reads(self) -> Int { @cache.directories.block_reads() }
 
 // Drops all that's remembered, so that the next walk is a fresh one. No answer depends on this.
 pub fn Tree.forget(edit self) {
   @cache.names.clear()
-  @cache.disk.forget()
+  @cache.directories.forget()
 }
 
 fn Tree.make(edit self, folder: Place, name: [u8], take contents: Contents) -> Place fails Problem {

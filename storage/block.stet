@@ -61,6 +61,8 @@ pub fn size_with(block: [u8], name: Name) -> Size {
   size(block) + 3 * more_slots + node_size + name.bytes.size
 }
 
+pub fn size_with_only(name: Name) -> Size { records_at(slot_step) + node_size + name.bytes.size }
+
 // Adds a name that isn't in the block yet.
 pub inline fn insert(edit block: [u8], name: Name, node: NodeId) {
   require size_with(block, name) <= block.size

@@ -1,83 +1,170 @@
-// One folder's names, across as many blocks as they need. Each block has a range of names, and an
-// index in memory says where each range begins. So finding a name, or finding that it's missing,
-// reads one block however large the folder is. An empty folder has no blocks.
+// Keeps each folder's names, across as many blocks as they need. Each block has a range of names,
+// and a B-tree in memory says where each range begins. So finding a name, or finding that it's
+// missing, reads one block however large the folder is. An empty folder has no blocks.
 
 import ./block { NodeId }
-import ./disk { BlockId, Disk, block_size }
+import ./disk { BlockId, Capacity, Disk, block_size, line_size }
+import ./index { Index }
 import ./name { Name }
 
-// A block has the names from `first` up to the next span's `first`. The first span also has any
-// that come before its own.
-type Span { first: List<u8>, block: BlockId }
+// A folder's names, or a range of them: nothing, one block or a node of an index. It's a single
+// word, since every folder has one. A block's id is never a multiple of a line's size, so those
+// numbers are left for the others.
+pub type Directory { bits: u64 = 0 }
 
-pub type Directory { spans: List<Span> = [] }
+pub Directory is Equal
 
 pub fn Directory.new() -> Directory { Directory {} }
 
-pub fn Directory.is_empty(self) -> Bool { @spans.is_empty() }
+pub fn Directory.is_empty(self) -> Bool { @bits == 0 }
 
-pub fn Directory.find(self, edit disk: Disk, name: Name) -> NodeId? {
-  if @is_empty() { return none }
-  bytes = disk.read(@spans[@span_for(name.bytes)].block)
+fn Directory.of_block(id: BlockId) -> Directory { Directory { bits: id } }
+
+fn Directory.of_index(id: Size) -> Directory { Directory { bits: u64(id + 1) * line_size } }
+
+fn Directory.block(self) -> BlockId? {
+  if @bits % line_size != 0 { @bits } else { none }
+}
+
+fn Directory.index(self) -> Size { Int(@bits / line_size) - 1 }
+
+pub type Directories { disk: Disk, indexes: List<Index<Directory>> = [], vacant: List<Size> = [] }
+
+// The upper half of a block or a node that had to be split, which its parent has to take in.
+data Overflow { separator: List<u8>, upper: Directory }
+
+pub fn Directories.new(cached_blocks: Capacity) -> Directories {
+  Directories { disk: Disk(cached_blocks) }
+}
+
+pub fn Directories.block_reads(self) -> Int { @disk.reads }
+
+pub fn Directories.forget(edit self) { @disk.forget() }
+
+pub inline fn Directories.find(edit self, directory: Directory, name: Name) -> NodeId? {
+  if directory.is_empty() { return none }
+  bytes = @disk.read(directory.block() else @block_for(directory, name.bytes))
   block.node_of(bytes, try block.find(bytes, name))
 }
 
 // Adds a name that isn't in the folder yet.
-pub fn Directory.insert(edit self, edit disk: Disk, name: Name, node: NodeId) {
-  if @is_empty() {
-    @spans.push(Span { first: [], block: disk.add(1, block.clear) })
+pub fn Directories.insert(edit self, edit directory: Directory, name: Name, node: NodeId) {
+  if directory.is_empty() {
+    directory = Directory.of_block(@disk.add(block.size_with_only(name), (edit bytes) => {
+      block.clear(edit bytes)
+      block.insert(edit bytes, name, node)
+    }))
+  } else if @insert_below(edit directory, name, node) is some(overflow) {
+    var root = Index.new(directory)
+    root.insert_after(0, overflow.separator, overflow.upper)
+    directory = @add_index(root)
   }
-
-  var at = @span_for(name.bytes)
-  var size = block.size_with(disk.read(@spans[at].block), name)
-  if size > block_size {
-    (lower, first, upper) = split(edit disk, @spans[at].block)
-    @spans[at].block = lower
-    @spans.insert(at + 1, Span { first, block: upper })
-    at = @span_for(name.bytes)
-    size = block.size_with(disk.read(@spans[at].block), name)
-  }
-
-  @spans[at].block =
-    disk.write(@spans[at].block, size, (edit bytes) => { block.insert(edit bytes, name, node) })
 }
 
 // Removes a name that's in the folder.
-pub fn Directory.remove(edit self, edit disk: Disk, name: Name) {
-  at = @span_for(name.bytes)
-  edit bytes = disk.read(@spans[at].block)
-  block.remove(edit bytes, block.find(bytes, name) else panic("the name isn't in its block"))
-  if block.count(bytes) == 0 { disk.release(@spans.remove(at).block) }
-}
+pub fn Directories.remove(edit self, edit directory: Directory, name: Name) {
+  if directory.block() is some(id) {
+    edit bytes = @disk.read(id)
+    block.remove(edit bytes, block.find(bytes, name) else panic("the name isn't in its block"))
+    if block.count(bytes) == 0 {
+      @disk.release(id)
+      directory = Directory()
+    }
 
-// Returns the names in order.
-pub fn Directory.names(self, edit disk: Disk) -> List<List<u8>> {
-  var names = List<List<u8>>()
-  for span in @spans {
-    bytes = disk.read(span.block)
-    for entry in block.sorted_entries(bytes) { names.push(copy block.name_of(bytes, entry)) }
+    return
   }
 
-  names
+  id = directory.index()
+  at = @indexes[id].position_for(name.bytes)
+  var child = @indexes[id].child(at)
+  @remove(edit child, name)
+
+  edit node = @indexes[id]
+  if child.is_empty() { node.remove(at) } else { node.child(at) = child }
+  if node.count == 1 {
+    directory = node.child(0)
+    @vacant.push(id)
+  }
 }
 
-fn Directory.span_for(self, name: [u8]) -> Int {
-  @spans[1..].partition_point(span => not name.less(span.first))
+// Adds a folder's names to a list, in order.
+pub fn Directories.list(edit self, directory: Directory, edit names: List<List<u8>>) {
+  if directory.block() is some(id) {
+    bytes = @disk.read(id)
+    for entry in block.sorted_entries(bytes) { names.push(copy block.name_of(bytes, entry)) }
+  } else if not directory.is_empty() {
+    for at in 0..@indexes[directory.index()].count {
+      @list(@indexes[directory.index()].child(at), edit names)
+    }
+  }
 }
 
-// Replaces a full block by two, and returns them with the first name of the upper one.
-fn split(edit disk: Disk, id: BlockId) -> (BlockId, List<u8>, BlockId) {
-  full = copy disk.read(id)
-  disk.release(id)
-  entries = block.sorted_entries(full)
-  half = block.half_of(full, entries)
-  first = copy block.name_of(full, entries[half])
-  (add_part(edit disk, full, entries[..half]), first, add_part(edit disk, full, entries[half..]))
+fn Directories.block_for(self, root: Directory, name: [u8]) -> BlockId {
+  var part = root
+  for _ in 0..@indexes.size {
+    @indexes.prefetch(part.index())
+    node = @indexes[part.index()]
+    part = node.child(node.position_for(name))
+    if part.block() is some(id) { return id }
+  }
+
+  panic("an index has a cycle")
 }
 
-fn add_part(edit disk: Disk, full: [u8], entries: [u8]) -> BlockId {
-  disk.add(
-    block.size_of_part(full, entries),
-    (edit part) => block.copy_part(full, entries, edit part),
-  )
+fn Directories.insert_below(
+  edit self,
+  edit part: Directory,
+  name: Name,
+  node: NodeId,
+) -> Overflow? {
+  if part.block() is some(id) {
+    size = block.size_with(@disk.read(id), name)
+    if size > block_size { return @split(edit part, name, node) }
+    part.bits = @disk.write(id, size, (edit bytes) => block.insert(edit bytes, name, node))
+    return none
+  }
+
+  id = part.index()
+  at = @indexes[id].position_for(name.bytes)
+  var child = @indexes[id].child(at)
+  overflow = @insert_below(edit child, name, node)
+
+  edit parent = @indexes[id]
+  parent.child(at) = child
+  Overflow { separator, upper } = try overflow
+  parent.insert_after(at, separator, upper)
+  if not parent.is_full() { return none }
+  (middle, later) = parent.split()
+  Overflow { separator: middle, upper: @add_index(later) }
+}
+
+// Divides the names of a full block that has just been read, and one more, between two new blocks.
+fn Directories.split(edit self, edit part: Directory, name: Name, node: NodeId) -> Overflow {
+  var buffer = [u8(0); 2 * block_size]
+  @disk.take_out(part.bits, edit buffer)
+  block.insert(edit buffer, name, node)
+
+  entries = block.sorted_entries(buffer)
+  half = block.half_of(buffer, entries)
+  part = @add_block(buffer, entries[..half])
+
+  // The separator is as short as can be, so that its key is seldom the same as another's.
+  (last, first) = (block.name_of(buffer, entries[half - 1]), block.name_of(buffer, entries[half]))
+  separator = first[..=first.common_prefix(last).size]
+  Overflow { separator, upper: @add_block(buffer, entries[half..]) }
+}
+
+fn Directories.add_block(edit self, source: [u8], entries: [u8]) -> Directory {
+  size = block.size_of_part(source, entries)
+  Directory.of_block(@disk.add(size, (edit bytes) => block.copy_part(source, entries, edit bytes)))
+}
+
+fn Directories.add_index(edit self, take node: Index<Directory>) -> Directory {
+  if @vacant.pop() is some(id) {
+    @indexes[id] = node
+    return Directory.of_index(id)
+  }
+
+  @indexes.push(node)
+  Directory.of_index(@indexes.size - 1)
 }

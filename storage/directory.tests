@@ -1,40 +1,52 @@
 import random
 
 test "an empty folder is searched without a read" {
-  var disk = Disk(0)
-  expect Directory().find(edit disk, Name("a")) is none and disk.reads == 0
+  var store = Directories(0)
+  expect store.find(Directory(), Name("a")) is none and store.block_reads() == 0
 }
 
 test "each lookup in a large folder reads one block" {
-  var directory = Directory(), disk = Disk(0)
-  for n in 0..2000 { directory.insert(edit disk, Name("file-{n}"), u32(n)) }
-  expect directory.spans.size > 20
+  var directory = Directory(), store = Directories(0)
+  for n in 0..2000 { store.insert(edit directory, Name("file-{n}"), u32(n)) }
+  expect store.indexes.size > 2
 
-  before = disk.reads
+  before = store.block_reads()
   for n in 0..2000 {
-    expect directory.find(edit disk, Name("file-{n}")) == u32(n)
-    expect directory.find(edit disk, Name("file-{n}x")) is none
+    expect store.find(directory, Name("file-{n}")) == u32(n)
+    expect store.find(directory, Name("file-{n}x")) is none
   }
 
-  expect disk.reads - before == 4000
+  expect store.block_reads() - before == 4000
 }
 
 test "a folder agrees with a Map as its blocks split and empty" (seed: u32) {
+  _ = check_against_map(seed, name_count: 40, steps: 200)
+}
+
+test "a folder agrees with a Map as an index of three levels grows and shrinks" {
+  expect check_against_map(1, name_count: 8000, steps: 12_000) > 32
+}
+
+// Returns the most nodes that the index had.
+fn check_against_map(seed: u32, name_count: Size, steps: Size) -> Size {
   var rng = random.new(seed), model = Map<List<u8>, NodeId>()
-  var directory = Directory(), disk = Disk(rng.below(3))
-  names = List.filled_by(40, n => List.filled(rng.between(1, 255), u8(n * 6)))
-  for node in 0..200 {
+  var directory = Directory(), store = Directories(rng.below(3))
+  names = List.filled_by(name_count, n => List.filled(rng.between(1, 255), u8.wrap(n * 7)))
+  for node in 0..steps {
     name = names[rng.below(names.size)]
-    expect directory.find(edit disk, Name(name)) == model.get(name)
+    expect store.find(directory, Name(name)) == model.get(name)
     if model.swap_remove(name) is not none {
-      directory.remove(edit disk, Name(name))
+      store.remove(edit directory, Name(name))
     } else {
-      directory.insert(edit disk, Name(name), u32(node))
+      store.insert(edit directory, Name(name), u32(node))
       model[name] = u32(node)
     }
   }
 
-  expect directory.names(edit disk) == model.keys().sorted()
-  for name in model.keys() { directory.remove(edit disk, Name(name)) }
-  expect directory.is_empty()
+  var listed = List<List<u8>>()
+  store.list(directory, edit listed)
+  expect listed == model.keys().sorted()
+  for name in model.keys() { store.remove(edit directory, Name(name)) }
+  expect directory.is_empty() and store.vacant.size == store.indexes.size
+  store.indexes.size
 }

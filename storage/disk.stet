@@ -85,6 +85,12 @@ pub fn Disk.release(edit self, id: BlockId) {
   @add_gap(Gap { at: offset_of(id), size: stored_size(id) })
 }
 
+// Copies a block that has just been read to the start of a buffer, and releases it.
+pub fn Disk.take_out(edit self, id: BlockId, edit buffer: [u8]) {
+  buffer[..stored_size(id)].copy_from(@bytes[offset_of(id)..offset_of(id) + stored_size(id)])
+  @release(id)
+}
+
 // Empties the cache.
 pub fn Disk.forget(edit self) {
   @last_ticket += u64(@capacity)

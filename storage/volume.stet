@@ -3,8 +3,7 @@
 
 import ../problem { Problem }
 import ./block { NodeId }
-import ./directory { Directory }
-import ./disk { Disk }
+import ./directory { Directories, Directory }
 import ./name { Name, max_name_size }
 import ./name_cache { Key, NameCache, VolumeId }
 
@@ -25,7 +24,7 @@ pub data Node {
 }
 
 // The disk that a tree's volumes share, and the names that are remembered from it.
-pub data Cache { names: NameCache, disk: Disk }
+pub data Cache { names: NameCache, directories: Directories }
 
 pub type Volume { id: VolumeId, nodes: List<Node>, vacant: List<NodeId> = [], last_serial: Int = 0 }
 
@@ -51,7 +50,7 @@ pub fn Volume.lookup(self, edit cache: Cache, folder: NodeId, name: [u8]) -> Nod
     some(:found(id)) => id
     some(:missing) => none
     none => {
-      found = directory.find(edit cache.disk, Name(name))
+      found = cache.directories.find(directory, Name(name))
       cache.names.set(key, if found is some(id) { :found(id) } else { :missing })
       found
     }
@@ -59,7 +58,9 @@ pub fn Volume.lookup(self, edit cache: Cache, folder: NodeId, name: [u8]) -> Nod
 }
 
 pub fn Volume.names(self, edit cache: Cache, folder: NodeId) -> List<List<u8>> {
-  @nodes[folder].directory().names(edit cache.disk)
+  var names = List<List<u8>>()
+  cache.directories.list(@nodes[folder].directory(), edit names)
+  names
 }
 
 pub fn Volume.create(
@@ -152,12 +153,12 @@ fn vacant_node() -> Node { Node { serial: -1, parent: root_node, contents: :file
 // right. So by the time a folder is removed, all that's remembered of it is that names are missing,
 // and that's true of the next folder to get its node too.
 fn Volume.add_name(edit self, edit cache: Cache, folder: NodeId, name: [u8], id: NodeId) {
-  @nodes[folder].directory().insert(edit cache.disk, Name(name), id)
+  cache.directories.insert(edit @nodes[folder].directory(), Name(name), id)
   cache.names.set(@key(folder, name), :found(id))
 }
 
 fn Volume.remove_name(edit self, edit cache: Cache, folder: NodeId, name: [u8]) {
-  @nodes[folder].directory().remove(edit cache.disk, Name(name))
+  cache.directories.remove(edit @nodes[folder].directory(), Name(name))
   cache.names.set(@key(folder, name), :missing)
 }
 
