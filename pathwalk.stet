@@ -6,16 +6,18 @@
 pub module
 
 import ./problem
-import ./storage/directory { Directories, Directory }
+import ./storage/directory { Directories }
 import ./storage/disk
-import ./storage/name_cache { NameCache, VolumeId }
-import ./storage/volume { Cache, Contents, root_node }
-import ./tree/namespace { Namespace, Spot, spot_of }
+import ./storage/name_cache { NameCache }
+import ./storage/node { VolumeId }
+import ./storage/volume { Cache, Contents }
+import ./tree/namespace { Namespace, Spot }
 import ./tree/walk { Stop }
 
 // A file, folder or link. Use it only with the tree that it came from.
 pub type Place = namespace.Place
 pub type Problem = problem.Problem
+pub type Kind = node.Kind
 pub type Capacity = disk.Capacity
 pub type LastLink = walk.LastLink
 
@@ -27,8 +29,6 @@ pub Volume is Equal
 // Which file, folder or link a place is, whatever mount it's seen through. It's never reused, so it
 // suits a key for the caller's own data.
 pub data FileId { volume: Volume, serial: Int }
-
-pub type Kind = file | folder | link
 
 // How much a tree remembers. All of the memory is allocated when the tree is made.
 pub data Options {
@@ -79,7 +79,7 @@ pub fn Tree.new(options: Options = Options {}) -> Tree {
   Tree { namespace: Namespace(), cache }
 }
 
-pub fn Tree.root(self) -> Place { @namespace.place(@namespace.root()) }
+pub fn Tree.root(self) -> Place { @namespace.folder_place(@namespace.root()) }
 
 // Returns what a path names. A relative path is walked from the folder `start`, and an absolute one
 // ignores it.
@@ -104,27 +104,22 @@ pub fn Tree.resolve_confined(
   @resolve_from(root, start, path, last_link)
 }
 
-pub fn Tree.kind(self, place: Place) -> Kind fails Problem {
-  match @namespace.node(@namespace.spot(place)).contents {
-    :file => :file
-    :folder(_) => :folder
-    :link(_) => :link
-  }
-}
+pub fn Tree.kind(self, place: Place) -> Kind fails Problem { @namespace.node(place).kind }
 
 pub fn Tree.file_id(self, place: Place) -> FileId fails Problem {
-  spot = @namespace.spot(place)
-  FileId { volume: Volume { id: @namespace.volume_id(spot) }, serial: @namespace.node(spot).serial }
+  (id, serial) = @namespace.identify(place)
+  FileId { volume: Volume { id }, serial }
 }
 
 pub fn Tree.link_target(self, link: Place) -> [u8] fails Problem {
-  @namespace.link_target(@namespace.spot(link)) else fail Problem.not_link
+  found = @namespace.node(link)
+  if found.kind != :link { fail :not_link }
+  @namespace.volumes.target(found.id)
 }
 
 // Returns a folder's names, in the order of their bytes.
 pub fn Tree.list(edit self, folder: Place) -> List<List<u8>> fails Problem {
-  spot = @namespace.folder(folder)
-  @namespace.volume(spot).names(edit @cache, spot.node)
+  @namespace.volumes.names(edit @cache, @namespace.folder(folder).folder)
 }
 
 pub fn Tree.make_file(edit self, folder: Place, name: [u8]) -> Place fails Problem {
@@ -132,7 +127,7 @@ pub fn Tree.make_file(edit self, folder: Place, name: [u8]) -> Place fails Probl
 }
 
 pub fn Tree.make_folder(edit self, folder: Place, name: [u8]) -> Place fails Problem {
-  @make(folder, name, :folder(Directory()))
+  @make(folder, name, :folder)
 }
 
 // The target is a path, which needn't name anything. If it's relative, it's walked from whichever
@@ -144,8 +139,7 @@ pub fn Tree.make_link(edit self, folder: Place, name: [u8], target: [u8]) -> Pla
 
 // Removes a file, a link or an empty folder. Its places become stale.
 pub fn Tree.remove(edit self, folder: Place, name: [u8]) fails Problem {
-  spot = @namespace.folder(folder)
-  @namespace.volume(spot).remove(edit @cache, spot.node, name)
+  @namespace.remove(edit @cache, @namespace.folder(folder), name)
 }
 
 // Moves a file, a link or a folder, whose places stay good. If the new name is taken, a folder
@@ -163,18 +157,19 @@ pub fn Tree.add_volume(edit self) -> Volume { Volume { id: @namespace.add_volume
 // Shows a volume in place of a folder, and returns the mount's top. The folder's own names are
 // hidden until it's unmounted. A volume can be mounted in several places at once.
 pub fn Tree.mount(edit self, source: Volume, on: Place) -> Place fails Problem {
-  @namespace.place(@namespace.attach(source.id, root_node, @namespace.folder(on)))
+  point = @namespace.folder(on)
+  @namespace.attach(source.id, @namespace.volumes.root(source.id), point)
 }
 
 // Like `mount`, but shows a folder that's already in the tree, without any mounts inside it.
 pub fn Tree.bind(edit self, source: Place, on: Place) -> Place fails Problem {
   top = @namespace.folder(source)
-  @namespace.place(@namespace.attach(@namespace.volume_id(top), top.node, @namespace.folder(on)))
+  @namespace.attach(@namespace.volume_id(top.mount), top.folder, @namespace.folder(on))
 }
 
 // Takes away the mount with this top, unless other mounts are on it or inside it. Its places become
 // stale.
-pub fn Tree.unmount(edit self, top: Place) fails Problem { @namespace.detach(@namespace.spot(top)) }
+pub fn Tree.unmount(edit self, top: Place) fails Problem { @namespace.detach(top) }
 
 // How many directory blocks have been read from all the volumes so far.
 pub fn Tree.block_reads(self) -> Int { @cache.directories.block_reads() }
@@ -186,9 +181,7 @@ pub fn Tree.forget(edit self) {
 }
 
 fn Tree.make(edit self, folder: Place, name: [u8], take contents: Contents) -> Place fails Problem {
-  spot = @namespace.folder(folder)
-  node = @namespace.volume(spot).create(edit @cache, spot.node, name, contents)
-  @namespace.place(Spot { ..spot, node })
+  @namespace.create(edit @cache, @namespace.folder(folder), name, contents)
 }
 
 fn Tree.resolve_from(
@@ -211,13 +204,14 @@ fn Tree.resolve_from(
     fail @explain(stop, path)
   }
 
-  @namespace.place(end)
+  @namespace.place(end.folder.mount, end.node)
 }
 
 // Returns a walk's root, and the folder that it begins in.
 fn Tree.begin(self, confined_to: Place?, start: Place, path: [u8]) -> (Spot, Spot) fails Problem {
   claim if succeeds and confined_to is some(outer) {
-    @namespace.contains(spot_of(outer), result.0) and @namespace.contains(result.0, result.1)
+    @namespace.contains(@namespace.spot_of(outer), result.0)
+      and @namespace.contains(result.0, result.1)
   }
 
   if path.is_empty() { fail :empty_path }
@@ -234,9 +228,12 @@ fn Tree.explain(self, stop: Stop, path: [u8]) -> WalkError {
   cursor = stop.component
   component = Component {
     name: walk.first_component(walk.text_of(@namespace, cursor, path)[cursor.at..]),
-    folder: @namespace.place(stop.folder),
+    folder: @namespace.folder_place(stop.folder),
     offset: stop.path_offset,
-    in_link: cursor.link.map(link => InLink { link: @namespace.place(link), offset: cursor.at }),
+    in_link: cursor.link.map(link => InLink {
+      link: @namespace.place(link.folder.mount, link.node),
+      offset: cursor.at,
+    }),
   }
 
   WalkError { problem: stop.problem, component }
@@ -246,7 +243,7 @@ fn Tree.explain(self, stop: Stop, path: [u8]) -> WalkError {
 
 // Whether climbing from a place, through its folders and mount points, reaches `root`.
 pub spec fn Tree.contains(self, root: Place, place: Place) -> Bool {
-  @namespace.contains(spot_of(root), spot_of(place))
+  @namespace.contains(@namespace.spot_of(root), @namespace.spot_of(place))
 }
 
 // Whether both of a component's places are inside `root`.

@@ -4,17 +4,16 @@
 //
 // The count and the number of slots take a byte each. A slot has a tag, which is one byte of its
 // name's hash, so a search compares 32 tags at once and seldom looks at a wrong name. It also has a
-// two-byte bound, where its record ends, and one more bound comes first. A record is a node's
-// number (four bytes) and a name. Bounds count from record 0, and all numbers are little-endian.
+// two-byte bound, which is where its record ends, times four, plus its node's kind. Bounds count
+// from record 0, and one of 0 comes first. A record is a node's id (four bytes) and a name. All
+// numbers are little-endian.
 //
 // These functions take the start of a block, as much of it as the disk stores.
 
 import masks
 import ./disk { block_size, line_size, reserved_size }
 import ./name { Name, sort_key }
-
-// A position in a volume's table of nodes.
-pub type NodeId = u32
+import ./node { Kind, Node }
 
 const count_at = reserved_size
 const slots_at = count_at + 1
@@ -30,7 +29,9 @@ pub fn count(block: [u8]) -> u8 { block[count_at] }
 
 pub fn name_of(block: [u8], entry: u8) -> [u8] { record(block, entry)[node_size..] }
 
-pub fn node_of(block: [u8], entry: u8) -> NodeId { record(block, entry).load_le32(0) }
+pub fn node_of(block: [u8], entry: u8) -> Node {
+  Node { kind: kind_of(block, entry), id: record(block, entry).load_le32(0) }
+}
 
 // Returns the entry that has a name.
 pub inline fn find(block: [u8], name: Name) -> u8? {
@@ -64,15 +65,15 @@ pub fn size_with(block: [u8], name: Name) -> Size {
 pub fn size_with_only(name: Name) -> Size { records_at(slot_step) + node_size + name.bytes.size }
 
 // Adds a name that isn't in the block yet.
-pub inline fn insert(edit block: [u8], name: Name, node: NodeId) {
+pub inline fn insert(edit block: [u8], name: Name, node: Node) {
   require size_with(block, name) <= block.size
 
   if count(block) == block[slots_at] { add_slots(edit block) }
   (entry, start) = (count(block), size(block))
-  block.store_le32(start, node)
+  block.store_le32(start, node.id)
   block[start + node_size..start + node_size + name.bytes.size].copy_from(name.bytes)
   block[tags_at + Int(entry)] = tag_of(name)
-  set_bound(edit block, entry + 1, bound(block, entry) + node_size + name.bytes.size)
+  set_end(edit block, entry, bound(block, entry) + node_size + name.bytes.size, node.kind)
   block[count_at] = entry + 1
 }
 
@@ -82,7 +83,7 @@ pub fn remove(edit block: [u8], entry: u8) {
   block.copy_items(start + removed, start, size(block) - start - removed)
   for later in entry + 1..count(block) {
     block[tags_at + Int(later) - 1] = block[tags_at + Int(later)]
-    set_bound(edit block, later, bound(block, later + 1) - removed)
+    set_end(edit block, later - 1, bound(block, later + 1) - removed, kind_of(block, later))
   }
 
   block[count_at] -= 1
@@ -124,7 +125,7 @@ pub fn copy_part(block: [u8], entries: [u8], edit part: [u8]) {
   slots = u8(entries.size.round_up(slot_step))
   part[count_at] = u8(entries.size)
   part[slots_at] = slots
-  set_bound(edit part, 0, 0)
+  part.store_le16(bounds_at(slots), 0)
 
   var end = records_at(slots)
   for i, entry in entries {
@@ -132,7 +133,7 @@ pub fn copy_part(block: [u8], entries: [u8], edit part: [u8]) {
     part[end..end + bytes.size].copy_from(bytes)
     end += bytes.size
     part[tags_at + i] = block[tags_at + Int(entry)]
-    set_bound(edit part, u8(i + 1), end - records_at(slots))
+    set_end(edit part, u8(i), end - records_at(slots), kind_of(block, entry))
   }
 }
 
@@ -142,12 +143,15 @@ fn bounds_at(slots: u8) -> Size { tags_at + Int(slots) }
 
 fn records_at(slots: u8) -> Size { bounds_at(slots) + 2 * (Int(slots) + 1) }
 
-fn bound(block: [u8], entry: u8) -> Size {
-  block.load_le16(bounds_at(block[slots_at]) + 2 * Int(entry))
-}
+fn bound_at(block: [u8], entry: u8) -> Size { bounds_at(block[slots_at]) + 2 * Int(entry) }
 
-fn set_bound(edit block: [u8], entry: u8, offset: Int) {
-  block.store_le16(bounds_at(block[slots_at]) + 2 * Int(entry), u16(offset))
+// Where an entry's record begins.
+fn bound(block: [u8], entry: u8) -> Size { block.load_le16(bound_at(block, entry)) / 4 }
+
+fn kind_of(block: [u8], entry: u8) -> Kind { Kind.all[block[bound_at(block, entry + 1)] % 4] }
+
+fn set_end(edit block: [u8], entry: u8, end: Int, kind: Kind) {
+  block.store_le16(bound_at(block, entry + 1), u16(end * 4 + Int(kind)))
 }
 
 inline fn record(block: [u8], entry: u8) -> [u8] {

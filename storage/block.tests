@@ -1,53 +1,56 @@
 import ./name { max_name_size }
 
+fn file(id: u32) -> Node { Node { kind: :file, id } }
+
 fn empty_block() -> List<u8> {
   var block = List.filled(block_size, u8(0xee))
   clear(edit block)
   block
 }
 
-fn entries_of(block: [u8]) -> List<(List<u8>, NodeId)> {
+fn entries_of(block: [u8]) -> List<(List<u8>, Node)> {
   if count(block) == 0 { return [] }
   sorted_entries(block).map(entry => (copy name_of(block, entry), node_of(block, entry)))
 }
 
-fn node_named(block: [u8], name: [u8]) -> NodeId? { node_of(block, try find(block, Name(name))) }
+fn node_named(block: [u8], name: [u8]) -> Node? { node_of(block, try find(block, Name(name))) }
 
 fn has_room(block: [u8], name: [u8]) -> Bool { size_with(block, Name(name)) <= block_size }
 
 test "a block's bytes are laid out as its comment says" {
   var block = empty_block()
-  insert(edit block, Name("lib"), 7)
-  insert(edit block, Name("sbin"), 0x0102_0304)
+  insert(edit block, Name("lib"), file(7))
+  insert(edit block, Name("sbin"), Node { kind: :link, id: 0x0102_0304 })
   expect block[8..12] == [2, 8, tag_of(Name("lib")), tag_of(Name("sbin"))]
-  expect block[18..24] == [0, 0, 7, 0, 15, 0]
+  expect block[18..24] == [0, 0, 7 * 4, 0, 15 * 4 + 2, 0]
   expect block[36..size(block)] == concat([[7, 0, 0, 0], "lib", [4, 3, 2, 1], "sbin"])
 }
 
 test "a block can be filled to its last byte" {
   var block = empty_block()
   for letter in "abc".bytes {
-    insert(edit block, Name(List.filled(max_name_size, letter)), 1)
+    insert(edit block, Name(List.filled(max_name_size, letter)), file(1))
   }
 
   expect not has_room(block, "d".repeat(208))
-  insert(edit block, Name("d".repeat(207)), 2)
-  expect node_named(block, "d".repeat(207)) == 2 and node_named(block, "c".repeat(255)) == 1
+  insert(edit block, Name("d".repeat(207)), file(2))
+  expect node_named(block, "d".repeat(207)) == file(2)
+    and node_named(block, "c".repeat(255)) == file(1)
 }
 
 test "a block of the shortest names finds each of them, and no others" {
   var block = empty_block()
-  for n in 0..120 { insert(edit block, Name([u8(n)]), u32(n)) }
+  for n in 0..120 { insert(edit block, Name([u8(n)]), file(u32(n))) }
   for n in 0..256 {
-    expect node_named(block, [u8(n)]) == if n < 120 { some(u32(n)) } else { none }
+    expect node_named(block, [u8(n)]) == if n < 120 { some(file(u32(n))) } else { none }
   }
 }
 
 type Letter = u8 where 'a' <= it <= 'c'
 type NameSize = Int where 1 <= it <= max_name_size
 
-test "a block agrees with a Map" (steps: List<(Letter, NameSize, NodeId)>) {
-  var block = empty_block(), model = Map<List<u8>, NodeId>()
+test "a block agrees with a Map" (steps: List<(Letter, NameSize, Node)>) {
+  var block = empty_block(), model = Map<List<u8>, Node>()
   for (letter, name_size, node) in steps {
     name = List.filled(name_size, u8(letter))
     expect node_named(block, name) == model.get(name)
@@ -58,7 +61,8 @@ test "a block agrees with a Map" (steps: List<(Letter, NameSize, NodeId)>) {
       model[name] = node
     }
 
-    expect entries_of(block) == model.map((key, value) => (copy key, value)).sorted()
+    expect entries_of(block)
+      == model.map((key, value) => (copy key, value)).sorted_by(pair => pair.0[..])
   }
 }
 
@@ -77,7 +81,7 @@ fn check_split(sizes: [NameSize]) {
   for n in 0..block_size {
     name = List.filled(sizes.get(n) else 9, u8(n))
     if not has_room(block, name) { break }
-    insert(edit block, Name(name), u32(n))
+    insert(edit block, Name(name), Node { kind: Kind.all[n % 3], id: u32(n) })
   }
 
   entries = sorted_entries(block)

@@ -2,10 +2,11 @@
 // and a B-tree in memory says where each range begins. So finding a name, or finding that it's
 // missing, reads one block however large the folder is. An empty folder has no blocks.
 
-import ./block { NodeId }
+import ./block
 import ./disk { BlockId, Capacity, Disk, block_size, line_size }
 import ./index { Index }
 import ./name { Name }
+import ./node { Node }
 
 // A folder's names, or a range of them: nothing, one block or a node of an index. It's a single
 // word, since every folder has one. A block's id is never a multiple of a line's size, so those
@@ -41,14 +42,14 @@ pub fn Directories.block_reads(self) -> Int { @disk.reads }
 
 pub fn Directories.forget(edit self) { @disk.forget() }
 
-pub inline fn Directories.find(edit self, directory: Directory, name: Name) -> NodeId? {
+pub inline fn Directories.find(edit self, directory: Directory, name: Name) -> Node? {
   if directory.is_empty() { return none }
   bytes = @disk.read(directory.block() else @block_for(directory, name.bytes))
   block.node_of(bytes, try block.find(bytes, name))
 }
 
 // Adds a name that isn't in the folder yet.
-pub fn Directories.insert(edit self, edit directory: Directory, name: Name, node: NodeId) {
+pub fn Directories.insert(edit self, edit directory: Directory, name: Name, node: Node) {
   if directory.is_empty() {
     directory = Directory.of_block(@disk.add(block.size_with_only(name), (edit bytes) => {
       block.clear(edit bytes)
@@ -111,12 +112,7 @@ fn Directories.block_for(self, root: Directory, name: [u8]) -> BlockId {
   panic("an index has a cycle")
 }
 
-fn Directories.insert_below(
-  edit self,
-  edit part: Directory,
-  name: Name,
-  node: NodeId,
-) -> Overflow? {
+fn Directories.insert_below(edit self, edit part: Directory, name: Name, node: Node) -> Overflow? {
   if part.block() is some(id) {
     size = block.size_with(@disk.read(id), name)
     if size > block_size { return @split(edit part, name, node) }
@@ -139,7 +135,7 @@ fn Directories.insert_below(
 }
 
 // Divides the names of a full block that has just been read, and one more, between two new blocks.
-fn Directories.split(edit self, edit part: Directory, name: Name, node: NodeId) -> Overflow {
+fn Directories.split(edit self, edit part: Directory, name: Name, node: Node) -> Overflow {
   var buffer = [u8(0); 2 * block_size]
   @disk.take_out(part.bits, edit buffer)
   block.insert(edit buffer, name, node)

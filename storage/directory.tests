@@ -1,5 +1,7 @@
 import random
 
+fn file(id: Size) -> Node { Node { kind: :file, id: u32(id) } }
+
 test "an empty folder is searched without a read" {
   var store = Directories(0)
   expect store.find(Directory(), Name("a")) is none and store.block_reads() == 0
@@ -7,12 +9,12 @@ test "an empty folder is searched without a read" {
 
 test "each lookup in a large folder reads one block" {
   var directory = Directory(), store = Directories(0)
-  for n in 0..2000 { store.insert(edit directory, Name("file-{n}"), u32(n)) }
+  for n in 0..2000 { store.insert(edit directory, Name("file-{n}"), file(n)) }
   expect store.indexes.size > 2
 
   before = store.block_reads()
   for n in 0..2000 {
-    expect store.find(directory, Name("file-{n}")) == u32(n)
+    expect store.find(directory, Name("file-{n}")) == file(n)
     expect store.find(directory, Name("file-{n}x")) is none
   }
 
@@ -29,7 +31,7 @@ test "a folder agrees with a Map as an index of three levels grows and shrinks" 
 
 // Returns the most nodes that the index had.
 fn check_against_map(seed: u32, name_count: Size, steps: Size) -> Size {
-  var rng = random.new(seed), model = Map<List<u8>, NodeId>()
+  var rng = random.new(seed), model = Map<List<u8>, Node>()
   var directory = Directory(), store = Directories(rng.below(3))
   names = List.filled_by(name_count, n => List.filled(rng.between(1, 255), u8.wrap(n * 7)))
   for node in 0..steps {
@@ -38,8 +40,8 @@ fn check_against_map(seed: u32, name_count: Size, steps: Size) -> Size {
     if model.swap_remove(name) is not none {
       store.remove(edit directory, Name(name))
     } else {
-      store.insert(edit directory, Name(name), u32(node))
-      model[name] = u32(node)
+      store.insert(edit directory, Name(name), file(node))
+      model[name] = file(node)
     }
   }
 

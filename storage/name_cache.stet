@@ -1,23 +1,19 @@
 // Remembers what names were found to mean in their folders, including that they were missing.
 //
-// A key is a volume, a folder's node and one name. It holds no path or mount, so renaming a folder
+// A key is a folder and one name. It holds no path or mount, so renaming a folder
 // or changing the mounts makes nothing here stale, and all mounts of a volume share its entries.
 
-import ./block { NodeId }
 import ./disk { Capacity }
 import ./name { max_name_size }
+import ./node { FolderId, Node }
 import ./slots { Slots, mix }
 
-// A position in the tree's list of volumes.
-pub type VolumeId = u32
+pub data Key { folder: FolderId, name: [u8] }
 
-pub data Key { volume: VolumeId, folder: NodeId, name: [u8] }
-
-pub type Answer = found(NodeId) | missing
+pub type Answer = found(Node) | missing
 
 type Entry {
-  volume: VolumeId = 0,
-  folder: NodeId = 0,
+  folder: FolderId = 0,
   answer: Answer = :missing,
   name_size: u8 = 0,
   name: [u8; max_name_size] = [0; max_name_size],
@@ -37,7 +33,6 @@ pub fn NameCache.set(edit self, key: Key, answer: Answer) {
   hash = key.hash()
   slot = @find(key, hash) else @slots.assign(hash) else return
   edit entry = @entries[slot]
-  entry.volume = key.volume
   entry.folder = key.folder
   entry.answer = answer
   entry.name_size = u8(key.name.size)
@@ -51,11 +46,11 @@ fn NameCache.find(edit self, key: Key, hash: u64) -> u32? {
 }
 
 fn Entry.has_key(self, key: Key) -> Bool {
-  @volume == key.volume and @folder == key.folder and @name[..@name_size] == key.name
+  @folder == key.folder and @name[..@name_size] == key.name
 }
 
 fn Key.hash(self) -> u64 {
-  var hash = mix(0, (u64(@volume) << 32) | @folder)
+  var hash = mix(0, @folder)
   for at in 0..@name.size by 8 { hash = mix(hash, @name[at..].load_le64_padded()) }
   hash
 }

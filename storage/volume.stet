@@ -1,178 +1,281 @@
-// A simulated volume: a tree of files, folders and links, which knows nothing of paths.
-// Its table of nodes is in memory, and its names are in directory blocks on its disk.
+// The simulated volumes. Each is a tree of files, folders and links, which knows nothing of paths.
+// Their tables of nodes are in memory, and their names are in directory blocks on the disk.
 
 import ../problem { Problem }
-import ./block { NodeId }
 import ./directory { Directories, Directory }
+import ./files { Files }
 import ./name { Name, max_name_size }
-import ./name_cache { Key, NameCache, VolumeId }
+import ./name_cache { Key, NameCache }
+import ./node { FolderId, LinkId, Node, VolumeId }
 
-pub const root_node: NodeId = 0
+pub type Contents = file | folder | link(List<u8>)
 
-pub type Contents = file | folder(Directory) | link(List<u8>)
-
-pub data Node {
-  // A node's position is reused after it's removed, but its serial number never is.
-  serial: Int,
-  // The root is its own parent.
-  parent: NodeId,
-  contents: Contents,
-  // How many mounts are on this folder. It can't be removed or renamed while there are any.
-  mounts_on: Size = 0,
-  // How many mounts have this folder as their top. It can't be removed while there are any.
-  mounts_of: Size = 0,
+// All that a walk needs to pass through a folder. The rest is kept apart, so that more of these fit
+// in the processor's cache.
+type Folder {
+  directory: Directory = Directory(),
+  // A volume's root is its own parent.
+  parent: FolderId,
+  // One of the mounts on this folder, or 0 if there are none.
+  cover: u32 = 0,
 }
 
-// The disk that a tree's volumes share, and the names that are remembered from it.
+type FolderDetails {
+  serial: Int,
+  // How many mounts are on this folder. It can't be removed or renamed while there are any.
+  mounts_on: u32 = 0,
+  // How many mounts have this folder as their top. It can't be removed while there are any.
+  mounts_of: u32 = 0,
+}
+
+type Link { serial: Int, folder: FolderId, target: List<u8> }
+
+// A node's position is reused after it's removed, but its serial number never is. Serial numbers
+// are counted for each volume, so a position is only reused by the volume that had it.
+type Volume {
+  root: FolderId,
+  files: Files = Files(),
+  last_serial: Int = 0,
+  vacant_folders: List<FolderId> = [],
+  vacant_links: List<LinkId> = [],
+}
+
+// No place has this serial number.
+const removed = -1
+
+// The disk that the volumes share, and the names that are remembered from it.
 pub data Cache { names: NameCache, directories: Directories }
 
-pub type Volume { id: VolumeId, nodes: List<Node>, vacant: List<NodeId> = [], last_serial: Int = 0 }
-
-pub fn Volume.new(id: VolumeId) -> Volume {
-  root = Node { serial: 0, parent: root_node, contents: :folder(Directory()) }
-  Volume { id, nodes: [root] }
+pub type Volumes {
+  volumes: List<Volume> = [],
+  folders: List<Folder> = [],
+  details: List<FolderDetails> = [],
+  links: List<Link> = [],
 }
 
-pub fn Volume.node(self, id: NodeId) -> read Node { @nodes[id] }
+pub fn Volumes.new() -> Volumes { Volumes {} }
 
-pub spec fn Volume.parent_of(self, id: NodeId) -> NodeId? { @nodes.get(id)?.parent }
+pub fn Volumes.add(edit self) -> VolumeId {
+  @volumes.push(Volume { root: @grow_folders() })
+  VolumeId(@volumes.size - 1)
+}
 
-pub fn Volume.has(self, id: NodeId, serial: Int) -> Bool { @nodes.get(id)?.serial == serial }
+pub fn Volumes.root(self, volume: VolumeId) -> FolderId { @volumes[volume].root }
 
-pub fn Volume.lookup(self, edit cache: Cache, folder: NodeId, name: [u8]) -> NodeId? {
-  require name.size <= max_name_size
+pub fn Volumes.parent(self, folder: FolderId) -> FolderId { @folders[folder].parent }
 
-  directory = @nodes[folder].directory()
+pub spec fn Volumes.parent_of(self, folder: FolderId) -> FolderId? { @folders.get(folder)?.parent }
+
+pub fn Volumes.cover(self, folder: FolderId) -> u32 { @folders[folder].cover }
+
+pub fn Volumes.target(self, link: LinkId) -> [u8] { @links[link].target }
+
+// Returns the folder that a file or a link is in, or a folder itself.
+pub inline fn Volumes.nearest_folder(self, volume: VolumeId, node: Node) -> FolderId {
+  match node.kind {
+    :file => @volumes[volume].files.folder(node.id)
+    :folder => node.id
+    :link => @links[node.id].folder
+  }
+}
+
+pub inline fn Volumes.serial(self, volume: VolumeId, node: Node) -> Int {
+  match node.kind {
+    :file => @volumes[volume].files.serial(node.id)
+    :folder => @details[node.id].serial
+    :link => @links[node.id].serial
+  }
+}
+
+pub inline fn Volumes.has(self, volume: VolumeId, node: Node, serial: Int) -> Bool {
+  match node.kind {
+    :file => @volumes[volume].files.has(node.id, serial)
+    :folder => @details.get(node.id)?.serial == serial
+    :link => @links.get(node.id)?.serial == serial
+  }
+}
+
+// Whether a folder is `top` or is somewhere below it. Both have to be in one volume.
+pub inline fn Volumes.is_within(self, folder: FolderId, top: FolderId) -> Bool {
+  if @parent(top) == top { return true }
+  var at = folder
+  while at != top and @parent(at) != at { at = @parent(at) }
+  at == top
+}
+
+pub inline fn Volumes.lookup(self, edit cache: Cache, folder: FolderId, name: Name) -> Node? {
+  directory = @folders[folder].directory
   if directory.is_empty() { return none }  // This answer is free, so it isn't worth a slot.
 
-  key = @key(folder, name)
+  key = Key { folder, name: name.bytes }
   match cache.names.get(key) {
-    some(:found(id)) => id
+    some(:found(node)) => node
     some(:missing) => none
     none => {
-      found = cache.directories.find(directory, Name(name))
-      cache.names.set(key, if found is some(id) { :found(id) } else { :missing })
+      found = cache.directories.find(directory, name)
+      cache.names.set(key, if found is some(node) { :found(node) } else { :missing })
       found
     }
   }
 }
 
-pub fn Volume.names(self, edit cache: Cache, folder: NodeId) -> List<List<u8>> {
+pub fn Volumes.names(self, edit cache: Cache, folder: FolderId) -> List<List<u8>> {
   var names = List<List<u8>>()
-  cache.directories.list(@nodes[folder].directory(), edit names)
+  cache.directories.list(@folders[folder].directory, edit names)
   names
 }
 
-pub fn Volume.create(
+pub fn Volumes.create(
   edit self,
   edit cache: Cache,
-  folder: NodeId,
-  name: [u8],
+  volume: VolumeId,
+  folder: FolderId,
+  bytes: [u8],
   take contents: Contents,
-) -> NodeId {
-  check_name(name)
+) -> Node {
+  name = checked_name(bytes)
   if @lookup(edit cache, folder, name) is not none { fail Problem.exists }
 
-  @last_serial += 1
-  id = @vacant.pop() else { @grow() }
-  @nodes[id] = Node { serial: @last_serial, parent: folder, contents }
-  @add_name(edit cache, folder, name, id)
-  id
+  node = @add_node(volume, folder, contents)
+  @add_name(edit cache, folder, name, node)
+  node
 }
 
-pub fn Volume.remove(edit self, edit cache: Cache, folder: NodeId, name: [u8]) {
-  id = @existing(edit cache, folder, name)
-  if @nodes[id].mounts_on > 0 or @nodes[id].mounts_of > 0 { fail Problem.busy }
-  if @nodes[id].contents is :folder(directory) and not directory.is_empty() {
-    fail Problem.not_empty
+pub fn Volumes.remove(
+  edit self,
+  edit cache: Cache,
+  volume: VolumeId,
+  folder: FolderId,
+  name: Name,
+) {
+  node = @lookup(edit cache, folder, name) else fail Problem.missing
+  if node.kind == :folder {
+    if @details[node.id].mounts_on > 0 or @details[node.id].mounts_of > 0 { fail Problem.busy }
+    if not @folders[node.id].directory.is_empty() { fail Problem.not_empty }
   }
 
   @remove_name(edit cache, folder, name)
-  @nodes[id] = vacant_node()
-  @vacant.push(id)
+  @remove_node(volume, node)
 }
 
+// A node, with the folder and the name that it was found under.
+pub data Entry { folder: FolderId, name: Name, node: Node }
+
 // Moves a name, and replaces whatever has the new one, by the rules of POSIX.
-pub fn Volume.rename(
+pub fn Volumes.rename(
   edit self,
   edit cache: Cache,
-  folder: NodeId,
-  name: [u8],
-  new_folder: NodeId,
-  new_name: [u8],
+  volume: VolumeId,
+  moved: Entry,
+  new_folder: FolderId,
+  new_name: Name,
 ) {
-  id = @existing(edit cache, folder, name)
-  check_name(new_name)
-  if new_folder == folder and new_name == name { return }
-  if @nodes[id].mounts_on > 0 { fail Problem.busy }
+  Entry { folder, name, node } = moved
+  if new_folder == folder and new_name.bytes == name.bytes { return }
 
-  is_folder = @nodes[id].is_folder()
-  if is_folder and @is_within(new_folder, id) { fail Problem.into_itself }
+  is_folder = node.kind == :folder
+  if is_folder and @details[node.id].mounts_on > 0 { fail Problem.busy }
+  if is_folder and @is_within(new_folder, node.id) { fail Problem.into_itself }
   if @lookup(edit cache, new_folder, new_name) is some(replaced) {
-    if @nodes[replaced].is_folder() != is_folder {
+    if (replaced.kind == :folder) != is_folder {
       fail if is_folder { Problem.not_folder } else { Problem.is_folder }
     }
 
     // This is the last step that can fail, and the first that changes anything.
-    @remove(edit cache, new_folder, new_name)
+    @remove(edit cache, volume, new_folder, new_name)
   }
 
   @remove_name(edit cache, folder, name)
-  @add_name(edit cache, new_folder, new_name, id)
-  @nodes[id].parent = new_folder
+  @add_name(edit cache, new_folder, new_name, node)
+  match node.kind {
+    :file => @volumes[volume].files.folder(node.id) = new_folder
+    :folder => @folders[node.id].parent = new_folder
+    :link => @links[node.id].folder = new_folder
+  }
 }
 
-pub fn Volume.count_mounts_on(edit self, id: NodeId, change: Int) { @nodes[id].mounts_on += change }
-
-pub fn Volume.count_mounts_of(edit self, id: NodeId, change: Int) { @nodes[id].mounts_of += change }
-
-// Whether a node is `top` or is somewhere below it.
-pub fn Volume.is_within(self, id: NodeId, top: NodeId) -> Bool {
-  if top == root_node { return true }
-  var at = id
-  while at != top and at != root_node { at = @nodes[at].parent }
-  at == top
+// Records that a mount shows the folder `top` in place of `point`.
+pub fn Volumes.add_mount(edit self, mount: u32, top: FolderId, point: FolderId) {
+  @details[top].mounts_of += 1
+  @details[point].mounts_on += 1
+  @folders[point].cover = mount
 }
 
-pub fn Volume.existing(self, edit cache: Cache, folder: NodeId, name: [u8]) -> NodeId {
-  check_name(name)
-  @lookup(edit cache, folder, name) else fail Problem.missing
+// The point's cover may now name a mount that's gone, if there are others on it.
+pub fn Volumes.remove_mount(edit self, top: FolderId, point: FolderId) {
+  @details[top].mounts_of -= 1
+  @details[point].mounts_on -= 1
+  if @details[point].mounts_on == 0 { @folders[point].cover = 0 }
 }
 
-pub fn Node.is_folder(self) -> Bool { @contents is :folder(_) }
-
-fn Volume.grow(edit self) -> NodeId {
-  @nodes.push(vacant_node())
-  NodeId(@nodes.size - 1)
+pub inline fn checked_name(bytes: [u8]) -> Name {
+  if bytes.is_empty() or bytes == "." or bytes == ".." or bytes.has('/') { fail Problem.bad_name }
+  if bytes.size > max_name_size { fail Problem.name_too_long }
+  Name(bytes)
 }
 
-// No place has this serial number.
-fn vacant_node() -> Node { Node { serial: -1, parent: root_node, contents: :file } }
+fn Volumes.add_node(
+  edit self,
+  volume: VolumeId,
+  folder: FolderId,
+  take contents: Contents,
+) -> Node {
+  @volumes[volume].last_serial += 1
+  serial = @volumes[volume].last_serial
+  match take contents {
+    :file => Node { kind: :file, id: @volumes[volume].files.add(folder, serial) }
+    :folder => {
+      id = @volumes[volume].vacant_folders.pop() else { @grow_folders() }
+      @folders[id].parent = folder
+      @details[id].serial = serial
+      Node { kind: :folder, id }
+    }
+    :link(target) => {
+      id = @volumes[volume].vacant_links.pop() else { @grow_links() }
+      @links[id] = Link { serial, folder, target }
+      Node { kind: :link, id }
+    }
+  }
+}
+
+fn Volumes.remove_node(edit self, volume: VolumeId, node: Node) {
+  match node.kind {
+    :file => @volumes[volume].files.remove(node.id)
+    :folder => {
+      @details[node.id].serial = removed
+      @volumes[volume].vacant_folders.push(node.id)
+    }
+    :link => {
+      @links[node.id] = removed_link()
+      @volumes[volume].vacant_links.push(node.id)
+    }
+  }
+}
+
+// Adds a folder that's set up as a volume's root.
+fn Volumes.grow_folders(edit self) -> FolderId {
+  id = FolderId(@folders.size)
+  @folders.push(Folder { parent: id })
+  @details.push(FolderDetails { serial: 0 })
+  id
+}
+
+fn Volumes.grow_links(edit self) -> LinkId {
+  @links.push(removed_link())
+  LinkId(@links.size - 1)
+}
+
+fn removed_link() -> Link { Link { serial: removed, folder: 0, target: [] } }
 
 // Every change to a folder goes through add_name or remove_name, which keep the remembered answer
 // right. So by the time a folder is removed, all that's remembered of it is that names are missing,
-// and that's true of the next folder to get its node too.
-fn Volume.add_name(edit self, edit cache: Cache, folder: NodeId, name: [u8], id: NodeId) {
-  cache.directories.insert(edit @nodes[folder].directory(), Name(name), id)
-  cache.names.set(@key(folder, name), :found(id))
+// and that's true of the next folder to get its position too.
+fn Volumes.add_name(edit self, edit cache: Cache, folder: FolderId, name: Name, node: Node) {
+  cache.directories.insert(edit @folders[folder].directory, name, node)
+  cache.names.set(Key { folder, name: name.bytes }, :found(node))
 }
 
-fn Volume.remove_name(edit self, edit cache: Cache, folder: NodeId, name: [u8]) {
-  cache.directories.remove(edit @nodes[folder].directory(), Name(name))
-  cache.names.set(@key(folder, name), :missing)
-}
-
-fn Volume.key(self, folder: NodeId, name: [u8]) -> Key {
-  from name
-
-  Key { volume: @id, folder, name }
-}
-
-fn Node.directory(self) -> edit Directory {
-  if edit @contents is :folder(directory) { directory } else { panic("only a folder has names") }
-}
-
-fn check_name(name: [u8]) {
-  if name.is_empty() or name == "." or name == ".." or name.has('/') { fail Problem.bad_name }
-  if name.size > max_name_size { fail Problem.name_too_long }
+fn Volumes.remove_name(edit self, edit cache: Cache, folder: FolderId, name: Name) {
+  cache.directories.remove(edit @folders[folder].directory, name)
+  cache.names.set(Key { folder, name: name.bytes }, :missing)
 }

@@ -3,37 +3,34 @@
 part namespace_proofs
 
 import ../problem { Problem }
-import ../storage/block { NodeId }
-import ../storage/name_cache { VolumeId }
-import ../storage/volume { Cache, Node, Volume, root_node }
+import ../storage/node { FolderId, Node, VolumeId }
+import ../storage/volume { Cache, Contents, Entry, Volumes, checked_name }
 
-type MountId = u32
+pub type MountId = u32
 
-// A position in the tree. A node that's mounted in two places has a spot in each. A spot is only
-// good until the tree next changes, so callers get a Place.
-pub data Spot { mount: MountId, node: NodeId }
+// A folder's position in the tree. One that's mounted in two places has a spot in each. A spot is
+// only good until the tree next changes, so callers get a Place.
+pub data Spot { mount: MountId, folder: FolderId }
 
 // A file, folder or link, as seen through one mount. It stays the same when that's renamed.
-pub type Place { spot: Spot, mount_serial: Int, node_serial: Int }
+pub type Place { mount: MountId, node: Node, mount_serial: Int, node_serial: Int }
 
 pub Place is Equal
-
-pub spec fn spot_of(place: Place) -> Spot { place.spot }
 
 // Shows the folder `top` of a volume in place of the folder `point`.
 type Mount {
   // A mount's position is reused after it's unmounted, but its serial number never is.
   serial: Int,
   volume: VolumeId,
-  top: NodeId,
+  top: FolderId,
   // Only the first mount, which is the base of the tree, has none.
   point: Spot?,
   // How many mounts have their points in this one.
-  children: Size = 0,
+  children: u32 = 0,
 }
 
 pub type Namespace {
-  volumes: List<Volume>,
+  pub readonly volumes: Volumes,
   mounts: List<Mount?>,
   vacant: List<MountId> = [],
   // Each point has one mount. A second one in the same place goes on the first one's top.
@@ -41,70 +38,78 @@ pub type Namespace {
   last_serial: Int = 0,
 }
 
-const base = Spot { mount: 0, node: root_node }
+const base = Spot { mount: 0, folder: 0 }
 
 pub fn Namespace.new() -> Namespace {
-  Namespace {
-    volumes: [Volume(0)],
-    mounts: [Mount { serial: 0, volume: 0, top: root_node, point: none }],
-  }
+  var volumes = Volumes()
+  volume = volumes.add()
+  Namespace { volumes, mounts: [Mount { serial: 0, volume, top: base.folder, point: none }] }
 }
 
 pub fn Namespace.root(self) -> Spot { @through_mounts(base) }
 
-pub fn Namespace.volume_id(self, spot: Spot) -> VolumeId { @mount(spot).volume }
+pub fn Namespace.volume_id(self, mount: MountId) -> VolumeId { @mount(mount).volume }
 
-pub fn Namespace.volume(self, spot: Spot) -> edit Volume { @volumes[@volume_id(spot)] }
-
-pub fn Namespace.node(self, spot: Spot) -> read Node { @volume(spot).node(spot.node) }
-
-pub fn Namespace.link_target(self, spot: Spot) -> [u8]? {
-  if @node(spot).contents is :link(target) { target } else { none }
+pub inline fn Namespace.place(self, mount: MountId, node: Node) -> Place {
+  Mount { serial, volume, .. } = @mount(mount)
+  Place { mount, node, mount_serial: serial, node_serial: @volumes.serial(volume, node) }
 }
 
-pub fn Namespace.place(self, spot: Spot) -> Place {
-  Place { spot, mount_serial: @mount(spot).serial, node_serial: @node(spot).serial }
+pub inline fn Namespace.folder_place(self, spot: Spot) -> Place {
+  @place(spot.mount, Node { kind: :folder, id: spot.folder })
 }
 
-pub fn Namespace.spot(self, place: Place) -> Spot {
-  spot = place.spot
-  is_mounted = spot.mount < @mounts.size and @mounts[spot.mount]?.serial == place.mount_serial
-  if not is_mounted or not @volume(spot).has(spot.node, place.node_serial) { fail Problem.stale }
+// Returns a place's node, unless the place is stale.
+pub inline fn Namespace.node(self, place: Place) -> Node {
+  if place.mount >= @mounts.size { fail Problem.stale }
+  Mount { serial, volume, top, .. } = @mounts[place.mount] else fail Problem.stale
+  if serial != place.mount_serial or not @volumes.has(volume, place.node, place.node_serial) {
+    fail Problem.stale
+  }
 
   // A rename through another mount may have moved the node out from under this one's top. Parent
   // steps from there would miss the top, and wander over the rest of the volume.
-  if not @volume(spot).is_within(spot.node, @mount(spot).top) { fail Problem.stale }
-  spot
+  if not @volumes.is_within(@volumes.nearest_folder(volume, place.node), top) { fail Problem.stale }
+  place.node
+}
+
+// Returns a place's volume and its serial number there.
+pub fn Namespace.identify(self, place: Place) -> (VolumeId, Int) {
+  _ = @node(place)
+  (@volume_id(place.mount), place.node_serial)
 }
 
 // Returns the folder that a caller's place stands for.
-pub fn Namespace.folder(self, place: Place) -> Spot {
-  claim if succeeds { @contains(spot_of(place), result) }
+pub inline fn Namespace.folder(self, place: Place) -> Spot {
+  claim if succeeds { @contains(@spot_of(place), result) }
 
-  spot = @spot(place)
-  if not @node(spot).is_folder() { fail Problem.not_folder }
-  @through_mounts(spot)
+  node = @node(place)
+  if node.kind != :folder { fail Problem.not_folder }
+  @through_mounts(Spot { mount: place.mount, folder: node.id })
 }
 
-// Returns the spot of a node that a lookup found in a folder. Checking it here means that not even
+// Returns the spot of a folder that a lookup found in another. Checking it here means that not even
 // a wrong block or a wrong remembered name could lead a confined walk out of its root.
-pub fn Namespace.child(self, folder: Spot, node: NodeId) -> Spot {
+pub inline fn Namespace.child(self, folder: Spot, id: FolderId) -> Spot {
   claim @contains(folder, result)
 
-  spot = Spot { ..folder, node }
+  spot = Spot { ..folder, folder: id }
   if @above(spot) != folder { panic("a folder names a node that isn't its child") }
   spot
 }
 
 // Returns what shows at a folder: the top of the last mount on it, or else the folder itself.
-pub fn Namespace.through_mounts(self, folder: Spot) -> Spot {
+pub inline fn Namespace.through_mounts(self, folder: Spot) -> Spot {
   claim @contains(folder, result)
 
   var at = folder
   for _ in 0..@mounts.size {
-    if @node(at).mounts_on == 0 { return at }
-    id = @mount_at.get(at) else return at
-    top = Spot { mount: id, node: @mount_by_id(id).top }
+    var id = @volumes.cover(at.folder)
+    if id == 0 { return at }
+
+    // A folder that shows in several places may have a different mount in each.
+    if @mounts[id]?.point != at { id = @mount_at.get(at) else return at }
+    top = Spot { mount: id, folder: @mount(id).top }
     if @above(top) != at { panic("a mount is listed at a point that isn't its own") }
     proof step_down(self, at, top)
     at = top
@@ -123,7 +128,7 @@ pub fn Namespace.parent(self, folder: Spot, root: Spot) -> Spot {
     if at == root { return root }
     up = @above(at) else return folder
     proof step_up(self, root, at, up)
-    if at.node != @mount(at).top { return @through_mounts(up) }
+    if at.folder != @mount(at.mount).top { return @through_mounts(up) }
     at = up
   }
 
@@ -145,45 +150,60 @@ pub fn Namespace.is_inside(self, spot: Spot, root: Spot) -> Bool {
 }
 
 // Returns what a spot hangs from: the point if it's a mount's top, and otherwise its folder.
-fn Namespace.above(self, spot: Spot) -> Spot? {
+inline fn Namespace.above(self, spot: Spot) -> Spot? {
   claim result == @hangs_from(spot)
 
-  mount = @mount(spot)
-  if spot.node == mount.top { mount.point } else { Spot { ..spot, node: @node(spot).parent } }
+  mount = @mount(spot.mount)
+  if spot.folder == mount.top {
+    mount.point
+  } else {
+    Spot { ..spot, folder: @volumes.parent(spot.folder) }
+  }
 }
 
-pub fn Namespace.add_volume(edit self) -> VolumeId {
-  id = VolumeId(@volumes.size)
-  @volumes.push(Volume(id))
-  id
-}
+pub fn Namespace.add_volume(edit self) -> VolumeId { @volumes.add() }
 
 // Mounts a folder of a volume on a folder that has no mount, and returns the new mount's top.
-pub fn Namespace.attach(edit self, volume: VolumeId, top: NodeId, point: Spot) -> Spot {
+pub fn Namespace.attach(edit self, volume: VolumeId, top: FolderId, point: Spot) -> Place {
   require not @mount_at.has(point)
 
   @last_serial += 1
   id = @vacant.pop() else { @grow() }
   @mounts[id] = Mount { serial: @last_serial, volume, top, point }
   @mount_at[point] = id
-  @mount(point).children += 1
-  @volume(point).count_mounts_on(point.node, 1)
-  @volumes[volume].count_mounts_of(top, 1)
-  Spot { mount: id, node: top }
+  @mount(point.mount).children += 1
+  @volumes.add_mount(id, top, point.folder)
+  @folder_place(Spot { mount: id, folder: top })
 }
 
-pub fn Namespace.detach(edit self, top: Spot) {
-  mount = @mount(top)
-  if top.node != mount.top { fail Problem.not_mounted }
+pub fn Namespace.detach(edit self, top: Place) {
+  mount = @mount_of(top)
+  if top.node != (Node { kind: :folder, id: mount.top }) { fail Problem.not_mounted }
   point = mount.point else fail Problem.not_mounted
   if mount.children > 0 { fail Problem.busy }
 
-  @volume(point).count_mounts_on(point.node, -1)
-  @volume(top).count_mounts_of(top.node, -1)
-  @mount(point).children -= 1
+  @volumes.remove_mount(mount.top, point.folder)
+  @mount(point.mount).children -= 1
   _ = @mount_at.swap_remove(point)
   @mounts[top.mount] = none
   @vacant.push(top.mount)
+}
+
+pub inline fn Namespace.create(
+  edit self,
+  edit cache: Cache,
+  spot: Spot,
+  name: [u8],
+  take contents: Contents,
+) -> Place {
+  @place(
+    spot.mount,
+    @volumes.create(edit cache, @volume_id(spot.mount), spot.folder, name, contents),
+  )
+}
+
+pub fn Namespace.remove(edit self, edit cache: Cache, spot: Spot, name: [u8]) {
+  @volumes.remove(edit cache, @volume_id(spot.mount), spot.folder, checked_name(name))
 }
 
 pub fn Namespace.rename(
@@ -195,27 +215,39 @@ pub fn Namespace.rename(
   new_name: [u8],
 ) {
   if from.mount != to.mount { fail Problem.crosses_mounts }
-  moved = Spot { ..from, node: @volume(from).existing(edit cache, from.node, name) }
-  if @would_strand_a_mount(moved, to.node) { fail Problem.busy }
-  @volume(from).rename(edit cache, from.node, name, to.node, new_name)
+  (volume, old_name) = (@volume_id(from.mount), checked_name(name))
+  node = @volumes.lookup(edit cache, from.folder, old_name) else fail Problem.missing
+  if node.kind == :folder and @would_strand_a_mount(volume, node.id, to.folder) {
+    fail Problem.busy
+  }
+
+  moved = Entry { folder: from.folder, name: old_name, node }
+  @volumes.rename(edit cache, volume, moved, to.folder, checked_name(new_name))
 }
 
 // Whether a move would take a mount's point out from under the top of the mount that it's in. No
 // path could then reach the inner mount, so neither of the two could be unmounted.
-fn Namespace.would_strand_a_mount(self, moved: Spot, new_parent: NodeId) -> Bool {
-  volume = @volume(moved)
-  @node(moved).is_folder() and @mount_at.any((point, _) => {
-    top = @mount(point).top
-    @volume_id(point) == @volume_id(moved)
-      and volume.is_within(point.node, moved.node)
-      and not volume.is_within(top, moved.node)
-      and not volume.is_within(new_parent, top)
+fn Namespace.would_strand_a_mount(
+  self,
+  volume: VolumeId,
+  moved: FolderId,
+  new_parent: FolderId,
+) -> Bool {
+  @mount_at.any((point, _) => {
+    outer = @mount(point.mount)
+    outer.volume == volume
+      and @volumes.is_within(point.folder, moved)
+      and not @volumes.is_within(outer.top, moved)
+      and not @volumes.is_within(new_parent, outer.top)
   })
 }
 
-fn Namespace.mount(self, spot: Spot) -> edit Mount { @mount_by_id(spot.mount) }
+fn Namespace.mount_of(self, place: Place) -> Mount {
+  _ = @node(place)
+  @mount(place.mount)
+}
 
-fn Namespace.mount_by_id(self, id: MountId) -> edit Mount {
+fn Namespace.mount(self, id: MountId) -> edit Mount {
   @mounts[id] else panic("a spot outlived its mount")
 }
 

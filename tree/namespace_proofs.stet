@@ -16,8 +16,13 @@ spec fn Namespace.ancestor(self, spot: Spot, steps: Int) -> Spot? {
 // A mount's top hangs from the mount's point, and anything else from its folder.
 spec fn Namespace.hangs_from(self, spot: Spot) -> Spot? {
   mount = try (try @mounts.get(spot.mount))
-  if spot.node == mount.top { return mount.point }
-  Spot { ..spot, node: try (try @volumes.get(mount.volume)).parent_of(spot.node) }
+  if spot.folder == mount.top { return mount.point }
+  Spot { ..spot, folder: try @volumes.parent_of(spot.folder) }
+}
+
+// A folder's own spot, or that of the folder that a file or a link is in.
+pub spec fn Namespace.spot_of(self, place: Place) -> Spot {
+  Spot { mount: place.mount, folder: @volumes.nearest_folder(@volume_id(place.mount), place.node) }
 }
 
 pub proof fn contains_itself(space: Namespace, spot: Spot) { claim space.contains(spot, spot) }

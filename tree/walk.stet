@@ -4,7 +4,8 @@
 // and reads the link's target where the volume keeps it.
 
 import ../problem { Problem }
-import ../storage/name { max_name_size }
+import ../storage/name { Name, max_name_size }
+import ../storage/node { Node }
 import ../storage/volume { Cache }
 import ./namespace { Namespace, Spot, contains_itself }
 
@@ -15,8 +16,11 @@ pub const max_links = 40
 // What to do if a path ends in a link. One that's followed by a slash is always followed.
 pub type LastLink = follow | keep
 
+// A node, and the folder that a walk was in when it ended there. For a folder, that's itself.
+pub data Found { node: Node, folder: Spot }
+
 // An offset in a link's target, or in the caller's path if there's no link.
-pub data Cursor { link: Spot? = none, at: Size = 0 }
+pub data Cursor { link: Found? = none, at: Size = 0 }
 
 // Why a walk failed, and where.
 pub data Stop {
@@ -35,13 +39,13 @@ pub fn walk(
   start: Spot,
   path: [u8],
   last_link: LastLink,
-) -> Spot fails Stop {
+) -> Found fails Stop {
   claim terminates  // It does even if the links form a loop.
   claim never allocates
 
   // From inside the root, a walk ends inside it, whether it finds its file or fails.
   spec is_confined = space.contains(root, start)
-  claim if is_confined and succeeds { space.contains(root, result) }
+  claim if is_confined and succeeds { space.contains(root, result.folder) }
   claim if is_confined and fails Stop { folder, component, .. } {
     space.contains(root, folder) and component.is_inside(space, root)
   }
@@ -60,7 +64,10 @@ pub fn walk(
 
     at = text.skip(next.at, "/")
     if at == text.size {
-      if depth == 0 { return here }
+      if depth == 0 {
+        return Found { node: Node { kind: :folder, id: here.folder }, folder: here }
+      }
+
       depth -= 1
       next = stack[depth]
       text = text_of(space, next, path)
@@ -78,14 +85,14 @@ pub fn walk(
 
     stop = Stop { problem: :missing, folder: here, component: Cursor { ..next, at }, path_offset }
     if name.size > max_name_size { fail Stop { ..stop, problem: :name_too_long } }
-    node = space.volume(here).lookup(edit cache, here.node, name) else fail stop
-    found = space.child(here, node)
+    node = space.volumes.lookup(edit cache, here.folder, Name(name)) else fail stop
+    found = Found { node, folder: here }
 
     is_last = next.at == text.size and depth == 0
-    match space.node(found).contents {
-      :folder(_) => here = space.through_mounts(found)
+    match node.kind {
+      :folder => here = space.through_mounts(space.child(here, node.id))
       :file => if is_last { return found } else { fail Stop { ..stop, problem: :not_folder } }
-      :link(target) => {
+      :link => {
         if is_last and last_link == :keep { return found }
         if links_left == 0 { fail Stop { ..stop, problem: :too_many_links } }
         links_left -= 1
@@ -95,8 +102,8 @@ pub fn walk(
         }
 
         next = Cursor { link: found }
-        text = target
-        if is_absolute(target) { here = root }
+        text = space.volumes.target(node.id)
+        if is_absolute(text) { here = root }
       }
     }
   }
@@ -105,7 +112,7 @@ pub fn walk(
 // Returns the whole text that a cursor is in.
 pub fn text_of(space: Namespace, cursor: Cursor, path: [u8]) -> [u8] {
   link = cursor.link else return path
-  space.link_target(link) else panic("a cursor is only put in a link")
+  space.volumes.target(link.node.id)
 }
 
 pub fn first_component(text: [u8]) -> [u8] { text[..text.find_or_end('/')] }
@@ -113,5 +120,5 @@ pub fn first_component(text: [u8]) -> [u8] { text[..text.find_or_end('/')] }
 pub fn is_absolute(text: [u8]) -> Bool { text.first() == '/' }
 
 pub spec fn Cursor.is_inside(self, space: Namespace, root: Spot) -> Bool {
-  if @link is some(link) { space.contains(root, link) }
+  if @link is some(link) { space.contains(root, link.folder) }
 }
