@@ -45,7 +45,12 @@ pub inline fn find(block: [u8], name: Name) -> u8? {
       decreases matches
 
       entry = u8(first + masks.first_set_bit(matches))
-      if name_of(block, entry) == name.bytes { return entry }
+      (start, end) = (bound(block, entry), bound(block, entry + 1))
+      if end - start == node_size + name.bytes.size
+          and name.ends(block[..records_at(block[slots_at]) + end]) {
+        return entry
+      }
+
       matches = masks.clear_first_set_bit(matches)
     }
   }

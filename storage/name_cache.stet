@@ -1,56 +1,81 @@
 // Remembers what names were found to mean in their folders, including that they were missing.
 //
-// A key is a folder and one name. It holds no path or mount, so renaming a folder
-// or changing the mounts makes nothing here stale, and all mounts of a volume share its entries.
+// A key is a folder and one name. It holds no path or mount, so renaming a folder or changing the
+// mounts makes nothing here stale, and all mounts of a volume share its records.
+//
+//   | folder (4 bytes) | the node's id (4) | its kind (1) | the name's size (1) | name |
 
 import ./disk { Capacity }
-import ./name { max_name_size }
-import ./node { FolderId, Node }
-import ./slots { Slots, mix }
+import ./name { Name, max_name_size }
+import ./node { FolderId, Kind, Node }
+import ./ring { Ring }
 
-pub data Key { folder: FolderId, name: [u8] }
+const id_at = 4
+const kind_at = 8
+const size_at = 9
+const header_size = 10
+const max_record_size = header_size + max_name_size
+
+// The kind that a missing name has.
+const missing = 3
 
 pub type Answer = found(Node) | missing
 
-type Entry {
-  folder: FolderId = 0,
-  answer: Answer = :missing,
-  name_size: u8 = 0,
-  name: [u8; max_name_size] = [0; max_name_size],
-}
+pub type NameCache { ring: Ring }
 
-pub type NameCache { slots: Slots, entries: List<Entry> }
-
+// There's room for `capacity` of the longest names, and so for about ten times as many usual ones.
 pub fn NameCache.new(capacity: Capacity) -> NameCache {
-  NameCache { slots: Slots(capacity), entries: List.filled(capacity, Entry {}) }
+  NameCache { ring: Ring(capacity, max_record_size, max_record_size, buckets: capacity) }
 }
 
-pub fn NameCache.get(edit self, key: Key) -> Answer? { @entries[try @find(key, key.hash())].answer }
-
-pub fn NameCache.set(edit self, key: Key, answer: Answer) {
-  require key.name.size <= max_name_size
-
-  hash = key.hash()
-  slot = @find(key, hash) else @slots.assign(hash) else return
-  edit entry = @entries[slot]
-  entry.folder = key.folder
-  entry.answer = answer
-  entry.name_size = u8(key.name.size)
-  entry.name[..key.name.size].copy_from(key.name)
+pub inline fn NameCache.get(edit self, folder: FolderId, name: Name) -> Answer? {
+  record = @ring.record(try @find(folder, name), header_size)
+  kind = Kind.all.get(record[kind_at]) else return :missing
+  :found(Node { kind, id: record.load_le32(id_at) })
 }
 
-pub fn NameCache.clear(edit self) { @slots.clear() }
-
-fn NameCache.find(edit self, key: Key, hash: u64) -> u32? {
-  @slots.find(hash, slot => @entries[slot].has_key(key))
+// Offers the answer for a name that `get` didn't have. Once the cache is full, a file or a missing
+// name has to be offered twice, or a scan of many would push out the folders that lead to them.
+pub inline fn NameCache.offer(edit self, folder: FolderId, name: Name, node: Node?) {
+  if leads_on(node) or @ring.has_room() or @ring.is_repeat(hash_of(folder, name)) {
+    @add(folder, name, node)
+  }
 }
 
-fn Entry.has_key(self, key: Key) -> Bool {
-  @folder == key.folder and @name[..@name_size] == key.name
+// Records that a name has changed its meaning.
+pub inline fn NameCache.correct(edit self, folder: FolderId, name: Name, node: Node?) {
+  if @find(folder, name) is some(at) {
+    write_answer(edit @ring.record(at, header_size), node)
+  } else if leads_on(node) or @ring.has_room() {
+    @add(folder, name, node)
+  }
 }
 
-fn Key.hash(self) -> u64 {
-  var hash = mix(0, @folder)
-  for at in 0..@name.size by 8 { hash = mix(hash, @name[at..].load_le64_padded()) }
-  hash
+pub fn NameCache.clear(edit self) { @ring.clear() }
+
+fn leads_on(node: Node?) -> Bool { node is some(found) and found.kind != :file }
+
+inline fn hash_of(folder: FolderId, name: Name) -> u64 {
+  name.hash +% (u64(folder) *% 0x9e37_79b9_7f4a_7c15)
+}
+
+inline fn NameCache.find(edit self, folder: FolderId, name: Name) -> Size? {
+  @ring.find(hash_of(folder, name), header_size + name.bytes.size, record => {
+    record.load_le32(0) == folder and record[size_at] == name.bytes.size and name.ends(record)
+  })
+}
+
+fn NameCache.add(edit self, folder: FolderId, name: Name, node: Node?) {
+  size = header_size + name.bytes.size
+  at = @ring.add(hash_of(folder, name), size) else return
+  edit record = @ring.record(at, size)
+  record.store_le32(0, folder)
+  write_answer(edit record, node)
+  record[size_at] = u8(name.bytes.size)
+  record[header_size..].copy_from(name.bytes)
+}
+
+fn write_answer(edit record: [u8], node: Node?) {
+  record.store_le32(id_at, node?.id else 0)
+  record[kind_at] = if node is some(found) { u8(Int(found.kind)) } else { missing }
 }

@@ -1,20 +1,39 @@
-test "a key differs by its folder and all of its name" {
-  var cache = NameCache(8)
-  key = Key { folder: 2, name: "a" }
-  cache.set(key, :found(Node { kind: :file, id: 3 }))
-  expect cache.get(key) == :found(Node { kind: :file, id: 3 })
+const file = Node { kind: :file, id: 3 }
 
-  // The other keys are looked for under the first one's hash, as if they had collided with it.
-  for other in [Key { ..key, folder: 1 }, Key { ..key, name: "a\0" }] {
-    expect cache.get(other) is none and cache.find(other, key.hash()) is none
+test "a key differs by its folder and all of its name" {
+  var cache = NameCache(1)
+  cache.offer(2, Name("a"), file)
+
+  // With one bucket, some of these have the same tag as the first.
+  for n in 3..3000 {
+    expect cache.get(u32(n), Name("a")) is none and cache.get(2, Name("{n}a")) is none
   }
+
+  expect cache.get(2, Name("a\0")) is none and cache.get(2, Name("a")) == :found(file)
 }
 
 test "a new answer replaces the old one" {
   var cache = NameCache(1)
   name = "x".repeat(max_name_size)
-  key = Key { folder: 0, name }
-  cache.set(key, :found(Node { kind: :file, id: 3 }))
-  cache.set(key, :missing)
-  expect cache.get(key) == :missing
+  cache.offer(0, Name(name), file)
+  cache.correct(0, Name(name), none)
+  expect cache.get(0, Name(name)) == :missing
+}
+
+test "there's room for as many of the longest names as was asked for" {
+  var cache = NameCache(100)
+  names = List.filled_by(100, n => "{n}".pad_start(max_name_size))
+  for name in names { cache.offer(0, Name(name), none) }
+  for name in names.reversed() + names { expect cache.get(0, Name(name)) == :missing }
+}
+
+test "a full cache takes a folder at once, and a file the second time" {
+  var cache = NameCache(4)
+  for n in 0..100 { cache.offer(0, Name("{n}"), none) }
+  cache.offer(0, Name("folder"), Node { kind: :folder, id: 1 })
+  expect cache.get(0, Name("folder")) is not none
+  for is_remembered in [false, true] {
+    cache.offer(0, Name("file"), file)
+    expect (cache.get(0, Name("file")) is not none) == is_remembered
+  }
 }

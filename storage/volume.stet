@@ -5,7 +5,7 @@ import ../problem { Problem }
 import ./directory { Directories, Directory }
 import ./files { Files }
 import ./name { Name, max_name_size }
-import ./name_cache { Key, NameCache }
+import ./name_cache { NameCache }
 import ./node { FolderId, LinkId, Node, VolumeId }
 
 pub type Contents = file | folder | link(List<u8>)
@@ -107,13 +107,12 @@ pub inline fn Volumes.lookup(self, edit cache: Cache, folder: FolderId, name: Na
   directory = @folders[folder].directory
   if directory.is_empty() { return none }  // This answer is free, so it isn't worth a slot.
 
-  key = Key { folder, name: name.bytes }
-  match cache.names.get(key) {
+  match cache.names.get(folder, name) {
     some(:found(node)) => node
     some(:missing) => none
     none => {
       found = cache.directories.find(directory, name)
-      cache.names.set(key, if found is some(node) { :found(node) } else { :missing })
+      cache.names.offer(folder, name, found)
       found
     }
   }
@@ -272,10 +271,10 @@ fn removed_link() -> Link { Link { serial: removed, folder: 0, target: [] } }
 // and that's true of the next folder to get its position too.
 fn Volumes.add_name(edit self, edit cache: Cache, folder: FolderId, name: Name, node: Node) {
   cache.directories.insert(edit @folders[folder].directory, name, node)
-  cache.names.set(Key { folder, name: name.bytes }, :found(node))
+  cache.names.correct(folder, name, node)
 }
 
 fn Volumes.remove_name(edit self, edit cache: Cache, folder: FolderId, name: Name) {
   cache.directories.remove(edit @folders[folder].directory, name)
-  cache.names.set(Key { folder, name: name.bytes }, :missing)
+  cache.names.correct(folder, name, none)
 }

@@ -85,7 +85,8 @@ pub fn walk(
 
     stop = Stop { problem: :missing, folder: here, component: Cursor { ..next, at }, path_offset }
     if name.size > max_name_size { fail Stop { ..stop, problem: :name_too_long } }
-    node = space.volumes.lookup(edit cache, here.folder, Name(name)) else fail stop
+    node =
+      space.volumes.lookup(edit cache, here.folder, Name.within(text, at, next.at)) else fail stop
     found = Found { node, folder: here }
 
     is_last = next.at == text.size and depth == 0

@@ -1,0 +1,128 @@
+// The storage of a cache whose records differ in size. Its user gives them their meaning.
+//
+// Records are written one after another around a ring of bytes, so a short one takes little room,
+// and the oldest are evicted just by being overwritten. One that's found near the end of its life
+// is written again. A table of buckets finds a record by its hash. Nothing allocates after `new`.
+
+import masks
+
+// A position counts all the units that have been written, so it also tells a record's age.
+const unit = 4
+
+// When positions would pass this, the ring is emptied and they start again.
+const max_position = 0xffff_ffff
+
+const max_units = 1 << 31
+
+const slots_per_bucket = 12
+
+// One line of the processor's cache. A slot has a byte of its record's hash, and its position. The
+// four tags that are left over hold 16 bits each of two hashes that were recently looked for.
+type Bucket { tags: [u8; 16] = [0; 16], positions: [u32; slots_per_bucket] = [0; slots_per_bucket] }
+
+pub type Ring {
+  // A record isn't split at the end of the ring, so there's room for the largest one after that.
+  bytes: List<u8>,
+  buckets: List<Bucket>,
+  units: Size,
+  // The positions of the ring's first byte, and of the next record. Both start at one lap and one
+  // unit, so that an unused slot's position of 0 is already too old.
+  lap_start: Size,
+  end: Size,
+  // Renewing a record wastes its old copy, so none is renewed until more than `capacity` are added.
+  capacity: Size,
+  added: Size = 0,
+}
+
+// Makes a ring with room for `capacity` records of `record_size` bytes.
+pub fn Ring.new(capacity: Size, record_size: Size, max_record_size: Size, buckets: Size) -> Ring {
+  units = min(capacity * record_size.ceil_div(unit), max_units)
+  Ring {
+    bytes: List.filled(units * unit + max_record_size + unit, u8(0)),
+    buckets: List.filled(max(buckets, 1), Bucket {}),
+    units,
+    lap_start: units + 1,
+    end: units + 1,
+    capacity,
+  }
+}
+
+// Whether nothing has been overwritten yet.
+pub fn Ring.has_room(self) -> Bool { @lap_start == @units + 1 }
+
+pub inline fn Ring.record(self, at: Size, size: Size) -> edit [u8] { @bytes[at..at + size] }
+
+// Returns the offset of the record with this hash and size for which `has_key` is true. That may
+// also be shown the start of a record of another size, which it has to refuse.
+pub inline fn Ring.find(edit self, hash: u64, size: Size, has_key: fn([u8]) -> Bool) -> Size? {
+  number = @bucket_for(hash)
+  bucket = @buckets[number]
+  var matches =
+    u64(masks.bitmask_x16(k => bucket.tags[k] == u8.wrap(hash))) % (1 << slots_per_bucket)
+  while matches != 0 {
+    decreases matches
+
+    slot = masks.first_set_bit(matches)
+    position = Int(bucket.positions[slot])
+    life_left = position + @units - @end
+    at = (position - @lap_start + @units * Int(position < @lap_start)) * unit
+    if life_left >= 0 and has_key(@record(at, size)) {
+      return if life_left >= @units / 8 { at } else { @renew(number, slot, at, size) }
+    }
+
+    matches = masks.clear_first_set_bit(matches)
+  }
+
+  none
+}
+
+// Notes that a hash was looked for in vain, and returns whether it was a short while ago too. That
+// tells a key that's in use from one that only passes by.
+pub inline fn Ring.is_repeat(edit self, hash: u64) -> Bool {
+  edit recent = @buckets[@bucket_for(hash)].tags[slots_per_bucket..]
+  (mark, latest) = (u16.wrap(hash >> 8), recent.load_le32(0))
+  recent.store_le32(0, (latest <<% 16) | mark)
+  u16.wrap(latest) == mark or latest >> 16 == mark
+}
+
+// Returns the offset for a new record, which the caller has to fill, unless it's too large.
+pub fn Ring.add(edit self, hash: u64, size: Size) -> Size? {
+  if size > @units * unit { return none }
+  if not @has_positions_for(size) { @clear() }
+
+  @added += 1
+  edit bucket = @buckets[@bucket_for(hash)]
+  var oldest = u64.max_value()
+  for slot in 0..slots_per_bucket {
+    oldest = min(oldest, (u64(bucket.positions[slot]) << 4) | u64(slot))
+  }
+
+  bucket.tags[oldest % 16] = u8.wrap(hash)
+  bucket.positions[oldest % 16] = u32(@end)
+  @advance(size)
+}
+
+pub fn Ring.clear(edit self) {
+  @buckets.fill(Bucket {})
+  (@lap_start, @end, @added) = (@units + 1, @units + 1, 0)
+}
+
+fn Ring.bucket_for(self, hash: u64) -> Size { Size(hash.mul_high(u64(@buckets.size))) }
+
+fn Ring.has_positions_for(self, size: Size) -> Bool { @end + size <= max_position }
+
+// Returns the offset of the ring's end, and moves the end past a record.
+fn Ring.advance(edit self, size: Size) -> Size {
+  at = (@end - @lap_start) * unit
+  @end += size.ceil_div(unit)
+  if @end - @lap_start >= @units { @lap_start += @units }
+  at
+}
+
+fn Ring.renew(edit self, bucket: Size, slot: Size, at: Size, size: Size) -> Size {
+  if @added <= @capacity or not @has_positions_for(size) { return at }
+  @buckets[bucket].positions[slot] = u32(@end)
+  new_at = @advance(size)
+  @bytes.copy_items(at, new_at, size)
+  new_at
+}
