@@ -12,6 +12,8 @@ import ./storage/name_cache { NameCache }
 import ./storage/node { VolumeId }
 import ./storage/volume { Cache, Contents }
 import ./tree/namespace { Namespace, Spot }
+import ./tree/path_cache { Ending, PathCache }
+import ./tree/trail { Trail }
 import ./tree/walk { Stop }
 
 // A file, folder or link. Use it only with the tree that it came from.
@@ -67,7 +69,7 @@ WalkError is Shown {
   }
 }
 
-pub type Tree { namespace: Namespace, cache: Cache }
+pub type Tree { namespace: Namespace, cache: Cache, paths: PathCache }
 
 // Makes a tree with one empty volume at its root.
 pub fn Tree.new(options: Options = Options {}) -> Tree {
@@ -76,7 +78,7 @@ pub fn Tree.new(options: Options = Options {}) -> Tree {
     directories: Directories(options.cached_blocks),
   }
 
-  Tree { namespace: Namespace(), cache }
+  Tree { namespace: Namespace(), cache, paths: PathCache(options.cached_names) }
 }
 
 pub fn Tree.root(self) -> Place { @namespace.folder_place(@namespace.root()) }
@@ -176,6 +178,7 @@ pub fn Tree.block_reads(self) -> Int { @cache.directories.block_reads() }
 
 // Drops all that's remembered, so that the next walk is a fresh one. No answer depends on this.
 pub fn Tree.forget(edit self) {
+  @paths.clear()
   @cache.names.clear()
   @cache.directories.forget()
 }
@@ -184,12 +187,37 @@ fn Tree.make(edit self, folder: Place, name: [u8], take contents: Contents) -> P
   @namespace.create(edit @cache, @namespace.folder(folder), name, contents)
 }
 
-fn Tree.resolve_from(
+inline fn Tree.resolve_from(
   edit self,
   confined_to: Place?,
   start: Place,
   path: [u8],
   last_link: LastLink,
+) -> Place fails WalkError {
+  var is_wanted = false
+  if @paths.key(confined_to, start, path, last_link) is some(key) {
+    match @paths.get(@namespace, key) {
+      :known(Ending { place, missing_at }) => {
+        offset = missing_at else return place
+        component = Component { name: walk.first_component(path[offset..]), folder: place, offset }
+        fail WalkError { problem: :missing, component }
+      }
+      :worth_remembering => is_wanted = true
+      :unknown => {}
+    }
+  }
+
+  @walk_from(confined_to, start, path, last_link, should_remember: is_wanted)
+}
+
+// Walks a path one name at a time.
+fn Tree.walk_from(
+  edit self,
+  confined_to: Place?,
+  start: Place,
+  path: [u8],
+  last_link: LastLink,
+  should_remember: Bool,
 ) -> Place fails WalkError {
   claim if confined_to is some(outer) and succeeds { @contains(outer, result) }
   claim if confined_to is some(outer) and fails WalkError { component: some(failed), .. } {
@@ -200,11 +228,23 @@ fn Tree.resolve_from(
     fail WalkError { problem: reason }
   }
 
-  end = walk.walk(@namespace, edit @cache, root, first, path, last_link) catch stop {
+  var trail = Trail()
+  key = if should_remember { @paths.key(confined_to, start, path, last_link) } else { none }
+  end = walk.walk(@namespace, edit @cache, edit trail, root, first, path, last_link) catch stop {
+    if key is some(wanted) and stop.problem == :missing and stop.component.link is none {
+      ending = Ending { place: @namespace.folder_place(stop.folder), missing_at: stop.path_offset }
+      @paths.offer(@namespace, wanted, trail, stop.folder.folder, ending)
+    }
+
     fail @explain(stop, path)
   }
 
-  @namespace.place(end.folder.mount, end.node)
+  place = @namespace.place(end.folder.mount, end.node)
+  if key is some(wanted) {
+    @paths.offer(@namespace, wanted, trail, end.folder.folder, Ending { place })
+  }
+
+  place
 }
 
 // Returns a walk's root, and the folder that it begins in.

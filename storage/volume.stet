@@ -10,6 +10,9 @@ import ./node { FolderId, LinkId, Node, VolumeId }
 
 pub type Contents = file | folder | link(List<u8>)
 
+// Counts the changes to all the volumes.
+pub type Time = u64
+
 // All that a walk needs to pass through a folder. The rest is kept apart, so that more of these fit
 // in the processor's cache.
 type Folder {
@@ -22,6 +25,8 @@ type Folder {
 
 type FolderDetails {
   serial: Int,
+  // When a name was last added or removed.
+  changed_at: Time = 0,
   // How many mounts are on this folder. It can't be removed or renamed while there are any.
   mounts_on: u32 = 0,
   // How many mounts have this folder as their top. It can't be removed while there are any.
@@ -40,6 +45,10 @@ type Volume {
   vacant_links: List<LinkId> = [],
 }
 
+// When any of a volume's names last changed, and when its shape did. That's a change that can turn
+// a walk aside before its last name: a folder or a link that goes or moves, or a mount on a folder.
+type History { changed_at: Time = 0, reshaped_at: Time = 0 }
+
 // No place has this serial number.
 const removed = -1
 
@@ -51,12 +60,15 @@ pub type Volumes {
   folders: List<Folder> = [],
   details: List<FolderDetails> = [],
   links: List<Link> = [],
+  histories: List<History> = [],
+  clock: Time = 0,
 }
 
 pub fn Volumes.new() -> Volumes { Volumes {} }
 
 pub fn Volumes.add(edit self) -> VolumeId {
   @volumes.push(Volume { root: @grow_folders() })
+  @histories.push(History {})
   VolumeId(@volumes.size - 1)
 }
 
@@ -69,6 +81,15 @@ pub spec fn Volumes.parent_of(self, folder: FolderId) -> FolderId? { @folders.ge
 pub fn Volumes.cover(self, folder: FolderId) -> u32 { @folders[folder].cover }
 
 pub fn Volumes.target(self, link: LinkId) -> [u8] { @links[link].target }
+
+pub fn Volumes.now(self) -> Time { @clock }
+
+pub fn Volumes.reshaped_at(self, volume: VolumeId) -> Time { @histories[volume].reshaped_at }
+
+// Whether a folder has gained or lost a name. Its volume's time is quicker to get, so it's first.
+pub inline fn Volumes.has_changed(self, volume: VolumeId, folder: FolderId, since: Time) -> Bool {
+  @histories[volume].changed_at > since and @details[folder].changed_at > since
+}
 
 // Returns the folder that a file or a link is in, or a folder itself.
 pub inline fn Volumes.nearest_folder(self, volume: VolumeId, node: Node) -> FolderId {
@@ -136,7 +157,7 @@ pub fn Volumes.create(
   if @lookup(edit cache, folder, name) is not none { fail Problem.exists }
 
   node = @add_node(volume, folder, contents)
-  @add_name(edit cache, folder, name, node)
+  @add_name(edit cache, volume, folder, name, node)
   node
 }
 
@@ -153,7 +174,7 @@ pub fn Volumes.remove(
     if not @folders[node.id].directory.is_empty() { fail Problem.not_empty }
   }
 
-  @remove_name(edit cache, folder, name)
+  @remove_name(edit cache, volume, Entry { folder, name, node })
   @remove_node(volume, node)
 }
 
@@ -184,8 +205,8 @@ pub fn Volumes.rename(
     @remove(edit cache, volume, new_folder, new_name)
   }
 
-  @remove_name(edit cache, folder, name)
-  @add_name(edit cache, new_folder, new_name, node)
+  @remove_name(edit cache, volume, moved)
+  @add_name(edit cache, volume, new_folder, new_name, node)
   match node.kind {
     :file => @volumes[volume].files.folder(node.id) = new_folder
     :folder => @folders[node.id].parent = new_folder
@@ -193,15 +214,17 @@ pub fn Volumes.rename(
   }
 }
 
-// Records that a mount shows the folder `top` in place of `point`.
-pub fn Volumes.add_mount(edit self, mount: u32, top: FolderId, point: FolderId) {
+// Records that a mount shows the folder `top` in place of `point`, which is in `volume`.
+pub fn Volumes.add_mount(edit self, mount: u32, top: FolderId, volume: VolumeId, point: FolderId) {
+  @note_reshaping(volume)
   @details[top].mounts_of += 1
   @details[point].mounts_on += 1
   @folders[point].cover = mount
 }
 
 // The point's cover may now name a mount that's gone, if there are others on it.
-pub fn Volumes.remove_mount(edit self, top: FolderId, point: FolderId) {
+pub fn Volumes.remove_mount(edit self, top: FolderId, volume: VolumeId, point: FolderId) {
+  @note_reshaping(volume)
   @details[top].mounts_of -= 1
   @details[point].mounts_on -= 1
   if @details[point].mounts_on == 0 { @folders[point].cover = 0 }
@@ -269,12 +292,34 @@ fn removed_link() -> Link { Link { serial: removed, folder: 0, target: [] } }
 // Every change to a folder goes through add_name or remove_name, which keep the remembered answer
 // right. So by the time a folder is removed, all that's remembered of it is that names are missing,
 // and that's true of the next folder to get its position too.
-fn Volumes.add_name(edit self, edit cache: Cache, folder: FolderId, name: Name, node: Node) {
+fn Volumes.add_name(
+  edit self,
+  edit cache: Cache,
+  volume: VolumeId,
+  folder: FolderId,
+  name: Name,
+  node: Node,
+) {
+  @note_change(volume, folder)
   cache.directories.insert(edit @folders[folder].directory, name, node)
   cache.names.correct(folder, name, node)
 }
 
-fn Volumes.remove_name(edit self, edit cache: Cache, folder: FolderId, name: Name) {
+fn Volumes.remove_name(edit self, edit cache: Cache, volume: VolumeId, entry: Entry) {
+  Entry { folder, name, node } = entry
+  @note_change(volume, folder)
+  if node.kind != :file { @note_reshaping(volume) }
   cache.directories.remove(edit @folders[folder].directory, name)
   cache.names.correct(folder, name, none)
+}
+
+fn Volumes.note_change(edit self, volume: VolumeId, folder: FolderId) {
+  @clock += 1
+  @histories[volume].changed_at = @clock
+  @details[folder].changed_at = @clock
+}
+
+fn Volumes.note_reshaping(edit self, volume: VolumeId) {
+  @clock += 1
+  @histories[volume].reshaped_at = @clock
 }

@@ -13,7 +13,12 @@ pub type MountId = u32
 pub data Spot { mount: MountId, folder: FolderId }
 
 // A file, folder or link, as seen through one mount. It stays the same when that's renamed.
-pub type Place { mount: MountId, node: Node, mount_serial: Int, node_serial: Int }
+pub type Place {
+  internal mount: MountId,
+  internal node: Node,
+  internal mount_serial: Int,
+  internal node_serial: Int,
+}
 
 pub Place is Equal
 
@@ -49,6 +54,9 @@ pub fn Namespace.new() -> Namespace {
 pub fn Namespace.root(self) -> Spot { @through_mounts(base) }
 
 pub fn Namespace.volume_id(self, mount: MountId) -> VolumeId { @mount(mount).volume }
+
+// Returns the mount that this one's point is in.
+pub fn Namespace.outer_mount(self, mount: MountId) -> MountId? { @mount(mount).point?.mount }
 
 pub inline fn Namespace.place(self, mount: MountId, node: Node) -> Place {
   Mount { serial, volume, .. } = @mount(mount)
@@ -172,7 +180,7 @@ pub fn Namespace.attach(edit self, volume: VolumeId, top: FolderId, point: Spot)
   @mounts[id] = Mount { serial: @last_serial, volume, top, point }
   @mount_at[point] = id
   @mount(point.mount).children += 1
-  @volumes.add_mount(id, top, point.folder)
+  @volumes.add_mount(id, top, @volume_id(point.mount), point.folder)
   @folder_place(Spot { mount: id, folder: top })
 }
 
@@ -182,7 +190,7 @@ pub fn Namespace.detach(edit self, top: Place) {
   point = mount.point else fail Problem.not_mounted
   if mount.children > 0 { fail Problem.busy }
 
-  @volumes.remove_mount(mount.top, point.folder)
+  @volumes.remove_mount(mount.top, @volume_id(point.mount), point.folder)
   @mount(point.mount).children -= 1
   _ = @mount_at.swap_remove(point)
   @mounts[top.mount] = none

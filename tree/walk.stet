@@ -8,6 +8,7 @@ import ../storage/name { Name, max_name_size }
 import ../storage/node { Node }
 import ../storage/volume { Cache }
 import ./namespace { Namespace, Spot, contains_itself }
+import ./trail { Trail }
 
 // The most links that one walk follows. Counting them all, and not just the nested ones, also stops
 // a few links that each name the next one twice from taking exponential time.
@@ -35,6 +36,7 @@ pub data Stop {
 pub fn walk(
   space: Namespace,
   edit cache: Cache,
+  edit trail: Trail,
   root: Spot,
   start: Spot,
   path: [u8],
@@ -53,6 +55,7 @@ pub fn walk(
   // Each item is a text that was set aside for a link, and has at least a slash left.
   var stack = [Cursor {}; max_links], depth: Size = 0, links_left: Size = max_links
   var here = start, next = Cursor {}, text = path, path_offset: Size = 0
+  trail.note(root.mount)
   proof contains_itself(space, root)
   loop {
     decreases (links_left, depth, text.size - next.at)
@@ -79,6 +82,7 @@ pub fn walk(
     if next.link is none { path_offset = at }
     if name == "." { continue }
     if name == ".." {
+      trail.note(here.mount)
       here = space.parent(here, root)
       continue
     }
@@ -104,7 +108,10 @@ pub fn walk(
 
         next = Cursor { link: found }
         text = space.volumes.target(node.id)
-        if is_absolute(text) { here = root }
+        if is_absolute(text) {
+          trail.note(here.mount)
+          here = root
+        }
       }
     }
   }
