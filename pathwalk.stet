@@ -12,7 +12,7 @@ import ./storage/name_cache { NameCache }
 import ./storage/node { VolumeId }
 import ./storage/volume { Cache, Contents }
 import ./tree/namespace { Namespace, Spot }
-import ./tree/path_cache { Ending, PathCache }
+import ./tree/path_cache { Ending, PathCache, Request }
 import ./tree/trail { Trail }
 import ./tree/walk { Stop }
 
@@ -87,7 +87,7 @@ pub fn Tree.root(self) -> Place { @namespace.folder_place(@namespace.root()) }
 // ignores it.
 pub fn Tree.resolve(edit self, start: Place, path: [u8], last_link: LastLink = :follow) -> Place
     fails WalkError {
-  @resolve_from(none, start, path, last_link)
+  @resolve_request(Request { is_confined: false, root: start, start, path, last_link })
 }
 
 // Like `resolve`, but as if the folder `root` were the whole tree. An absolute path or link starts
@@ -103,7 +103,7 @@ pub fn Tree.resolve_confined(
   claim if succeeds { @contains(root, result) }
   claim if fails WalkError { component: some(failed), .. } { @shows_only(root, failed) }
 
-  @resolve_from(root, start, path, last_link)
+  @resolve_request(Request { is_confined: true, root, start, path, last_link })
 }
 
 pub fn Tree.kind(self, place: Place) -> Kind fails Problem { @namespace.node(place).kind }
@@ -187,19 +187,14 @@ fn Tree.make(edit self, folder: Place, name: [u8], take contents: Contents) -> P
   @namespace.create(edit @cache, @namespace.folder(folder), name, contents)
 }
 
-inline fn Tree.resolve_from(
-  edit self,
-  confined_to: Place?,
-  start: Place,
-  path: [u8],
-  last_link: LastLink,
-) -> Place fails WalkError {
+inline fn Tree.resolve_request(edit self, request: Request) -> Place fails WalkError {
   var is_wanted = false
-  if @paths.key(confined_to, start, path, last_link) is some(key) {
+  if @paths.key(request) is some(key) {
     match @paths.get(@namespace, key) {
-      :known(Ending { place, missing_at }) => {
-        offset = missing_at else return place
-        component = Component { name: walk.first_component(path[offset..]), folder: place, offset }
+      :known(Ending { place, missing_at, missing_size }) => {
+        if missing_size == 0 { return place }
+        name = request.path[missing_at..Int(missing_at) + missing_size]
+        component = Component { name, folder: place, offset: missing_at }
         fail WalkError { problem: :missing, component }
       }
       :worth_remembering => is_wanted = true
@@ -207,32 +202,44 @@ inline fn Tree.resolve_from(
     }
   }
 
-  @walk_from(confined_to, start, path, last_link, should_remember: is_wanted)
+  Request { is_confined, root, start, path, last_link } = request
+  @walk_from(is_confined, root, start, path, last_link, should_remember: is_wanted)
 }
 
 // Walks a path one name at a time.
 fn Tree.walk_from(
   edit self,
-  confined_to: Place?,
+  is_confined: Bool,
+  outer: Place,
   start: Place,
   path: [u8],
   last_link: LastLink,
   should_remember: Bool,
 ) -> Place fails WalkError {
-  claim if confined_to is some(outer) and succeeds { @contains(outer, result) }
-  claim if confined_to is some(outer) and fails WalkError { component: some(failed), .. } {
+  claim if is_confined and succeeds { @contains(outer, result) }
+  claim if is_confined and fails WalkError { component: some(failed), .. } {
     @shows_only(outer, failed)
   }
 
-  (root, first) = @begin(confined_to, start, path) catch reason {
+  (root, first) = @begin(if is_confined { some(outer) } else { none }, start, path) catch reason {
     fail WalkError { problem: reason }
   }
 
   var trail = Trail()
-  key = if should_remember { @paths.key(confined_to, start, path, last_link) } else { none }
+  key = if should_remember {
+    @paths.key(Request { is_confined, root: outer, start, path, last_link })
+  } else {
+    none
+  }
+
   end = walk.walk(@namespace, edit @cache, edit trail, root, first, path, last_link) catch stop {
     if key is some(wanted) and stop.problem == :missing and stop.component.link is none {
-      ending = Ending { place: @namespace.folder_place(stop.folder), missing_at: stop.path_offset }
+      ending = Ending {
+        place: @namespace.folder_place(stop.folder),
+        missing_at: u8(stop.path_offset),
+        missing_size: u8(walk.first_component(path[stop.path_offset..]).size),
+      }
+
       @paths.offer(@namespace, wanted, trail, stop.folder.folder, ending)
     }
 

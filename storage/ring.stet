@@ -4,6 +4,7 @@
 // and the oldest are evicted just by being overwritten. One that's found near the end of its life
 // is written again. A table of buckets finds a record by its hash. Nothing allocates after `new`.
 
+import hint
 import masks
 
 // A position counts all the units that have been written, so it also tells a record's age.
@@ -13,6 +14,8 @@ const unit = 4
 const max_position = 0xffff_ffff
 
 const max_units = 1 << 31
+
+type Position = Int where 0 <= it <= max_position
 
 const slots_per_bucket = 12
 
@@ -24,11 +27,11 @@ pub type Ring {
   // A record isn't split at the end of the ring, so there's room for the largest one after that.
   bytes: List<u8>,
   buckets: List<Bucket>,
-  units: Size,
+  units: Position,
   // The positions of the ring's first byte, and of the next record. Both start at one lap and one
   // unit, so that an unused slot's position of 0 is already too old.
-  lap_start: Size,
-  end: Size,
+  lap_start: Position,
+  end: Position,
   // Renewing a record wastes its old copy, so none is renewed until more than `capacity` are added.
   capacity: Size,
   added: Size = 0,
@@ -65,7 +68,8 @@ pub inline fn Ring.find(edit self, hash: u64, size: Size, has_key: fn([u8]) -> B
     slot = masks.first_set_bit(matches)
     position = Int(bucket.positions[slot])
     life_left = position + @units - @end
-    at = (position - @lap_start + @units * Int(position < @lap_start)) * unit
+    in_lap = position - @lap_start
+    at = (in_lap + (@units & (in_lap >> 63))) * unit
     if life_left >= 0 and has_key(@record(at, size)) {
       return if life_left >= @units / 8 { at } else { @renew(number, slot, at, size) }
     }
@@ -120,6 +124,7 @@ fn Ring.advance(edit self, size: Size) -> Size {
 }
 
 fn Ring.renew(edit self, bucket: Size, slot: Size, at: Size, size: Size) -> Size {
+  hint.no_inline()
   if @added <= @capacity or not @has_positions_for(size) { return at }
   @buckets[bucket].positions[slot] = u32(@end)
   new_at = @advance(size)

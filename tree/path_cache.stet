@@ -5,8 +5,10 @@
 // - The shape of each volume on its trail, which is its folders, its links and the mounts on it.
 // - The names in the folder where it ended, which decide whether a file is there or is missing.
 
+import hint
+import masks
 import ../storage/disk { Capacity }
-import ../storage/name { mix }
+import ../storage/name { Name, mix }
 import ../storage/node { FolderId, Kind, Node, VolumeId }
 import ../storage/ring { Ring }
 import ./namespace { Namespace, Place }
@@ -17,16 +19,15 @@ import ./walk { LastLink, is_absolute }
 const root_at = 0
 const start_at = 8
 const form_at = 16
-const outcome_at = 18
-const offset_at = 19
+
+// The size of the missing name and its offset in the path, or else 0 and the kind that was found.
+const missing_size_at = 18
+const detail_at = 19
 const folder_at = 20
 const time_at = 24
 const volumes_at = 32
 const place_at = volumes_at + 4 * max_volumes
 const path_at = place_at + 16
-
-// The outcome is the kind of the node that was found, or this.
-const missing = 3
 
 // A longer path is walked each time.
 const max_path_size = 255
@@ -34,14 +35,18 @@ const max_path_size = 255
 // The ring has this much room for each of the names that the tree was asked to remember.
 const usual_record_size = 128
 
-// The start of a path is hashed and compared as this many words, which overlap if it's short. That
-// needs no branch, where a loop's end would be mispredicted.
-const head_words = 8
+// A path is hashed and compared in pieces of this size. Four of them cover most paths, overlapping
+// as much as they must. That needs no branch, where the end of a loop would be mispredicted.
+const piece_size = 16
 
-pub type Key { root: u64, start: u64, form: u16, path: [u8], head: [u64; head_words], hash: u64 }
+// The arguments of a walk. If it isn't confined, the root is ignored.
+pub data Request { is_confined: Bool, root: Place, start: Place, path: [u8], last_link: LastLink }
+
+pub type Key { root: u64, start: u64, form: u16, path: [u8], hash: u64 }
+  where 1 <= path.size <= max_path_size
 
 // The place that a walk found, or else the folder that lacks the name at an offset in the path.
-pub data Ending { place: Place, missing_at: Size? = none }
+pub data Ending { place: Place, missing_at: u8 = 0, missing_size: u8 = 0 }
 
 // What the cache has for a key. If it's worth remembering, a fresh walk's ending should be offered.
 pub type Lookup = known(Ending) | worth_remembering | unknown
@@ -55,28 +60,18 @@ pub fn PathCache.new(capacity: Capacity) -> PathCache {
 
 // Returns a walk's key, if it can have one. Its places needn't have been checked, since only a walk
 // that began is remembered, and a change that makes one stale also spoils the record.
-pub inline fn PathCache.key(
-  self,
-  root: Place?,
-  start: Place,
-  path: [u8],
-  last_link: LastLink,
-) -> Key? {
-  from path
+pub inline fn PathCache.key(self, request: Request) -> Key? {
+  from request
 
+  Request { is_confined, root, start, path, last_link } = request
   if not @is_enabled or path.size == 0 or path.size > max_path_size { return none }
-  root_word = if root is some(place) { try word_for(place) } else { 0 }
-  start_word = (try word_for(start)) * u64(Int(not is_absolute(path)))
-  form = u16(path.size * 4 + Int(root is none) * 2 + Int(last_link))
+  if not (fits(root) & fits(start)) { return none }
 
-  head = if path.size >= 8 { head_of(path) } else { [path.load_le64_padded(); head_words] }
-  var hash = mix(root_word, start_word.rotate_left(16) ^ form)
-  for k in 0..head_words by 2 { hash = hash.rotate_left(7) +% mix(head[k], head[k + 1]) }
-  for at in 8 * head_words..path.size by 8 {
-    hash = mix(hash, path.load_le64(min(at, path.size - 8)))
-  }
-
-  Key { root: root_word, start: start_word, form, path, head, hash }
+  root_word = if is_confined { word_for(root) } else { 0 }
+  start_word = word_for(start) & (u64(Int(is_absolute(path))) -% 1)
+  form = u16(path.size * 4 + Int(is_confined) * 2 + Int(last_link))
+  hash = mix(hash_of(path) ^ root_word, start_word.rotate_left(16) ^ form)
+  Key { root: root_word, start: start_word, form, path, hash }
 }
 
 pub inline fn PathCache.get(edit self, space: Namespace, key: Key) -> Lookup {
@@ -87,16 +82,12 @@ pub inline fn PathCache.get(edit self, space: Namespace, key: Key) -> Lookup {
   record = @ring.record(at, path_at)
   if not is_current(record, space) { return :worth_remembering }
 
-  (outcome, offset) = (record[outcome_at], record[offset_at])
-  kind = if outcome == missing { Kind.folder } else { Kind.all[outcome] }
-  place = Place {
-    mount: record.load_le32(place_at),
-    node: Node { kind, id: record.load_le32(place_at + 4) },
-    mount_serial: record.load_le32(place_at + 8),
-    node_serial: record.load_le32(place_at + 12),
+  (missing_size, detail) = (record[missing_size_at], record[detail_at])
+  if missing_size == 0 {
+    return :known(Ending { place: place_in(record, Kind.all[detail]) })
   }
 
-  :known(Ending { place, missing_at: if outcome == missing { offset } else { none } })
+  :known(Ending { place: place_in(record, :folder), missing_at: detail, missing_size })
 }
 
 // Remembers how a walk has just ended, in `folder`, if a record can hold that.
@@ -109,7 +100,7 @@ pub fn PathCache.offer(
   ending: Ending,
 ) {
   place = ending.place
-  serials = word_for(place) else return
+  if not fits(place) { return }
   volumes = trail.volumes(space, place.mount) else return
   at = @find(key) else @ring.add(key.hash, key.record_size()) else return
 
@@ -117,65 +108,109 @@ pub fn PathCache.offer(
   record.store_le64(root_at, key.root)
   record.store_le64(start_at, key.start)
   record.store_le16(form_at, key.form)
-  record[outcome_at] = if ending.missing_at is none { u8(Int(place.node.kind)) } else { missing }
-  record[offset_at] = u8(ending.missing_at else 0)
+  record[missing_size_at] = ending.missing_size
+  record[detail_at] = if ending.missing_size > 0 {
+    ending.missing_at
+  } else {
+    u8(Int(place.node.kind))
+  }
+
   record.store_le32(folder_at, folder)
   record.store_le64(time_at, space.volumes.now())
   for k, volume in volumes { record.store_le32(volumes_at + 4 * k, volume) }
   record.store_le32(place_at, place.mount)
   record.store_le32(place_at + 4, place.node.id)
-  record.store_le64(place_at + 8, serials)
-  record.store_le64(path_at, key.head[0])
-  record[path_at..path_at + key.path.size].copy_from(key.path)
+  record.store_le64(place_at + 8, word_for(place))
+  record[path_at..].copy_from(key.path)
 }
 
 pub fn PathCache.clear(edit self) { @ring.clear() }
 
 // A place's two serial numbers identify it. A record has four bytes for each, so a place with a
 // larger one isn't remembered.
-inline fn word_for(place: Place) -> u64? {
-  (mount, node) = (u64.wrap(place.mount_serial), u64.wrap(place.node_serial))
-  if (mount | node) >> 32 == 0 { (node <<% 32) | mount } else { none }
+inline fn fits(place: Place) -> Bool { u64.wrap(place.mount_serial | place.node_serial) >> 32 == 0 }
+
+inline fn word_for(place: Place) -> u64 {
+  (u64.wrap(place.node_serial) <<% 32) | u64.wrap(place.mount_serial)
 }
 
-inline fn head_of(path: [u8]) -> [u64; head_words] {
-  require path.size >= 8
-
-  var words = [u64(0); head_words]
-  for k in 0..head_words { words[k] = path.load_le64(min(8 * k, path.size - 8)) }
-  words
+inline fn place_in(record: [u8], kind: Kind) -> Place {
+  Place {
+    mount: record.load_le32(place_at),
+    node: Node { kind, id: record.load_le32(place_at + 4) },
+    mount_serial: record.load_le32(place_at + 8),
+    node_serial: record.load_le32(place_at + 12),
+  }
 }
 
-// A path of less than a word is padded with zeros.
-fn Key.record_size(self) -> Size { path_at + max(@path.size, 8) }
+inline fn piece_at(path: [u8], piece: Size) -> Size {
+  require path.size >= piece_size, piece < 4
+
+  if piece == 0 {
+    0
+  } else if piece == 3 {
+    path.size - piece_size
+  } else {
+    min(piece * piece_size, path.size - piece_size)
+  }
+}
+
+inline fn hash_of(path: [u8]) -> u64 {
+  require 1 <= path.size <= max_path_size
+
+  if not (piece_size <= path.size <= 4 * piece_size) { return hash_of_any(path) }
+
+  var hash: u64 = 0
+  for piece in 0..4 {
+    at = piece_at(path, piece)
+    hash = hash.rotate_left(7) +% mix(path.load_le64(at), path.load_le64(at + 8))
+  }
+
+  hash
+}
+
+fn hash_of_any(path: [u8]) -> u64 {
+  hint.no_inline()
+  Name(path).hash
+}
+
+inline fn is_same(path: [u8], stored: [u8]) -> Bool {
+  require stored.size == path.size
+
+  if not (piece_size <= path.size <= 4 * piece_size) { return path == stored }
+
+  var is_equal = [u8(0xff); piece_size]
+  for piece in 0..4 {
+    at = piece_at(path, piece)
+    for k in 0..piece_size {
+      is_equal[k] &= if path[at + k] == stored[at + k] { 0xff } else { 0 }
+    }
+  }
+
+  masks.bitmask_x16(k => is_equal[k] != 0) == 0xffff
+}
+
+fn Key.record_size(self) -> Size { path_at + @path.size }
 
 inline fn PathCache.find(edit self, key: Key) -> Size? {
   @ring.find(key.hash, key.record_size(), record => {
-    var difference =
-      (record.load_le64(root_at) ^ key.root) | (record.load_le64(start_at) ^ key.start)
-    difference |= record.load_le16(form_at) ^ key.form
-    head = head_of(record[path_at..])
-    for k in 0..head_words { difference |= head[k] ^ key.head[k] }
-    difference == 0 and (key.path.size <= 8 * head_words or record[path_at..] == key.path)
+    record.load_le64(root_at) == key.root
+      and record.load_le64(start_at) == key.start
+      and record.load_le16(form_at) == key.form
+      and is_same(key.path, record[path_at..])
   })
 }
 
 inline fn is_current(record: [u8], space: Namespace) -> Bool {
   time = record.load_le64(time_at)
-  var reshaped_at = space.volumes.reshaped_at(0)
+  if space.volumes.reshaped_at(0) > time { return false }
   for k in 0..max_volumes {
-    reshaped_at = max(reshaped_at, space.volumes.reshaped_at(volume_of(record, k)))
+    if space.volumes.reshaped_at(volume_of(record, k)) > time { return false }
   }
 
   // A walk that found a folder or a link relies on nothing but shapes.
-  reshaped_at <= time
-    and (not space.volumes.has_changed(
-      volume_of(record, 0),
-      record.load_le32(folder_at),
-      since: time,
-    )
-      or record[outcome_at] == Int(Kind.folder)
-      or record[outcome_at] == Int(Kind.link))
+  not space.volumes.has_changed(volume_of(record, 0), record.load_le32(folder_at), since: time)
+    or (record[missing_size_at] == 0 and record[detail_at] != Int(Kind.file))
 }
 
 fn volume_of(record: [u8], k: Size) -> VolumeId { record.load_le32(volumes_at + 4 * k) }
