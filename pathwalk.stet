@@ -14,7 +14,7 @@ import ./storage/volume { Cache, Contents }
 import ./tree/namespace { Namespace, Spot }
 import ./tree/path_cache { Ending, PathCache, Request }
 import ./tree/trail { Trail }
-import ./tree/walk { Stop }
+import ./tree/walk { Cursor, Stack, Stop, max_links }
 
 // A file, folder or link. Use it only with the tree that it came from.
 pub type Place = namespace.Place
@@ -69,7 +69,7 @@ WalkError is Shown {
   }
 }
 
-pub type Tree { namespace: Namespace, cache: Cache, paths: PathCache }
+pub type Tree { namespace: Namespace, cache: Cache, paths: PathCache, stack: Stack }
 
 // Makes a tree with one empty volume at its root.
 pub fn Tree.new(options: Options = Options {}) -> Tree {
@@ -78,7 +78,12 @@ pub fn Tree.new(options: Options = Options {}) -> Tree {
     directories: Directories(options.cached_blocks),
   }
 
-  Tree { namespace: Namespace(), cache, paths: PathCache(options.cached_names) }
+  Tree {
+    namespace: Namespace(),
+    cache,
+    paths: PathCache(options.cached_names),
+    stack: [Cursor {}; max_links],
+  }
 }
 
 pub fn Tree.root(self) -> Place { @namespace.folder_place(@namespace.root()) }
@@ -183,7 +188,7 @@ pub fn Tree.forget(edit self) {
   @cache.directories.forget()
 }
 
-fn Tree.make(edit self, folder: Place, name: [u8], take contents: Contents) -> Place fails Problem {
+fn Tree.make(edit self, folder: Place, name: [u8], contents: Contents) -> Place fails Problem {
   @namespace.create(edit @cache, @namespace.folder(folder), name, contents)
 }
 
@@ -232,7 +237,16 @@ fn Tree.walk_from(
     none
   }
 
-  end = walk.walk(@namespace, edit @cache, edit trail, root, first, path, last_link) catch stop {
+  end = walk.walk(
+    @namespace,
+    edit @cache,
+    edit @stack,
+    edit trail,
+    root,
+    first,
+    path,
+    last_link,
+  ) catch stop {
     if key is some(wanted) and stop.problem == :missing and stop.component.link is none {
       ending = Ending {
         place: @namespace.folder_place(stop.folder),

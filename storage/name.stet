@@ -1,4 +1,9 @@
 // A name with its hash, which is worked out once for all the tables that the name is looked for in.
+//
+// Most names have at most 16 bytes. Two words cover those, so they're hashed and compared without a
+// loop, whose end would be mispredicted.
+
+import hint
 
 // Three of the longest names fit in a block, so either half of a split block has room for one more.
 pub const max_name_size = 255
@@ -6,7 +11,8 @@ pub const max_name_size = 255
 pub type Name {
   pub readonly bytes: [u8],
   pub readonly hash: u64,
-  // The last eight bytes, or all of a shorter name, as a little-endian number.
+  // The first and the last eight bytes as little-endian numbers. A shorter name is all in both.
+  first_word: u64,
   last_word: u64,
 } where 1 <= bytes.size <= max_name_size
 
@@ -17,29 +23,43 @@ pub inline fn Name.within(text: [u8], start: Size, end: Size) -> Name {
   require start < end <= text.size, end - start <= max_name_size
 
   bytes = text[start..end]
-  last_word = if end >= 8 { word_before(text, end, bytes.size) } else { bytes.load_le64_padded() }
-  var hash = u64(bytes.size)
-  for at in 0..bytes.size - 8 by 8 { hash = mix(hash, bytes.load_le64(at)) }
-  Name { bytes, hash: mix(hash, last_word), last_word }
+  (first_word, last_word) = if end >= 8 {
+    words_before(text, end, bytes.size)
+  } else {
+    word = bytes.load_le64_padded()
+    (word, word)
+  }
+
+  var hash = mix(first_word, last_word +% u64(bytes.size))
+  if bytes.size > 16 { hash = mix_middle(hash, bytes) }
+  Name { bytes, hash, first_word, last_word }
 }
 
 // Whether a text of at least eight bytes ends with this name.
 pub inline fn Name.ends(self, text: [u8]) -> Bool {
   require text.size >= max(8, @bytes.size)
 
-  ending = text[text.size - @bytes.size..]
-  for at in 0..@bytes.size - 8 by 8 {
-    if ending.load_le64(at) != @bytes.load_le64(at) { return false }
-  }
-
-  word_before(text, text.size, @bytes.size) == @last_word
+  (first_word, last_word) = words_before(text, text.size, @bytes.size)
+  first_word == @first_word
+    and last_word == @last_word
+    and (@bytes.size <= 16 or text[text.size - @bytes.size..] == @bytes)
 }
 
-// Returns the `size` bytes before `end` as a number, or the last eight of them.
-inline fn word_before(text: [u8], end: Size, size: Size) -> u64 {
-  require 8 <= end <= text.size, size >= 1
+// Returns the first and last words of the `size` bytes before `end`.
+inline fn words_before(text: [u8], end: Size, size: Size) -> (u64, u64) {
+  require max(8, size) <= end <= text.size, size >= 1
 
-  text.load_le64(end - 8) >> (64 - 8 * min(size, 8))
+  span = max(size, 8)
+  shift = 8 * (span - size)
+  (text.load_le64(end - span) >> shift, text.load_le64(end - 8) >> shift)
+}
+
+fn mix_middle(ends: u64, bytes: [u8]) -> u64 {
+  hint.no_inline()
+
+  var hash = ends
+  for at in 8..bytes.size - 8 by 8 { hash = mix(hash, bytes.load_le64(at)) }
+  hash
 }
 
 // Stirs two words into a hash, all of whose bits depend on both.

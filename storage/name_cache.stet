@@ -25,7 +25,7 @@ pub type NameCache { ring: Ring }
 
 // There's room for `capacity` of the longest names, and so for about ten times as many usual ones.
 pub fn NameCache.new(capacity: Capacity) -> NameCache {
-  NameCache { ring: Ring(capacity, max_record_size, max_record_size, buckets: capacity) }
+  NameCache { ring: Ring(capacity, max_record_size, max_record_size, buckets: capacity * 3 / 2) }
 }
 
 pub inline fn NameCache.get(edit self, folder: FolderId, name: Name) -> Answer? {
@@ -34,15 +34,14 @@ pub inline fn NameCache.get(edit self, folder: FolderId, name: Name) -> Answer? 
   :found(Node { kind, id: record.load_le32(id_at) })
 }
 
-// Offers the answer for a name that `get` didn't have. Once the cache is full, a file or a missing
-// name has to be offered twice, or a scan of many would push out the folders that lead to them.
+// Offers the answer for a name that `get` didn't have. Once the cache is full, a name has to be
+// offered twice, or a scan of many would push out those that are in use.
 pub inline fn NameCache.offer(edit self, folder: FolderId, name: Name, node: Node?) {
-  if leads_on(node) or @ring.has_room() or @ring.is_repeat(hash_of(folder, name)) {
-    @add(folder, name, node)
-  }
+  if @ring.has_room() or @ring.is_repeat(hash_of(folder, name)) { @add(folder, name, node) }
 }
 
-// Records that a name has changed its meaning.
+// Records that a name has changed its meaning. A new folder or link is always worth remembering,
+// since there are few of them and many paths lead through each.
 pub inline fn NameCache.correct(edit self, folder: FolderId, name: Name, node: Node?) {
   if @find(folder, name) is some(at) {
     write_answer(edit @ring.record(at, header_size), node)

@@ -27,10 +27,10 @@ test "there's room for as many of the longest names as was asked for" {
   for name in names.reversed() + names { expect cache.get(0, Name(name)) == :missing }
 }
 
-test "a full cache takes a folder at once, and a file the second time" {
+test "a full cache takes a new folder at once, and another name the second time" {
   var cache = NameCache(4)
   for n in 0..100 { cache.offer(0, Name("{n}"), none) }
-  cache.offer(0, Name("folder"), Node { kind: :folder, id: 1 })
+  cache.correct(0, Name("folder"), Node { kind: :folder, id: 1 })
   expect cache.get(0, Name("folder")) is not none
   for is_remembered in [false, true] {
     cache.offer(0, Name("file"), file)

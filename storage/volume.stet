@@ -1,6 +1,7 @@
 // The simulated volumes. Each is a tree of files, folders and links, which knows nothing of paths.
 // Their tables of nodes are in memory, and their names are in directory blocks on the disk.
 
+import hint
 import ../problem { Problem }
 import ./directory { Directories, Directory }
 import ./files { Files }
@@ -8,7 +9,7 @@ import ./name { Name, max_name_size }
 import ./name_cache { NameCache }
 import ./node { FolderId, LinkId, Node, VolumeId }
 
-pub type Contents = file | folder | link(List<u8>)
+pub type Contents = file | folder | link([u8])
 
 // Counts the changes to all the volumes.
 pub type Time = u64
@@ -33,7 +34,12 @@ type FolderDetails {
   mounts_of: u32 = 0,
 }
 
-type Link { serial: Int, folder: FolderId, target: List<u8> }
+// A short target is kept in the link itself, which saves a walk one wait for memory.
+const short_target_size = 30
+
+type Target = short(u8, [u8; short_target_size]) | long(List<u8>)
+
+type Link { serial: Int, folder: FolderId, target: Target }
 
 // A node's position is reused after it's removed, but its serial number never is. Serial numbers
 // are counted for each volume, so a position is only reused by the volume that had it.
@@ -80,7 +86,12 @@ pub spec fn Volumes.parent_of(self, folder: FolderId) -> FolderId? { @folders.ge
 
 pub fn Volumes.cover(self, folder: FolderId) -> u32 { @folders[folder].cover }
 
-pub fn Volumes.target(self, link: LinkId) -> [u8] { @links[link].target }
+pub inline fn Volumes.target(self, link: LinkId) -> [u8] {
+  match @links[link].target {
+    :short(size, bytes) => bytes[..size]
+    :long(bytes) => bytes
+  }
+}
 
 pub fn Volumes.now(self) -> Time { @clock }
 
@@ -125,18 +136,22 @@ pub inline fn Volumes.is_within(self, folder: FolderId, top: FolderId) -> Bool {
 }
 
 pub inline fn Volumes.lookup(self, edit cache: Cache, folder: FolderId, name: Name) -> Node? {
-  directory = @folders[folder].directory
-  if directory.is_empty() { return none }  // This answer is free, so it isn't worth a slot.
-
   match cache.names.get(folder, name) {
     some(:found(node)) => node
     some(:missing) => none
-    none => {
-      found = cache.directories.find(directory, name)
-      cache.names.offer(folder, name, found)
-      found
-    }
+    none => @look_on_disk(edit cache, folder, name)
   }
+}
+
+fn Volumes.look_on_disk(self, edit cache: Cache, folder: FolderId, name: Name) -> Node? {
+  hint.no_inline()
+
+  directory = @folders[folder].directory
+  if directory.is_empty() { return none }  // This answer is free, so it isn't worth a record.
+
+  found = cache.directories.find(directory, name)
+  cache.names.offer(folder, name, found)
+  found
 }
 
 pub fn Volumes.names(self, edit cache: Cache, folder: FolderId) -> List<List<u8>> {
@@ -151,7 +166,7 @@ pub fn Volumes.create(
   volume: VolumeId,
   folder: FolderId,
   bytes: [u8],
-  take contents: Contents,
+  contents: Contents,
 ) -> Node {
   name = checked_name(bytes)
   if @lookup(edit cache, folder, name) is not none { fail Problem.exists }
@@ -236,15 +251,10 @@ pub inline fn checked_name(bytes: [u8]) -> Name {
   Name(bytes)
 }
 
-fn Volumes.add_node(
-  edit self,
-  volume: VolumeId,
-  folder: FolderId,
-  take contents: Contents,
-) -> Node {
+fn Volumes.add_node(edit self, volume: VolumeId, folder: FolderId, contents: Contents) -> Node {
   @volumes[volume].last_serial += 1
   serial = @volumes[volume].last_serial
-  match take contents {
+  match contents {
     :file => Node { kind: :file, id: @volumes[volume].files.add(folder, serial) }
     :folder => {
       id = @volumes[volume].vacant_folders.pop() else { @grow_folders() }
@@ -254,7 +264,7 @@ fn Volumes.add_node(
     }
     :link(target) => {
       id = @volumes[volume].vacant_links.pop() else { @grow_links() }
-      @links[id] = Link { serial, folder, target }
+      @links[id] = Link { serial, folder, target: target_of(target) }
       Node { kind: :link, id }
     }
   }
@@ -287,7 +297,14 @@ fn Volumes.grow_links(edit self) -> LinkId {
   LinkId(@links.size - 1)
 }
 
-fn removed_link() -> Link { Link { serial: removed, folder: 0, target: [] } }
+fn target_of(text: [u8]) -> Target {
+  if text.size > short_target_size { return :long(text) }
+  var bytes = [u8(0); short_target_size]
+  bytes[..text.size].copy_from(text)
+  :short(u8(text.size), bytes)
+}
+
+fn removed_link() -> Link { Link { serial: removed, folder: 0, target: :long([]) } }
 
 // Every change to a folder goes through add_name or remove_name, which keep the remembered answer
 // right. So by the time a folder is removed, all that's remembered of it is that names are missing,

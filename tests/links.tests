@@ -55,6 +55,13 @@ test "a slash after a link, or at the end of its target, asks for a folder" {
   expect "{error_at(edit tree, "slashed")}" == `"libc" through the link at byte 0: not a folder`
 }
 
+test "a target of any size is kept whole" {
+  var tree = tree_of(["f"])
+  target = "/".repeat(each(0..40)) + "f"
+  expect tree.link_target(tree.make_link(tree.root(), "a", target)) == target
+  expect at(edit tree, "a") == at(edit tree, "f")
+}
+
 test "a link needs a target" {
   var tree = Tree()
   expect tree.make_link(tree.root(), "a", "") fails :empty_path

@@ -28,6 +28,17 @@ test "an error names the component that failed, and the folder that lacks it" {
   expect "{error}" == `"libc" at byte 10: no such name`
 }
 
+test "a name of any size is found wherever it is in a path" {
+  size = each(1..=35)
+  (name, dots) = ("n".repeat(size), ".".repeat(size + 2))
+  var tree = tree_of(["{name}/", "{name}/{dots}"])
+  file = tree.resolve(at(edit tree, name), dots)
+  for slashes in 0..18 {
+    expect at(edit tree, "{"/".repeat(slashes)}{name}/{dots}") == file
+    expect error_at(edit tree, "{name}/{"/".repeat(slashes)}{name}").component?.name == name.bytes
+  }
+}
+
 test "a parent step doesn't cancel a missing name" {
   var tree = sample()
   expect "{error_at(edit tree, "nope/../etc")}" == `"nope" at byte 0: no such name`

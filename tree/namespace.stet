@@ -202,7 +202,7 @@ pub inline fn Namespace.create(
   edit cache: Cache,
   spot: Spot,
   name: [u8],
-  take contents: Contents,
+  contents: Contents,
 ) -> Place {
   @place(
     spot.mount,

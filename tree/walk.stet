@@ -3,6 +3,7 @@
 // A walk doesn't recurse or join strings. When it meets a link, it saves its place on a fixed stack
 // and reads the link's target where the volume keeps it.
 
+import masks
 import ../problem { Problem }
 import ../storage/name { Name, max_name_size }
 import ../storage/node { Node }
@@ -23,6 +24,10 @@ pub data Found { node: Node, folder: Spot }
 // An offset in a link's target, or in the caller's path if there's no link.
 pub data Cursor { link: Found? = none, at: Size = 0 }
 
+// The texts that a walk has set aside for links. Each had at least a slash left. A tree keeps one
+// stack for all its walks, so that none has to clear it.
+pub type Stack = [Cursor; max_links]
+
 // Why a walk failed, and where.
 pub data Stop {
   problem: Problem,
@@ -36,6 +41,7 @@ pub data Stop {
 pub fn walk(
   space: Namespace,
   edit cache: Cache,
+  edit stack: Stack,
   edit trail: Trail,
   root: Spot,
   start: Spot,
@@ -52,8 +58,7 @@ pub fn walk(
     space.contains(root, folder) and component.is_inside(space, root)
   }
 
-  // Each item is a text that was set aside for a link, and has at least a slash left.
-  var stack = [Cursor {}; max_links], depth: Size = 0, links_left: Size = max_links
+  var depth: Size = 0, links_left: Size = max_links
   var here = start, next = Cursor {}, text = path, path_offset: Size = 0
   trail.note(root.mount)
   proof contains_itself(space, root)
@@ -65,7 +70,8 @@ pub fn walk(
       every i in 0..depth { stack[i].is_inside(space, root) }
     }
 
-    at = text.skip(next.at, "/")
+    var at = next.at
+    while at < text.size and text[at] == '/' { at += 1 }
     if at == text.size {
       if depth == 0 {
         return Found { node: Node { kind: :folder, id: here.folder }, folder: here }
@@ -77,23 +83,24 @@ pub fn walk(
       continue
     }
 
-    name = first_component(text[at..])
-    next.at = at + name.size
+    end = end_of_name(text, at)
+    next.at = min(end + 1, text.size)
     if next.link is none { path_offset = at }
-    if name == "." { continue }
-    if name == ".." {
-      trail.note(here.mount)
-      here = space.parent(here, root)
+    if text[at] == '.' and end - at <= 2 and text[end - 1] == '.' {
+      if end - at == 2 {
+        trail.note(here.mount)
+        here = space.parent(here, root)
+      }
+
       continue
     }
 
     stop = Stop { problem: :missing, folder: here, component: Cursor { ..next, at }, path_offset }
-    if name.size > max_name_size { fail Stop { ..stop, problem: :name_too_long } }
-    node =
-      space.volumes.lookup(edit cache, here.folder, Name.within(text, at, next.at)) else fail stop
+    if end - at > max_name_size { fail Stop { ..stop, problem: :name_too_long } }
+    node = space.volumes.lookup(edit cache, here.folder, Name.within(text, at, end)) else fail stop
     found = Found { node, folder: here }
 
-    is_last = next.at == text.size and depth == 0
+    is_last = end == text.size and depth == 0
     match node.kind {
       :folder => here = space.through_mounts(space.child(here, node.id))
       :file => if is_last { return found } else { fail Stop { ..stop, problem: :not_folder } }
@@ -101,7 +108,7 @@ pub fn walk(
         if is_last and last_link == :keep { return found }
         if links_left == 0 { fail Stop { ..stop, problem: :too_many_links } }
         links_left -= 1
-        if next.at < text.size {
+        if end < text.size {
           stack[depth] = next
           depth += 1
         }
@@ -124,6 +131,23 @@ pub fn text_of(space: Namespace, cursor: Cursor, path: [u8]) -> [u8] {
 }
 
 pub fn first_component(text: [u8]) -> [u8] { text[..text.find_or_end('/')] }
+
+// Returns the position of the first slash after `start`, or else the end of the text.
+inline fn end_of_name(text: [u8], start: Size) -> Size {
+  require start < text.size
+
+  if text.size < 16 {
+    var end = start + 1
+    while end < text.size and text[end] != '/' { end += 1 }
+    return end
+  }
+
+  // Near the end of the text, the window moves back, and a bit after it stands for the end.
+  first = min(start, text.size - 16)
+  slashes = (u32(masks.bitmask_x16(k => text[first + k] == '/')) | (1 << 16)) >> (start - first)
+  end = start + slashes.trailing_zeros()
+  if end - start < 16 { end } else { end + text[end..].find_or_end('/') }
+}
 
 pub fn is_absolute(text: [u8]) -> Bool { text.first() == '/' }
 
