@@ -23,6 +23,9 @@ const node_size = 4
 // Slots are added this many at a time, since adding any moves all the records.
 const slot_step = 8
 
+// An entry takes at least eight bytes with its slot.
+const max_count = block_size / 8
+
 pub fn clear(edit block: [u8]) { block[count_at..records_at(0)].fill(0) }
 
 pub fn count(block: [u8]) -> u8 { block[count_at] }
@@ -99,13 +102,26 @@ pub fn sorted_entries(block: [u8]) -> List<u8> {
   var prefix = name_of(block, 0)
   for entry in 1..count(block) { prefix = prefix.common_prefix(name_of(block, entry)) }
 
-  keys = List.filled_by(count(block), entry => sort_key(name_of(block, u8(entry))[prefix.size..]))
-  var entries = List.filled_by(count(block), entry => u8(entry))
-  entries.sort_with((a, b) => {
-    if keys[a] != keys[b] { keys[a] < keys[b] } else { name_of(block, a).less(name_of(block, b)) }
-  })
+  // A key has seven bytes of a name, and then its entry. With so few, an insertion sort is
+  // quickest.
+  var keys = [u64(0); max_count]
+  for entry in 0..count(block) {
+    name = name_of(block, entry)
+    key = (sort_key(name[prefix.size..]) & ~0xff) | entry
+    var at = Int(entry)
+    while at > 0 and keys[at - 1] >> 8 >= key >> 8 {
+      if keys[at - 1] >> 8 == key >> 8 and name_of(block, u8.wrap(keys[at - 1])).less(name) {
+        break
+      }
 
-  entries
+      keys[at] = keys[at - 1]
+      at -= 1
+    }
+
+    keys[at] = key
+  }
+
+  keys[..count(block)].map(key => u8.wrap(key))
 }
 
 // Returns how many of the first of these entries come nearest to half of their bytes.

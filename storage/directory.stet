@@ -31,6 +31,9 @@ fn Directory.index(self) -> Size { Int(@bits / line_size) - 1 }
 
 pub type Directories { disk: Disk, indexes: List<Index<Directory>> = [], vacant: List<Size> = [] }
 
+// The block whose range has a name, and its position in the index's node that lists it, if any.
+data Leaf { block: BlockId, index: Size? = none, at: Size = 0 }
+
 // The upper half of a block or a node that had to be split, which its parent has to take in.
 data Overflow { separator: List<u8>, upper: Directory }
 
@@ -44,22 +47,46 @@ pub fn Directories.forget(edit self) { @disk.forget() }
 
 pub inline fn Directories.find(edit self, directory: Directory, name: Name) -> Node? {
   if directory.is_empty() { return none }
-  bytes = @disk.read(directory.block() else @block_for(directory, name.bytes))
+  bytes = @disk.read(directory.block() else @leaf_for(directory, name.bytes).block)
   block.node_of(bytes, try block.find(bytes, name))
 }
 
-// Adds a name that isn't in the folder yet.
-pub fn Directories.insert(edit self, edit directory: Directory, name: Name, node: Node) {
+// Adds a name for the node that `make` returns, unless the folder already has that name.
+pub inline fn Directories.insert(
+  edit self,
+  edit directory: Directory,
+  name: Name,
+  make: fn() -> Node,
+) -> Node? {
   if directory.is_empty() {
-    directory = Directory.of_block(@disk.add(block.size_with_only(name), (edit bytes) => {
-      block.clear(edit bytes)
-      block.insert(edit bytes, name, node)
-    }))
-  } else if @insert_below(edit directory, name, node) is some(overflow) {
-    var root = Index.new(directory)
-    root.insert_after(0, overflow.separator, overflow.upper)
-    directory = @add_index(root)
+    node = make()
+    directory = @add_first_block(name, node)
+    return node
   }
+
+  leaf = if directory.block() is some(id) {
+    Leaf { block: id }
+  } else {
+    @leaf_for(directory, name.bytes)
+  }
+
+  bytes = @disk.read(leaf.block)
+  if block.find(bytes, name) is not none { return none }
+
+  (size, node) = (block.size_with(bytes, name), make())
+  if size > block_size {
+    @insert_by_splitting(edit directory, name, node)
+    return node
+  }
+
+  moved = @disk.write(leaf.block, size, (edit grown) => block.insert(edit grown, name, node))
+  if leaf.index is some(id) {
+    @indexes[id].child(leaf.at).bits = moved
+  } else {
+    directory.bits = moved
+  }
+
+  node
 }
 
 // Removes a name that's in the folder.
@@ -78,6 +105,8 @@ pub fn Directories.remove(edit self, edit directory: Directory, name: Name) {
   id = directory.index()
   at = @indexes[id].position_for(name.bytes)
   var child = @indexes[id].child(at)
+
+  // allow(may-not-terminate): each call is a level further down a B-tree.
   @remove(edit child, name)
 
   edit node = @indexes[id]
@@ -95,35 +124,49 @@ pub fn Directories.list(edit self, directory: Directory, edit names: List<List<u
     for entry in block.sorted_entries(bytes) { names.push(copy block.name_of(bytes, entry)) }
   } else if not directory.is_empty() {
     for at in 0..@indexes[directory.index()].count {
+      // allow(may-not-terminate): each call is a level further down a B-tree.
       @list(@indexes[directory.index()].child(at), edit names)
     }
   }
 }
 
-fn Directories.block_for(self, root: Directory, name: [u8]) -> BlockId {
-  var part = root
+fn Directories.leaf_for(self, root: Directory, name: [u8]) -> Leaf {
+  var index = root.index()
   for _ in 0..@indexes.size {
-    @indexes.prefetch(part.index())
-    node = @indexes[part.index()]
-    part = node.child(node.position_for(name))
-    if part.block() is some(id) { return id }
+    @indexes.prefetch(index)
+    at = @indexes[index].position_for(name)
+    child = @indexes[index].child(at)
+    if child.block() is some(id) { return Leaf { block: id, index, at } }
+    index = child.index()
   }
 
   panic("an index has a cycle")
 }
 
-fn Directories.insert_below(edit self, edit part: Directory, name: Name, node: Node) -> Overflow? {
-  if part.block() is some(id) {
-    size = block.size_with(@disk.read(id), name)
-    if size > block_size { return @split(edit part, name, node) }
-    part.bits = @disk.write(id, size, (edit bytes) => block.insert(edit bytes, name, node))
-    return none
-  }
+fn Directories.add_first_block(edit self, name: Name, node: Node) -> Directory {
+  Directory.of_block(@disk.add(block.size_with_only(name), (edit bytes) => {
+    block.clear(edit bytes)
+    block.insert(edit bytes, name, node)
+  }))
+}
+
+// Adds a name whose block has just been read, and has no room for it.
+fn Directories.insert_by_splitting(edit self, edit directory: Directory, name: Name, node: Node) {
+  overflow = @split_below(edit directory, name, node) else return
+  var root = Index.new(directory)
+  root.insert_after(0, overflow.separator, overflow.upper)
+  directory = @add_index(root)
+}
+
+fn Directories.split_below(edit self, edit part: Directory, name: Name, node: Node) -> Overflow? {
+  if part.block() is not none { return @split(edit part, name, node) }
 
   id = part.index()
   at = @indexes[id].position_for(name.bytes)
   var child = @indexes[id].child(at)
-  overflow = @insert_below(edit child, name, node)
+
+  // allow(may-not-terminate): each call is a level further down a B-tree.
+  overflow = @split_below(edit child, name, node)
 
   edit parent = @indexes[id]
   parent.child(at) = child
@@ -134,7 +177,7 @@ fn Directories.insert_below(edit self, edit part: Directory, name: Name, node: N
   Overflow { separator: middle, upper: @add_index(later) }
 }
 
-// Divides the names of a full block that has just been read, and one more, between two new blocks.
+// Divides the names of a full block, and one more, between two new blocks.
 fn Directories.split(edit self, edit part: Directory, name: Name, node: Node) -> Overflow {
   var buffer = [u8(0); 2 * block_size]
   @disk.take_out(part.bits, edit buffer)

@@ -9,7 +9,10 @@ test "an empty folder is searched without a read" {
 
 test "each lookup in a large folder reads one block" {
   var directory = Directory(), store = Directories(0)
-  for n in 0..2000 { store.insert(edit directory, Name("file-{n}"), file(n)) }
+  for n in 0..2000 {
+    _ = store.insert(edit directory, Name("file-{n}"), () => file(n))
+  }
+
   expect store.indexes.size > 2
 
   before = store.block_reads()
@@ -38,9 +41,10 @@ fn check_against_map(seed: u32, name_count: Size, steps: Size) -> Size {
     name = names[rng.below(names.size)]
     expect store.find(directory, Name(name)) == model.get(name)
     if model.swap_remove(name) is not none {
+      expect store.insert(edit directory, Name(name), () => panic("the name is taken")) is none
       store.remove(edit directory, Name(name))
     } else {
-      store.insert(edit directory, Name(name), file(node))
+      _ = store.insert(edit directory, Name(name), () => file(node))
       model[name] = file(node)
     }
   }

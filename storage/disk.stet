@@ -114,8 +114,9 @@ fn Disk.move(edit self, id: BlockId, size: Size) -> BlockId {
 fn Disk.allocate(edit self, needed: Size) -> BlockId {
   require 0 < needed <= block_size
 
-  lines = needed.ceil_div(line_size)
-  size = lines * line_size
+  // A large block takes longer to move, so it's given more room to grow.
+  size = needed.round_up(if needed > block_size / 2 { block_size / 4 } else { line_size })
+  lines = size / line_size
   if @gaps[lines].pop() is some(at) {
     @free_size -= size
     return u64(at + lines)

@@ -41,7 +41,23 @@ pub fn Files.has(self, slot: FileSlot, serial: Int) -> Bool {
 }
 
 // Serial numbers have to rise from one call to the next.
-pub fn Files.add(edit self, folder: FolderId, serial: Int) -> FileSlot {
+pub inline fn Files.add(edit self, folder: FolderId, serial: Int) -> FileSlot {
+  if not @is_next(serial) { return @add_out_of_step(folder, serial) }
+  @folders.push(folder)
+  FileSlot(@folders.size - 1)
+}
+
+// Whether a new file would just carry on the last page's count.
+inline fn Files.is_next(self, serial: Int) -> Bool {
+  page = @pages.last() else return false
+  used = @folders.size % page_size
+  @removed.is_empty()
+    and used > 0
+    and page.serials.is_empty()
+    and serial == page.first_serial + used
+}
+
+fn Files.add_out_of_step(edit self, folder: FolderId, serial: Int) -> FileSlot {
   slot = @removed.pop() else { @grow(serial) }
   @folders[slot] = folder
   if @serial(slot) != serial { @list_serial(slot, serial) }

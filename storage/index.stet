@@ -16,7 +16,7 @@ const min_prefix_size = 4
 
 pub type Index<Child: Plain + Copy> {
   // Those past the last separator have the largest value.
-  keys: [u64; max_children - 1] = [u64.max_value(); max_children - 1],
+  keys: [u64; max_children] = [u64.max_value(); max_children],
   children: [Child; max_children],
   // Each separator is its size in one byte, and then its bytes.
   separators: List<u8> = [],
@@ -45,7 +45,7 @@ pub inline fn Index.position_for(self, name: [u8]) -> Size {
 
   var at = groups * group_size
   for k in 0..group_size - 1 { at += Int(@keys[groups * group_size + k] < key) }
-  if @keys.get(at) == key { @compare_from(at, name) } else { at }
+  if @keys[at] == key { @compare_from(at, name) } else { at }
 }
 
 // Gives the names from `separator` on to a new child, after the one at `at` that had them.

@@ -40,19 +40,24 @@ pub inline fn NameCache.offer(edit self, folder: FolderId, name: Name, node: Nod
   if @ring.has_room() or @ring.is_repeat(hash_of(folder, name)) { @add(folder, name, node) }
 }
 
-// Records that a name has changed its meaning. A new folder or link is always worth remembering,
-// since there are few of them and many paths lead through each.
-pub inline fn NameCache.correct(edit self, folder: FolderId, name: Name, node: Node?) {
+// Offers a name that has just been given a node, and that `get` didn't have. A new folder or link
+// is always worth remembering, since there are few of them and many paths lead through each.
+pub inline fn NameCache.offer_new(edit self, folder: FolderId, name: Name, node: Node) {
+  if node.kind != :file or @ring.has_room() { @add(folder, name, node) }
+}
+
+// Records that a name has changed its meaning.
+pub fn NameCache.correct(edit self, folder: FolderId, name: Name, node: Node?) {
   if @find(folder, name) is some(at) {
     write_answer(edit @ring.record(at, header_size), node)
-  } else if leads_on(node) or @ring.has_room() {
-    @add(folder, name, node)
+  } else if node is some(found) {
+    @offer_new(folder, name, found)
+  } else if @ring.has_room() {
+    @add(folder, name, none)
   }
 }
 
 pub fn NameCache.clear(edit self) { @ring.clear() }
-
-fn leads_on(node: Node?) -> Bool { node is some(found) and found.kind != :file }
 
 inline fn hash_of(folder: FolderId, name: Name) -> u64 {
   name.hash +% (u64(folder) *% 0x9e37_79b9_7f4a_7c15)

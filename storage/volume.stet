@@ -160,7 +160,7 @@ pub fn Volumes.names(self, edit cache: Cache, folder: FolderId) -> List<List<u8>
   names
 }
 
-pub fn Volumes.create(
+pub inline fn Volumes.create(
   edit self,
   edit cache: Cache,
   volume: VolumeId,
@@ -169,10 +169,20 @@ pub fn Volumes.create(
   contents: Contents,
 ) -> Node {
   name = checked_name(bytes)
-  if @lookup(edit cache, folder, name) is not none { fail Problem.exists }
+  remembered = cache.names.get(folder, name)
+  if remembered is some(:found(_)) { fail Problem.exists }
 
-  node = @add_node(volume, folder, contents)
-  @add_name(edit cache, volume, folder, name, node)
+  var directory = @folders[folder].directory
+  node = cache.directories.insert(edit directory, name, () => @add_node(volume, folder, contents))
+    else fail Problem.exists
+  @folders[folder].directory = directory
+  @note_change(volume, folder)
+  if remembered is none {
+    cache.names.offer_new(folder, name, node)
+  } else {
+    cache.names.correct(folder, name, node)
+  }
+
   node
 }
 
@@ -251,7 +261,12 @@ pub inline fn checked_name(bytes: [u8]) -> Name {
   Name(bytes)
 }
 
-fn Volumes.add_node(edit self, volume: VolumeId, folder: FolderId, contents: Contents) -> Node {
+inline fn Volumes.add_node(
+  edit self,
+  volume: VolumeId,
+  folder: FolderId,
+  contents: Contents,
+) -> Node {
   @volumes[volume].last_serial += 1
   serial = @volumes[volume].last_serial
   match contents {
@@ -306,9 +321,9 @@ fn target_of(text: [u8]) -> Target {
 
 fn removed_link() -> Link { Link { serial: removed, folder: 0, target: :long([]) } }
 
-// Every change to a folder goes through add_name or remove_name, which keep the remembered answer
-// right. So by the time a folder is removed, all that's remembered of it is that names are missing,
-// and that's true of the next folder to get its position too.
+// Every change to a folder goes through create, add_name or remove_name, which keep the remembered
+// answer right. So by the time a folder is removed, all that's remembered of it is that names are
+// missing, and that's true of the next folder to get its position too.
 fn Volumes.add_name(
   edit self,
   edit cache: Cache,
@@ -318,7 +333,8 @@ fn Volumes.add_name(
   node: Node,
 ) {
   @note_change(volume, folder)
-  cache.directories.insert(edit @folders[folder].directory, name, node)
+  _ = cache.directories.insert(edit @folders[folder].directory, name, () => node)
+    else panic("the new name is taken")
   cache.names.correct(folder, name, node)
 }
 
