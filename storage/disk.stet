@@ -115,7 +115,7 @@ fn Disk.allocate(edit self, needed: Size) -> BlockId {
   require 0 < needed <= block_size
 
   // A large block takes longer to move, so it's given more room to grow.
-  size = needed.round_up(if needed > block_size / 2 { block_size / 4 } else { line_size })
+  size = needed.round_up(if needed > block_size / 2 { 2 * line_size } else { line_size })
   lines = size / line_size
   if @gaps[lines].pop() is some(at) {
     @free_size -= size
@@ -137,9 +137,11 @@ fn Disk.allocate(edit self, needed: Size) -> BlockId {
   u64(gap.at + lines)
 }
 
-fn Disk.take_gap(edit self, min_lines: Size) -> Gap? {
+// Finds a gap to cut a block from. One that's only a little larger is left alone, since what
+// remained of it would be too small for the blocks that are growing.
+fn Disk.take_gap(edit self, needed_lines: Size) -> Gap? {
   if @long_gaps.pop() is some(gap) { return gap }
-  for lines in min_lines..=block_lines {
+  for lines in 2 * needed_lines..=block_lines {
     if @gaps[lines].pop() is some(at) { return Gap { at, size: lines * line_size } }
   }
 
