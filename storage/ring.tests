@@ -40,7 +40,7 @@ test "a record that's found is whole, even as positions run out" (
   left: u8,
 ) {
   var ring = ring_of(capacity)
-  (ring.lap_start, ring.end) = (max_position - left, max_position - left)
+  ring.start_at(max_position - left)
   for _ in 0..4 {
     for key in keys {
       _ = ring.touch(key)
@@ -65,7 +65,9 @@ test "a hash is a repeat until two others have come to its bucket" {
 
 test "nothing is found after a clear" {
   var ring = ring_of(2)
-  _ = ring.touch(1)
-  ring.clear()
-  expect not ring.touch(1) and ring.touch(1)
+  ring.start_at(each(11, max_position - 25))
+  for _ in 0..4 {
+    expect not ring.touch(7) and ring.touch(7)
+    ring.clear()
+  }
 }
