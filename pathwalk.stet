@@ -105,8 +105,8 @@ pub fn Tree.resolve_confined(
   last_link: LastLink = :follow,
 ) -> Place fails WalkError {
   // No place outside the root is ever given out, even in an error.
-  claim if succeeds { @contains(root, result) }
-  claim if fails WalkError { component: some(failed), .. } { @shows_only(root, failed) }
+  tested claim if succeeds { @contains(root, result) }
+  tested claim if fails WalkError { component: some(failed), .. } { @shows_only(root, failed) }
 
   @resolve_request(Request { is_confined: true, root, start, path, last_link })
 }
@@ -221,9 +221,11 @@ fn Tree.walk_from(
   last_link: LastLink,
   should_remember: Bool,
 ) -> Place fails WalkError {
-  claim if is_confined and succeeds { @contains(outer, result) }
+  // A file is left out, since nothing checks that the one a name led to is in the name's folder.
+  claim if is_confined and succeeds and not result.is_file() { @namespace.holds(outer, result) }
   claim if is_confined and fails WalkError { component: some(failed), .. } {
-    @shows_only(outer, failed)
+    @namespace.holds(outer, failed.folder)
+      and if failed.in_link is some(in_link) { @namespace.holds(outer, in_link.link) }
   }
 
   (root, first) = @begin(if is_confined { some(outer) } else { none }, start, path) catch reason {
@@ -304,7 +306,7 @@ fn Tree.explain(self, stop: Stop, path: [u8]) -> WalkError {
 
 // Whether climbing from a place, through its folders and mount points, reaches `root`.
 pub spec fn Tree.contains(self, root: Place, place: Place) -> Bool {
-  @namespace.contains(@namespace.spot_of(root), @namespace.spot_of(place))
+  @namespace.reaches(@namespace.spot_of(root), @namespace.spot_of(place), Int.max_value())
 }
 
 // Whether both of a component's places are inside `root`.

@@ -86,6 +86,8 @@ pub spec fn Volumes.parent_of(self, folder: FolderId) -> FolderId? { @folders.ge
 
 pub fn Volumes.cover(self, folder: FolderId) -> u32 { @folders[folder].cover }
 
+pub fn Volumes.folder_of(self, link: LinkId) -> FolderId { @links[link].folder }
+
 pub inline fn Volumes.target(self, link: LinkId) -> [u8] {
   match @links[link].target {
     :short(size, bytes) => bytes[..size]

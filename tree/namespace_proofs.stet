@@ -25,6 +25,18 @@ pub spec fn Namespace.spot_of(self, place: Place) -> Spot {
   Spot { mount: place.mount, folder: @volumes.nearest_folder(@volume_id(place.mount), place.node) }
 }
 
+pub spec fn Namespace.holds(self, root: Place, place: Place) -> Bool {
+  @contains(@spot_of(root), @spot_of(place))
+}
+
+pub spec fn Place.is_file(self) -> Bool { @node.kind == :file }
+
+// Like `contains`, but with a limit on the steps, so that a test can evaluate it.
+pub spec fn Namespace.reaches(self, root: Spot, spot: Spot, max_steps: Int) -> Bool {
+  spot == root
+    or (max_steps > 0 and @hangs_from(spot) is some(up) and @reaches(root, up, max_steps - 1))
+}
+
 pub proof fn contains_itself(space: Namespace, spot: Spot) { claim space.contains(spot, spot) }
 
 proof fn step_down(space: Namespace, spot: Spot, child: Spot) {

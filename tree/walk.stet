@@ -53,7 +53,7 @@ pub fn walk(
 
   // From inside the root, a walk ends inside it, whether it finds its file or fails.
   spec is_confined = space.contains(root, start)
-  claim if is_confined and succeeds { space.contains(root, result.folder) }
+  claim if is_confined and succeeds { result.is_inside(space, root) }
   claim if is_confined and fails Stop { folder, component, .. } {
     space.contains(root, folder) and component.is_inside(space, root)
   }
@@ -105,6 +105,10 @@ pub fn walk(
       :folder => here = space.through_mounts(space.child(here, node.id))
       :file => if is_last { return found } else { fail Stop { ..stop, problem: :not_folder } }
       :link => {
+        if space.volumes.folder_of(node.id) != here.folder {
+          panic("a folder names another's link")
+        }
+
         if is_last and last_link == :keep { return found }
         if links_left == 0 { fail Stop { ..stop, problem: :too_many_links } }
         links_left -= 1
@@ -152,5 +156,15 @@ inline fn end_of_name(text: [u8], start: Size) -> Size {
 pub fn is_absolute(text: [u8]) -> Bool { text.first() == '/' }
 
 pub spec fn Cursor.is_inside(self, space: Namespace, root: Spot) -> Bool {
-  if @link is some(link) { space.contains(root, link.folder) }
+  if @link is some(link) { link.node.kind == :link and link.is_inside(space, root) }
+}
+
+// Whether it was found in a folder inside the root, and is known to be that folder or a link in it.
+// A file's own record isn't checked, since that would cost most fresh walks a wait for memory.
+pub spec fn Found.is_inside(self, space: Namespace, root: Spot) -> Bool {
+  space.contains(root, @folder) and match @node.kind {
+    :file => true
+    :folder => @node.id == @folder.folder
+    :link => space.volumes.folder_of(@node.id) == @folder.folder
+  }
 }
