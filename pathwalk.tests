@@ -118,3 +118,27 @@ test "a walk through more volumes or mounts than a record can list stays right" 
   tree.rename(folder, "d", folder, "e")
   expect tree.answer(walk).1.starts_with(`"d"`)
 }
+
+test "a walk through as many volumes as a record can list still relies on the base volume" {
+  var tree = tree_of(["a/"]), path = "a"
+  for _ in 0..4 {
+    path += "/m"
+    add(edit tree, "{path}/")
+    _ = tree.mount(tree.add_volume(), at(edit tree, path))
+  }
+
+  walk = Walk { root: tree.root(), start: tree.root(), path }
+  for _ in 0..2 { _ = tree.answer(walk) }
+  expect tree.knows(walk)
+  tree.rename(tree.root(), "a", tree.root(), "b")
+  expect tree.answer(walk).1 == `"a" at byte 0: no such name`
+}
+
+test "a walk relies on the first mount that it leaves" {
+  var tree = sample()
+  walk = Walk { root: tree.root(), start: tree.root(), path: "jail/home/../../pkgs" }
+  for _ in 0..2 { _ = tree.answer(walk) }
+  jail = at(edit tree, "jail")
+  tree.rename(jail, "home", jail, "away")
+  expect tree.answer(walk).1 == `"home" at byte 5: no such name`
+}
