@@ -3,8 +3,6 @@
 // Most names have at most 16 bytes. Two words cover those, so they're hashed and compared without a
 // loop, whose end would be mispredicted.
 
-import hint
-
 // Three of the longest names fit in a block, so either half of a split block has room for one more.
 pub const max_name_size = 255
 
@@ -55,8 +53,6 @@ inline fn words_before(text: [u8], end: Size, size: Size) -> (u64, u64) {
 }
 
 fn mix_middle(ends: u64, bytes: [u8]) -> u64 {
-  hint.no_inline()
-
   var hash = ends
   for at in 8..bytes.size - 8 by 8 { hash = mix(hash, bytes.load_le64(at)) }
   hash

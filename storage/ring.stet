@@ -4,7 +4,6 @@
 // and the oldest are evicted just by being overwritten. One that's found near the end of its life
 // is written again. A table of buckets finds a record by its hash. Nothing allocates after `new`.
 
-import hint
 import masks
 
 // A position counts all the units that have been written, so it also tells a record's age.
@@ -142,7 +141,6 @@ fn Ring.advance(edit self, size: Size) -> Size {
 }
 
 fn Ring.renew(edit self, hash: u64, slot: Size, at: Size, size: Size) -> Size {
-  hint.no_inline()
   if @added <= @capacity or not @has_positions_for(size) { return at }
   @bucket(hash).store_le32(position_at(slot), u32(@end))
   new_at = @advance(size)

@@ -1,7 +1,6 @@
 // The simulated volumes. Each is a tree of files, folders and links, which knows nothing of paths.
 // Their tables of nodes are in memory, and their names are in directory blocks on the disk.
 
-import hint
 import ../problem { Problem }
 import ./directory { Directories, Directory }
 import ./files { Files }
@@ -146,8 +145,6 @@ pub inline fn Volumes.lookup(self, edit cache: Cache, folder: FolderId, name: Na
 }
 
 fn Volumes.look_on_disk(self, edit cache: Cache, folder: FolderId, name: Name) -> Node? {
-  hint.no_inline()
-
   directory = @folders[folder].directory
   if directory.is_empty() { return none }  // This answer is free, so it isn't worth a record.
 

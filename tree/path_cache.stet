@@ -5,7 +5,6 @@
 // - The shape of each volume on its trail, which is its folders, its links and the mounts on it.
 // - The names in the folder where it ended, which decide whether a file is there or is missing.
 
-import hint
 import masks
 import ../storage/disk { Capacity }
 import ../storage/name { Name, mix }
@@ -169,10 +168,7 @@ inline fn hash_of(path: [u8]) -> u64 {
   hash
 }
 
-fn hash_of_any(path: [u8]) -> u64 {
-  hint.no_inline()
-  Name(path).hash
-}
+fn hash_of_any(path: [u8]) -> u64 { Name(path).hash }
 
 inline fn is_same(path: [u8], stored: [u8]) -> Bool {
   require stored.size == path.size
