@@ -4,6 +4,7 @@
 - Should a confined walk that tries to leave its root fail, or stay inside? It stays inside, as under chroot: `..` at the root is the root, and an absolute path or link starts there.
 - How are link loops told from long chains, on a fixed stack? They aren't. As on Linux, a walk follows at most 40 links.
 - What counts as a block read? Only directory blocks, which hold the names. A volume keeps its table of nodes in memory, with each node's parent, each link's target and each folder's list of blocks.
+- Does `cached_names` count names or memory? It's room for that many of the longest names, so more short ones fit, and it also sizes the cache of whole paths. With the defaults, the caches take about 2 MB.
 
 ## Rules that must always hold
 1. A confined walk never leaves its root, whatever the links, parent steps, mounts and renames.
@@ -23,4 +24,5 @@
 - A rename can't go from one mount to another, even of the same volume. It's `:busy` if it would move a mount point out of the bound folder that it was mounted through.
 - A place that was found through a bound folder is `:stale` while its file is moved out of that folder.
 - Names are compared byte for byte. A file has one name, since there are no hard links.
+- Folders and links are numbered in 32 bits across the whole tree, and files in 32 bits for each volume, so making more than about four billion at once panics. However large `cached_names` is, each cache's records take at most 8 GB.
 - A place or a volume means nothing to another tree. Passing one there may fail, panic or name some other file.

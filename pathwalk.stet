@@ -32,12 +32,12 @@ pub Volume is Equal
 // suits a key for the caller's own data.
 pub data FileId { volume: Volume, serial: Int }
 
-// How much a tree remembers. All of the memory is allocated when the tree is made.
+// How much a tree remembers. The memory is reserved when the tree is made.
 pub data Options {
-  // Names that were found or were missing, at about 300 bytes each.
+  // Room for this many of the longest names, found or missing, or about ten times as many usual
+  // ones, and for about this many whole paths. Each takes about 500 bytes.
   cached_names: Capacity = 4096,
-  // Directory blocks, at about 1 KB each. One read then answers for the names beside the first,
-  // too.
+  // Directory blocks. One read then answers for the names beside the first, too.
   cached_blocks: Capacity = 256,
 }
 

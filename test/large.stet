@@ -11,7 +11,7 @@ fn a_million_names_in_one_folder() {
   var tree = Tree(Options { cached_names: 0, cached_blocks: 0 })
   root = tree.root()
 
-  // In this order each split is at the front of the folder's index, which is the slowest case.
+  // In this order each split is at the front of the folder's index.
   for n in reverse 0..count { _ = tree.make_file(root, n.zero_pad(7)) }
 
   before = tree.block_reads()
