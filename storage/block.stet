@@ -7,8 +7,6 @@
 // two-byte bound, which is where its record ends, times four, plus its node's kind. Bounds count
 // from record 0, and one of 0 comes first. A record is a node's id (four bytes) and a name. All
 // numbers are little-endian.
-//
-// These functions take the start of a block, as much of it as the disk stores.
 
 import masks
 import ./disk { block_size, line_size, reserved_size }
@@ -26,31 +24,38 @@ const slot_step = 8
 // An entry takes at least eight bytes with its slot.
 const max_count = block_size / 8
 
-pub fn clear(edit block: [u8]) { block[count_at..records_at(0)].fill(0) }
+// A name's position in its block.
+pub type Entry = Int where 0 <= it <= 255
 
-pub fn count(block: [u8]) -> u8 { block[count_at] }
+// The start of a block, as much of it as the disk stores. Its bytes only ever come from the
+// functions here that edit them, so they're trusted.
+pub data Block { bytes: [u8] }
 
-pub fn name_of(block: [u8], entry: u8) -> [u8] { record(block, entry)[node_size..] }
+pub fn clear(edit bytes: [u8]) { bytes[count_at..records_at(0)].fill(0) }
 
-pub fn node_of(block: [u8], entry: u8) -> Node {
-  Node { kind: kind_of(block, entry), id: record(block, entry).load_le32(0) }
+pub fn Block.count(self) -> Entry { @bytes[count_at] }
+
+pub fn Block.name_of(self, entry: Entry) -> [u8] { @record(entry)[node_size..] }
+
+pub fn Block.node_of(self, entry: Entry) -> Node {
+  Node { kind: @kind_of(entry), id: @record(entry).load_le32(0) }
 }
 
 // Returns the entry that has a name.
-pub inline fn find(block: [u8], name: Name) -> u8? {
+pub inline fn Block.find(self, name: Name) -> Entry? {
   tag = tag_of(name)
-  entries = Int(count(block))
+  entries = @count()
   for first in 0..entries by 32 {
-    tags = block[tags_at + first..tags_at + first + 32]
+    tags = @bytes[tags_at + first..tags_at + first + 32]
     var matches = u64(masks.bitmask_x32(k => tags[k] == tag))
     matches &= (u64(1) << min(entries - first, 32)) - 1
     while matches != 0 {
       decreases matches
 
-      entry = u8(first + masks.first_set_bit(matches))
-      (start, end) = (bound(block, entry), bound(block, entry + 1))
+      entry = first + masks.first_set_bit(matches)
+      (start, end) = (@bound(entry), @bound(entry + 1))
       if end - start == node_size + name.bytes.size
-          and name.ends(block[..records_at(block[slots_at]) + end]) {
+          and name.ends(@bytes[..records_at(@bytes[slots_at]) + end]) {
         return entry
       }
 
@@ -62,57 +67,57 @@ pub inline fn find(block: [u8], name: Name) -> u8? {
 }
 
 // How many of the block's bytes are in use.
-pub fn size(block: [u8]) -> Size { records_at(block[slots_at]) + bound(block, count(block)) }
+pub fn Block.size(self) -> Size { records_at(@bytes[slots_at]) + @bound(@count()) }
 
 // How many would be in use with one more name.
-pub fn size_with(block: [u8], name: Name) -> Size {
-  more_slots = if count(block) == block[slots_at] { slot_step } else { 0 }
-  size(block) + 3 * more_slots + node_size + name.bytes.size
+pub fn Block.size_with(self, name: Name) -> Size {
+  more_slots = if @count() == @bytes[slots_at] { slot_step } else { 0 }
+  @size() + 3 * more_slots + node_size + name.bytes.size
 }
 
 pub fn size_with_only(name: Name) -> Size { records_at(slot_step) + node_size + name.bytes.size }
 
 // Adds a name that isn't in the block yet.
-pub inline fn insert(edit block: [u8], name: Name, node: Node) {
-  require size_with(block, name) <= block.size
+pub inline fn insert(edit bytes: [u8], name: Name, node: Node) {
+  require Block { bytes }.size_with(name) <= bytes.size
 
-  if count(block) == block[slots_at] { add_slots(edit block) }
-  (entry, start) = (count(block), size(block))
-  block.store_le32(start, node.id)
-  block[start + node_size..start + node_size + name.bytes.size].copy_from(name.bytes)
-  block[tags_at + Int(entry)] = tag_of(name)
-  set_end(edit block, entry, bound(block, entry) + node_size + name.bytes.size, node.kind)
-  block[count_at] = entry + 1
+  if Block { bytes }.count() == bytes[slots_at] { add_slots(edit bytes) }
+  (entry, start) = (Block { bytes }.count(), Block { bytes }.size())
+  bytes.store_le32(start, node.id)
+  bytes[start + node_size..start + node_size + name.bytes.size].copy_from(name.bytes)
+  bytes[tags_at + entry] = tag_of(name)
+  set_end(edit bytes, entry, Block { bytes }.bound(entry) + node_size + name.bytes.size, node.kind)
+  bytes[count_at] = u8(entry + 1)
 }
 
-pub fn remove(edit block: [u8], entry: u8) {
-  removed = record(block, entry).size
-  start = records_at(block[slots_at]) + bound(block, entry)
-  block.copy_items(start + removed, start, size(block) - start - removed)
-  for later in entry + 1..count(block) {
-    block[tags_at + Int(later) - 1] = block[tags_at + Int(later)]
-    set_end(edit block, later - 1, bound(block, later + 1) - removed, kind_of(block, later))
+pub fn remove(edit bytes: [u8], entry: Entry) {
+  before = Block { bytes }
+  (removed, size, count) = (before.record(entry).size, before.size(), before.count())
+  start = records_at(bytes[slots_at]) + before.bound(entry)
+  bytes.copy_items(start + removed, start, size - start - removed)
+  for later in entry + 1..count {
+    (end, kind) = (Block { bytes }.bound(later + 1), Block { bytes }.kind_of(later))
+    bytes[tags_at + later - 1] = bytes[tags_at + later]
+    set_end(edit bytes, later - 1, end - removed, kind)
   }
 
-  block[count_at] -= 1
+  bytes[count_at] -= 1
 }
 
 // Returns the entries in the order of their names.
-pub fn sorted_entries(block: [u8]) -> List<u8> {
-  var prefix = name_of(block, 0)
-  for entry in 1..count(block) { prefix = prefix.common_prefix(name_of(block, entry)) }
+pub fn Block.sorted_entries(self) -> List<Entry> {
+  var prefix = @name_of(0)
+  for entry in 1..@count() { prefix = prefix.common_prefix(@name_of(entry)) }
 
   // A key has seven bytes of a name, and then its entry. With so few, an insertion sort is
   // quickest.
   var keys = [u64(0); max_count]
-  for entry in 0..count(block) {
-    name = name_of(block, entry)
-    key = (sort_key(name[prefix.size..]) & ~0xff) | entry
-    var at = Int(entry)
+  for entry in 0..@count() {
+    name = @name_of(entry)
+    key = (sort_key(name[prefix.size..]) & ~0xff) | u64(entry)
+    var at = entry
     while at > 0 and keys[at - 1] >> 8 >= key >> 8 {
-      if keys[at - 1] >> 8 == key >> 8 and name_of(block, u8.wrap(keys[at - 1])).less(name) {
-        break
-      }
+      if keys[at - 1] >> 8 == key >> 8 and @name_of(Int(keys[at - 1] & 0xff)).less(name) { break }
 
       keys[at] = keys[at - 1]
       at -= 1
@@ -121,15 +126,15 @@ pub fn sorted_entries(block: [u8]) -> List<u8> {
     keys[at] = key
   }
 
-  keys[..count(block)].map(key => u8.wrap(key))
+  keys[..@count()].map(key => Entry(key & 0xff))
 }
 
 // Returns how many of the first of these entries come nearest to half of their bytes.
-pub fn half_of(block: [u8], entries: [u8]) -> Size {
-  var kept: Size = 0, balance = entries.sum(entry => space_for(block, entry))
+pub fn Block.half_of(self, entries: [Entry]) -> Size {
+  var kept: Size = 0, balance = entries.sum(entry => @space_for(entry))
   for entry in entries {
-    if kept > 0 and space_for(block, entry) > balance { break }
-    balance -= 2 * space_for(block, entry)
+    if kept > 0 and @space_for(entry) > balance { break }
+    balance -= 2 * @space_for(entry)
     kept += 1
   }
 
@@ -137,12 +142,12 @@ pub fn half_of(block: [u8], entries: [u8]) -> Size {
 }
 
 // How many bytes a block with just these entries would use.
-pub fn size_of_part(block: [u8], entries: [u8]) -> Size {
-  records_at(u8(entries.size.round_up(slot_step))) + entries.sum(entry => record(block, entry).size)
+pub fn Block.size_of_part(self, entries: [Entry]) -> Size {
+  records_at(u8(entries.size.round_up(slot_step))) + entries.sum(entry => @record(entry).size)
 }
 
 // Makes `part` a block with just these entries.
-pub fn copy_part(block: [u8], entries: [u8], edit part: [u8]) {
+pub fn Block.copy_part(self, entries: [Entry], edit part: [u8]) {
   slots = u8(entries.size.round_up(slot_step))
   part[count_at] = u8(entries.size)
   part[slots_at] = slots
@@ -150,11 +155,11 @@ pub fn copy_part(block: [u8], entries: [u8], edit part: [u8]) {
 
   var end = records_at(slots)
   for i, entry in entries {
-    bytes = record(block, entry)
-    part[end..end + bytes.size].copy_from(bytes)
-    end += bytes.size
-    part[tags_at + i] = block[tags_at + Int(entry)]
-    set_end(edit part, u8(i), end - records_at(slots), kind_of(block, entry))
+    record = @record(entry)
+    part[end..end + record.size].copy_from(record)
+    end += record.size
+    part[tags_at + i] = @bytes[tags_at + entry]
+    set_end(edit part, i, end - records_at(slots), @kind_of(entry))
   }
 }
 
@@ -164,28 +169,29 @@ fn bounds_at(slots: u8) -> Size { tags_at + Int(slots) }
 
 fn records_at(slots: u8) -> Size { bounds_at(slots) + 2 * (Int(slots) + 1) }
 
-fn bound_at(block: [u8], entry: u8) -> Size { bounds_at(block[slots_at]) + 2 * Int(entry) }
+fn Block.bound_at(self, entry: Entry) -> Size { bounds_at(@bytes[slots_at]) + 2 * entry }
 
 // Where an entry's record begins.
-fn bound(block: [u8], entry: u8) -> Size { block.load_le16(bound_at(block, entry)) / 4 }
+fn Block.bound(self, entry: Entry) -> Size { @bytes.load_le16(@bound_at(entry)) / 4 }
 
-fn kind_of(block: [u8], entry: u8) -> Kind { Kind.all[block[bound_at(block, entry + 1)] % 4] }
+fn Block.kind_of(self, entry: Entry) -> Kind { Kind.all[@bytes[@bound_at(entry + 1)] % 4] }
 
-fn set_end(edit block: [u8], entry: u8, end: Int, kind: Kind) {
-  block.store_le16(bound_at(block, entry + 1), u16(end * 4 + Int(kind)))
+fn set_end(edit bytes: [u8], entry: Entry, end: Int, kind: Kind) {
+  bytes.store_le16(Block { bytes }.bound_at(entry + 1), u16(end * 4 + Int(kind)))
 }
 
-inline fn record(block: [u8], entry: u8) -> [u8] {
-  first = records_at(block[slots_at])
-  block[first + bound(block, entry)..first + bound(block, entry + 1)]
+inline fn Block.record(self, entry: Entry) -> [u8] {
+  first = records_at(@bytes[slots_at])
+  @bytes[first + @bound(entry)..first + @bound(entry + 1)]
 }
 
 // The bytes that an entry takes up, with its slot.
-fn space_for(block: [u8], entry: u8) -> Int { record(block, entry).size + 3 }
+fn Block.space_for(self, entry: Entry) -> Int { @record(entry).size + 3 }
 
-fn add_slots(edit block: [u8]) {
-  slots = block[slots_at]
-  block.copy_items(records_at(slots), records_at(slots + slot_step), bound(block, count(block)))
-  block.copy_items(bounds_at(slots), bounds_at(slots + slot_step), 2 * (Int(slots) + 1))
-  block[slots_at] = slots + slot_step
+fn add_slots(edit bytes: [u8]) {
+  slots = bytes[slots_at]
+  records_size = Block { bytes }.size() - records_at(slots)
+  bytes.copy_items(records_at(slots), records_at(slots + slot_step), records_size)
+  bytes.copy_items(bounds_at(slots), bounds_at(slots + slot_step), 2 * (Int(slots) + 1))
+  bytes[slots_at] = slots + slot_step
 }

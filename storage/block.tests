@@ -8,14 +8,20 @@ fn empty_block() -> List<u8> {
   block
 }
 
-fn entries_of(block: [u8]) -> List<(List<u8>, Node)> {
-  if count(block) == 0 { return [] }
-  sorted_entries(block).map(entry => (copy name_of(block, entry), node_of(block, entry)))
+fn entries_of(block: List<u8>) -> List<(List<u8>, Node)> {
+  if Block { bytes: block }.count() == 0 { return [] }
+  Block { bytes: block }.sorted_entries().map(
+    entry => (copy Block { bytes: block }.name_of(entry), Block { bytes: block }.node_of(entry))
+  )
 }
 
-fn node_named(block: [u8], name: [u8]) -> Node? { node_of(block, try find(block, Name(name))) }
+fn node_named(block: List<u8>, name: [u8]) -> Node? {
+  Block { bytes: block }.node_of(try Block { bytes: block }.find(Name(name)))
+}
 
-fn has_room(block: [u8], name: [u8]) -> Bool { size_with(block, Name(name)) <= block_size }
+fn has_room(block: List<u8>, name: [u8]) -> Bool {
+  Block { bytes: block }.size_with(Name(name)) <= block_size
+}
 
 test "a block's bytes are laid out as its comment says" {
   var block = empty_block()
@@ -23,7 +29,8 @@ test "a block's bytes are laid out as its comment says" {
   insert(edit block, Name("sbin"), Node { kind: :link, id: 0x0102_0304 })
   expect block[8..12] == [2, 8, tag_of(Name("lib")), tag_of(Name("sbin"))]
   expect block[18..24] == [0, 0, 7 * 4, 0, 15 * 4 + 2, 0]
-  expect block[36..size(block)] == concat([[7, 0, 0, 0], "lib", [4, 3, 2, 1], "sbin"])
+  expect block[36..Block { bytes: block }.size()]
+    == concat([[7, 0, 0, 0], "lib", [4, 3, 2, 1], "sbin"])
 }
 
 test "a block can be filled to its last byte" {
@@ -55,7 +62,7 @@ test "a block agrees with a Map" (steps: List<(Letter, NameSize, Node)>) {
     name = List.filled(name_size, u8(letter))
     expect node_named(block, name) == model.get(name)
     if model.swap_remove(name) is not none {
-      remove(edit block, find(block, Name(name)) else panic("it was just found"))
+      remove(edit block, Block { bytes: block }.find(Name(name)) else panic("it was just found"))
     } else if has_room(block, name) {
       insert(edit block, Name(name), node)
       model[name] = node
@@ -84,19 +91,19 @@ fn check_split(sizes: [NameSize]) {
     insert(edit block, Name(name), Node { kind: Kind.all[n % 3], id: u32(n) })
   }
 
-  entries = sorted_entries(block)
-  half = half_of(block, entries)
+  entries = Block { bytes: block }.sorted_entries()
+  half = Block { bytes: block }.half_of(entries)
   (lower, upper) = (part_of(block, entries[..half]), part_of(block, entries[half..]))
   expect entries_of(lower) + entries_of(upper) == entries_of(block)
   for part in [lower, upper] {
-    expect count(part) > 0 and has_room(part, "x".repeat(max_name_size))
+    expect Block { bytes: part }.count() > 0 and has_room(part, "x".repeat(max_name_size))
     expect entries_of(part).all(((name, node)) => node_named(part, name) == node)
   }
 }
 
-fn part_of(block: [u8], entries: [u8]) -> List<u8> {
+fn part_of(block: List<u8>, entries: [Entry]) -> List<u8> {
   var part = empty_block()
-  copy_part(block, entries, edit part)
-  expect size(part) == size_of_part(block, entries)
+  Block { bytes: block }.copy_part(entries, edit part)
+  expect Block { bytes: part }.size() == Block { bytes: block }.size_of_part(entries)
   part
 }

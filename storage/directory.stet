@@ -2,7 +2,7 @@
 // and a B-tree in memory says where each range begins. So finding a name, or finding that it's
 // missing, reads one block however large the folder is. An empty folder has no blocks.
 
-import ./block
+import ./block { Block, Entry }
 import ./disk { BlockId, Capacity, Disk, block_size, line_size }
 import ./index { Index }
 import ./name { Name }
@@ -47,8 +47,11 @@ pub fn Directories.forget(edit self) { @disk.forget() }
 
 pub inline fn Directories.find(edit self, directory: Directory, name: Name) -> Node? {
   if directory.is_empty() { return none }
-  bytes = @disk.read(directory.block() else @leaf_for(directory, name.bytes).block)
-  block.node_of(bytes, try block.find(bytes, name))
+  stored = Block {
+    bytes: @disk.read(directory.block() else @leaf_for(directory, name.bytes).block),
+  }
+
+  stored.node_of(try stored.find(name))
 }
 
 // Adds a name for the node that `make` returns, unless the folder already has that name.
@@ -70,10 +73,10 @@ pub inline fn Directories.insert(
     @leaf_for(directory, name.bytes)
   }
 
-  bytes = @disk.read(leaf.block)
-  if block.find(bytes, name) is not none { return none }
+  stored = Block { bytes: @disk.read(leaf.block) }
+  if stored.find(name) is not none { return none }
 
-  (size, node) = (block.size_with(bytes, name), make())
+  (size, node) = (stored.size_with(name), make())
   if size > block_size {
     @insert_by_splitting(edit directory, name, node)
     return node
@@ -93,8 +96,8 @@ pub inline fn Directories.insert(
 pub fn Directories.remove(edit self, edit directory: Directory, name: Name) {
   if directory.block() is some(id) {
     edit bytes = @disk.read(id)
-    block.remove(edit bytes, block.find(bytes, name) else panic("the name isn't in its block"))
-    if block.count(bytes) == 0 {
+    block.remove(edit bytes, Block { bytes }.find(name) else panic("the name isn't in its block"))
+    if Block { bytes }.count() == 0 {
       @disk.release(id)
       directory = Directory()
     }
@@ -120,8 +123,8 @@ pub fn Directories.remove(edit self, edit directory: Directory, name: Name) {
 // Adds a folder's names to a list, in order.
 pub fn Directories.list(edit self, directory: Directory, edit names: List<List<u8>>) {
   if directory.block() is some(id) {
-    bytes = @disk.read(id)
-    for entry in block.sorted_entries(bytes) { names.push(copy block.name_of(bytes, entry)) }
+    stored = Block { bytes: @disk.read(id) }
+    for entry in stored.sorted_entries() { names.push(copy stored.name_of(entry)) }
   } else if not directory.is_empty() {
     for at in 0..@indexes[directory.index()].count {
       // allow(may-not-terminate): each call is a level further down a B-tree.
@@ -183,19 +186,20 @@ fn Directories.split(edit self, edit part: Directory, name: Name, node: Node) ->
   @disk.take_out(part.bits, edit buffer)
   block.insert(edit buffer, name, node)
 
-  entries = block.sorted_entries(buffer)
-  half = block.half_of(buffer, entries)
-  part = @add_block(buffer, entries[..half])
+  full = Block { bytes: buffer }
+  entries = full.sorted_entries()
+  half = full.half_of(entries)
+  part = @add_block(full, entries[..half])
 
   // The separator is as short as can be, so that its key is seldom the same as another's.
-  (last, first) = (block.name_of(buffer, entries[half - 1]), block.name_of(buffer, entries[half]))
+  (last, first) = (full.name_of(entries[half - 1]), full.name_of(entries[half]))
   separator = first[..=first.common_prefix(last).size]
-  Overflow { separator, upper: @add_block(buffer, entries[half..]) }
+  Overflow { separator, upper: @add_block(full, entries[half..]) }
 }
 
-fn Directories.add_block(edit self, source: [u8], entries: [u8]) -> Directory {
-  size = block.size_of_part(source, entries)
-  Directory.of_block(@disk.add(size, (edit bytes) => block.copy_part(source, entries, edit bytes)))
+fn Directories.add_block(edit self, source: Block, entries: [Entry]) -> Directory {
+  size = source.size_of_part(entries)
+  Directory.of_block(@disk.add(size, (edit bytes) => source.copy_part(entries, edit bytes)))
 }
 
 fn Directories.add_index(edit self, take node: Index<Directory>) -> Directory {

@@ -14,7 +14,11 @@ pub type Name {
   last_word: u64,
 } where 1 <= bytes.size <= max_name_size
 
-pub inline fn Name.new(bytes: [u8]) -> Name { Name.within(bytes, 0, bytes.size) }
+pub inline fn Name.new(bytes: [u8]) -> Name {
+  require 1 <= bytes.size <= max_name_size
+
+  Name.within(bytes, 0, bytes.size)
+}
 
 // Makes a name from a part of a path, whose earlier bytes let it be loaded a word at a time.
 pub inline fn Name.within(text: [u8], start: Size, end: Size) -> Name {
