@@ -1,5 +1,5 @@
-// A plain version of the tree, which shares no code with the real one. It has no blocks, caches or
-// parent links, and never reuses a number. It searches lists, and follows links by recursion.
+// A plain version of the tree, which shares no code with the real one. It has no blocks or caches,
+// and never reuses a number. It keeps names in maps, and follows links by recursion.
 
 import pathwalk { Problem }
 
@@ -8,13 +8,14 @@ pub data Spot { mount: Int, node: Int }
 
 pub data Failure { problem: Problem, name: Text, folder: Spot, offset: Int, in_link: (Spot, Int)? }
 
-data Entry { folder: Int, name: Text, node: Int }
 data Mount { top: Int, point: Spot? }
 
 // All volumes share one list of things, and a volume is just the number of its root folder.
 pub type Model {
   things: List<Thing> = [:folder],
-  entries: List<Entry> = [],
+  // The names in each thing, and the folder that each is in unless it's a root or was removed.
+  names: List<Map<Text, Int>> = [Map()],
+  parents: Map<Int, Int> = Map(),
   mounts: Map<Int, Mount> = Map.of_pairs([(0, Mount { top: 0, point: none })]),
   last_mount: Int = 0,
 }
@@ -31,13 +32,21 @@ pub fn Model.trail(self, spot: Spot) -> List<Spot> fails Problem {
     return @trail(point) + [spot]
   }
 
-  entry = @entries.first_where(entry => entry.node == spot.node) else fail Problem.stale
-  @trail(Spot { ..spot, node: entry.folder }) + [spot]
+  parent = @parents.get(spot.node) else fail Problem.stale
+  @trail(Spot { ..spot, node: parent }) + [spot]
+}
+
+pub fn Model.thing(self, spot: Spot) -> Thing fails Problem {
+  _ = @trail(spot)
+  @things[spot.node]
+}
+
+pub fn Model.list(self, spot: Spot) -> List<Text> fails Problem {
+  @names[@folder(spot).node].keys().sorted()
 }
 
 pub fn Model.folder(self, spot: Spot) -> Spot fails Problem {
-  _ = @trail(spot)
-  if @things[spot.node] != :folder { fail Problem.not_folder }
+  if @thing(spot) != :folder { fail Problem.not_folder }
   @visible(spot)
 }
 
@@ -105,31 +114,34 @@ fn Model.visible(self, spot: Spot) -> Spot {
   spot
 }
 
-fn Model.child(self, folder: Spot, name: Str) -> Int? {
-  @entries.first_where(entry => entry.folder == folder.node and entry.name == name)?.node
-}
+fn Model.child(self, folder: Spot, name: Str) -> Int? { @names[folder.node].get(name) }
 
-pub fn Model.add_volume(edit self) -> Int {
-  @things.push(:folder)
+pub fn Model.add_volume(edit self) -> Int { @add(:folder) }
+
+fn Model.add(edit self, thing: Thing) -> Int {
+  @things.push(thing)
+  @names.push(Map())
   @things.size - 1
 }
 
 pub fn Model.make(edit self, place: Spot, name: Str, thing: Thing) -> Spot fails Problem {
   folder = @folder(place)
   if @child(folder, name) is not none { fail Problem.exists }
-  @things.push(thing)
-  @entries.push(Entry { folder: folder.node, name, node: @things.size - 1 })
-  Spot { ..folder, node: @things.size - 1 }
+  node = @add(thing)
+  @names[folder.node][name] = node
+  @parents[node] = folder.node
+  Spot { ..folder, node }
 }
 
 pub fn Model.remove(edit self, place: Spot, name: Str) fails Problem {
-  node = @child(@folder(place), name) else fail Problem.missing
+  folder = @folder(place)
+  node = @child(folder, name) else fail Problem.missing
   if @mounts.any((_, mount) => mount.top == node or mount.point?.node == node) { fail Problem.busy }
-  if @entries.any(entry => entry.folder == node) { fail Problem.not_empty }
-  @entries.retain(entry => entry.node != node)
+  if not @names[node].is_empty() { fail Problem.not_empty }
+  _ = @names[folder.node].swap_remove(name)
+  _ = @parents.swap_remove(node)
 }
 
-// Tries the move on a copy, and looks at what became of the tree.
 pub fn Model.rename(edit self, place: Spot, name: Str, new_place: Spot, new_name: Str)
     fails Problem {
   (from, to) = (@folder(place), @folder(new_place))
@@ -139,21 +151,26 @@ pub fn Model.rename(edit self, place: Spot, name: Str, new_place: Spot, new_name
   if @mounts.any((_, mount) => mount.point?.node == node) { fail Problem.busy }
   if @trail(to).has(Spot { ..to, node }) { fail Problem.into_itself }
 
-  var moved = copy self
-  moved.entries.retain(entry => entry.node != node)
-  moved.entries.push(Entry { folder: to.node, name: new_name, node })
-  for id, mount in moved.mounts {
-    _ = moved.trail(Spot { mount: id, node: mount.top }) catch _ { fail Problem.busy }
-  }
+  // This tries the move, and looks at what became of the mounts.
+  @parents[node] = to.node
+  strands_a_mount = @mounts.any((id, mount) => @is_stale(Spot { mount: id, node: mount.top }))
+  @parents[node] = from.node
+  if strands_a_mount { fail Problem.busy }
 
   if @child(to, new_name) is some(replaced) {
     if @things[node] == :folder and @things[replaced] != :folder { fail Problem.not_folder }
     if @things[node] != :folder and @things[replaced] == :folder { fail Problem.is_folder }
     @remove(to, new_name)
-    moved.entries.retain(entry => entry.node != replaced)
   }
 
-  @entries = moved.entries
+  _ = @names[from.node].swap_remove(name)
+  @names[to.node][new_name] = node
+  @parents[node] = to.node
+}
+
+fn Model.is_stale(self, spot: Spot) -> Bool {
+  _ = @trail(spot) catch _ { return true }
+  false
 }
 
 pub fn Model.mount(edit self, top: Int, on: Spot) -> Spot fails Problem {
