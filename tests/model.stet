@@ -29,6 +29,8 @@ pub fn Model.trail(self, spot: Spot) -> List<Spot> fails Problem {
   mount = @mounts.get(spot.mount) else fail Problem.stale
   if spot.node == mount.top {
     point = mount.point else return [spot]
+
+    // allow(may-not-terminate): each call is a step nearer the base of the tree.
     return @trail(point) + [spot]
   }
 
@@ -91,6 +93,8 @@ fn Model.walk(self, job: Job, start: Spot, path: Str, edit links: Int) -> Spot
       :link(target) if needs_folder or job.follows_last => {
         links += 1
         if links > 40 { fail Failure { ..failure, problem: :too_many_links } }
+
+        // allow(may-not-terminate): each call uses up one of the 40 links.
         here = @walk(Job { ..job, needs_folder, via: (found, offset) }, here, target, edit links)
       }
       else => here = @visible(found)
@@ -108,6 +112,7 @@ fn Model.parent(self, spot: Spot, root: Spot) -> Spot fails Problem {
 
 fn Model.visible(self, spot: Spot) -> Spot {
   for id, mount in @mounts {
+    // allow(may-not-terminate): each call is for a later mount.
     if mount.point == spot { return @visible(Spot { mount: id, node: mount.top }) }
   }
 
