@@ -25,6 +25,7 @@ type Folder {
 
 type FolderDetails {
   serial: Int,
+  volume: VolumeId,
   // When a name was last added or removed.
   changed_at: Time = 0,
   // How many mounts are on this folder. It can't be removed or renamed while there are any.
@@ -38,17 +39,11 @@ const short_target_size = 30
 
 type Target = short(u8, [u8; short_target_size]) | long(List<u8>)
 
-type Link { serial: Int, folder: FolderId, target: Target }
+type Link { serial: Int, volume: VolumeId, folder: FolderId, target: Target }
 
 // A node's position is reused after it's removed, but its serial number never is. Serial numbers
-// are counted for each volume, so a position is only reused by the volume that had it.
-type Volume {
-  root: FolderId,
-  files: Files = Files(),
-  last_serial: Int = 0,
-  vacant_folders: List<FolderId> = [],
-  vacant_links: List<LinkId> = [],
-}
+// are counted for each volume, so it takes both to identify a node.
+type Volume { root: FolderId, files: Files = Files(), last_serial: Int = 0 }
 
 // When any of a volume's names last changed, and when its shape did. That's a change that can turn
 // a walk aside before its last name: a folder or a link that goes or moves, or a mount on a folder.
@@ -65,6 +60,8 @@ pub type Volumes {
   folders: List<Folder> = [],
   details: List<FolderDetails> = [],
   links: List<Link> = [],
+  vacant_folders: List<FolderId> = [],
+  vacant_links: List<LinkId> = [],
   histories: List<History> = [],
   clock: Time = 0,
 }
@@ -72,9 +69,11 @@ pub type Volumes {
 pub fn Volumes.new() -> Volumes { Volumes {} }
 
 pub fn Volumes.add(edit self) -> VolumeId {
-  @volumes.push(Volume { root: @grow_folders() })
+  (volume, root) = (VolumeId(@volumes.size), @grow_folders())
+  @details[root] = FolderDetails { serial: 0, volume }
+  @volumes.push(Volume { root })
   @histories.push(History {})
-  VolumeId(@volumes.size - 1)
+  volume
 }
 
 pub fn Volumes.root(self, volume: VolumeId) -> FolderId { @volumes[volume].root }
@@ -123,8 +122,8 @@ pub inline fn Volumes.serial(self, volume: VolumeId, node: Node) -> Int {
 pub inline fn Volumes.has(self, volume: VolumeId, node: Node, serial: Int) -> Bool {
   match node.kind {
     :file => @volumes[volume].files.has(node.id, serial)
-    :folder => @details.get(node.id)?.serial == serial
-    :link => @links.get(node.id)?.serial == serial
+    :folder => @details.get(node.id) is some(own) and own.serial == serial and own.volume == volume
+    :link => @links.get(node.id) is some(own) and own.serial == serial and own.volume == volume
   }
 }
 
@@ -271,14 +270,14 @@ inline fn Volumes.add_node(
   match contents {
     :file => Node { kind: :file, id: @volumes[volume].files.add(folder, serial) }
     :folder => {
-      id = @volumes[volume].vacant_folders.pop() else { @grow_folders() }
+      id = @vacant_folders.pop() else { @grow_folders() }
       @folders[id].parent = folder
-      @details[id].serial = serial
+      (@details[id].serial, @details[id].volume) = (serial, volume)
       Node { kind: :folder, id }
     }
     :link(target) => {
-      id = @volumes[volume].vacant_links.pop() else { @grow_links() }
-      @links[id] = Link { serial, folder, target: target_of(target) }
+      id = @vacant_links.pop() else { @grow_links() }
+      @links[id] = Link { serial, volume, folder, target: target_of(target) }
       Node { kind: :link, id }
     }
   }
@@ -289,20 +288,19 @@ fn Volumes.remove_node(edit self, volume: VolumeId, node: Node) {
     :file => @volumes[volume].files.remove(node.id)
     :folder => {
       @details[node.id].serial = removed
-      @volumes[volume].vacant_folders.push(node.id)
+      @vacant_folders.push(node.id)
     }
     :link => {
       @links[node.id] = removed_link()
-      @volumes[volume].vacant_links.push(node.id)
+      @vacant_links.push(node.id)
     }
   }
 }
 
-// Adds a folder that's set up as a volume's root.
 fn Volumes.grow_folders(edit self) -> FolderId {
   id = FolderId(@folders.size)
   @folders.push(Folder { parent: id })
-  @details.push(FolderDetails { serial: 0 })
+  @details.push(FolderDetails { serial: removed, volume: 0 })
   id
 }
 
@@ -318,7 +316,9 @@ fn target_of(text: [u8]) -> Target {
   :short(u8(text.size), bytes)
 }
 
-fn removed_link() -> Link { Link { serial: removed, folder: 0, target: :long([]) } }
+fn removed_link() -> Link {
+  Link { serial: removed, volume: 0, folder: 0, target: :long([]) }
+}
 
 // Every change to a folder goes through create, add_name or remove_name, which keep the remembered
 // answer right. So by the time a folder is removed, all that's remembered of it is that names are
