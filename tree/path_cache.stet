@@ -16,15 +16,15 @@ import ./walk { LastLink, is_absolute }
 
 // The offsets in a record. Its key comes first, apart from the path.
 const root_at = 0
-const start_at = 8
-const form_at = 16
+const start_at = 16
+const form_at = 32
 
 // The size of the missing name and its offset in the path, or else 0 and the kind that was found.
-const missing_size_at = 18
-const detail_at = 19
-const folder_at = 20
-const time_at = 24
-const volumes_at = 32
+const missing_size_at = 34
+const detail_at = 35
+const folder_at = 36
+const time_at = 40
+const volumes_at = 48
 const place_at = volumes_at + 4 * max_volumes
 const path_at = place_at + 16
 
@@ -32,7 +32,7 @@ const path_at = place_at + 16
 const max_path_size = 255
 
 // The ring has this much room for each of the names that the tree was asked to remember.
-const usual_record_size = 128
+const usual_record_size = 144
 
 // A path is hashed and compared in pieces of this size. Four of them cover most paths, overlapping
 // as much as they must. That needs no branch, where the end of a loop would be mispredicted.
@@ -41,7 +41,10 @@ const piece_size = 16
 // The arguments of a walk. If it isn't confined, the root is ignored.
 pub data Request { is_confined: Bool, root: Place, start: Place, path: [u8], last_link: LastLink }
 
-pub type Key { root: u64, start: u64, form: u16, path: [u8], hash: u64 }
+// All of a place but its kind, in two words.
+data Packed { ids: u64 = 0, serials: u64 = 0 }
+
+pub type Key { root: Packed, start: Packed, form: u16, path: [u8], hash: u64 }
   where 1 <= path.size <= max_path_size
 
 // The place that a walk found, or else the folder that lacks the name at an offset in the path.
@@ -64,13 +67,13 @@ pub inline fn PathCache.key(self, request: Request) -> Key? {
 
   Request { is_confined, root, start, path, last_link } = request
   if not @is_enabled or path.size == 0 or path.size > max_path_size { return none }
-  if not (fits(root) & fits(start)) { return none }
+  has_start = not is_absolute(path)
+  if not ((is_key(root) | (not is_confined)) & (is_key(start) | (not has_start))) { return none }
 
-  root_word = if is_confined { word_for(root) } else { 0 }
-  start_word = word_for(start) & (u64(Int(is_absolute(path))) -% 1)
+  (packed_root, packed_start) = (packed_if(is_confined, root), packed_if(has_start, start))
   form = u16(path.size * 4 + Int(is_confined) * 2 + Int(last_link))
-  hash = mix(hash_of(path) ^ root_word, start_word.rotate_left(16) ^ form)
-  Key { root: root_word, start: start_word, form, path, hash }
+  hash = mix(hash_of(path) ^ packed_root.serials, packed_start.serials.rotate_left(16) ^ form)
+  Key { root: packed_root, start: packed_start, form, path, hash }
 }
 
 pub inline fn PathCache.get(edit self, space: Namespace, key: Key) -> Lookup {
@@ -104,8 +107,8 @@ pub fn PathCache.offer(
   at = @find(key) else @ring.add(key.hash, key.record_size()) else return
 
   edit record = @ring.record(at, key.record_size())
-  record.store_le64(root_at, key.root)
-  record.store_le64(start_at, key.start)
+  store_packed(edit record, root_at, key.root)
+  store_packed(edit record, start_at, key.start)
   record.store_le16(form_at, key.form)
   record[missing_size_at] = ending.missing_size
   record[detail_at] = if ending.missing_size > 0 {
@@ -117,20 +120,37 @@ pub fn PathCache.offer(
   record.store_le32(folder_at, folder)
   record.store_le64(time_at, space.volumes.now())
   for k, volume in volumes { record.store_le32(volumes_at + 4 * k, volume) }
-  record.store_le32(place_at, place.mount)
-  record.store_le32(place_at + 4, place.node.id)
-  record.store_le64(place_at + 8, word_for(place))
+  store_packed(edit record, place_at, packed(place))
   record[path_at..].copy_from(key.path)
 }
 
 pub fn PathCache.clear(edit self) { @ring.clear() }
 
-// A place's two serial numbers identify it. A record has four bytes for each, so a place with a
-// larger one isn't remembered.
+// A record has four bytes for each serial number, so a place with a larger one isn't remembered.
 inline fn fits(place: Place) -> Bool { u64.wrap(place.mount_serial | place.node_serial) >> 32 == 0 }
 
-inline fn word_for(place: Place) -> u64 {
-  (u64.wrap(place.node_serial) <<% 32) | u64.wrap(place.mount_serial)
+inline fn is_key(place: Place) -> Bool { fits(place) & (place.node.kind == :folder) }
+
+inline fn packed(place: Place) -> Packed {
+  Packed {
+    ids: (u64(place.node.id) << 32) | place.mount,
+    serials: (u64.wrap(place.node_serial) <<% 32) | u64.wrap(place.mount_serial),
+  }
+}
+
+// Returns zeros for a place that isn't used, without a branch.
+inline fn packed_if(is_used: Bool, place: Place) -> Packed {
+  mask = 0 -% u64(Int(is_used))
+  Packed { ids: packed(place).ids & mask, serials: packed(place).serials & mask }
+}
+
+inline fn load_packed(record: [u8], at: Size) -> Packed {
+  Packed { ids: record.load_le64(at), serials: record.load_le64(at + 8) }
+}
+
+inline fn store_packed(edit record: [u8], at: Size, place: Packed) {
+  record.store_le64(at, place.ids)
+  record.store_le64(at + 8, place.serials)
 }
 
 inline fn place_in(record: [u8], kind: Kind) -> Place {
@@ -190,8 +210,8 @@ fn Key.record_size(self) -> Size { path_at + @path.size }
 
 inline fn PathCache.find(edit self, key: Key) -> Size? {
   @ring.find(key.hash, key.record_size(), record => {
-    record.load_le64(root_at) == key.root
-      and record.load_le64(start_at) == key.start
+    load_packed(record, root_at) == key.root
+      and load_packed(record, start_at) == key.start
       and record.load_le16(form_at) == key.form
       and is_same(key.path, record[path_at..])
   })
