@@ -231,7 +231,7 @@ pub fn Volumes.rename(
   @remove_name(edit cache, volume, moved)
   @add_name(edit cache, volume, new_folder, new_name, node)
   match node.kind {
-    :file => @volumes[volume].files.folder(node.id) = new_folder
+    :file => @volumes[volume].files.move(node.id, new_folder)
     :folder => @folders[node.id].parent = new_folder
     :link => @links[node.id].folder = new_folder
   }
