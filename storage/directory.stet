@@ -34,6 +34,9 @@ pub type Directories { disk: Disk, indexes: List<Index<Directory>> = [], vacant:
 // The block whose range has a name, and its position in the index's node that lists it, if any.
 data Leaf { block: BlockId, index: Size? = none, at: Size = 0 }
 
+// The block that a new name goes in, and the size that it will then have.
+pub type Opening { leaf: Leaf, size: Size }
+
 // The upper half of a block or a node that had to be split, which its parent has to take in.
 data Overflow { separator: List<u8>, upper: Directory }
 
@@ -54,18 +57,9 @@ pub inline fn Directories.find(edit self, directory: Directory, name: Name) -> N
   stored.node_of(try stored.find(name))
 }
 
-// Adds a name for the node that `make` returns, unless the folder already has that name.
-pub inline fn Directories.insert(
-  edit self,
-  edit directory: Directory,
-  name: Name,
-  make: fn() -> Node,
-) -> Node? {
-  if directory.is_empty() {
-    node = make()
-    directory = @add_first_block(name, node)
-    return node
-  }
+// Returns where a name would go, unless the folder already has it.
+pub inline fn Directories.opening_for(edit self, directory: Directory, name: Name) -> Opening? {
+  if directory.is_empty() { return Opening { leaf: Leaf { block: 0 }, size: 0 } }
 
   leaf = if directory.block() is some(id) {
     Leaf { block: id }
@@ -75,11 +69,26 @@ pub inline fn Directories.insert(
 
   stored = Block { bytes: @disk.read(leaf.block) }
   if stored.find(name) is not none { return none }
+  Opening { leaf, size: stored.size_with(name) }
+}
 
-  (size, node) = (stored.size_with(name), make())
+// Adds a name whose opening has just been found.
+pub inline fn Directories.insert(
+  edit self,
+  edit directory: Directory,
+  opening: Opening,
+  name: Name,
+  node: Node,
+) {
+  if directory.is_empty() {
+    directory = @add_first_block(name, node)
+    return
+  }
+
+  Opening { leaf, size } = opening
   if size > block_size {
     @insert_by_splitting(edit directory, name, node)
-    return node
+    return
   }
 
   moved = @disk.write(leaf.block, size, (edit grown) => block.insert(edit grown, name, node))
@@ -88,8 +97,6 @@ pub inline fn Directories.insert(
   } else {
     directory.bits = moved
   }
-
-  node
 }
 
 // Removes a name that's in the folder.

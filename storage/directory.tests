@@ -2,6 +2,11 @@ import random
 
 fn file(id: Size) -> Node { Node { kind: :file, id: u32(id) } }
 
+fn Directories.add(edit self, edit directory: Directory, name: Name, node: Node) {
+  opening = @opening_for(directory, name) else panic("the name is taken")
+  @insert(edit directory, opening, name, node)
+}
+
 test "an empty folder is searched without a read" {
   var store = Directories(0)
   expect store.find(Directory(), Name("a")) is none and store.block_reads() == 0
@@ -9,9 +14,7 @@ test "an empty folder is searched without a read" {
 
 test "each lookup in a large folder reads one block" {
   var directory = Directory(), store = Directories(0)
-  for n in 0..2000 {
-    _ = store.insert(edit directory, Name("file-{n}"), () => file(n))
-  }
+  for n in 0..2000 { store.add(edit directory, Name("file-{n}"), file(n)) }
 
   expect store.indexes.size > 2
 
@@ -41,10 +44,10 @@ fn check_against_map(seed: u32, name_count: Size, steps: Size) -> Size {
     name = names[rng.below(names.size)]
     expect store.find(directory, Name(name)) == model.get(name)
     if model.swap_remove(name) is not none {
-      expect store.insert(edit directory, Name(name), () => panic("the name is taken")) is none
+      expect store.opening_for(directory, Name(name)) is none
       store.remove(edit directory, Name(name))
     } else {
-      _ = store.insert(edit directory, Name(name), () => file(node))
+      store.add(edit directory, Name(name), file(node))
       model[name] = file(node)
     }
   }

@@ -1,12 +1,15 @@
 // The simulated volumes. Each is a tree of files, folders and links, which knows nothing of paths.
 // Their tables of nodes are in memory, and their names are in directory blocks on the disk.
 
+part volume_proofs
+
 import ../problem { Problem }
 import ./directory { Directories, Directory }
 import ./files { Files }
+import ./lineage { Lineage, leaf_changes_nothing, move_parts_no_more }
 import ./name { Name, max_name_size }
 import ./name_cache { NameCache }
-import ./node { FolderId, LinkId, Node, VolumeId }
+import ./node { FolderId, LinkId, Node, VolumeId, no_folder }
 
 pub type Contents = file | folder | link([u8])
 
@@ -17,7 +20,7 @@ pub type Time = u64
 // in the processor's cache.
 type Folder {
   directory: Directory = Directory(),
-  // A volume's root is its own parent.
+  // A volume's root is its own parent, and so is a folder that was removed.
   parent: FolderId,
   // One of the mounts on this folder, or 0 if there are none.
   cover: u32 = 0,
@@ -28,6 +31,7 @@ type FolderDetails {
   volume: VolumeId,
   // When a name was last added or removed.
   changed_at: Time = 0,
+  subfolders: u32 = 0,
   // How many mounts are on this folder. It can't be removed or renamed while there are any.
   mounts_on: u32 = 0,
   // How many mounts have this folder as their top. It can't be removed while there are any.
@@ -64,11 +68,44 @@ pub type Volumes {
   vacant_links: List<LinkId> = [],
   histories: List<History> = [],
   clock: Time = 0,
+  pub readonly lineage: ProofOnly<Lineage> = proof_only(Lineage.new()),
 }
+  claim @details.size == @folders.size and @lineage.parents.size == @folders.size
+  claim @folders.size <= no_folder and @histories.size == @volumes.size
+  // The folders' parents are those of a lineage, which can't have a cycle.
+  claim every id, folder in @folders {
+    @lineage.parents[id] == if folder.parent == id { none } else { some(folder.parent) }
+  }
+  claim every id, own in @details { own.subfolders == @lineage.parents.count_of(FolderId(id)) }
+  // Each volume is one tree.
+  claim every id, volume in @volumes {
+    volume.last_serial >= 0
+      and is_live(@details, id, volume.root)
+      and @folders[volume.root].parent == volume.root
+  }
+  claim every id, own in @details {
+    parent = @folders[id].parent
+    if own.serial == removed {
+      parent == id
+    } else {
+      own.volume < @volumes.size
+        and is_live(@details, own.volume, parent)
+        and (parent != id or @volumes[own.volume].root == id)
+    }
+  }
+  // Only a removed node's position is reused, and only once.
+  claim every id in @vacant_folders { id < @details.size and @details[id].serial == removed }
+  claim every id in @vacant_links { id < @links.size and @links[id].serial == removed }
+  claim has_no_repeats(@vacant_folders) and has_no_repeats(@vacant_links)
+  claim every link in @links {
+    if link.serial == removed { link.folder == no_folder }
+  }
 
 pub fn Volumes.new() -> Volumes { Volumes {} }
 
 pub fn Volumes.add(edit self) -> VolumeId {
+  claim @keeps_mounts(old self) and @keeps_lines(old self)
+
   (volume, root) = (VolumeId(@volumes.size), @grow_folders())
   @details[root] = FolderDetails { serial: 0, volume }
   @volumes.push(Volume { root })
@@ -76,15 +113,17 @@ pub fn Volumes.add(edit self) -> VolumeId {
   volume
 }
 
-pub fn Volumes.root(self, volume: VolumeId) -> FolderId { @volumes[volume].root }
+pub fn Volumes.root(self, volume: VolumeId) -> FolderId {
+  claim @is_folder(volume, result)
+
+  @volumes[volume].root
+}
 
 pub fn Volumes.parent(self, folder: FolderId) -> FolderId { @folders[folder].parent }
 
 pub spec fn Volumes.parent_of(self, folder: FolderId) -> FolderId? { @folders.get(folder)?.parent }
 
 pub fn Volumes.cover(self, folder: FolderId) -> u32 { @folders[folder].cover }
-
-pub fn Volumes.folder_of(self, link: LinkId) -> FolderId { @links[link].folder }
 
 pub inline fn Volumes.target(self, link: LinkId) -> [u8] {
   match @links[link].target {
@@ -129,18 +168,51 @@ pub inline fn Volumes.has(self, volume: VolumeId, node: Node, serial: Int) -> Bo
 
 // Whether a folder is `top` or is somewhere below it. Both have to be in one volume.
 pub inline fn Volumes.is_within(self, folder: FolderId, top: FolderId) -> Bool {
-  if @parent(top) == top { return true }
+  claim terminates
+  claim if @are_in_one_volume(folder, top) { result == @lineage.is_within(folder, top) }
+
+  if @parent(top) == top {
+    proof root_has_all(self, folder, top)
+    return true
+  }
+
   var at = folder
-  while at != top and @parent(at) != at { at = @parent(at) }
+  while at != top and @parent(at) != at {
+    decreases @lineage.rank(at)
+    invariant @lineage.is_within(at, top) == @lineage.is_within(folder, top)
+
+    at = @parent(at)
+  }
+
   at == top
 }
 
-pub inline fn Volumes.lookup(self, edit cache: Cache, folder: FolderId, name: Name) -> Node? {
-  match cache.names.get(folder, name) {
-    some(:found(node)) => node
+// Returns what a name stands for. That's checked against the table of nodes, so not even a wrong
+// block could lead a confined walk out of its root, or let a change make a cycle.
+pub inline fn Volumes.lookup(
+  self,
+  edit cache: Cache,
+  volume: VolumeId,
+  folder: FolderId,
+  name: Name,
+) -> Node? {
+  proved require @is_folder(volume, folder)
+  claim if result is some(node) { @is_child(volume, node, folder) }
+
+  node = try match cache.names.get(folder, name) {
+    some(:found(node)) => some(node)
     some(:missing) => none
     none => @look_on_disk(edit cache, folder, name)
   }
+
+  is_child = match node.kind {
+    :file => @volumes[volume].files.folder(node.id) == folder
+    :folder => @parent(node.id) == folder and node.id != folder
+    :link => @links[node.id].folder == folder and @links[node.id].volume == volume
+  }
+
+  if not is_child { panic("a folder names a node that isn't its child") }
+  node
 }
 
 fn Volumes.look_on_disk(self, edit cache: Cache, folder: FolderId, name: Name) -> Node? {
@@ -166,15 +238,16 @@ pub inline fn Volumes.create(
   bytes: [u8],
   contents: Contents,
 ) -> Node {
+  proved require @is_folder(volume, folder)
+  claim @keeps_mounts(old self) and @keeps_lines(old self)
+
   name = checked_name(bytes)
   remembered = cache.names.get(folder, name)
   if remembered is some(:found(_)) { fail Problem.exists }
 
-  var directory = @folders[folder].directory
-  node = cache.directories.insert(edit directory, name, () => @add_node(volume, folder, contents))
-    else fail Problem.exists
-  @folders[folder].directory = directory
-  @note_change(volume, folder)
+  opening = cache.directories.opening_for(@folders[folder].directory, name) else fail Problem.exists
+  node = @add_node(volume, folder, contents)
+  cache.directories.insert(edit @folders[folder].directory, opening, name, node)
   if remembered is none {
     cache.names.offer_new(folder, name, node)
   } else {
@@ -191,14 +264,27 @@ pub fn Volumes.remove(
   folder: FolderId,
   name: Name,
 ) {
-  node = @lookup(edit cache, folder, name) else fail Problem.missing
+  proved require @is_folder(volume, folder)
+  claim @keeps_mounts(old self) and @keeps_lines(old self)
+
+  node = @lookup(edit cache, volume, folder, name) else fail Problem.missing
+  @remove_entry(edit cache, volume, Entry { folder, name, node })
+}
+
+fn Volumes.remove_entry(edit self, edit cache: Cache, volume: VolumeId, entry: Entry) {
+  spec gone = entry.node
+  proved require @is_folder(volume, entry.folder), @is_child(volume, gone, entry.folder)
+  claim @keeps_mounts(old self) and @keeps_lines(old self)
+  claim if succeeds { @differs_only_at(old self, volume, gone) }
+
+  node = entry.node
   if node.kind == :folder {
     if @details[node.id].mounts_on > 0 or @details[node.id].mounts_of > 0 { fail Problem.busy }
     if not @folders[node.id].directory.is_empty() { fail Problem.not_empty }
   }
 
-  @remove_name(edit cache, volume, Entry { folder, name, node })
-  @remove_node(volume, node)
+  @remove_name(edit cache, entry.folder, entry.name)
+  @remove_node(volume, entry.folder, node)
 }
 
 // A node, with the folder and the name that it was found under.
@@ -213,28 +299,29 @@ pub fn Volumes.rename(
   new_folder: FolderId,
   new_name: Name,
 ) {
+  proved require @is_folder(volume, moved.folder), @is_child(volume, moved.node, moved.folder)
+  proved require @is_folder(volume, new_folder)
+  claim @keeps_mounts(old self) and @keeps_lines_but_for(old self, moved.node, new_folder)
+
   Entry { folder, name, node } = moved
   if new_folder == folder and new_name.bytes == name.bytes { return }
 
   is_folder = node.kind == :folder
   if is_folder and @details[node.id].mounts_on > 0 { fail Problem.busy }
   if is_folder and @is_within(new_folder, node.id) { fail Problem.into_itself }
-  if @lookup(edit cache, new_folder, new_name) is some(replaced) {
+  if @lookup(edit cache, volume, new_folder, new_name) is some(replaced) {
+    if replaced == node { panic("a node has two names") }
     if (replaced.kind == :folder) != is_folder {
       fail if is_folder { Problem.not_folder } else { Problem.is_folder }
     }
 
     // This is the last step that can fail, and the first that changes anything.
-    @remove(edit cache, volume, new_folder, new_name)
+    @remove_entry(edit cache, volume, Entry { folder: new_folder, name: new_name, node: replaced })
   }
 
-  @remove_name(edit cache, volume, moved)
-  @add_name(edit cache, volume, new_folder, new_name, node)
-  match node.kind {
-    :file => @volumes[volume].files.move(node.id, new_folder)
-    :folder => @folders[node.id].parent = new_folder
-    :link => @links[node.id].folder = new_folder
-  }
+  @remove_name(edit cache, folder, name)
+  @add_name(edit cache, new_folder, new_name, node)
+  @move_node(volume, node, folder, new_folder)
 }
 
 // Records that a mount shows the folder `top` in place of `point`, which is in `volume`.
@@ -265,16 +352,15 @@ inline fn Volumes.add_node(
   folder: FolderId,
   contents: Contents,
 ) -> Node {
+  proved require @is_folder(volume, folder)
+  claim @keeps_mounts(old self) and @keeps_lines(old self)
+
+  @note_change(volume, folder)
   @volumes[volume].last_serial += 1
   serial = @volumes[volume].last_serial
   match contents {
     :file => Node { kind: :file, id: @volumes[volume].files.add(folder, serial) }
-    :folder => {
-      id = @vacant_folders.pop() else { @grow_folders() }
-      @folders[id].parent = folder
-      (@details[id].serial, @details[id].volume) = (serial, volume)
-      Node { kind: :folder, id }
-    }
+    :folder => Node { kind: :folder, id: @add_folder(volume, folder, serial) }
     :link(target) => {
       id = @vacant_links.pop() else { @grow_links() }
       @links[id] = Link { serial, volume, folder, target: target_of(target) }
@@ -283,12 +369,40 @@ inline fn Volumes.add_node(
   }
 }
 
-fn Volumes.remove_node(edit self, volume: VolumeId, node: Node) {
+fn Volumes.add_folder(edit self, volume: VolumeId, parent: FolderId, serial: Int) -> FolderId {
+  proved require @is_folder(volume, parent), serial > 0
+  claim @keeps_mounts(old self) and @keeps_lines(old self)
+
+  id = @vacant_folders.pop() else { @grow_folders() }
+  spec before = @lineage
+  proof removed_has_no_children(self, id)
+  proof lineage.needs_a_child(before, parent, id)
+  @folders[id].parent = parent
+  (@details[id].serial, @details[id].volume) = (serial, volume)
+  @details[parent].subfolders += 1
+  @lineage = proof_only(@lineage.with_parent(id, parent))
+  proof leaf_changes_nothing(before, @lineage, id)
+  id
+}
+
+fn Volumes.remove_node(edit self, volume: VolumeId, folder: FolderId, node: Node) {
+  proved require @is_folder(volume, folder), @is_child(volume, node, folder)
+  proved require node.kind != :folder or (@mounts_on(node.id) == 0 and @mounts_of(node.id) == 0)
+  claim @keeps_mounts(old self) and @keeps_lines(old self)
+  claim @differs_only_at(old self, volume, node)
+
+  @note_change(volume, folder)
+  if node.kind != :file { @note_reshaping(volume) }
   match node.kind {
     :file => @volumes[volume].files.remove(node.id)
     :folder => {
+      if @details[node.id].subfolders > 0 { panic("a folder has a child with no name") }
       @details[node.id].serial = removed
+      @folders[node.id].parent = node.id
+      @details[folder].subfolders -= 1
       @vacant_folders.push(node.id)
+      @lineage = proof_only(@lineage.with_parent(node.id, none))
+      proof leaf_changes_nothing(old @lineage, @lineage, node.id)
     }
     :link => {
       @links[node.id] = removed_link()
@@ -297,10 +411,41 @@ fn Volumes.remove_node(edit self, volume: VolumeId, node: Node) {
   }
 }
 
+fn Volumes.move_node(edit self, volume: VolumeId, node: Node, from: FolderId, to: FolderId) {
+  proved require @is_child(volume, node, from), @is_folder(volume, to)
+  proved require node.kind != :folder or not @lineage.is_within(to, node.id)
+  claim @keeps_mounts(old self) and @keeps_lines_but_for(old self, node, to)
+
+  @note_change(volume, from)
+  @note_change(volume, to)
+  if node.kind != :file { @note_reshaping(volume) }
+  match node.kind {
+    :file => @volumes[volume].files.move(node.id, to)
+    :folder => {
+      @folders[node.id].parent = to
+      @details[from].subfolders -= 1
+      @details[to].subfolders += 1
+      @lineage = proof_only(@lineage.with_parent(node.id, to))
+      proof move_parts_no_more(old @lineage, @lineage, node.id, to)
+    }
+    :link => @links[node.id].folder = to
+  }
+}
+
+// Adds a position for a folder, as if one had been removed from it.
 fn Volumes.grow_folders(edit self) -> FolderId {
+  claim result == old @folders.size
+    and @details.size == result + 1
+    and @details[result].serial == removed
+  claim @keeps_mounts(old self) and @keeps_lines(old self) and @has_nodes_of(old self)
+  claim @vacant_folders == old @vacant_folders and @volumes == old @volumes
+
+  if @folders.size == no_folder { panic("there are too many folders") }
   id = FolderId(@folders.size)
   @folders.push(Folder { parent: id })
   @details.push(FolderDetails { serial: removed, volume: 0 })
+  @lineage = proof_only(@lineage.grown())
+  proof leaf_changes_nothing(old @lineage, @lineage, id)
   id
 }
 
@@ -317,41 +462,39 @@ fn target_of(text: [u8]) -> Target {
 }
 
 fn removed_link() -> Link {
-  Link { serial: removed, volume: 0, folder: 0, target: :long([]) }
+  Link { serial: removed, volume: 0, folder: no_folder, target: :long([]) }
 }
 
 // Every change to a folder goes through create, add_name or remove_name, which keep the remembered
 // answer right. So by the time a folder is removed, all that's remembered of it is that names are
 // missing, and that's true of the next folder to get its position too.
-fn Volumes.add_name(
-  edit self,
-  edit cache: Cache,
-  volume: VolumeId,
-  folder: FolderId,
-  name: Name,
-  node: Node,
-) {
-  @note_change(volume, folder)
-  _ = cache.directories.insert(edit @folders[folder].directory, name, () => node)
+fn Volumes.add_name(edit self, edit cache: Cache, folder: FolderId, name: Name, node: Node) {
+  claim @has_tables_of(old self)
+
+  opening = cache.directories.opening_for(@folders[folder].directory, name)
     else panic("the new name is taken")
+  cache.directories.insert(edit @folders[folder].directory, opening, name, node)
   cache.names.correct(folder, name, node)
 }
 
-fn Volumes.remove_name(edit self, edit cache: Cache, volume: VolumeId, entry: Entry) {
-  Entry { folder, name, node } = entry
-  @note_change(volume, folder)
-  if node.kind != :file { @note_reshaping(volume) }
+fn Volumes.remove_name(edit self, edit cache: Cache, folder: FolderId, name: Name) {
+  claim @has_tables_of(old self)
+
   cache.directories.remove(edit @folders[folder].directory, name)
   cache.names.correct(folder, name, none)
 }
 
 fn Volumes.note_change(edit self, volume: VolumeId, folder: FolderId) {
+  claim @has_tables_of(old self)
+
   @clock += 1
   @histories[volume].changed_at = @clock
   @details[folder].changed_at = @clock
 }
 
 fn Volumes.note_reshaping(edit self, volume: VolumeId) {
+  claim @has_tables_of(old self)
+
   @clock += 1
   @histories[volume].reshaped_at = @clock
 }

@@ -6,9 +6,9 @@ test "a name is found in its own folder only" {
   root = volumes.root(volume)
   etc = volumes.create(edit cache, volume, root, "etc", :folder).id
   hosts = volumes.create(edit cache, volume, etc, "hosts", :file)
-  expect volumes.lookup(edit cache, etc, Name("hosts")) == hosts
+  expect volumes.lookup(edit cache, volume, etc, Name("hosts")) == hosts
   expect volumes.nearest_folder(volume, hosts) == etc
-  expect volumes.lookup(edit cache, root, Name("hosts")) is none
+  expect volumes.lookup(edit cache, volume, root, Name("hosts")) is none
   expect volumes.create(edit cache, volume, etc, "hosts", :file) fails :exists
 }
 

@@ -224,7 +224,7 @@ pub fn Namespace.rename(
 ) {
   if from.mount != to.mount { fail Problem.crosses_mounts }
   (volume, old_name) = (@volume_id(from.mount), checked_name(name))
-  node = @volumes.lookup(edit cache, from.folder, old_name) else fail Problem.missing
+  node = @volumes.lookup(edit cache, volume, from.folder, old_name) else fail Problem.missing
   if node.kind == :folder and @would_strand_a_mount(volume, node.id, to.folder) {
     fail Problem.busy
   }

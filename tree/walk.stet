@@ -97,7 +97,8 @@ pub fn walk(
 
     stop = Stop { problem: :missing, folder: here, component: Cursor { ..next, at }, path_offset }
     if end - at > max_name_size { fail Stop { ..stop, problem: :name_too_long } }
-    node = space.volumes.lookup(edit cache, here.folder, Name.within(text, at, end)) else fail stop
+    (volume, name) = (space.volume_id(here.mount), Name.within(text, at, end))
+    node = space.volumes.lookup(edit cache, volume, here.folder, name) else fail stop
     found = Found { node, folder: here }
 
     is_last = end == text.size and depth == 0
@@ -105,10 +106,6 @@ pub fn walk(
       :folder => here = space.through_mounts(space.child(here, node.id))
       :file => if is_last { return found } else { fail Stop { ..stop, problem: :not_folder } }
       :link => {
-        if space.volumes.folder_of(node.id) != here.folder {
-          panic("a folder names another's link")
-        }
-
         if is_last and last_link == :keep { return found }
         if links_left == 0 { fail Stop { ..stop, problem: :too_many_links } }
         links_left -= 1
@@ -159,12 +156,12 @@ pub spec fn Cursor.is_inside(self, space: Namespace, root: Spot) -> Bool {
   if @link is some(link) { link.node.kind == :link and link.is_inside(space, root) }
 }
 
-// Whether it was found in a folder inside the root, and is known to be that folder or a link in it.
-// A file's own record isn't checked, since that would cost most fresh walks a wait for memory.
+// Whether it's a folder inside the root, or a file or a link that's in one.
 pub spec fn Found.is_inside(self, space: Namespace, root: Spot) -> Bool {
-  space.contains(root, @folder) and match @node.kind {
-    :file => true
-    :folder => @node.id == @folder.folder
-    :link => space.volumes.folder_of(@node.id) == @folder.folder
-  }
+  space.contains(root, @folder)
+    and if @node.kind == :folder {
+      @node.id == @folder.folder
+    } else {
+      space.volumes.is_child(space.volume_id(@folder.mount), @node, @folder.folder)
+    }
 }

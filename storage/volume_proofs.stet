@@ -1,0 +1,162 @@
+// The terms that the claims about volumes are written in, and their lemmas.
+
+part of volume
+
+// A node that hasn't been removed. A root's folder is itself, and only a link has a target.
+pub spec data Standing { serial: Int, folder: FolderId, target: List<u8> = [] }
+
+pub spec fn Volumes.standing(self, volume: VolumeId, node: Node) -> Standing? {
+  match node.kind {
+    :file => {
+      file = try (try @volumes.get(volume)).files.file(node.id)
+      Standing { serial: file.serial, folder: file.folder }
+    }
+    :folder => {
+      if not @is_folder(volume, node.id) { return none }
+      Standing { serial: @details[node.id].serial, folder: @folders[node.id].parent }
+    }
+    :link => {
+      link = try @links.get(node.id)
+      if link.serial == removed or link.volume != volume { return none }
+      Standing { serial: link.serial, folder: link.folder, target: text_of(link.target) }
+    }
+  }
+}
+
+spec fn text_of(target: Target) -> [u8] {
+  match target {
+    :short(size, bytes) => bytes[..min(size, short_target_size)]
+    :long(bytes) => bytes
+  }
+}
+
+pub spec fn Volumes.is_folder(self, volume: Int, folder: FolderId) -> Bool {
+  is_live(@details, volume, folder)
+}
+
+spec fn is_live(details: [FolderDetails], volume: Int, folder: FolderId) -> Bool {
+  folder < details.size and details[folder].serial != removed and details[folder].volume == volume
+}
+
+pub spec fn Volumes.are_in_one_volume(self, folder: FolderId, other: FolderId) -> Bool {
+  @details.get(folder) is some(own) and own.serial != removed and @is_folder(own.volume, other)
+}
+
+pub spec fn Volumes.is_child(self, volume: VolumeId, node: Node, folder: FolderId) -> Bool {
+  @standing(volume, node)?.folder == folder and (node.kind != :folder or node.id != folder)
+}
+
+pub spec fn Volumes.mounts_on(self, folder: FolderId) -> Int {
+  @details.get(folder)?.mounts_on else 0
+}
+
+pub spec fn Volumes.mounts_of(self, folder: FolderId) -> Int {
+  @details.get(folder)?.mounts_of else 0
+}
+
+pub spec fn Volumes.cover_of(self, folder: FolderId) -> u32 { @folders.get(folder)?.cover else 0 }
+
+spec fn has_no_repeats(ids: [u32]) -> Bool {
+  every j in 0..ids.size {
+    every i in 0..j { ids[i] != ids[j] }
+  }
+}
+
+// The rest of these compare the volumes with how they were before a change.
+
+// Each folder has the same mounts, and is still there if it has any.
+pub spec fn Volumes.keeps_mounts(self, before: Volumes) -> Bool {
+  (every folder: FolderId {
+    @mounts_on(folder) == before.mounts_on(folder)
+      and @mounts_of(folder) == before.mounts_of(folder)
+      and @cover_of(folder) == before.cover_of(folder)
+  })
+    and every volume: VolumeId, folder: FolderId {
+      if before.is_folder(volume, folder)
+          and before.mounts_on(folder) + before.mounts_of(folder) > 0 {
+        @is_folder(volume, folder)
+      }
+    }
+}
+
+// Each folder that's still there is within just the folders that it was.
+pub spec fn Volumes.keeps_lines(self, before: Volumes) -> Bool {
+  every folder: FolderId, top: FolderId {
+    if before.is_there(folder) and @is_there(folder) {
+      @lineage.is_within(folder, top) == before.lineage.is_within(folder, top)
+    }
+  }
+}
+
+// Each folder with a mount on it is still within all that it was, but for those that the moved node
+// took it out of.
+pub spec fn Volumes.keeps_lines_but_for(self, before: Volumes, moved: Node, to: FolderId) -> Bool {
+  every folder: FolderId, top: FolderId {
+    if before.is_there(folder)
+        and @is_there(folder)
+        and before.is_there(top)
+        and @is_there(top)
+        and before.lineage.is_within(folder, top) {
+      @lineage.is_within(folder, top)
+        or (moved.kind == :folder and before.lineage.would_part(folder, top, moved.id, to))
+    }
+  }
+}
+
+pub spec fn Volumes.is_there(self, folder: FolderId) -> Bool {
+  folder < @details.size and @details[folder].serial != removed
+}
+
+pub spec fn Volumes.differs_only_at(self, before: Volumes, volume: VolumeId, node: Node) -> Bool {
+  every other_volume: VolumeId, other: Node {
+    (other_volume == volume and other == node)
+      or @standing(other_volume, other) == before.standing(other_volume, other)
+  }
+}
+
+pub spec fn Volumes.has_nodes_of(self, before: Volumes) -> Bool {
+  every volume: VolumeId, node: Node { @standing(volume, node) == before.standing(volume, node) }
+}
+
+// Only times and names differ.
+spec fn Volumes.has_tables_of(self, before: Volumes) -> Bool {
+  @volumes == before.volumes
+    and @links == before.links
+    and identical(@lineage, before.lineage)
+    and @details.size == before.details.size
+    and (every id, own in @details {
+      own == FolderDetails { ..before.details[id], changed_at: own.changed_at }
+    })
+    and every id, own in @folders {
+      own.parent == before.folders[id].parent and own.cover == before.folders[id].cover
+    }
+}
+
+// Every folder of a volume is within the one that has no parent.
+proof fn root_has_all(volumes: Volumes, folder: FolderId, top: FolderId) {
+  decreases volumes.lineage.rank(folder)
+  claim if volumes.are_in_one_volume(folder, top) and volumes.parent_of(top) == top {
+    volumes.lineage.is_within(folder, top)
+  }
+
+  if volumes.lineage.parent(folder) is some(up) { root_has_all(volumes, up, top) }
+}
+
+pub proof fn within_one_volume(
+  volumes: Volumes,
+  volume: VolumeId,
+  folder: FolderId,
+  top: FolderId,
+) {
+  decreases volumes.lineage.rank(folder)
+  claim if volumes.is_folder(volume, folder) and volumes.lineage.is_within(folder, top) {
+    volumes.is_folder(volume, top)
+  }
+
+  if volumes.lineage.parent(folder) is some(up) { within_one_volume(volumes, volume, up, top) }
+}
+
+proof fn removed_has_no_children(volumes: Volumes, folder: FolderId) {
+  require not volumes.is_there(folder)
+  claim volumes.lineage.parents.count_of(folder) == 0
+}
