@@ -92,6 +92,8 @@ pub fn Tree.root(self) -> Place { @namespace.folder_place(@namespace.root()) }
 // ignores it.
 pub fn Tree.resolve(edit self, start: Place, path: [u8], last_link: LastLink = :follow) -> Place
     fails WalkError {
+  claim terminates
+
   @resolve_request(Request { is_confined: false, root: start, start, path, last_link })
 }
 
@@ -104,6 +106,8 @@ pub fn Tree.resolve_confined(
   path: [u8],
   last_link: LastLink = :follow,
 ) -> Place fails WalkError {
+  claim terminates
+
   // No place outside the root is ever given out, even in an error.
   tested claim if succeeds { @contains(root, result) }
   tested claim if fails WalkError { component: some(failed), .. } { @shows_only(root, failed) }
@@ -221,8 +225,7 @@ fn Tree.walk_from(
   last_link: LastLink,
   should_remember: Bool,
 ) -> Place fails WalkError {
-  // A file is left out, since nothing checks that the one a name led to is in the name's folder.
-  claim if is_confined and succeeds and not result.is_file() { @namespace.holds(outer, result) }
+  claim if is_confined and succeeds { @namespace.holds(outer, result) }
   claim if is_confined and fails WalkError { component: some(failed), .. } {
     @namespace.holds(outer, failed.folder)
       and if failed.in_link is some(in_link) { @namespace.holds(outer, in_link.link) }
@@ -272,6 +275,10 @@ fn Tree.walk_from(
 
 // Returns a walk's root, and the folder that it begins in.
 fn Tree.begin(self, confined_to: Place?, start: Place, path: [u8]) -> (Spot, Spot) fails Problem {
+  claim if succeeds {
+    @namespace.is_spot(result.0) and @namespace.is_spot(result.1)
+  }
+
   claim if succeeds and confined_to is some(outer) {
     @namespace.contains(@namespace.spot_of(outer), result.0)
       and @namespace.contains(result.0, result.1)

@@ -159,6 +159,9 @@ pub inline fn Volumes.serial(self, volume: VolumeId, node: Node) -> Int {
 }
 
 pub inline fn Volumes.has(self, volume: VolumeId, node: Node, serial: Int) -> Bool {
+  claim result == (@standing(volume, node)?.serial == serial)
+
+  if serial == removed and node.kind != :file { return false }
   match node.kind {
     :file => @volumes[volume].files.has(node.id, serial)
     :folder => @details.get(node.id) is some(own) and own.serial == serial and own.volume == volume
@@ -326,6 +329,8 @@ pub fn Volumes.rename(
 
 // Records that a mount shows the folder `top` in place of `point`, which is in `volume`.
 pub fn Volumes.add_mount(edit self, mount: u32, top: FolderId, volume: VolumeId, point: FolderId) {
+  claim @has_counted(old self, top, point, 1) and @cover_of(point) == mount
+
   @note_reshaping(volume)
   @details[top].mounts_of += 1
   @details[point].mounts_on += 1
@@ -334,6 +339,9 @@ pub fn Volumes.add_mount(edit self, mount: u32, top: FolderId, volume: VolumeId,
 
 // The point's cover may now name a mount that's gone, if there are others on it.
 pub fn Volumes.remove_mount(edit self, top: FolderId, volume: VolumeId, point: FolderId) {
+  claim @has_counted(old self, top, point, -1)
+  claim @mounts_on(point) == 0 or @cover_of(point) == (old self).cover_of(point)
+
   @note_reshaping(volume)
   @details[top].mounts_of -= 1
   @details[point].mounts_on -= 1

@@ -54,6 +54,8 @@ pub spec fn Volumes.mounts_of(self, folder: FolderId) -> Int {
   @details.get(folder)?.mounts_of else 0
 }
 
+pub spec fn Volumes.root_of(self, volume: VolumeId) -> FolderId? { @volumes.get(volume)?.root }
+
 pub spec fn Volumes.cover_of(self, folder: FolderId) -> u32 { @folders.get(folder)?.cover else 0 }
 
 spec fn has_no_repeats(ids: [u32]) -> Bool {
@@ -64,18 +66,42 @@ spec fn has_no_repeats(ids: [u32]) -> Bool {
 
 // The rest of these compare the volumes with how they were before a change.
 
-// Each folder has the same mounts, and is still there if it has any.
+// Each folder has the same mounts, and is still there if it has any or is a root.
 pub spec fn Volumes.keeps_mounts(self, before: Volumes) -> Bool {
-  (every folder: FolderId {
+  @keeps_mounted_folders(before) and every folder: FolderId {
     @mounts_on(folder) == before.mounts_on(folder)
       and @mounts_of(folder) == before.mounts_of(folder)
       and @cover_of(folder) == before.cover_of(folder)
+  }
+}
+
+spec fn Volumes.keeps_mounted_folders(self, before: Volumes) -> Bool {
+  (every volume: VolumeId {
+    before.root_of(volume) is none or @root_of(volume) == before.root_of(volume)
   })
     and every volume: VolumeId, folder: FolderId {
       if before.is_folder(volume, folder)
           and before.mounts_on(folder) + before.mounts_of(folder) > 0 {
         @is_folder(volume, folder)
       }
+    }
+}
+
+// The nodes are as they were, but a mount of `top` on `point` has been counted, or taken off.
+pub spec fn Volumes.has_counted(
+  self,
+  before: Volumes,
+  top: FolderId,
+  point: FolderId,
+  step: Int,
+) -> Bool {
+  @has_nodes_of(before)
+    and identical(@lineage, before.lineage)
+    and @volumes == before.volumes
+    and every folder: FolderId {
+      @mounts_on(folder) == before.mounts_on(folder) + (if folder == point { step } else { 0 })
+        and @mounts_of(folder) == before.mounts_of(folder) + (if folder == top { step } else { 0 })
+        and (folder == point or @cover_of(folder) == before.cover_of(folder))
     }
 }
 
@@ -88,8 +114,7 @@ pub spec fn Volumes.keeps_lines(self, before: Volumes) -> Bool {
   }
 }
 
-// Each folder with a mount on it is still within all that it was, but for those that the moved node
-// took it out of.
+// Each folder that's still there is within all that it was, unless the move took it out.
 pub spec fn Volumes.keeps_lines_but_for(self, before: Volumes, moved: Node, to: FolderId) -> Bool {
   every folder: FolderId, top: FolderId {
     if before.is_there(folder)

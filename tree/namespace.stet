@@ -3,8 +3,9 @@
 part namespace_proofs
 
 import ../problem { Problem }
+import ../storage/lineage { ranks_fall }
 import ../storage/node { FolderId, Node, VolumeId }
-import ../storage/volume { Cache, Contents, Entry, Volumes, checked_name }
+import ../storage/volume { Cache, Contents, Entry, Volumes, checked_name, within_one_volume }
 
 pub type MountId = u32
 
@@ -42,6 +43,44 @@ pub type Namespace {
   mount_at: Map<Spot, MountId> = Map(),
   last_serial: Int = 0,
 }
+  claim @mounts.get(0) is some(some(first))
+    and first.point is none
+    and first.volume == 0
+    and first.top == base.folder
+    and @volumes.root_of(0) == base.folder
+  // Each other mount is on a folder that an older one shows, so they can't form a cycle.
+  claim every id, slot in @mounts {
+    if slot is some(mount) {
+      0 <= mount.serial <= @last_serial
+        and @volumes.is_folder(mount.volume, mount.top)
+        and if mount.point is some(point) {
+          is_spot_among(@mounts, @volumes, point)
+            and serial_among(@mounts, point.mount) < mount.serial
+            and @mount_at.get(point) == id
+        } else {
+          id == 0
+        }
+    }
+  }
+  claim every point, id in @mount_at {
+    @mounts.get(id) is some(some(mount)) and mount.point == point
+  }
+  // The counts that keep a mount's folders, and the mount that it's in, from being taken away.
+  claim every id, slot in @mounts {
+    if slot is some(mount) {
+      mount.children == @mounts.count(other => other?.point?.mount == id)
+    }
+  }
+  claim every folder: FolderId {
+    @volumes.mounts_on(folder) == @mounts.count(mount => mount?.point?.folder == folder)
+      and @volumes.mounts_of(folder)
+        == @mounts.count(mount => mount?.point is not none and mount?.top == folder)
+      and (@volumes.mounts_on(folder) == 0 or @volumes.cover_of(folder) != 0)
+  }
+  claim every id in @vacant { id < @mounts.size and @mounts[id] is none }
+  claim every j in 0..@vacant.size {
+    every i in 0..j { @vacant[i] != @vacant[j] }
+  }
 
 const base = Spot { mount: 0, folder: 0 }
 
@@ -51,12 +90,20 @@ pub fn Namespace.new() -> Namespace {
   Namespace { volumes, mounts: [Mount { serial: 0, volume, top: base.folder, point: none }] }
 }
 
-pub fn Namespace.root(self) -> Spot { @through_mounts(base) }
+pub fn Namespace.root(self) -> Spot {
+  claim @is_spot(result)
+
+  @through_mounts(base)
+}
 
 pub fn Namespace.volume_id(self, mount: MountId) -> VolumeId { @mount(mount).volume }
 
 // Returns the mount that this one's point is in.
-pub fn Namespace.outer_mount(self, mount: MountId) -> MountId? { @mount(mount).point?.mount }
+pub fn Namespace.outer_mount(self, mount: MountId) -> MountId? {
+  claim if result is some(outer) { 0 <= @serial_of(outer) < @serial_of(mount) }
+
+  @mount(mount).point?.mount
+}
 
 pub inline fn Namespace.place(self, mount: MountId, node: Node) -> Place {
   Mount { serial, volume, .. } = @mount(mount)
@@ -69,6 +116,11 @@ pub inline fn Namespace.folder_place(self, spot: Spot) -> Place {
 
 // Returns a place's node, unless the place is stale.
 pub inline fn Namespace.node(self, place: Place) -> Node {
+  claim if succeeds { result == place.node }
+  claim if succeeds and result.kind == :folder {
+    @is_spot(Spot { mount: place.mount, folder: result.id })
+  }
+
   if place.mount >= @mounts.size { fail Problem.stale }
   Mount { serial, volume, top, .. } = @mounts[place.mount] else fail Problem.stale
   if serial != place.mount_serial or not @volumes.has(volume, place.node, place.node_serial) {
@@ -89,36 +141,39 @@ pub fn Namespace.identify(self, place: Place) -> (VolumeId, Int) {
 
 // Returns the folder that a caller's place stands for.
 pub inline fn Namespace.folder(self, place: Place) -> Spot {
-  claim if succeeds { @contains(@spot_of(place), result) }
+  claim if succeeds { @is_spot(result) and @contains(@spot_of(place), result) }
 
   node = @node(place)
   if node.kind != :folder { fail Problem.not_folder }
   @through_mounts(Spot { mount: place.mount, folder: node.id })
 }
 
-// Returns the spot of a folder that a lookup found in another. Checking it here means that not even
-// a wrong block or a wrong remembered name could lead a confined walk out of its root.
+// Returns the spot of a folder that a lookup found in another.
 pub inline fn Namespace.child(self, folder: Spot, id: FolderId) -> Spot {
-  claim @contains(folder, result)
+  proved require @is_spot(folder), @is_in(folder, Node { kind: :folder, id })
+  claim @is_spot(result) and @contains(folder, result)
 
   spot = Spot { ..folder, folder: id }
-  if @above(spot) != folder { panic("a folder names a node that isn't its child") }
+  proof ranks_fall(@volumes.lineage, folder.folder, @mount(folder.mount).top)
+  proof step_down(self, folder, spot)
   spot
 }
 
 // Returns what shows at a folder: the top of the last mount on it, or else the folder itself.
 pub inline fn Namespace.through_mounts(self, folder: Spot) -> Spot {
-  claim @contains(folder, result)
+  proved require @is_spot(folder)
+  claim @is_spot(result) and @contains(folder, result)
 
   var at = folder
   for _ in 0..@mounts.size {
+    invariant @is_spot(at) and @contains(folder, at)
+
     var id = @volumes.cover(at.folder)
     if id == 0 { return at }
 
     // A folder that shows in several places may have a different mount in each.
     if @mounts[id]?.point != at { id = @mount_at.get(at) else return at }
     top = Spot { mount: id, folder: @mount(id).top }
-    if @above(top) != at { panic("a mount is listed at a point that isn't its own") }
     proof step_down(self, at, top)
     at = top
   }
@@ -129,10 +184,15 @@ pub inline fn Namespace.through_mounts(self, folder: Spot) -> Spot {
 // Takes the step that `..` does, which goes nowhere from `root`. From a mount's top, it leads to
 // the parent of the mount's point.
 pub fn Namespace.parent(self, folder: Spot, root: Spot) -> Spot {
+  proved require @is_spot(folder), @is_spot(root)
+  claim @is_spot(result)
   claim if @contains(root, folder) { @contains(root, result) }
 
   var at = folder
   for _ in 0..@mounts.size {
+    invariant @is_spot(at)
+    invariant if @contains(root, folder) { @contains(root, at) }
+
     if at == root { return root }
     up = @above(at) else return folder
     proof step_up(self, root, at, up)
@@ -145,10 +205,15 @@ pub fn Namespace.parent(self, folder: Spot, root: Spot) -> Spot {
 
 // Whether a spot is `root` or is somewhere below it.
 pub fn Namespace.is_inside(self, spot: Spot, root: Spot) -> Bool {
+  proved require @is_spot(spot)
+  claim terminates
   claim if result { @contains(root, spot) }
 
   var at = spot
   while at != root {
+    decreases (@serial_of(at.mount), @volumes.lineage.rank(at.folder))
+    invariant @is_spot(at) and @contains(at, spot)
+
     up = @above(at) else return false
     proof step_down(self, up, at)
     at = up
@@ -159,7 +224,9 @@ pub fn Namespace.is_inside(self, spot: Spot, root: Spot) -> Bool {
 
 // Returns what a spot hangs from: the point if it's a mount's top, and otherwise its folder.
 inline fn Namespace.above(self, spot: Spot) -> Spot? {
+  proved require @is_spot(spot)
   claim result == @hangs_from(spot)
+  claim if result is some(up) { @is_spot(up) and @is_higher(up, spot) }
 
   mount = @mount(spot.mount)
   if spot.folder == mount.top {
@@ -174,13 +241,15 @@ pub fn Namespace.add_volume(edit self) -> VolumeId { @volumes.add() }
 // Mounts a folder of a volume on a folder that has no mount, and returns the new mount's top.
 pub fn Namespace.attach(edit self, volume: VolumeId, top: FolderId, point: Spot) -> Place {
   require not @mount_at.has(point)
+  proved require @is_spot(point), @volumes.is_folder(volume, top)
 
-  @last_serial += 1
+  outer_volume = @volume_id(point.mount)
   id = @vacant.pop() else { @grow() }
+  @mount(point.mount).children += 1
+  @last_serial += 1
   @mounts[id] = Mount { serial: @last_serial, volume, top, point }
   @mount_at[point] = id
-  @mount(point.mount).children += 1
-  @volumes.add_mount(id, top, @volume_id(point.mount), point.folder)
+  @volumes.add_mount(id, top, outer_volume, point.folder)
   @folder_place(Spot { mount: id, folder: top })
 }
 
@@ -190,8 +259,9 @@ pub fn Namespace.detach(edit self, top: Place) {
   point = mount.point else fail Problem.not_mounted
   if mount.children > 0 { fail Problem.busy }
 
-  @volumes.remove_mount(mount.top, @volume_id(point.mount), point.folder)
+  outer_volume = @volume_id(point.mount)
   @mount(point.mount).children -= 1
+  @volumes.remove_mount(mount.top, outer_volume, point.folder)
   _ = @mount_at.swap_remove(point)
   @mounts[top.mount] = none
   @vacant.push(top.mount)
@@ -204,6 +274,9 @@ pub inline fn Namespace.create(
   name: [u8],
   contents: Contents,
 ) -> Place {
+  proved require @is_spot(spot)
+
+  proof mounts_are_counted(self)
   @place(
     spot.mount,
     @volumes.create(edit cache, @volume_id(spot.mount), spot.folder, name, contents),
@@ -211,6 +284,9 @@ pub inline fn Namespace.create(
 }
 
 pub fn Namespace.remove(edit self, edit cache: Cache, spot: Spot, name: [u8]) {
+  proved require @is_spot(spot)
+
+  proof mounts_are_counted(self)
   @volumes.remove(edit cache, @volume_id(spot.mount), spot.folder, checked_name(name))
 }
 
@@ -222,6 +298,8 @@ pub fn Namespace.rename(
   to: Spot,
   new_name: [u8],
 ) {
+  proved require @is_spot(from), @is_spot(to)
+
   if from.mount != to.mount { fail Problem.crosses_mounts }
   (volume, old_name) = (@volume_id(from.mount), checked_name(name))
   node = @volumes.lookup(edit cache, volume, from.folder, old_name) else fail Problem.missing
@@ -229,6 +307,7 @@ pub fn Namespace.rename(
     fail Problem.busy
   }
 
+  proof mounts_are_counted(self)
   moved = Entry { folder: from.folder, name: old_name, node }
   @volumes.rename(edit cache, volume, moved, to.folder, checked_name(new_name))
 }
@@ -241,13 +320,31 @@ fn Namespace.would_strand_a_mount(
   moved: FolderId,
   new_parent: FolderId,
 ) -> Bool {
-  @mount_at.any((point, _) => {
-    outer = @mount(point.mount)
-    outer.volume == volume
-      and @volumes.is_within(point.folder, moved)
-      and not @volumes.is_within(outer.top, moved)
-      and not @volumes.is_within(new_parent, outer.top)
-  })
+  proved require @volumes.is_folder(volume, moved), @volumes.is_folder(volume, new_parent)
+  claim result or every point, _ in @mount_at { not @would_strand(point, moved, new_parent) }
+
+  @mount_at.any((point, _) => @strands(point, volume, moved, new_parent))
+}
+
+fn Namespace.strands(
+  self,
+  point: Spot,
+  volume: VolumeId,
+  moved: FolderId,
+  new_parent: FolderId,
+) -> Bool {
+  claim if @is_spot(point)
+      and @volumes.is_folder(volume, moved)
+      and @volumes.is_folder(volume, new_parent) {
+    result == @would_strand(point, moved, new_parent)
+  }
+
+  outer = @mount(point.mount)
+  proof within_one_volume(@volumes, outer.volume, point.folder, moved)
+  outer.volume == volume
+    and @volumes.is_within(point.folder, moved)
+    and not @volumes.is_within(outer.top, moved)
+    and not @volumes.is_within(new_parent, outer.top)
 }
 
 fn Namespace.mount_of(self, place: Place) -> Mount {
@@ -260,6 +357,8 @@ fn Namespace.mount(self, id: MountId) -> edit Mount {
 }
 
 fn Namespace.grow(edit self) -> MountId {
+  claim @mounts == old @mounts + [none] and result == old @mounts.size
+
   @mounts.push(none)
   MountId(@mounts.size - 1)
 }

@@ -2,6 +2,41 @@
 
 part of namespace
 
+// Whether a folder is there, and its mount is too and shows it.
+pub spec fn Namespace.is_spot(self, spot: Spot) -> Bool { is_spot_among(@mounts, @volumes, spot) }
+
+spec fn is_spot_among(mounts: [Mount?], volumes: Volumes, spot: Spot) -> Bool {
+  mounts.get(spot.mount) is some(some(mount))
+    and volumes.is_folder(mount.volume, spot.folder)
+    and volumes.lineage.is_within(spot.folder, mount.top)
+}
+
+// Whether a node is directly in a spot's folder.
+pub spec fn Namespace.is_in(self, spot: Spot, node: Node) -> Bool {
+  @mounts.get(spot.mount) is some(some(mount))
+    and @volumes.is_child(mount.volume, node, spot.folder)
+}
+
+pub spec fn Namespace.serial_of(self, mount: MountId) -> Int { serial_among(@mounts, mount) }
+
+spec fn serial_among(mounts: [Mount?], id: MountId) -> Int {
+  if mounts.get(id) is some(some(mount)) { mount.serial } else { 0 }
+}
+
+// An order of the spots that every step of a climb goes down in, so that it ends.
+spec fn Namespace.is_higher(self, up: Spot, spot: Spot) -> Bool {
+  if up.mount == spot.mount {
+    @volumes.lineage.rank(up.folder) < @volumes.lineage.rank(spot.folder)
+  } else {
+    @serial_of(up.mount) < @serial_of(spot.mount)
+  }
+}
+
+spec fn Namespace.would_strand(self, point: Spot, moved: FolderId, new_parent: FolderId) -> Bool {
+  @mounts.get(point.mount) is some(some(outer))
+    and @volumes.lineage.would_part(point.folder, outer.top, moved, new_parent)
+}
+
 // Whether climbing from a spot reaches `root`. Every spot contains itself.
 pub spec fn Namespace.contains(self, root: Spot, spot: Spot) -> Bool {
   any steps: Steps { @ancestor(spot, steps.count) == root }
@@ -29,12 +64,30 @@ pub spec fn Namespace.holds(self, root: Place, place: Place) -> Bool {
   @contains(@spot_of(root), @spot_of(place))
 }
 
-pub spec fn Place.is_file(self) -> Bool { @node.kind == :file }
-
 // Like `contains`, but with a limit on the steps, so that a test can evaluate it.
 pub spec fn Namespace.reaches(self, root: Spot, spot: Spot, max_steps: Int) -> Bool {
   spot == root
     or (max_steps > 0 and @hangs_from(spot) is some(up) and @reaches(root, up, max_steps - 1))
+}
+
+proof fn mounts_are_counted(space: Namespace) {
+  claim every id in 0..space.mounts.size {
+    if space.mounts[id] is some(mount) and mount.point is some(point) {
+      space.volumes.mounts_on(point.folder) > 0 and space.volumes.mounts_of(mount.top) > 0
+    }
+  }
+}
+
+// No rename or mount ever makes a cycle, or cuts a folder off from the base of the tree.
+pub proof fn every_climb_reaches_the_base(space: Namespace, spot: Spot) {
+  require space.is_spot(spot)
+  decreases (space.serial_of(spot.mount), space.volumes.lineage.rank(spot.folder))
+  claim space.contains(base, spot)
+
+  if space.hangs_from(spot) is some(up) {
+    every_climb_reaches_the_base(space, up)
+    step_down(space, up, spot)
+  }
 }
 
 pub proof fn contains_itself(space: Namespace, spot: Spot) { claim space.contains(spot, spot) }

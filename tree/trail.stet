@@ -27,6 +27,8 @@ pub inline fn Trail.note(edit self, mount: MountId) {
 // Returns the volumes for a walk that ended in a mount, unless there are too many. That mount's
 // comes first, and the base volume, which is number 0, fills the rest.
 pub fn Trail.volumes(self, space: Namespace, end: MountId) -> [VolumeId; max_volumes]? {
+  claim terminates
+
   if @count > max_stops { return none }
 
   var volumes = [VolumeId(0); max_volumes], count: Size = 1
@@ -34,6 +36,8 @@ pub fn Trail.volumes(self, space: Namespace, end: MountId) -> [VolumeId; max_vol
   for k in 0..=@count {
     var mount = if k < @count { @stops[k] } else { end }
     while space.outer_mount(mount) is some(outer) {
+      decreases space.serial_of(mount)
+
       volume = space.volume_id(mount)
       if volume != 0 and not volumes.has(volume) {
         if count == max_volumes { return none }

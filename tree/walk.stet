@@ -48,6 +48,7 @@ pub fn walk(
   path: [u8],
   last_link: LastLink,
 ) -> Found fails Stop {
+  proved require space.is_spot(root), space.is_spot(start)
   claim terminates  // It does even if the links form a loop.
   claim never allocates
 
@@ -64,7 +65,7 @@ pub fn walk(
   proof contains_itself(space, root)
   loop {
     decreases (links_left, depth, text.size - next.at)
-    invariant depth + links_left <= max_links
+    invariant depth + links_left <= max_links and space.is_spot(here)
     invariant if is_confined { space.contains(root, here) and next.is_inside(space, root) }
     invariant if is_confined {
       every i in 0..depth { stack[i].is_inside(space, root) }
@@ -153,15 +154,11 @@ inline fn end_of_name(text: [u8], start: Size) -> Size {
 pub fn is_absolute(text: [u8]) -> Bool { text.first() == '/' }
 
 pub spec fn Cursor.is_inside(self, space: Namespace, root: Spot) -> Bool {
-  if @link is some(link) { link.node.kind == :link and link.is_inside(space, root) }
+  if @link is some(link) { link.is_inside(space, root) }
 }
 
 // Whether it's a folder inside the root, or a file or a link that's in one.
 pub spec fn Found.is_inside(self, space: Namespace, root: Spot) -> Bool {
   space.contains(root, @folder)
-    and if @node.kind == :folder {
-      @node.id == @folder.folder
-    } else {
-      space.volumes.is_child(space.volume_id(@folder.mount), @node, @folder.folder)
-    }
+    and if @node.kind == :folder { @node.id == @folder.folder } else { space.is_in(@folder, @node) }
 }
