@@ -3,7 +3,7 @@
 // A key is a folder and one name. It holds no path or mount, so renaming a folder or changing the
 // mounts makes nothing here stale, and all mounts of a volume share its records.
 //
-//   | folder (4 bytes) | the node's id (4) | its kind (1) | the name's size (1) | name |
+//   | folder (4 bytes) | the node's id (4) | its kind (1) | name |
 
 import ./disk { Capacity }
 import ./name { Name, max_name_size }
@@ -12,8 +12,7 @@ import ./ring { Ring }
 
 const id_at = 4
 const kind_at = 8
-const size_at = 9
-const header_size = 10
+const header_size = 9
 const max_record_size = header_size + max_name_size
 
 // The kind that a missing name has.
@@ -25,11 +24,11 @@ pub type NameCache { ring: Ring }
 
 // There's room for `capacity` of the longest names, and so for about ten times as many usual ones.
 pub fn NameCache.new(capacity: Capacity) -> NameCache {
-  NameCache { ring: Ring(capacity, max_record_size, max_record_size, buckets: capacity * 3 / 2) }
+  NameCache { ring: Ring(capacity, max_record_size, header_size, buckets: capacity * 3 / 2) }
 }
 
 pub inline fn NameCache.get(edit self, folder: FolderId, name: Name) -> Answer? {
-  record = @ring.record(try @find(folder, name), header_size)
+  record = @ring.record(try @find(folder, name), header_size + name.bytes.size)
   kind = Kind.all.get(record[kind_at]) else return :missing
   :found(Node { kind, id: record.load_le32(id_at) })
 }
@@ -49,7 +48,7 @@ pub inline fn NameCache.offer_new(edit self, folder: FolderId, name: Name, node:
 // Records that a name has changed its meaning.
 pub fn NameCache.correct(edit self, folder: FolderId, name: Name, node: Node?) {
   if @find(folder, name) is some(at) {
-    write_answer(edit @ring.record(at, header_size), node)
+    @ring.write(at, 0, header_for(folder, node))
   } else if node is some(found) {
     @offer_new(folder, name, found)
   } else if @ring.has_room() {
@@ -65,21 +64,18 @@ inline fn hash_of(folder: FolderId, name: Name) -> u64 {
 
 inline fn NameCache.find(edit self, folder: FolderId, name: Name) -> Size? {
   @ring.find(hash_of(folder, name), header_size + name.bytes.size, record => {
-    record.load_le32(0) == folder and record[size_at] == name.bytes.size and name.ends(record)
+    record.load_le32(0) == folder and name.ends(record)
   })
 }
 
 fn NameCache.add(edit self, folder: FolderId, name: Name, node: Node?) {
-  size = header_size + name.bytes.size
-  at = @ring.add(hash_of(folder, name), size) else return
-  edit record = @ring.record(at, size)
-  record.store_le32(0, folder)
-  write_answer(edit record, node)
-  record[size_at] = u8(name.bytes.size)
-  record[header_size..].copy_from(name.bytes)
+  @ring.add(hash_of(folder, name), header_for(folder, node), name.bytes)
 }
 
-fn write_answer(edit record: [u8], node: Node?) {
-  record.store_le32(id_at, node?.id else 0)
-  record[kind_at] = if node is some(found) { u8(Int(found.kind)) } else { missing }
+inline fn header_for(folder: FolderId, node: Node?) -> [u8; header_size] {
+  var header = [u8(0); header_size]
+  header.store_le32(0, folder)
+  header.store_le32(id_at, node?.id else 0)
+  header[kind_at] = if node is some(found) { u8(Int(found.kind)) } else { missing }
+  header
 }

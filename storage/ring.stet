@@ -3,6 +3,10 @@
 // Records are written one after another around a ring of bytes, so a short one takes little room,
 // and the oldest are evicted just by being overwritten. One that's found near the end of its life
 // is written again. A table of buckets finds a record by its hash. Nothing allocates after `new`.
+//
+// Each record comes after one byte of its size. That's enough, since sizes differ by at most 255.
+
+part ring_proofs
 
 import masks
 
@@ -40,42 +44,110 @@ pub type Ring {
   // Renewing a record wastes its old copy, so none is renewed until more than `capacity` are added.
   capacity: Size,
   added: Size = 0,
+  pub readonly min_size: Size,
+  // What each slot was last given, by the offset of its tag.
+  slots: ProofOnly<List<Slot>>,
+  // The slot of the record that was last found or added.
+  pub readonly latest: ProofOnly<Int> = proof_only(0),
 }
+  claim @buckets.size >= bucket_size and @buckets.size % bucket_size == 0
+  claim @slots.size == @buckets.size and @bytes.size > @units * unit + @min_size + 255
+  claim @units < @end and @lap_start <= @end < @lap_start + max(@units, 1)
+  // The buckets have each slot's position.
+  claim every id, slot in @slots {
+    0 <= slot.position < @end
+      and slot.position
+        == if id % bucket_size < slots_per_bucket { @buckets.load_le32(position_at(id)) } else { 0 }
+  }
+  // A record that isn't too old can be found by its hash, and has its size before it.
+  claim every id, slot in @slots {
+    if slot.position + @units >= @end {
+      id - id % bucket_size == bucket_at(slot.hash, @buckets.size)
+        and @buckets[id] == u8.wrap(slot.hash)
+        and @min_size <= slot.size <= @min_size + 255
+        and slot.end() <= @end
+        and slot.at == offset_in(slot.position, @lap_start, @units)
+        and @bytes[slot.at - 1] == slot.size - @min_size
+    }
+  }
+  // No two of those overlap.
+  claim every i in 0..@slots.size {
+    every j in 0..@slots.size {
+      if i != j and @units + min(@slots[i].position, @slots[j].position) >= @end {
+        @slots[i].end() <= @slots[j].position or @slots[j].end() <= @slots[i].position
+      }
+    }
+  }
 
 // Makes a ring with room for `capacity` records of `record_size` bytes.
-pub fn Ring.new(capacity: Size, record_size: Size, max_record_size: Size, buckets: Size) -> Ring {
-  units = min(capacity * record_size.ceil_div(unit), max_units)
+pub fn Ring.new(capacity: Size, record_size: Size, min_size: Size, buckets: Size) -> Ring {
+  claim result.is_empty() and result.min_size == min_size
+
+  units = min(capacity * units_for(record_size), max_units)
+  buckets_size = max(buckets, 1) * bucket_size
   Ring {
-    bytes: List.filled(units * unit + max_record_size + unit, u8(0)),
-    buckets: List.filled(max(buckets, 1) * bucket_size, u8(0)),
+    bytes: List.filled(units * unit + min_size + 255 + unit, u8(0)),
+    buckets: List.filled(buckets_size, u8(0)),
     units,
     start: units + 1,
     lap_start: units + 1,
     end: units + 1,
     capacity,
+    min_size,
+    slots: proof_only(unused_slots(buckets_size)),
   }
 }
 
 // Whether nothing has been overwritten yet.
 pub fn Ring.has_room(self) -> Bool { @lap_start == @start }
 
-pub inline fn Ring.record(self, at: Size, size: Size) -> edit [u8] { @bytes[at..at + size] }
+// Returns the record that was last found, given its offset and its size.
+pub inline fn Ring.record(self, at: Size, size: Size) -> [u8] {
+  claim if @record_in(@latest) is some(found) and found.at == at and found.bytes.size == size {
+    result == found.bytes
+  }
 
-// Returns the offset of the record with this hash and size for which `has_key` is true. That may
-// also be shown the start of a record of another size, which it has to refuse.
+  @bytes[at..at + size]
+}
+
+// Returns the offset of the record with this hash and size for which `has_key` is true.
 pub inline fn Ring.find(edit self, hash: u64, size: Size, has_key: fn([u8]) -> Bool) -> Size? {
-  bucket = @bucket(hash)
-  var matches = u64(masks.bitmask_x16(k => bucket[k] == u8.wrap(hash))) % (1 << slots_per_bucket)
+  claim @has_no_more_than(old self) and @min_size == old @min_size
+  claim if result is some(at) {
+    @record_in(@latest) is some(found)
+      and found.at == at
+      and found.bytes.size == size
+      and has_key(found.bytes)
+  }
+
+  claim if result is none {
+    every id: Int {
+      if @record_in(id) is some(other) and other.hash == hash and other.bytes.size == size {
+        not has_key(other.bytes)
+      }
+    }
+  }
+
+  first = bucket_at(hash, @buckets.size)
+  bucket = @buckets[first..first + bucket_size]
+  var matches = tags_like(hash, bucket)
   while matches != 0 {
     decreases matches
+    invariant matches < 1 << slots_per_bucket
+    invariant every k in 0..slots_per_bucket {
+      if @record_in(first + k) is some(other) and other.hash == hash and other.bytes.size == size {
+        (matches >> k) & 1 == 1 or not has_key(other.bytes)
+      }
+    }
 
-    slot = masks.first_set_bit(matches)
-    position = Int(bucket.load_le32(position_at(slot)))
+    k = masks.first_set_bit(matches)
+    position = Int(bucket.load_le32(position_at(k)))
+    prove position == @slots[first + k].position
     life_left = position + @units - @end
-    in_lap = position - @lap_start
-    at = (in_lap + (@units & (in_lap >> 63))) * unit
-    if life_left >= 0 and has_key(@record(at, size)) {
-      return if life_left >= @units / 8 { at } else { @renew(hash, slot, at, size) }
+    at = offset_of(position, @lap_start, @units)
+    if life_left >= 0 and @bytes[at - 1] == size - @min_size and has_key(@bytes[at..at + size]) {
+      @latest = proof_only(first + k)
+      return if life_left >= @units / 8 { at } else { @renew(first + k, at, size) }
     }
 
     matches = masks.clear_first_set_bit(matches)
@@ -87,63 +159,152 @@ pub inline fn Ring.find(edit self, hash: u64, size: Size, has_key: fn([u8]) -> B
 // Notes that a hash was looked for in vain, and returns whether it was a short while ago too. That
 // tells a key that's in use from one that only passes by.
 pub inline fn Ring.is_repeat(edit self, hash: u64) -> Bool {
-  edit bucket = @bucket(hash)
-  (mark, latest) = (u16.wrap(hash >> 8), bucket.load_le32(recent_at))
-  bucket.store_le32(recent_at, (latest <<% 16) | mark)
+  claim @has_no_more_than(old self) and @min_size == old @min_size
+
+  at = bucket_at(hash, @buckets.size) + recent_at
+  (mark, latest) = (u16.wrap(hash >> 8), @buckets.load_le32(at))
+  @buckets.store_le32(at, (latest <<% 16) | mark)
   u16.wrap(latest) == mark or latest >> 16 == mark
 }
 
-// Returns the offset for a new record, which the caller has to fill, unless it's too large.
-pub fn Ring.add(edit self, hash: u64, size: Size) -> Size? {
-  if size > @units * unit { return none }
+// Adds a record that's made of two parts, unless it's too large.
+pub inline fn Ring.add(edit self, hash: u64, header: [u8], rest: [u8]) {
+  require @min_size <= header.size + rest.size <= @min_size + 255
+  claim @min_size == old @min_size
+  claim @has_no_more_than(old self)
+    or (@has_no_others_than(old self)
+      and @record_in(@latest) is some(added)
+      and added.hash == hash
+      and added.bytes == header + rest)
+
+  size = header.size + rest.size
+  if units_for(size) > @units { return }
   if not @has_positions_for(size) { @restart() }
 
   @added += 1
-  edit bucket = @bucket(hash)
-  var oldest = u64.max_value()
-  for slot in 0..slots_per_bucket {
-    oldest = min(oldest, (u64(bucket.load_le32(position_at(slot))) << 4) | u64(slot))
-  }
+  at = @give(@oldest_slot(hash), u8.wrap(hash), proof_only(hash), size)
+  @write(at, 0, header)
+  @write(at, header.size, rest)
+}
 
-  bucket[oldest % 16] = u8.wrap(hash)
-  bucket.store_le32(position_at(Int(oldest % 16)), u32(@end))
-  @advance(size)
+// Overwrites a part of the record that was last found, given its offset.
+pub inline fn Ring.write(edit self, at: Size, offset: Size, part: [u8]) {
+  spec before = old @record_in(@latest)
+  proved require before is some(found) and found.at == at and offset + part.size <= found.bytes.size
+  claim @latest == old @latest and @has_no_others_than(old self) and @min_size == old @min_size
+  claim before is some(found)
+    and @record_in(@latest)
+      == Record { ..found, bytes: found.bytes[..offset] + part + found.bytes[offset + part.size..] }
+
+  proof latest_is_apart(self)
+  @bytes[at + offset..at + offset + part.size].copy_from(part)
 }
 
 // Skipping a lap makes every record too old.
 pub fn Ring.clear(edit self) {
+  claim @is_empty() and @min_size == old @min_size
+
   if @end + @units <= max_position { @start_at(@end + @units) } else { @restart() }
 }
 
 fn Ring.restart(edit self) {
+  claim @is_empty() and @min_size == old @min_size and @units == old @units
+
   @buckets.fill(0)
+  @slots = proof_only(unused_slots(@buckets.size))
   @start_at(@units + 1)
 }
 
 fn Ring.start_at(edit self, position: Position) {
+  proved require every slot in @slots { slot.position + @units < position }
+  claim @is_empty()
+
   (@start, @lap_start, @end, @added) = (position, position, position, 0)
 }
 
-inline fn Ring.bucket(self, hash: u64) -> edit [u8] {
-  @buckets.chunk(Int(hash.mul_high(u64(@buckets.size / bucket_size))), bucket_size)
+inline fn bucket_at(hash: u64, buckets_size: Size) -> Size {
+  require buckets_size >= bucket_size
+  claim result % bucket_size == 0 and result + bucket_size <= buckets_size
+
+  Int(hash.mul_high(u64(buckets_size / bucket_size))) * bucket_size
 }
 
-fn position_at(slot: Size) -> Int { positions_at + 4 * slot }
+// Returns a bit for each of a bucket's slots whose tag is this hash's.
+inline fn tags_like(hash: u64, bucket: [u8]) -> u64 {
+  require bucket.size == bucket_size
+  claim result < 1 << slots_per_bucket
+  claim every k in 0..slots_per_bucket { ((result >> k) & 1 == 1) == (bucket[k] == u8.wrap(hash)) }
 
-fn Ring.has_positions_for(self, size: Size) -> Bool { @end + size <= max_position }
+  u64(masks.bitmask_x16(k => bucket[k] == u8.wrap(hash))) % (1 << slots_per_bucket)
+}
 
-// Returns the offset of the ring's end, and moves the end past a record.
-fn Ring.advance(edit self, size: Size) -> Size {
-  at = (@end - @lap_start) * unit
-  @end += size.ceil_div(unit)
+// Where a slot's position is, given where its tag is.
+fn position_at(slot: Size) -> Int { slot + positions_at + 3 * (slot % bucket_size) }
+
+// Where a record's own bytes begin. One from before this lap is a whole ring further on.
+inline fn offset_of(position: Position, lap_start: Position, units: Position) -> Int {
+  claim result == offset_in(position, lap_start, units)
+
+  in_lap = position - lap_start
+  (in_lap + (units & (in_lap >> 63))) * unit + 1
+}
+
+fn units_for(size: Size) -> Size { size / unit + 1 }
+
+fn Ring.has_positions_for(self, size: Size) -> Bool { @end + units_for(size) <= max_position }
+
+fn Ring.oldest_slot(self, hash: u64) -> Size {
+  claim result - result % bucket_size == bucket_at(hash, @buckets.size)
+  claim result % bucket_size < slots_per_bucket
+
+  first = bucket_at(hash, @buckets.size)
+  bucket = @buckets[first..first + bucket_size]
+  var oldest = u64(bucket.load_le32(position_at(0))) * 16
+  for k in 1..slots_per_bucket {
+    invariant oldest % 16 < slots_per_bucket
+
+    oldest = min(oldest, u64(bucket.load_le32(position_at(k))) * 16 + u64(k))
+  }
+
+  first + Int(oldest % 16)
+}
+
+// Gives a slot the room for a record at the ring's end, and returns its offset.
+fn Ring.give(edit self, slot: Size, tag: u8, hash: ProofOnly<u64>, size: Size) -> Size {
+  proved require slot - slot % bucket_size == bucket_at(hash, @buckets.size)
+  proved require slot % bucket_size < slots_per_bucket, tag == u8.wrap(hash)
+  proved require @min_size <= size <= @min_size + 255, units_for(size) <= @units
+  claim @latest == slot and @has_no_others_than(old self) and @min_size == old @min_size
+  claim @record_in(slot) is some(given)
+    and given.hash == hash
+    and given.at == result
+    and given.bytes.size == size
+  claim @bytes == (old @bytes).with_item_at(result - 1, u8(size - @min_size))
+  claim result == offset_in(old @end, old @lap_start, @units)
+
+  at = (@end - @lap_start) * unit + 1
+  @bytes[at - 1] = u8(size - @min_size)
+  @buckets[slot] = tag
+  @buckets.store_le32(position_at(slot), u32(@end))
+  @slots = proof_only(@slots.with_item_at(slot, Slot { position: @end, hash, at, size }))
+  @latest = proof_only(slot)
+  @end += units_for(size)
   if @end - @lap_start >= @units { @lap_start += @units }
   at
 }
 
-fn Ring.renew(edit self, hash: u64, slot: Size, at: Size, size: Size) -> Size {
+// Moves the record that was just found to the ring's end, and returns its offset.
+fn Ring.renew(edit self, slot: Size, at: Size, size: Size) -> Size {
+  proved require slot == @latest
+  proved require @record_in(slot) is some(found) and found.at == at and found.bytes.size == size
+  claim @latest == slot and @has_no_more_than(old self) and @min_size == old @min_size
+  claim @record_in(slot)?.at == result
+
   if @added <= @capacity or not @has_positions_for(size) { return at }
-  @bucket(hash).store_le32(position_at(slot), u32(@end))
-  new_at = @advance(size)
+  spec before = @bytes[at..at + size]
+  new_at = @give(slot, @buckets[slot], proof_only(@slots[slot].hash), size)
+  prove @bytes[at..at + size] == before
+  proof latest_is_apart(self)
   @bytes.copy_items(at, new_at, size)
   new_at
 }

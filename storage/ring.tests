@@ -3,7 +3,7 @@ fn size_of(key: u8) -> Size { 1 + Int(key) % 7 * 3 }
 
 fn hash_of(key: u8) -> u64 { u64(key % 3) << 62 }
 
-fn ring_of(capacity: Size) -> Ring { Ring(capacity, 19, max_record_size: 19, buckets: 2) }
+fn ring_of(capacity: Size) -> Ring { Ring(capacity, 19, min_size: 1, buckets: 2) }
 
 // Returns whether the key was there, and adds it if it wasn't.
 fn Ring.touch(edit self, key: u8) -> Bool {
@@ -13,7 +13,7 @@ fn Ring.touch(edit self, key: u8) -> Bool {
     return true
   }
 
-  if @add(hash_of(key), size) is some(at) { @record(at, size).fill(key) }
+  @add(hash_of(key), [key], List.filled(size - 1, key))
   false
 }
 
@@ -44,8 +44,7 @@ test "a record that's found is whole, even as positions run out" (
   for _ in 0..4 {
     for key in keys {
       _ = ring.touch(key)
-      expect ring.touch(key) == (size_of(key) <= ring.units * unit)
-        or not ring.has_positions_for(19)
+      expect ring.touch(key) == (size_of(key) < ring.units * unit) or not ring.has_positions_for(19)
     }
   }
 }

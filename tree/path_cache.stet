@@ -56,7 +56,7 @@ pub type Lookup = known(Ending) | worth_remembering | unknown
 pub type PathCache { ring: Ring, is_enabled: Bool }
 
 pub fn PathCache.new(capacity: Capacity) -> PathCache {
-  ring = Ring(capacity, usual_record_size, path_at + max_path_size, buckets: capacity.ceil_div(4))
+  ring = Ring(capacity, usual_record_size, path_at, buckets: capacity.ceil_div(4))
   PathCache { ring, is_enabled: capacity > 0 }
 }
 
@@ -81,7 +81,7 @@ pub inline fn PathCache.get(edit self, space: Namespace, key: Key) -> Lookup {
     return if @ring.is_repeat(key.hash) { :worth_remembering } else { :unknown }
   }
 
-  record = @ring.record(at, path_at)
+  record = @ring.record(at, key.record_size())
   if not is_current(record, space) { return :worth_remembering }
 
   (missing_size, detail) = (record[missing_size_at], record[detail_at])
@@ -104,9 +104,8 @@ pub fn PathCache.offer(
   place = ending.place
   if not fits(place) { return }
   volumes = trail.volumes(space, place.mount) else return
-  at = @find(key) else @ring.add(key.hash, key.record_size()) else return
 
-  edit record = @ring.record(at, key.record_size())
+  var record = [u8(0); path_at]
   store_packed(edit record, root_at, key.root)
   store_packed(edit record, start_at, key.start)
   record.store_le16(form_at, key.form)
@@ -121,7 +120,11 @@ pub fn PathCache.offer(
   record.store_le64(time_at, space.volumes.now())
   for k, volume in volumes { record.store_le32(volumes_at + 4 * k, volume) }
   store_packed(edit record, place_at, packed(place))
-  record[path_at..].copy_from(key.path)
+  if @find(key) is some(at) {
+    @ring.write(at, 0, record)
+  } else {
+    @ring.add(key.hash, record, key.path)
+  }
 }
 
 pub fn PathCache.clear(edit self) { @ring.clear() }
