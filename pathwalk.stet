@@ -70,6 +70,12 @@ WalkError is Shown {
 }
 
 pub type Tree { namespace: Namespace, cache: Cache, paths: PathCache, stack: Stack }
+  // A place is always the same file, until it's removed or unmounted. Then it's stale for good.
+  claim every pub method { @namespace.keeps_places(old @namespace) }
+  // A call that fails changes no node and no mount.
+  claim every pub method {
+    if fails { identical(@namespace, old @namespace) }
+  }
 
 // Makes a tree with one empty volume at its root.
 pub fn Tree.new(options: Options = Options {}) -> Tree {

@@ -67,7 +67,7 @@ pub type Volumes {
   vacant_folders: List<FolderId> = [],
   vacant_links: List<LinkId> = [],
   histories: List<History> = [],
-  clock: Time = 0,
+  pub readonly clock: Time = 0,
   pub readonly lineage: ProofOnly<Lineage> = proof_only(Lineage.new()),
 }
   claim @details.size == @folders.size and @lineage.parents.size == @folders.size
@@ -100,6 +100,13 @@ pub type Volumes {
   claim every link in @links {
     if link.serial == removed { link.folder == no_folder }
   }
+  // No serial number is given twice.
+  claim every volume: VolumeId, node: Node {
+    if @standing(volume, node) is some(own) { own.serial <= @last_serial(volume) }
+  }
+  claim every method { @keeps_identities(old self) }
+  // Every change marks what it changed, which is all that tells a remembered path that it's stale.
+  claim every method { @follows(old self) }
 
 pub fn Volumes.new() -> Volumes { Volumes {} }
 
@@ -107,7 +114,7 @@ pub fn Volumes.add(edit self) -> VolumeId {
   claim @keeps_mounts(old self) and @keeps_lines(old self)
 
   (volume, root) = (VolumeId(@volumes.size), @grow_folders())
-  @details[root] = FolderDetails { serial: 0, volume }
+  (@details[root].serial, @details[root].volume) = (0, volume)
   @volumes.push(Volume { root })
   @histories.push(History {})
   volume
@@ -126,6 +133,8 @@ pub spec fn Volumes.parent_of(self, folder: FolderId) -> FolderId? { @folders.ge
 pub fn Volumes.cover(self, folder: FolderId) -> u32 { @folders[folder].cover }
 
 pub inline fn Volumes.target(self, link: LinkId) -> [u8] {
+  claim result == @target_of(link)
+
   match @links[link].target {
     :short(size, bytes) => bytes[..size]
     :long(bytes) => bytes
@@ -243,6 +252,7 @@ pub inline fn Volumes.create(
 ) -> Node {
   proved require @is_folder(volume, folder)
   claim @keeps_mounts(old self) and @keeps_lines(old self)
+  claim if fails { identical(self, old self) }
 
   name = checked_name(bytes)
   remembered = cache.names.get(folder, name)
@@ -269,6 +279,7 @@ pub fn Volumes.remove(
 ) {
   proved require @is_folder(volume, folder)
   claim @keeps_mounts(old self) and @keeps_lines(old self)
+  claim if fails { identical(self, old self) }
 
   node = @lookup(edit cache, volume, folder, name) else fail Problem.missing
   @remove_entry(edit cache, volume, Entry { folder, name, node })
@@ -278,7 +289,7 @@ fn Volumes.remove_entry(edit self, edit cache: Cache, volume: VolumeId, entry: E
   spec gone = entry.node
   proved require @is_folder(volume, entry.folder), @is_child(volume, gone, entry.folder)
   claim @keeps_mounts(old self) and @keeps_lines(old self)
-  claim if succeeds { @differs_only_at(old self, volume, gone) }
+  claim if succeeds { @differs_only_at(old self, volume, gone) } else { identical(self, old self) }
 
   node = entry.node
   if node.kind == :folder {
@@ -305,6 +316,7 @@ pub fn Volumes.rename(
   proved require @is_folder(volume, moved.folder), @is_child(volume, moved.node, moved.folder)
   proved require @is_folder(volume, new_folder)
   claim @keeps_mounts(old self) and @keeps_lines_but_for(old self, moved.node, new_folder)
+  claim if fails { identical(self, old self) }
 
   Entry { folder, name, node } = moved
   if new_folder == folder and new_name.bytes == name.bytes { return }
@@ -330,6 +342,7 @@ pub fn Volumes.rename(
 // Records that a mount shows the folder `top` in place of `point`, which is in `volume`.
 pub fn Volumes.add_mount(edit self, mount: u32, top: FolderId, volume: VolumeId, point: FolderId) {
   claim @has_counted(old self, top, point, 1) and @cover_of(point) == mount
+  claim @is_reshaped(volume, since: old @clock)
 
   @note_reshaping(volume)
   @details[top].mounts_of += 1
@@ -341,6 +354,7 @@ pub fn Volumes.add_mount(edit self, mount: u32, top: FolderId, volume: VolumeId,
 pub fn Volumes.remove_mount(edit self, top: FolderId, volume: VolumeId, point: FolderId) {
   claim @has_counted(old self, top, point, -1)
   claim @mounts_on(point) == 0 or @cover_of(point) == (old self).cover_of(point)
+  claim @is_reshaped(volume, since: old @clock)
 
   @note_reshaping(volume)
   @details[top].mounts_of -= 1
@@ -364,12 +378,14 @@ inline fn Volumes.add_node(
   claim @keeps_mounts(old self) and @keeps_lines(old self)
 
   @note_change(volume, folder)
-  @volumes[volume].last_serial += 1
-  serial = @volumes[volume].last_serial
   match contents {
-    :file => Node { kind: :file, id: @volumes[volume].files.add(folder, serial) }
-    :folder => Node { kind: :folder, id: @add_folder(volume, folder, serial) }
+    :file => {
+      serial = @take_serial(volume)
+      Node { kind: :file, id: @volumes[volume].files.add(folder, serial) }
+    }
+    :folder => Node { kind: :folder, id: @add_folder(volume, folder) }
     :link(target) => {
+      serial = @take_serial(volume)
       id = @vacant_links.pop() else { @grow_links() }
       @links[id] = Link { serial, volume, folder, target: target_of(target) }
       Node { kind: :link, id }
@@ -377,10 +393,16 @@ inline fn Volumes.add_node(
   }
 }
 
-fn Volumes.add_folder(edit self, volume: VolumeId, parent: FolderId, serial: Int) -> FolderId {
-  proved require @is_folder(volume, parent), serial > 0
+inline fn Volumes.take_serial(edit self, volume: VolumeId) -> Int {
+  @volumes[volume].last_serial += 1
+  @volumes[volume].last_serial
+}
+
+fn Volumes.add_folder(edit self, volume: VolumeId, parent: FolderId) -> FolderId {
+  proved require @is_folder(volume, parent)
   claim @keeps_mounts(old self) and @keeps_lines(old self)
 
+  serial = @take_serial(volume)
   id = @vacant_folders.pop() else { @grow_folders() }
   spec before = @lineage
   proof removed_has_no_children(self, id)
@@ -493,7 +515,7 @@ fn Volumes.remove_name(edit self, edit cache: Cache, folder: FolderId, name: Nam
 }
 
 fn Volumes.note_change(edit self, volume: VolumeId, folder: FolderId) {
-  claim @has_tables_of(old self)
+  claim @has_tables_of(old self) and @is_changed(volume, folder, since: old @clock)
 
   @clock += 1
   @histories[volume].changed_at = @clock
@@ -501,7 +523,7 @@ fn Volumes.note_change(edit self, volume: VolumeId, folder: FolderId) {
 }
 
 fn Volumes.note_reshaping(edit self, volume: VolumeId) {
-  claim @has_tables_of(old self)
+  claim @has_tables_of(old self) and @is_reshaped(volume, since: old @clock)
 
   @clock += 1
   @histories[volume].reshaped_at = @clock

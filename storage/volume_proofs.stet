@@ -23,6 +23,11 @@ pub spec fn Volumes.standing(self, volume: VolumeId, node: Node) -> Standing? {
   }
 }
 
+pub spec fn Volumes.target_of(self, link: LinkId) -> [u8] {
+  own = @links.get(link) else return []
+  text_of(own.target)
+}
+
 spec fn text_of(target: Target) -> [u8] {
   match target {
     :short(size, bytes) => bytes[..min(size, short_target_size)]
@@ -58,6 +63,26 @@ pub spec fn Volumes.root_of(self, volume: VolumeId) -> FolderId? { @volumes.get(
 
 pub spec fn Volumes.cover_of(self, folder: FolderId) -> u32 { @folders.get(folder)?.cover else 0 }
 
+pub spec fn Volumes.last_serial(self, volume: VolumeId) -> Int {
+  @volumes.get(volume)?.last_serial else -1
+}
+
+spec fn Volumes.history(self, volume: VolumeId) -> History {
+  @histories.get(volume) else History {}
+}
+
+spec fn Volumes.changed_at(self, folder: FolderId) -> Time {
+  @details.get(folder)?.changed_at else 0
+}
+
+pub spec fn Volumes.is_reshaped(self, volume: VolumeId, since: Time) -> Bool {
+  @history(volume).reshaped_at > since
+}
+
+pub spec fn Volumes.is_changed(self, volume: VolumeId, folder: FolderId, since: Time) -> Bool {
+  @history(volume).changed_at > since and @changed_at(folder) > since
+}
+
 spec fn has_no_repeats(ids: [u32]) -> Bool {
   every j in 0..ids.size {
     every i in 0..j { ids[i] != ids[j] }
@@ -65,6 +90,47 @@ spec fn has_no_repeats(ids: [u32]) -> Bool {
 }
 
 // The rest of these compare the volumes with how they were before a change.
+
+// Each node is one that was there, with its serial number and its target, or has a new number.
+pub spec fn Volumes.keeps_identities(self, before: Volumes) -> Bool {
+  (every volume: VolumeId { @last_serial(volume) >= before.last_serial(volume) })
+    and every volume: VolumeId, node: Node {
+      if @standing(volume, node) is some(now) and now.serial <= before.last_serial(volume) {
+        before.standing(volume, node) is some(was)
+          and was.serial == now.serial
+          and was.target == now.target
+      }
+    }
+}
+
+// A file is where it was unless its folder is marked as changed, and a folder or a link is unless
+// its volume is marked as reshaped.
+pub spec fn Volumes.follows(self, before: Volumes) -> Bool {
+  @has_later_marks(before) and every volume: VolumeId, node: Node {
+    if before.standing(volume, node) is some(was) {
+      @standing(volume, node) == was
+        or if node.kind == :file {
+          @is_changed(volume, was.folder, since: before.clock)
+        } else {
+          @is_reshaped(volume, since: before.clock)
+        }
+    }
+  }
+}
+
+// No mark is ever taken back.
+pub spec fn Volumes.has_later_marks(self, before: Volumes) -> Bool {
+  @clock >= before.clock
+    and (every volume: VolumeId {
+      is_later(@history(volume).reshaped_at, before.history(volume).reshaped_at, before.clock)
+        and is_later(@history(volume).changed_at, before.history(volume).changed_at, before.clock)
+    })
+    and every folder: FolderId {
+      is_later(@changed_at(folder), before.changed_at(folder), before.clock)
+    }
+}
+
+spec fn is_later(mark: Time, earlier: Time, clock: Time) -> Bool { mark == earlier or mark > clock }
 
 // Each folder has the same mounts, and is still there if it has any or is a root.
 pub spec fn Volumes.keeps_mounts(self, before: Volumes) -> Bool {

@@ -1,11 +1,13 @@
 // Joins volumes into one tree, and says how to move around it.
 
-part namespace_proofs
+part namespace_proofs, namespace_changes
 
 import ../problem { Problem }
 import ../storage/lineage { ranks_fall }
-import ../storage/node { FolderId, Node, VolumeId }
-import ../storage/volume { Cache, Contents, Entry, Volumes, checked_name, within_one_volume }
+import ../storage/node { FolderId, Node, VolumeId, no_folder }
+import ../storage/volume {
+  Cache, Contents, Entry, Standing, Volumes, checked_name, within_one_volume,
+}
 
 pub type MountId = u32
 
@@ -81,6 +83,7 @@ pub type Namespace {
   claim every j in 0..@vacant.size {
     every i in 0..j { @vacant[i] != @vacant[j] }
   }
+  claim every pub method { @keeps_places(old self) and @follows(old self) }
 
 const base = Spot { mount: 0, folder: 0 }
 
@@ -116,7 +119,7 @@ pub inline fn Namespace.folder_place(self, spot: Spot) -> Place {
 
 // Returns a place's node, unless the place is stale.
 pub inline fn Namespace.node(self, place: Place) -> Node {
-  claim if succeeds { result == place.node }
+  claim if succeeds { result == place.node and @is_present(place) } else { fails :stale }
   claim if succeeds and result.kind == :folder {
     @is_spot(Spot { mount: place.mount, folder: result.id })
   }
@@ -254,6 +257,8 @@ pub fn Namespace.attach(edit self, volume: VolumeId, top: FolderId, point: Spot)
 }
 
 pub fn Namespace.detach(edit self, top: Place) {
+  claim if succeeds { @is_gone(top) } else { identical(self, old self) }
+
   mount = @mount_of(top)
   if top.node != (Node { kind: :folder, id: mount.top }) { fail Problem.not_mounted }
   point = mount.point else fail Problem.not_mounted
@@ -275,6 +280,7 @@ pub inline fn Namespace.create(
   contents: Contents,
 ) -> Place {
   proved require @is_spot(spot)
+  claim if fails { identical(self, old self) }
 
   proof mounts_are_counted(self)
   @place(
@@ -285,6 +291,7 @@ pub inline fn Namespace.create(
 
 pub fn Namespace.remove(edit self, edit cache: Cache, spot: Spot, name: [u8]) {
   proved require @is_spot(spot)
+  claim if fails { identical(self, old self) }
 
   proof mounts_are_counted(self)
   @volumes.remove(edit cache, @volume_id(spot.mount), spot.folder, checked_name(name))
@@ -299,6 +306,7 @@ pub fn Namespace.rename(
   new_name: [u8],
 ) {
   proved require @is_spot(from), @is_spot(to)
+  claim if fails { identical(self, old self) }
 
   if from.mount != to.mount { fail Problem.crosses_mounts }
   (volume, old_name) = (@volume_id(from.mount), checked_name(name))

@@ -57,7 +57,13 @@ spec fn Namespace.hangs_from(self, spot: Spot) -> Spot? {
 
 // A folder's own spot, or that of the folder that a file or a link is in.
 pub spec fn Namespace.spot_of(self, place: Place) -> Spot {
-  Spot { mount: place.mount, folder: @volumes.nearest_folder(@volume_id(place.mount), place.node) }
+  folder = if place.node.kind == :folder {
+    place.node.id
+  } else {
+    @standing_of(place)?.folder else no_folder
+  }
+
+  Spot { mount: place.mount, folder }
 }
 
 pub spec fn Namespace.holds(self, root: Place, place: Place) -> Bool {
