@@ -12,7 +12,7 @@ import ./storage/name_cache { NameCache }
 import ./storage/node { VolumeId }
 import ./storage/volume { Cache, Contents }
 import ./tree/namespace { Namespace, Spot }
-import ./tree/path_cache { Ending, PathCache, Request }
+import ./tree/path_cache { Ending, PathCache, Request, empty_is_sound }
 import ./tree/trail { Trail }
 import ./tree/walk { Cursor, Stack, Stop, max_links }
 
@@ -70,6 +70,8 @@ WalkError is Shown {
 }
 
 pub type Tree { namespace: Namespace, cache: Cache, paths: PathCache, stack: Stack }
+  // Each remembered path is right, or else is known to be out of date.
+  claim @paths.is_sound(@namespace)
   // A place is always the same file, until it's removed or unmounted. Then it's stale for good.
   claim every pub method { @namespace.keeps_places(old @namespace) }
   // A call that fails changes no node and no mount.
@@ -84,12 +86,9 @@ pub fn Tree.new(options: Options = Options {}) -> Tree {
     directories: Directories(options.cached_blocks),
   }
 
-  Tree {
-    namespace: Namespace(),
-    cache,
-    paths: PathCache(options.cached_names),
-    stack: [Cursor {}; max_links],
-  }
+  (namespace, paths) = (Namespace(), PathCache(options.cached_names))
+  proof empty_is_sound(paths, namespace)
+  Tree { namespace, cache, paths, stack: [Cursor {}; max_links] }
 }
 
 pub fn Tree.root(self) -> Place { @namespace.folder_place(@namespace.root()) }
@@ -115,8 +114,8 @@ pub fn Tree.resolve_confined(
   claim terminates
 
   // No place outside the root is ever given out, even in an error.
-  tested claim if succeeds { @contains(root, result) }
-  tested claim if fails WalkError { component: some(failed), .. } { @shows_only(root, failed) }
+  claim if succeeds { @contains(root, result) }
+  claim if fails WalkError { component: some(failed), .. } { @shows_only(root, failed) }
 
   @resolve_request(Request { is_confined: true, root, start, path, last_link })
 }
@@ -194,6 +193,7 @@ pub fn Tree.block_reads(self) -> Int { @cache.directories.block_reads() }
 // Drops all that's remembered, so that the next walk is a fresh one. No answer depends on this.
 pub fn Tree.forget(edit self) {
   @paths.clear()
+  proof empty_is_sound(@paths, @namespace)
   @cache.names.clear()
   @cache.directories.forget()
 }
@@ -203,6 +203,12 @@ fn Tree.make(edit self, folder: Place, name: [u8], contents: Contents) -> Place 
 }
 
 inline fn Tree.resolve_request(edit self, request: Request) -> Place fails WalkError {
+  claim terminates
+  claim if request.is_confined and succeeds { @contains(request.root, result) }
+  claim if request.is_confined and fails WalkError { component: some(failed), .. } {
+    @shows_only(request.root, failed)
+  }
+
   var is_wanted = false
   if @paths.key(request) is some(key) {
     match @paths.get(@namespace, key) {
@@ -231,10 +237,9 @@ fn Tree.walk_from(
   last_link: LastLink,
   should_remember: Bool,
 ) -> Place fails WalkError {
-  claim if is_confined and succeeds { @namespace.holds(outer, result) }
+  claim if is_confined and succeeds { @contains(outer, result) }
   claim if is_confined and fails WalkError { component: some(failed), .. } {
-    @namespace.holds(outer, failed.folder)
-      and if failed.in_link is some(in_link) { @namespace.holds(outer, in_link.link) }
+    @shows_only(outer, failed)
   }
 
   (root, first) = @begin(if is_confined { some(outer) } else { none }, start, path) catch reason {
@@ -286,7 +291,8 @@ fn Tree.begin(self, confined_to: Place?, start: Place, path: [u8]) -> (Spot, Spo
   }
 
   claim if succeeds and confined_to is some(outer) {
-    @namespace.contains(@namespace.spot_of(outer), result.0)
+    outer.is_folder()
+      and @namespace.contains(@namespace.spot_of(outer), result.0)
       and @namespace.contains(result.0, result.1)
   }
 
@@ -318,9 +324,7 @@ fn Tree.explain(self, stop: Stop, path: [u8]) -> WalkError {
 // The claims above are written in these terms, which are never compiled.
 
 // Whether climbing from a place, through its folders and mount points, reaches `root`.
-pub spec fn Tree.contains(self, root: Place, place: Place) -> Bool {
-  @namespace.reaches(@namespace.spot_of(root), @namespace.spot_of(place), Int.max_value())
-}
+pub spec fn Tree.contains(self, root: Place, place: Place) -> Bool { @namespace.holds(root, place) }
 
 // Whether both of a component's places are inside `root`.
 pub spec fn Tree.shows_only(self, root: Place, component: Component) -> Bool {

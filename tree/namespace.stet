@@ -6,7 +6,7 @@ import ../problem { Problem }
 import ../storage/lineage { ranks_fall }
 import ../storage/node { FolderId, Node, VolumeId, no_folder }
 import ../storage/volume {
-  Cache, Contents, Entry, Standing, Volumes, checked_name, within_one_volume,
+  Cache, Contents, Entry, Standing, Time, Volumes, checked_name, within_one_volume,
 }
 
 pub type MountId = u32

@@ -10,6 +10,16 @@ pub spec fn Namespace.graft(self, id: MountId) -> Graft? {
   Graft { serial, volume, top, point }
 }
 
+pub spec fn Spot.node(self) -> Node { Node { kind: :folder, id: @folder } }
+
+pub spec fn Namespace.standing_at(self, spot: Spot, node: Node) -> Standing? {
+  @volumes.standing((try @graft(spot.mount)).volume, node)
+}
+
+pub spec fn Namespace.is_changed_at(self, spot: Spot, since: Time) -> Bool {
+  @graft(spot.mount) is some(mount) and @volumes.is_changed(mount.volume, spot.folder, since)
+}
+
 pub spec fn Namespace.standing_of(self, place: Place) -> Standing? {
   @volumes.standing((try @graft(place.mount)).volume, place.node)
 }
@@ -62,4 +72,87 @@ pub spec fn Namespace.mount_on(self, point: Spot) -> MountId? { @mount_at.get(po
 spec fn Namespace.is_reshaped_at(self, point: Spot, before: Namespace) -> Bool {
   before.graft(point.mount) is some(outer)
     and @volumes.is_reshaped(outer.volume, since: before.volumes.clock)
+}
+
+// Whether a list has the volume of a mount, and of each mount that it's inside. The base volume
+// doesn't have to be listed.
+pub spec fn Namespace.is_listed(self, id: MountId, volumes: [VolumeId]) -> Bool {
+  decreases @serial_of(id)
+
+  @graft(id) is some(mount)
+    and (mount.volume == 0 or volumes.has(mount.volume))
+    and if mount.point is some(point) { @is_listed(point.mount, volumes) }
+}
+
+pub spec fn Namespace.has_shapes_from(self, since: Time, volumes: [VolumeId]) -> Bool {
+  not @volumes.is_reshaped(0, since)
+    and every volume in volumes { not @volumes.is_reshaped(volume, since) }
+}
+
+// Whether it came from `before` by changes that reshaped none of these volumes.
+pub spec fn Namespace.spares(self, before: Namespace, volumes: [VolumeId]) -> Bool {
+  @follows(before) and @has_shapes_from(before.volumes.clock, volumes)
+}
+
+pub proof fn mount_stays(before: Namespace, after: Namespace, volumes: [VolumeId], id: MountId) {
+  require after.spares(before, volumes), before.is_listed(id, volumes)
+  decreases before.serial_of(id)
+  claim after.graft(id) == before.graft(id) and after.is_listed(id, volumes)
+  claim before.graft(id) is some(mount)
+    and not after.volumes.is_reshaped(mount.volume, since: before.volumes.clock)
+
+  if before.graft(id)?.point is some(point) { mount_stays(before, after, volumes, point.mount) }
+}
+
+pub proof fn spot_stays(before: Namespace, after: Namespace, volumes: [VolumeId], spot: Spot) {
+  require after.spares(before, volumes), before.is_listed(spot.mount, volumes), before.is_spot(spot)
+  decreases before.volumes.lineage.rank(spot.folder)
+  claim after.is_spot(spot) and after.hangs_from(spot) == before.hangs_from(spot)
+  claim after.mount_on(spot) == before.mount_on(spot)
+  claim after.standing_at(spot, spot.node()) == before.standing_at(spot, spot.node())
+
+  mount_stays(before, after, volumes, spot.mount)
+  prove after.standing_at(spot, spot.node()) == before.standing_at(spot, spot.node())
+  if before.hangs_from(spot) is some(up) and up.mount == spot.mount {
+    spot_stays(before, after, volumes, up)
+  }
+}
+
+// A node stays in a folder, unless it's a file and that folder has changed.
+pub proof fn node_stays(
+  before: Namespace,
+  after: Namespace,
+  volumes: [VolumeId],
+  spot: Spot,
+  node: Node,
+) {
+  require after.spares(before, volumes),
+    before.is_listed(spot.mount, volumes),
+    before.is_in(spot, node)
+  require node.kind != :file or not after.is_changed_at(spot, since: before.volumes.clock)
+  claim after.is_in(spot, node) and after.standing_at(spot, node) == before.standing_at(spot, node)
+
+  mount_stays(before, after, volumes, spot.mount)
+}
+
+pub proof fn stays_inside(
+  before: Namespace,
+  after: Namespace,
+  volumes: [VolumeId],
+  root: Spot,
+  spot: Spot,
+) {
+  require after.spares(before, volumes), before.is_listed(spot.mount, volumes), before.is_spot(spot)
+  require before.contains(root, spot)
+  decreases (before.serial_of(spot.mount), before.volumes.lineage.rank(spot.folder))
+  claim after.contains(root, spot)
+
+  spot_stays(before, after, volumes, spot)
+  contains_itself(after, spot)
+  if spot != root and before.hangs_from(spot) is some(up) {
+    step_up(before, root, spot, up)
+    stays_inside(before, after, volumes, root, up)
+    step_down(after, up, spot)
+    transitive(after, root, up, spot)
+  }
 }

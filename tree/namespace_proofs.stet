@@ -66,14 +66,10 @@ pub spec fn Namespace.spot_of(self, place: Place) -> Spot {
   Spot { mount: place.mount, folder }
 }
 
+pub spec fn Place.is_folder(self) -> Bool { @node.kind == :folder }
+
 pub spec fn Namespace.holds(self, root: Place, place: Place) -> Bool {
   @contains(@spot_of(root), @spot_of(place))
-}
-
-// Like `contains`, but with a limit on the steps, so that a test can evaluate it.
-pub spec fn Namespace.reaches(self, root: Spot, spot: Spot, max_steps: Int) -> Bool {
-  spot == root
-    or (max_steps > 0 and @hangs_from(spot) is some(up) and @reaches(root, up, max_steps - 1))
 }
 
 proof fn mounts_are_counted(space: Namespace) {

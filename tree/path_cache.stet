@@ -5,14 +5,17 @@
 // - The shape of each volume on its trail, which is its folders, its links and the mounts on it.
 // - The names in the folder where it ended, which decide whether a file is there or is missing.
 
+part path_cache_proofs
+
 import masks
 import ../storage/disk { Capacity }
 import ../storage/name { Name, mix }
 import ../storage/node { FolderId, Kind, Node, VolumeId }
 import ../storage/ring { Ring }
-import ./namespace { Namespace, Place }
-import ./trail { Trail, max_volumes }
-import ./walk { LastLink, is_absolute }
+import ../storage/volume { Time }
+import ./namespace { Namespace, Place, Spot, mount_stays, node_stays, spot_stays, stays_inside }
+import ./trail { Trail, VolumeList, max_volumes }
+import ./walk { Found, LastLink, is_absolute }
 
 // The offsets in a record. Its key comes first, apart from the path.
 const root_at = 0
@@ -54,8 +57,11 @@ pub data Ending { place: Place, missing_at: u8 = 0, missing_size: u8 = 0 }
 pub type Lookup = known(Ending) | worth_remembering | unknown
 
 pub type PathCache { ring: Ring, is_enabled: Bool }
+  claim @ring.min_size == path_at
 
 pub fn PathCache.new(capacity: Capacity) -> PathCache {
+  claim result.is_empty()
+
   ring = Ring(capacity, usual_record_size, path_at, buckets: capacity.ceil_div(4))
   PathCache { ring, is_enabled: capacity > 0 }
 }
@@ -64,6 +70,7 @@ pub fn PathCache.new(capacity: Capacity) -> PathCache {
 // that began is remembered, and a change that makes one stale also spoils the record.
 pub inline fn PathCache.key(self, request: Request) -> Key? {
   from request
+  claim if result is some(key) { key.question() == request.question() }
 
   Request { is_confined, root, start, path, last_link } = request
   if not @is_enabled or path.size == 0 or path.size > max_path_size { return none }
@@ -77,19 +84,23 @@ pub inline fn PathCache.key(self, request: Request) -> Key? {
 }
 
 pub inline fn PathCache.get(edit self, space: Namespace, key: Key) -> Lookup {
-  at = @find(key) else {
-    return if @ring.is_repeat(key.hash) { :worth_remembering } else { :unknown }
+  proved require @is_sound(space)
+  claim @is_sound(space)
+  claim if result is :known(ending) { is_right(space, key.question(), ending) }
+
+  spec before = self
+  found = @find(key)
+  proof fewer_are_sound(before, self, space)
+  at = found else {
+    spec searched = self
+    is_repeat = @ring.is_repeat(key.hash)
+    proof fewer_are_sound(searched, self, space)
+    return if is_repeat { :worth_remembering } else { :unknown }
   }
 
   record = @ring.record(at, key.record_size())
-  if not is_current(record, space) { return :worth_remembering }
-
-  (missing_size, detail) = (record[missing_size_at], record[detail_at])
-  if missing_size == 0 {
-    return :known(Ending { place: place_in(record, Kind.all[detail]) })
-  }
-
-  :known(Ending { place: place_in(record, :folder), missing_at: detail, missing_size })
+  proof latest_is_sound(self, space)
+  if is_current(record, space) { :known(ending_in(record)) } else { :worth_remembering }
 }
 
 // Remembers how a walk has just ended, in `folder`, if a record can hold that.
@@ -101,33 +112,69 @@ pub fn PathCache.offer(
   folder: FolderId,
   ending: Ending,
 ) {
-  place = ending.place
-  if not fits(place) { return }
-  volumes = trail.volumes(space, place.mount) else return
+  proved require @is_sound(space), is_right(space, key.question(), ending)
+  proved require ending.is_in(space, folder)
+  claim @is_sound(space)
 
-  var record = [u8(0); path_at]
-  store_packed(edit record, root_at, key.root)
-  store_packed(edit record, start_at, key.start)
-  record.store_le16(form_at, key.form)
-  record[missing_size_at] = ending.missing_size
-  record[detail_at] = if ending.missing_size > 0 {
-    ending.missing_at
-  } else {
-    u8(Int(place.node.kind))
-  }
+  if not fits(ending.place) { return }
+  volumes = trail.volumes(space, ending.place.mount) else return
+  header = header_for(key, ending, folder, space.volumes.now(), volumes)
+  prove memo_in(header + key.path).is_sound(space)
 
-  record.store_le32(folder_at, folder)
-  record.store_le64(time_at, space.volumes.now())
-  for k, volume in volumes { record.store_le32(volumes_at + 4 * k, volume) }
-  store_packed(edit record, place_at, packed(place))
-  if @find(key) is some(at) {
-    @ring.write(at, 0, record)
-  } else {
-    @ring.add(key.hash, record, key.path)
-  }
+  spec before = self
+  found = @find(key)
+  proof fewer_are_sound(before, self, space)
+
+  spec searched = self
+  if found is some(at) { @ring.write(at, 0, header) } else { @ring.add(key.hash, header, key.path) }
+  proof one_more_is_sound(searched, self, space, header + key.path)
 }
 
-pub fn PathCache.clear(edit self) { @ring.clear() }
+pub fn PathCache.clear(edit self) {
+  claim @is_empty()
+
+  @ring.clear()
+}
+
+// Returns all of a record but its path.
+fn header_for(
+  key: Key,
+  ending: Ending,
+  folder: FolderId,
+  time: Time,
+  volumes: VolumeList,
+) -> [u8; path_at] {
+  proved require fits(ending.place), ending.is_plain()
+  claim memo_in(result + key.path)
+    == Memo { question: key.question(), ending, folder, time, volumes }
+
+  var header = [u8(0); path_at]
+  store_packed(edit header, root_at, key.root)
+  store_packed(edit header, start_at, key.start)
+  header.store_le16(form_at, key.form)
+  header[missing_size_at] = ending.missing_size
+  header[detail_at] = if ending.missing_size > 0 {
+    ending.missing_at
+  } else {
+    u8(Int(ending.place.node.kind))
+  }
+
+  header.store_le32(folder_at, folder)
+  header.store_le64(time_at, time)
+  for k, volume in volumes { header.store_le32(volumes_at + 4 * k, volume) }
+  store_packed(edit header, place_at, packed(ending.place))
+  header
+}
+
+inline fn ending_in(record: [u8]) -> Ending {
+  require record.size >= path_at
+  claim result == memo_in(record).ending
+
+  (missing_size, detail) = (record[missing_size_at], record[detail_at])
+  place = load_packed(record, place_at)
+  if missing_size == 0 { return Ending { place: unpacked(place, Kind.all[detail]) } }
+  Ending { place: unpacked(place, :folder), missing_at: detail, missing_size }
+}
 
 // A record has four bytes for each serial number, so a place with a larger one isn't remembered.
 inline fn fits(place: Place) -> Bool { u64.wrap(place.mount_serial | place.node_serial) >> 32 == 0 }
@@ -135,6 +182,8 @@ inline fn fits(place: Place) -> Bool { u64.wrap(place.mount_serial | place.node_
 inline fn is_key(place: Place) -> Bool { fits(place) & (place.node.kind == :folder) }
 
 inline fn packed(place: Place) -> Packed {
+  claim if fits(place) { unpacked(result, place.node.kind) == place }
+
   Packed {
     ids: (u64(place.node.id) << 32) | place.mount,
     serials: (u64.wrap(place.node_serial) <<% 32) | u64.wrap(place.mount_serial),
@@ -143,6 +192,8 @@ inline fn packed(place: Place) -> Packed {
 
 // Returns zeros for a place that isn't used, without a branch.
 inline fn packed_if(is_used: Bool, place: Place) -> Packed {
+  claim if is_used { result == packed(place) }
+
   mask = 0 -% u64(Int(is_used))
   Packed { ids: packed(place).ids & mask, serials: packed(place).serials & mask }
 }
@@ -156,12 +207,12 @@ inline fn store_packed(edit record: [u8], at: Size, place: Packed) {
   record.store_le64(at + 8, place.serials)
 }
 
-inline fn place_in(record: [u8], kind: Kind) -> Place {
+inline fn unpacked(place: Packed, kind: Kind) -> Place {
   Place {
-    mount: record.load_le32(place_at),
-    node: Node { kind, id: record.load_le32(place_at + 4) },
-    mount_serial: record.load_le32(place_at + 8),
-    node_serial: record.load_le32(place_at + 12),
+    mount: u32.wrap(place.ids),
+    node: Node { kind, id: u32(place.ids >> 32) },
+    mount_serial: u32.wrap(place.serials),
+    node_serial: u32(place.serials >> 32),
   }
 }
 
@@ -195,6 +246,7 @@ fn hash_of_any(path: [u8]) -> u64 { Name(path).hash }
 
 inline fn is_same(path: [u8], stored: [u8]) -> Bool {
   require stored.size == path.size
+  claim result == (path == stored)
 
   if not (piece_size <= path.size <= 4 * piece_size) { return path == stored }
 
@@ -212,6 +264,15 @@ inline fn is_same(path: [u8], stored: [u8]) -> Bool {
 fn Key.record_size(self) -> Size { path_at + @path.size }
 
 inline fn PathCache.find(edit self, key: Key) -> Size? {
+  claim @ring.has_no_more_than(old @ring)
+  claim if result is some(at) {
+    @ring.record_in(@ring.latest) is some(found)
+      and found.at == at
+      and found.bytes.size == path_at + key.path.size
+      and found.bytes[path_at..] == key.path
+      and memo_in(found.bytes).question == key.question()
+  }
+
   @ring.find(key.hash, key.record_size(), record => {
     load_packed(record, root_at) == key.root
       and load_packed(record, start_at) == key.start
@@ -221,6 +282,9 @@ inline fn PathCache.find(edit self, key: Key) -> Size? {
 }
 
 inline fn is_current(record: [u8], space: Namespace) -> Bool {
+  require record.size >= path_at
+  claim if result { memo_in(record).is_current(space) }
+
   time = record.load_le64(time_at)
   if space.volumes.reshaped_at(0) > time { return false }
   for k in 0..max_volumes {

@@ -52,6 +52,12 @@ pub fn walk(
   claim terminates  // It does even if the links form a loop.
   claim never allocates
 
+  claim if succeeds { result.is_real(space) }
+  claim if fails Stop { folder, component, path_offset, .. } {
+    space.is_spot(folder)
+      and if component.link is none { path.get(path_offset) is some(first) and first != '/' }
+  }
+
   // From inside the root, a walk ends inside it, whether it finds its file or fails.
   spec is_confined = space.contains(root, start)
   claim if is_confined and succeeds { result.is_inside(space, root) }
@@ -66,6 +72,7 @@ pub fn walk(
   loop {
     decreases (links_left, depth, text.size - next.at)
     invariant depth + links_left <= max_links and space.is_spot(here)
+    invariant text == text_of(space, next, path)
     invariant if is_confined { space.contains(root, here) and next.is_inside(space, root) }
     invariant if is_confined {
       every i in 0..depth { stack[i].is_inside(space, root) }
@@ -157,8 +164,12 @@ pub spec fn Cursor.is_inside(self, space: Namespace, root: Spot) -> Bool {
   if @link is some(link) { link.is_inside(space, root) }
 }
 
-// Whether it's a folder inside the root, or a file or a link that's in one.
 pub spec fn Found.is_inside(self, space: Namespace, root: Spot) -> Bool {
-  space.contains(root, @folder)
+  @is_real(space) and space.contains(root, @folder)
+}
+
+// Whether the folder is there, and the node is that folder or else a file or a link in it.
+pub spec fn Found.is_real(self, space: Namespace) -> Bool {
+  space.is_spot(@folder)
     and if @node.kind == :folder { @node.id == @folder.folder } else { space.is_in(@folder, @node) }
 }

@@ -1,0 +1,190 @@
+// What a remembered path's record means, and why it stays true for as long as it's current.
+
+part of path_cache
+
+// All that a walk's answer may depend on, beside the tree. An absolute path has no start.
+pub spec data Question { root: Place?, start: Place?, path: List<u8>, last_link: LastLink }
+
+pub spec fn Request.question(self) -> Question {
+  Question {
+    root: if @is_confined { some(@root) } else { none },
+    start: if @path.first() == '/' { none } else { some(@start) },
+    path: @path,
+    last_link: @last_link,
+  }
+}
+
+pub spec fn Key.question(self) -> Question { question_for(@root, @start, @form, @path) }
+
+spec fn question_for(root: Packed, start: Packed, form: u16, path: [u8]) -> Question {
+  Question {
+    root: if form / 2 % 2 == 1 { some(unpacked(root, :folder)) } else { none },
+    start: if path.first() == '/' { none } else { some(unpacked(start, :folder)) },
+    path,
+    last_link: if form % 2 == 1 { :keep } else { :follow },
+  }
+}
+
+// What every answer that the cache gives has to satisfy.
+pub spec fn is_right(space: Namespace, question: Question, ending: Ending) -> Bool {
+  if question.root is some(root) { root.is_folder() and space.holds(root, ending.place) }
+}
+
+// Whether its place is this folder, or a file or a link in it.
+pub spec fn Ending.is_in(self, space: Namespace, folder: FolderId) -> Bool {
+  @is_plain()
+    and Found { node: @place.node, folder: Spot { mount: @place.mount, folder } }.is_real(space)
+}
+
+spec fn Ending.is_plain(self) -> Bool {
+  if @missing_size > 0 { @place.is_folder() } else { @missing_at == 0 }
+}
+
+spec data Memo {
+  question: Question,
+  ending: Ending,
+  folder: FolderId,
+  time: Time,
+  volumes: VolumeList,
+}
+
+spec fn memo_in(record: [u8]) -> Memo {
+  require record.size >= path_at
+
+  (missing_size, detail) = (record[missing_size_at], record[detail_at])
+  kind: Kind = if missing_size > 0 or detail == 1 {
+    :folder
+  } else if detail == 0 {
+    :file
+  } else {
+    :link
+  }
+
+  Memo {
+    question: question_for(
+      packed_in(record, root_at),
+      packed_in(record, start_at),
+      record.load_le16(form_at),
+      record[path_at..],
+    ),
+    ending: Ending {
+      place: unpacked(packed_in(record, place_at), kind),
+      missing_at: if missing_size > 0 { detail } else { 0 },
+      missing_size,
+    },
+    folder: record.load_le32(folder_at),
+    time: record.load_le64(time_at),
+    volumes: [
+      record.load_le32(volumes_at),
+      record.load_le32(volumes_at + 4),
+      record.load_le32(volumes_at + 8),
+      record.load_le32(volumes_at + 12),
+    ],
+  }
+}
+
+spec fn packed_in(record: [u8], at: Int) -> Packed {
+  require 0 <= at <= record.size - 16
+
+  Packed { ids: record.load_le64(at), serials: record.load_le64(at + 8) }
+}
+
+spec fn Memo.spot(self) -> Spot { Spot { mount: @ending.place.mount, folder: @folder } }
+
+// Whether it ended at a file or a missing name, which a change of names alone can undo.
+spec fn Memo.needs_names(self) -> Bool {
+  @ending.missing_size > 0 or @ending.place.node.kind == :file
+}
+
+spec fn Memo.is_current(self, space: Namespace) -> Bool {
+  space.has_shapes_from(@time, @volumes)
+    and not (@needs_names() and space.volumes.is_changed(@volumes[0], @folder, since: @time))
+}
+
+// While it's current, it's right, and has listed what that depends on.
+spec fn Memo.is_sound(self, space: Namespace) -> Bool {
+  @time <= space.volumes.clock
+    and if @is_current(space) {
+      is_right(space, @question, @ending)
+        and @ending.is_in(space, @folder)
+        and space.graft(@spot().mount)?.volume == @volumes[0]
+        and space.is_listed(@spot().mount, @volumes)
+    }
+}
+
+spec fn is_sound_record(record: [u8], space: Namespace) -> Bool {
+  opaque
+  record.size >= path_at and memo_in(record).is_sound(space)
+}
+
+pub spec fn PathCache.is_sound(self, space: Namespace) -> Bool {
+  opaque
+  every id: Int {
+    if @ring.record_in(id) is some(record) { is_sound_record(record.bytes, space) }
+  }
+}
+
+pub spec fn PathCache.is_empty(self) -> Bool { @ring.is_empty() }
+
+// No change to the tree that leaves its marks can make a record wrong and leave it current.
+pub proof fn stays_sound(cache: PathCache, before: Namespace, after: Namespace) {
+  require cache.is_sound(before), after.follows(before)
+
+  about cache.is_sound(before), cache.is_sound(after)
+  claim cache.is_sound(after)
+
+  prove every id: Int {
+    if cache.ring.record_in(id) is some(record) { is_sound_record(record.bytes, after) }
+  } by {
+    if cache.ring.record_in(id) is some(record) {
+      prove is_sound_record(record.bytes, before)
+      unfold is_sound_record(record.bytes, before)
+      memo_stays_sound(memo_in(record.bytes), before, after)
+      unfold is_sound_record(record.bytes, after)
+    }
+  }
+}
+
+proof fn memo_stays_sound(memo: Memo, before: Namespace, after: Namespace) {
+  require memo.is_sound(before), after.follows(before)
+  claim memo.is_sound(after)
+
+  if memo.is_current(after) {
+    prove memo.is_current(before) and after.spares(before, memo.volumes)
+    (spot, node) = (memo.spot(), memo.ending.place.node)
+    mount_stays(before, after, memo.volumes, spot.mount)
+    spot_stays(before, after, memo.volumes, spot)
+    if node.kind != :folder { node_stays(before, after, memo.volumes, spot, node) }
+    prove before.spot_of(memo.ending.place) == spot and after.spot_of(memo.ending.place) == spot
+    if memo.question.root is some(root) {
+      stays_inside(before, after, memo.volumes, before.spot_of(root), spot)
+    }
+  }
+}
+
+pub proof fn empty_is_sound(cache: PathCache, space: Namespace) {
+  require cache.is_empty()
+  claim cache.is_sound(space)
+}
+
+proof fn fewer_are_sound(before: PathCache, after: PathCache, space: Namespace) {
+  require before.is_sound(space), after.ring.has_no_more_than(before.ring)
+  claim after.is_sound(space)
+}
+
+proof fn one_more_is_sound(before: PathCache, after: PathCache, space: Namespace, record: [u8]) {
+  require before.is_sound(space), record.size >= path_at, memo_in(record).is_sound(space)
+  require after.ring.has_no_more_than(before.ring)
+    or (after.ring.has_no_others_than(before.ring)
+      and after.ring.record_in(after.ring.latest)?.bytes == record)
+  claim after.is_sound(space)
+
+  prove is_sound_record(record, space)
+}
+
+proof fn latest_is_sound(cache: PathCache, space: Namespace) {
+  require cache.is_sound(space)
+  claim if cache.ring.record_in(cache.ring.latest) is some(record) {
+    record.bytes.size >= path_at and memo_in(record.bytes).is_sound(space)
+  }
+}
