@@ -6,11 +6,10 @@
 pub module
 
 import ./problem
-import ./storage/directory { Directories }
+import ./storage/cache { Cache }
 import ./storage/disk
-import ./storage/name_cache { NameCache }
 import ./storage/node { VolumeId }
-import ./storage/volume { Cache, Contents }
+import ./storage/volume { Contents }
 import ./tree/namespace { Namespace, Spot }
 import ./tree/path_cache { Ending, PathCache, Request, empty_is_sound }
 import ./tree/trail { Trail }
@@ -74,18 +73,16 @@ pub type Tree { namespace: Namespace, cache: Cache, paths: PathCache, stack: Sta
   claim @paths.is_sound(@namespace)
   // A place is always the same file, until it's removed or unmounted. Then it's stale for good.
   claim every pub method { @namespace.keeps_places(old @namespace) }
-  // A call that fails changes no node and no mount.
+  // A call that fails changes no node, no mount and no name.
   claim every pub method {
-    if fails { identical(@namespace, old @namespace) }
+    if fails {
+      identical(@namespace, old @namespace) and @cache.ledger().has_names_of(old @cache.ledger())
+    }
   }
 
 // Makes a tree with one empty volume at its root.
 pub fn Tree.new(options: Options = Options {}) -> Tree {
-  cache = Cache {
-    names: NameCache(options.cached_names),
-    directories: Directories(options.cached_blocks),
-  }
-
+  cache = Cache(options.cached_names, options.cached_blocks)
   (namespace, paths) = (Namespace(), PathCache(options.cached_names))
   proof empty_is_sound(paths, namespace)
   Tree { namespace, cache, paths, stack: [Cursor {}; max_links] }
@@ -188,14 +185,13 @@ pub fn Tree.bind(edit self, source: Place, on: Place) -> Place fails Problem {
 pub fn Tree.unmount(edit self, top: Place) fails Problem { @namespace.detach(top) }
 
 // How many directory blocks have been read from all the volumes so far.
-pub fn Tree.block_reads(self) -> Int { @cache.directories.block_reads() }
+pub fn Tree.block_reads(self) -> Int { @cache.block_reads() }
 
 // Drops all that's remembered, so that the next walk is a fresh one. No answer depends on this.
 pub fn Tree.forget(edit self) {
   @paths.clear()
   proof empty_is_sound(@paths, @namespace)
-  @cache.names.clear()
-  @cache.directories.forget()
+  @cache.forget()
 }
 
 fn Tree.make(edit self, folder: Place, name: [u8], contents: Contents) -> Place fails Problem {

@@ -33,8 +33,7 @@ fn Tree.busy_walk(edit self, path: Str, start: Str = "jail/home/me") -> Walk {
 }
 
 fn Tree.knows(edit self, walk: Walk) -> Bool {
-  @cache.names.clear()
-  @cache.directories.forget()
+  @cache.forget()
   before = @block_reads()
   _ = @answer(walk)
   @block_reads() == before

@@ -13,9 +13,24 @@ pub type Name {
   first_word: u64,
   last_word: u64,
 } where 1 <= bytes.size <= max_name_size
+  // A name is hashed and compared alike, whatever path it was cut from.
+  claim (@first_word, @last_word) == words_of(@bytes) and @hash == name_hash(@bytes)
+
+spec fn words_of(bytes: [u8]) -> (u64, u64) {
+  opaque
+  if bytes.size >= 8 { return (bytes.load_le64(0), bytes.load_le64(bytes.size - 8)) }
+  (bytes.load_le64_padded(), bytes.load_le64_padded())
+}
+
+pub spec fn name_hash(bytes: [u8]) -> u64 {
+  opaque
+  if bytes.size > max_name_size { return 0 }
+  hash_with(words_of(bytes).0, words_of(bytes).1, bytes)
+}
 
 pub inline fn Name.new(bytes: [u8]) -> Name {
   require 1 <= bytes.size <= max_name_size
+  claim result.bytes == bytes
 
   Name.within(bytes, 0, bytes.size)
 }
@@ -23,6 +38,7 @@ pub inline fn Name.new(bytes: [u8]) -> Name {
 // Makes a name from a part of a path, whose earlier bytes let it be loaded a word at a time.
 pub inline fn Name.within(text: [u8], start: Size, end: Size) -> Name {
   require start < end <= text.size, end - start <= max_name_size
+  claim result.bytes == text[start..end]
 
   bytes = text[start..end]
   (first_word, last_word) = if end >= 8 {
@@ -32,15 +48,20 @@ pub inline fn Name.within(text: [u8], start: Size, end: Size) -> Name {
     (word, word)
   }
 
-  var hash = mix(first_word, last_word +% u64(bytes.size))
-  if bytes.size > 16 { hash = mix_middle(hash, bytes) }
-  Name { bytes, hash, first_word, last_word }
+  Name { bytes, hash: hash_with(first_word, last_word, bytes), first_word, last_word }
+}
+
+inline fn hash_with(first_word: u64, last_word: u64, bytes: [u8]) -> u64 {
+  ends = mix(first_word, last_word +% u64(bytes.size))
+  if bytes.size > 16 { mix_middle(ends, bytes) } else { ends }
 }
 
 // Whether a text of at least eight bytes ends with this name.
 pub inline fn Name.ends(self, text: [u8]) -> Bool {
   require text.size >= max(8, @bytes.size)
+  claim result == (text[text.size - @bytes.size..] == @bytes)
 
+  proof words_tell_all(text[text.size - @bytes.size..], @bytes)
   (first_word, last_word) = words_before(text, text.size, @bytes.size)
   first_word == @first_word
     and last_word == @last_word
@@ -50,7 +71,9 @@ pub inline fn Name.ends(self, text: [u8]) -> Bool {
 // Returns the first and last words of the `size` bytes before `end`.
 inline fn words_before(text: [u8], end: Size, size: Size) -> (u64, u64) {
   require max(8, size) <= end <= text.size, size >= 1
+  claim result == words_of(text[end - size..end])
 
+  proof if size < 8 { shift_pads(text[end - 8..end], size) }
   span = max(size, 8)
   shift = 8 * (span - size)
   (text.load_le64(end - span) >> shift, text.load_le64(end - 8) >> shift)
@@ -71,3 +94,32 @@ pub inline fn mix(first: u64, second: u64) -> u64 {
 // Returns the first eight bytes as a number. If two names' numbers differ, they're in the same
 // order as the names.
 pub inline fn sort_key(bytes: [u8]) -> u64 { bytes.load_le64_padded().swap_bytes() }
+
+proof fn shift_pads(word: [u8], size: Size) {
+  require word.size == 8, 1 <= size < 8
+  claim word.load_le64(0) >> (8 * (8 - size)) == word[8 - size..].load_le64_padded() by {
+    cases size
+  }
+}
+
+// Two words cover a name of up to 16 bytes.
+proof fn words_tell_all(first: [u8], second: [u8]) {
+  require first.size == second.size
+  claim if first.size <= 16 and words_of(first) == words_of(second) { first == second }
+
+  if first.size <= 16 and words_of(first) == words_of(second) {
+    unfold words_of(first)
+    unfold words_of(second)
+    if first.size >= 8 {
+      same_word(first, second, 0)
+      same_word(first, second, first.size - 8)
+    } else {
+      prove every k in 0..8 { k >= first.size or first[k] == second[k] }
+    }
+  }
+}
+
+proof fn same_word(first: [u8], second: [u8], at: Size) {
+  require at + 8 <= first.size, at + 8 <= second.size, first.load_le64(at) == second.load_le64(at)
+  claim every k in at..at + 8 { first[k] == second[k] }
+}

@@ -4,11 +4,12 @@
 part volume_proofs
 
 import ../problem { Problem }
-import ./directory { Directories, Directory }
+import ./cache { Cache }
+import ./directory { Directory }
 import ./files { Files }
+import ./ledger { Ledger }
 import ./lineage { Lineage, leaf_changes_nothing, move_parts_no_more }
 import ./name { Name, max_name_size }
-import ./name_cache { NameCache }
 import ./node { FolderId, LinkId, Node, VolumeId, no_folder }
 
 pub type Contents = file | folder | link([u8])
@@ -55,9 +56,6 @@ type History { changed_at: Time = 0, reshaped_at: Time = 0 }
 
 // No place has this serial number.
 const removed = -1
-
-// The disk that the volumes share, and the names that are remembered from it.
-pub data Cache { names: NameCache, directories: Directories }
 
 pub type Volumes {
   volumes: List<Volume> = [],
@@ -210,13 +208,10 @@ pub inline fn Volumes.lookup(
 ) -> Node? {
   proved require @is_folder(volume, folder)
   claim if result is some(node) { @is_child(volume, node, folder) }
+  claim cache.ledger().has_names_of(old cache.ledger())
+  claim if cache.ledger().is_honored { result == cache.ledger().names.get(folder, name.bytes) }
 
-  node = try match cache.names.get(folder, name) {
-    some(:found(node)) => some(node)
-    some(:missing) => none
-    none => @look_on_disk(edit cache, folder, name)
-  }
-
+  node = try cache.find(@folders[folder].directory, folder, name)
   is_child = match node.kind {
     :file => @volumes[volume].files.folder(node.id) == folder
     :folder => @parent(node.id) == folder and node.id != folder
@@ -227,19 +222,8 @@ pub inline fn Volumes.lookup(
   node
 }
 
-fn Volumes.look_on_disk(self, edit cache: Cache, folder: FolderId, name: Name) -> Node? {
-  directory = @folders[folder].directory
-  if directory.is_empty() { return none }  // This answer is free, so it isn't worth a record.
-
-  found = cache.directories.find(directory, name)
-  cache.names.offer(folder, name, found)
-  found
-}
-
 pub fn Volumes.names(self, edit cache: Cache, folder: FolderId) -> List<List<u8>> {
-  var names = List<List<u8>>()
-  cache.directories.list(@folders[folder].directory, edit names)
-  names
+  cache.list(@folders[folder].directory)
 }
 
 pub inline fn Volumes.create(
@@ -252,21 +236,16 @@ pub inline fn Volumes.create(
 ) -> Node {
   proved require @is_folder(volume, folder)
   claim @keeps_mounts(old self) and @keeps_lines(old self)
-  claim if fails { identical(self, old self) }
-
-  name = checked_name(bytes)
-  remembered = cache.names.get(folder, name)
-  if remembered is some(:found(_)) { fail Problem.exists }
-
-  opening = cache.directories.opening_for(@folders[folder].directory, name) else fail Problem.exists
-  node = @add_node(volume, folder, contents)
-  cache.directories.insert(edit @folders[folder].directory, opening, name, node)
-  if remembered is none {
-    cache.names.offer_new(folder, name, node)
-  } else {
-    cache.names.correct(folder, name, node)
+  claim if fails {
+    identical(self, old self) and cache.ledger().has_names_of(old cache.ledger())
   }
 
+  claim @marks_names(old self, cache.ledger(), old cache.ledger())
+
+  name = checked_name(bytes)
+  vacancy = cache.vacancy_for(@folders[folder].directory, folder, name) else fail Problem.exists
+  node = @add_node(volume, folder, contents)
+  cache.insert(edit @folders[folder].directory, vacancy, folder, name, node)
   node
 }
 
@@ -279,7 +258,11 @@ pub fn Volumes.remove(
 ) {
   proved require @is_folder(volume, folder)
   claim @keeps_mounts(old self) and @keeps_lines(old self)
-  claim if fails { identical(self, old self) }
+  claim if fails {
+    identical(self, old self) and cache.ledger().has_names_of(old cache.ledger())
+  }
+
+  claim @marks_names(old self, cache.ledger(), old cache.ledger())
 
   node = @lookup(edit cache, volume, folder, name) else fail Problem.missing
   @remove_entry(edit cache, volume, Entry { folder, name, node })
@@ -289,7 +272,16 @@ fn Volumes.remove_entry(edit self, edit cache: Cache, volume: VolumeId, entry: E
   spec gone = entry.node
   proved require @is_folder(volume, entry.folder), @is_child(volume, gone, entry.folder)
   claim @keeps_mounts(old self) and @keeps_lines(old self)
-  claim if succeeds { @differs_only_at(old self, volume, gone) } else { identical(self, old self) }
+  claim if succeeds {
+    @differs_only_at(old self, volume, gone)
+      and @marks(old self, volume, entry.folder, gone)
+      and identical(
+        cache.ledger(),
+        (old cache.ledger()).after_writing(entry.folder, entry.name.bytes, none),
+      )
+  } else {
+    identical(self, old self) and identical(cache.ledger(), old cache.ledger())
+  }
 
   node = entry.node
   if node.kind == :folder {
@@ -315,8 +307,16 @@ pub fn Volumes.rename(
 ) {
   proved require @is_folder(volume, moved.folder), @is_child(volume, moved.node, moved.folder)
   proved require @is_folder(volume, new_folder)
+  proved require if cache.ledger().is_honored {
+    cache.ledger().names.get(moved.folder, moved.name.bytes) == moved.node
+  }
+
   claim @keeps_mounts(old self) and @keeps_lines_but_for(old self, moved.node, new_folder)
-  claim if fails { identical(self, old self) }
+  claim if fails {
+    identical(self, old self) and cache.ledger().has_names_of(old cache.ledger())
+  }
+
+  claim @marks_names(old self, cache.ledger(), old cache.ledger())
 
   Entry { folder, name, node } = moved
   if new_folder == folder and new_name.bytes == name.bytes { return }
@@ -376,6 +376,7 @@ inline fn Volumes.add_node(
 ) -> Node {
   proved require @is_folder(volume, folder)
   claim @keeps_mounts(old self) and @keeps_lines(old self)
+  claim @is_changed(volume, folder, since: old @clock)
 
   @note_change(volume, folder)
   match contents {
@@ -419,7 +420,7 @@ fn Volumes.remove_node(edit self, volume: VolumeId, folder: FolderId, node: Node
   proved require @is_folder(volume, folder), @is_child(volume, node, folder)
   proved require node.kind != :folder or (@mounts_on(node.id) == 0 and @mounts_of(node.id) == 0)
   claim @keeps_mounts(old self) and @keeps_lines(old self)
-  claim @differs_only_at(old self, volume, node)
+  claim @differs_only_at(old self, volume, node) and @marks(old self, volume, folder, node)
 
   @note_change(volume, folder)
   if node.kind != :file { @note_reshaping(volume) }
@@ -445,6 +446,7 @@ fn Volumes.move_node(edit self, volume: VolumeId, node: Node, from: FolderId, to
   proved require @is_child(volume, node, from), @is_folder(volume, to)
   proved require node.kind != :folder or not @lineage.is_within(to, node.id)
   claim @keeps_mounts(old self) and @keeps_lines_but_for(old self, node, to)
+  claim @marks(old self, volume, from, node) and @is_changed(volume, to, since: old @clock)
 
   @note_change(volume, from)
   @note_change(volume, to)
@@ -495,23 +497,20 @@ fn removed_link() -> Link {
   Link { serial: removed, volume: 0, folder: no_folder, target: :long([]) }
 }
 
-// Every change to a folder goes through create, add_name or remove_name, which keep the remembered
-// answer right. So by the time a folder is removed, all that's remembered of it is that names are
-// missing, and that's true of the next folder to get its position too.
 fn Volumes.add_name(edit self, edit cache: Cache, folder: FolderId, name: Name, node: Node) {
   claim @has_tables_of(old self)
+  claim cache.ledger().has_names_of((old cache.ledger()).after_writing(folder, name.bytes, node))
 
-  opening = cache.directories.opening_for(@folders[folder].directory, name)
-    else panic("the new name is taken")
-  cache.directories.insert(edit @folders[folder].directory, opening, name, node)
-  cache.names.correct(folder, name, node)
+  vacancy =
+    cache.vacancy_for(@folders[folder].directory, folder, name) else panic("the new name is taken")
+  cache.insert(edit @folders[folder].directory, vacancy, folder, name, node)
 }
 
 fn Volumes.remove_name(edit self, edit cache: Cache, folder: FolderId, name: Name) {
   claim @has_tables_of(old self)
+  claim identical(cache.ledger(), (old cache.ledger()).after_writing(folder, name.bytes, none))
 
-  cache.directories.remove(edit @folders[folder].directory, name)
-  cache.names.correct(folder, name, none)
+  cache.remove(edit @folders[folder].directory, folder, name)
 }
 
 fn Volumes.note_change(edit self, volume: VolumeId, folder: FolderId) {

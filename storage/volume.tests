@@ -1,4 +1,4 @@
-fn small_cache() -> Cache { Cache { names: NameCache(4), directories: Directories(4) } }
+fn small_cache() -> Cache { Cache(4, 4) }
 
 test "a name is found in its own folder only" {
   var volumes = Volumes(), cache = small_cache()

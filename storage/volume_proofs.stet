@@ -118,6 +118,30 @@ pub spec fn Volumes.follows(self, before: Volumes) -> Bool {
   }
 }
 
+// A name means what it did unless its folder is marked as changed. If it was a folder's or a
+// link's, the volume is marked as reshaped too.
+pub spec fn Volumes.marks_names(self, before: Volumes, ledger: Ledger, earlier: Ledger) -> Bool {
+  if ledger.is_honored {
+    earlier.is_honored and every volume: VolumeId, folder: FolderId, name: List<u8> {
+      was = earlier.names.get(folder, name)
+      if before.is_folder(volume, folder) and ledger.names.get(folder, name) != was {
+        @marks(before, volume, folder, was)
+      }
+    }
+  }
+}
+
+spec fn Volumes.marks(
+  self,
+  before: Volumes,
+  volume: VolumeId,
+  folder: FolderId,
+  node: Node?,
+) -> Bool {
+  @is_changed(volume, folder, since: before.clock)
+    and if node is some(own) and own.kind != :file { @is_reshaped(volume, since: before.clock) }
+}
+
 // No mark is ever taken back.
 pub spec fn Volumes.has_later_marks(self, before: Volumes) -> Bool {
   @clock >= before.clock

@@ -3,10 +3,11 @@
 part namespace_proofs, namespace_changes
 
 import ../problem { Problem }
+import ../storage/cache { Cache }
 import ../storage/lineage { ranks_fall }
 import ../storage/node { FolderId, Node, VolumeId, no_folder }
 import ../storage/volume {
-  Cache, Contents, Entry, Standing, Time, Volumes, checked_name, within_one_volume,
+  Contents, Entry, Standing, Time, Volumes, checked_name, within_one_volume,
 }
 
 pub type MountId = u32
@@ -280,7 +281,11 @@ pub inline fn Namespace.create(
   contents: Contents,
 ) -> Place {
   proved require @is_spot(spot)
-  claim if fails { identical(self, old self) }
+  claim if fails {
+    identical(self, old self) and cache.ledger().has_names_of(old cache.ledger())
+  }
+
+  claim @volumes.marks_names(old @volumes, cache.ledger(), old cache.ledger())
 
   proof mounts_are_counted(self)
   @place(
@@ -291,7 +296,11 @@ pub inline fn Namespace.create(
 
 pub fn Namespace.remove(edit self, edit cache: Cache, spot: Spot, name: [u8]) {
   proved require @is_spot(spot)
-  claim if fails { identical(self, old self) }
+  claim if fails {
+    identical(self, old self) and cache.ledger().has_names_of(old cache.ledger())
+  }
+
+  claim @volumes.marks_names(old @volumes, cache.ledger(), old cache.ledger())
 
   proof mounts_are_counted(self)
   @volumes.remove(edit cache, @volume_id(spot.mount), spot.folder, checked_name(name))
@@ -306,7 +315,11 @@ pub fn Namespace.rename(
   new_name: [u8],
 ) {
   proved require @is_spot(from), @is_spot(to)
-  claim if fails { identical(self, old self) }
+  claim if fails {
+    identical(self, old self) and cache.ledger().has_names_of(old cache.ledger())
+  }
+
+  claim @volumes.marks_names(old @volumes, cache.ledger(), old cache.ledger())
 
   if from.mount != to.mount { fail Problem.crosses_mounts }
   (volume, old_name) = (@volume_id(from.mount), checked_name(name))

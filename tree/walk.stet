@@ -5,9 +5,9 @@
 
 import masks
 import ../problem { Problem }
+import ../storage/cache { Cache }
 import ../storage/name { Name, max_name_size }
 import ../storage/node { Node }
-import ../storage/volume { Cache }
 import ./namespace { Namespace, Spot, contains_itself }
 import ./trail { Trail }
 
@@ -51,6 +51,7 @@ pub fn walk(
   proved require space.is_spot(root), space.is_spot(start)
   claim terminates  // It does even if the links form a loop.
   claim never allocates
+  claim cache.ledger().has_names_of(old cache.ledger())
 
   claim if succeeds { result.is_real(space) }
   claim if fails Stop { folder, component, path_offset, .. } {
@@ -72,6 +73,7 @@ pub fn walk(
   loop {
     decreases (links_left, depth, text.size - next.at)
     invariant depth + links_left <= max_links and space.is_spot(here)
+    invariant cache.ledger().has_names_of(old cache.ledger())
     invariant text == text_of(space, next, path)
     invariant if is_confined { space.contains(root, here) and next.is_inside(space, root) }
     invariant if is_confined {

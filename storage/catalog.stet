@@ -1,0 +1,72 @@
+// The only way to the directory blocks, which enters each write and each search in a ledger. The
+// proofs stop here.
+
+import ./directory { Directories, Directory, Opening }
+import ./disk { Capacity }
+import ./ledger { Ledger, Names }
+import ./name { Name }
+import ./node { FolderId, Node }
+
+pub type Catalog {
+  directories: Directories,
+  pub readonly ledger: ProofOnly<Ledger> =
+    proof_only(Ledger { names: Names.new(), is_honored: true }),
+}
+
+pub fn Catalog.new(cached_blocks: Capacity) -> Catalog {
+  claim result.ledger.is_honored
+
+  Catalog { directories: Directories(cached_blocks) }
+}
+
+pub inline fn Catalog.find(edit self, directory: Directory, folder: FolderId, name: Name) -> Node? {
+  spec written = old @ledger.names.get(folder, name.bytes)
+  claim identical(@ledger, (old @ledger).after_search(result == written))
+
+  found = @directories.find(directory, name)
+  @ledger = proof_only(@ledger.after_search(found == written))
+  found
+}
+
+pub inline fn Catalog.opening_for(
+  edit self,
+  directory: Directory,
+  folder: FolderId,
+  name: Name,
+) -> Opening? {
+  spec is_free = old @ledger.names.get(folder, name.bytes) is none
+  claim identical(@ledger, (old @ledger).after_search((result is not none) == is_free))
+
+  opening = @directories.opening_for(directory, name)
+  @ledger = proof_only(@ledger.after_search((opening is not none) == is_free))
+  opening
+}
+
+pub inline fn Catalog.insert(
+  edit self,
+  edit directory: Directory,
+  opening: Opening,
+  folder: FolderId,
+  name: Name,
+  node: Node,
+) {
+  claim identical(@ledger, (old @ledger).after_writing(folder, name.bytes, node))
+
+  @directories.insert(edit directory, opening, name, node)
+  @ledger = proof_only(@ledger.after_writing(folder, name.bytes, node))
+}
+
+pub fn Catalog.remove(edit self, edit directory: Directory, folder: FolderId, name: Name) {
+  claim identical(@ledger, (old @ledger).after_writing(folder, name.bytes, none))
+
+  @directories.remove(edit directory, name)
+  @ledger = proof_only(@ledger.after_writing(folder, name.bytes, none))
+}
+
+pub fn Catalog.list(edit self, directory: Directory, edit names: List<List<u8>>) {
+  @directories.list(directory, edit names)
+}
+
+pub fn Catalog.block_reads(self) -> Int { @directories.block_reads() }
+
+pub fn Catalog.forget(edit self) { @directories.forget() }
