@@ -95,7 +95,7 @@ pub fn Namespace.new() -> Namespace {
 }
 
 pub fn Namespace.root(self) -> Spot {
-  claim @is_spot(result)
+  claim @is_spot(result) and result == @whole_root()
 
   @through_mounts(base)
 }
@@ -110,6 +110,9 @@ pub fn Namespace.outer_mount(self, mount: MountId) -> MountId? {
 }
 
 pub inline fn Namespace.place(self, mount: MountId, node: Node) -> Place {
+  claim result.mount == mount and result.node == node
+  claim if @standing_of(result) is not none { @is_present(result) }
+
   Mount { serial, volume, .. } = @mount(mount)
   Place { mount, node, mount_serial: serial, node_serial: @volumes.serial(volume, node) }
 }
@@ -121,6 +124,7 @@ pub inline fn Namespace.folder_place(self, spot: Spot) -> Place {
 // Returns a place's node, unless the place is stale.
 pub inline fn Namespace.node(self, place: Place) -> Node {
   claim if succeeds { result == place.node and @is_present(place) } else { fails :stale }
+  claim if @is_usable(place) { succeeds }
   claim if succeeds and result.kind == :folder {
     @is_spot(Spot { mount: place.mount, folder: result.id })
   }
@@ -146,6 +150,8 @@ pub fn Namespace.identify(self, place: Place) -> (VolumeId, Int) {
 // Returns the folder that a caller's place stands for.
 pub inline fn Namespace.folder(self, place: Place) -> Spot {
   claim if succeeds { @is_spot(result) and @contains(@spot_of(place), result) }
+  claim succeeds == @is_usable(place)
+  claim if succeeds { result == @shown(@spot_of(place)) }
 
   node = @node(place)
   if node.kind != :folder { fail Problem.not_folder }
@@ -166,12 +172,13 @@ pub inline fn Namespace.child(self, folder: Spot, id: FolderId) -> Spot {
 // Returns what shows at a folder: the top of the last mount on it, or else the folder itself.
 pub inline fn Namespace.through_mounts(self, folder: Spot) -> Spot {
   proved require @is_spot(folder)
-  claim @is_spot(result) and @contains(folder, result)
+  claim @is_spot(result) and @contains(folder, result) and result == @shown(folder)
 
   var at = folder
   for _ in 0..@mounts.size {
-    invariant @is_spot(at) and @contains(folder, at)
+    invariant @is_spot(at) and @contains(folder, at) and @shown(at) == @shown(folder)
 
+    proof cover_tells(self, at)
     var id = @volumes.cover(at.folder)
     if id == 0 { return at }
 
@@ -189,12 +196,12 @@ pub inline fn Namespace.through_mounts(self, folder: Spot) -> Spot {
 // the parent of the mount's point.
 pub fn Namespace.parent(self, folder: Spot, root: Spot) -> Spot {
   proved require @is_spot(folder), @is_spot(root)
-  claim @is_spot(result)
+  claim @is_spot(result) and result == @parent_of(folder, root)
   claim if @contains(root, folder) { @contains(root, result) }
 
   var at = folder
   for _ in 0..@mounts.size {
-    invariant @is_spot(at)
+    invariant @is_spot(at) and @step_out(at, root) == @step_out(folder, root)
     invariant if @contains(root, folder) { @contains(root, at) }
 
     if at == root { return root }
@@ -211,15 +218,17 @@ pub fn Namespace.parent(self, folder: Spot, root: Spot) -> Spot {
 pub fn Namespace.is_inside(self, spot: Spot, root: Spot) -> Bool {
   proved require @is_spot(spot)
   claim terminates
-  claim if result { @contains(root, spot) }
+  claim result == @contains(root, spot)
 
   var at = spot
   while at != root {
     decreases (@serial_of(at.mount), @volumes.lineage.rank(at.folder))
     invariant @is_spot(at) and @contains(at, spot)
+    invariant if @contains(root, spot) { @contains(root, at) }
 
     up = @above(at) else return false
     proof step_down(self, up, at)
+    proof step_up(self, root, at, up)
     at = up
   }
 

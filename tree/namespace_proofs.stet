@@ -55,6 +55,37 @@ spec fn Namespace.hangs_from(self, spot: Spot) -> Spot? {
   Spot { ..spot, folder: try @volumes.parent_of(spot.folder) }
 }
 
+// What shows at a folder: the top of the last mount on it, or else the folder itself.
+pub spec fn Namespace.shown(self, spot: Spot) -> Spot {
+  decreases @last_serial - @serial_of(spot.mount)
+
+  id = @mount_on(spot) else return spot
+  mount = @graft(id) else return spot
+  @shown(Spot { mount: id, folder: mount.top })
+}
+
+// Where `..` leads from a folder, for a walk with this root.
+pub spec fn Namespace.parent_of(self, folder: Spot, root: Spot) -> Spot {
+  @step_out(folder, root) else folder
+}
+
+// Climbs out of any mounts that a spot is the top of, and then one folder. The base has no parent.
+spec fn Namespace.step_out(self, spot: Spot, root: Spot) -> Spot? {
+  decreases @serial_of(spot.mount)
+
+  if spot == root { return root }
+  up = try @hangs_from(spot)
+  if up.mount == spot.mount { @shown(up) } else { @step_out(up, root) }
+}
+
+// Whether a place is a folder that hasn't been removed or unmounted, or moved out of its mount.
+pub spec fn Namespace.is_usable(self, place: Place) -> Bool {
+  place.is_folder() and @is_present(place) and @is_spot(@spot_of(place))
+}
+
+// The folder that a walk which isn't confined has as its root.
+pub spec fn Namespace.whole_root(self) -> Spot { @shown(base) }
+
 // A folder's own spot, or that of the folder that a file or a link is in.
 pub spec fn Namespace.spot_of(self, place: Place) -> Spot {
   folder = if place.node.kind == :folder {
@@ -70,6 +101,12 @@ pub spec fn Place.is_folder(self) -> Bool { @node.kind == :folder }
 
 pub spec fn Namespace.holds(self, root: Place, place: Place) -> Bool {
   @contains(@spot_of(root), @spot_of(place))
+}
+
+proof fn cover_tells(space: Namespace, point: Spot) {
+  claim if space.mount_on(point) is not none { space.volumes.cover_of(point.folder) != 0 }
+
+  mounts_are_counted(space)
 }
 
 proof fn mounts_are_counted(space: Namespace) {

@@ -3,12 +3,15 @@
 // A walk doesn't recurse or join strings. When it meets a link, it saves its place on a fixed stack
 // and reads the link's target where the volume keeps it.
 
+part walk_proofs
+
 import masks
 import ../problem { Problem }
 import ../storage/cache { Cache }
 import ../storage/name { Name, max_name_size }
 import ../storage/node { Node }
 import ./namespace { Namespace, Spot, contains_itself }
+import ./plain_walk { Halt, Progress, Reading, beginning, end_of_run }
 import ./trail { Trail }
 
 // The most links that one walk follows. Counting them all, and not just the nested ones, also stops
@@ -56,7 +59,16 @@ pub fn walk(
   claim if succeeds { result.is_real(space) }
   claim if fails Stop { folder, component, path_offset, .. } {
     space.is_spot(folder)
+      and component.is_real(space)
       and if component.link is none { path.get(path_offset) is some(first) and first != '/' }
+  }
+
+  // It ends just as the plain walk does, whatever is remembered.
+  spec names = old cache.ledger().names
+  spec plain_end = beginning(root, start, path, last_link).end(space, names)
+  claim if succeeds and cache.ledger().is_honored { plain_end == :found(result) }
+  claim if fails Stop(stop) and cache.ledger().is_honored {
+    plain_end is :halted(halt) and stop.is_like(halt, space, path)
   }
 
   // From inside the root, a walk ends inside it, whether it finds its file or fails.
@@ -70,33 +82,57 @@ pub fn walk(
   var here = start, next = Cursor {}, text = path, path_offset: Size = 0
   trail.note(root.mount)
   proof contains_itself(space, root)
+  spec var aside: List<Reading> = []
   loop {
     decreases (links_left, depth, text.size - next.at)
     invariant depth + links_left <= max_links and space.is_spot(here)
     invariant cache.ledger().has_names_of(old cache.ledger())
-    invariant text == text_of(space, next, path)
+    invariant text == next.reading(space, path).text
+      and next.at <= text.size
+      and next.is_real(space)
+    invariant aside.size == depth and every i in 0..depth {
+      aside[i] == stack[i].reading(space, path)
+        and aside[i].at <= aside[i].text.size
+        and stack[i].is_real(space)
+    }
+
+    spec now = Progress {
+      root,
+      last_link,
+      here,
+      next: next.reading(space, path),
+      set_aside: aside,
+      links_left,
+      path_offset,
+    }
+
+    invariant if cache.ledger().is_honored { now.end(space, names) == plain_end }
     invariant if is_confined { space.contains(root, here) and next.is_inside(space, root) }
     invariant if is_confined {
       every i in 0..depth { stack[i].is_inside(space, root) }
     }
 
-    var at = next.at
-    while at < text.size and text[at] == '/' { at += 1 }
+    spec progress = now
+    proof unfold progress.step(space, names)
+    at = end_of_slashes(text, next.at)
+    prove at == progress.next.name_start()
     if at == text.size {
       if depth == 0 {
         return Found { node: Node { kind: :folder, id: here.folder }, folder: here }
       }
 
       depth -= 1
+      spec aside = aside[..depth]
       next = stack[depth]
       text = text_of(space, next, path)
       continue
     }
 
     end = end_of_name(text, at)
+    prove end == progress.next.name_end()
     next.at = min(end + 1, text.size)
     if next.link is none { path_offset = at }
-    if text[at] == '.' and end - at <= 2 and text[end - 1] == '.' {
+    if is_dots(text, at, end) {
       if end - at == 2 {
         trail.note(here.mount)
         here = space.parent(here, root)
@@ -121,6 +157,7 @@ pub fn walk(
         links_left -= 1
         if end < text.size {
           stack[depth] = next
+          spec aside = aside + [next.reading(space, path)]
           depth += 1
         }
 
@@ -137,15 +174,39 @@ pub fn walk(
 
 // Returns the whole text that a cursor is in.
 pub fn text_of(space: Namespace, cursor: Cursor, path: [u8]) -> [u8] {
+  claim result == cursor.reading(space, path).text
+
   link = cursor.link else return path
   space.volumes.target(link.node.id)
 }
 
-pub fn first_component(text: [u8]) -> [u8] { text[..text.find_or_end('/')] }
+pub fn first_component(text: [u8]) -> [u8] {
+  claim result == text[..end_of_run(text, 0, of_slashes: false)]
+
+  text[..text.find_or_end('/')]
+}
+
+inline fn end_of_slashes(text: [u8], start: Size) -> Size {
+  proved require start <= text.size
+  claim result == end_of_run(text, start, of_slashes: true)
+
+  var end = start
+  while end < text.size and text[end] == '/' { end += 1 }
+  end
+}
+
+inline fn is_dots(text: [u8], start: Size, end: Size) -> Bool {
+  require start < end <= text.size
+  claim result == (text[start..end] == "." or text[start..end] == "..")
+
+  text[start] == '.' and end - start <= 2 and text[end - 1] == '.'
+}
 
 // Returns the position of the first slash after `start`, or else the end of the text.
 inline fn end_of_name(text: [u8], start: Size) -> Size {
   require start < text.size
+  proved require text[start] != '/'
+  claim result == end_of_run(text, start, of_slashes: false)
 
   if text.size < 16 {
     var end = start + 1
@@ -153,11 +214,35 @@ inline fn end_of_name(text: [u8], start: Size) -> Size {
     return end
   }
 
+  end = start + slash_in_window(text, start)
+  if end - start < 16 { end } else { end + text[end..].find_or_end('/') }
+}
+
+// Returns how far it is to the next slash or the end of the text, or 16 if that's any further.
+inline fn slash_in_window(text: [u8], start: Size) -> Size {
+  require start < text.size, text.size >= 16
+  claim result <= 16 and start + result <= text.size
+  claim every i in start..start + result { text[i] != '/' }
+  claim result == 16 or start + result == text.size or text[start + result] == '/'
+
   // Near the end of the text, the window moves back, and a bit after it stands for the end.
   first = min(start, text.size - 16)
-  slashes = (u32(masks.bitmask_x16(k => text[first + k] == '/')) | (1 << 16)) >> (start - first)
-  end = start + slashes.trailing_zeros()
-  if end - start < 16 { end } else { end + text[end..].find_or_end('/') }
+  mask = masks.bitmask_x16(k => text[first + k] == '/')
+  distance = next_bit(mask, start - first)
+  prove every i in first..first + 16 { ((u64(mask) >> (i - first)) & 1 == 1) == (text[i] == '/') }
+  distance
+}
+
+inline fn next_bit(mask: u16, from: Size) -> Size {
+  require from < 16
+  claim from + result <= 16 by bits
+  claim every k in 0..16 {
+    if from <= k < from + result { (u64(mask) >> k) & 1 == 0 }
+  } by bits
+
+  claim from + result == 16 or (u64(mask) >> (from + result)) & 1 == 1 by bits
+
+  ((u32(mask) | (1 << 16)) >> from).trailing_zeros()
 }
 
 pub fn is_absolute(text: [u8]) -> Bool { text.first() == '/' }
