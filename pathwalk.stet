@@ -10,8 +10,9 @@ import ./storage/cache { Cache }
 import ./storage/disk
 import ./storage/node { VolumeId }
 import ./storage/volume { Contents }
-import ./tree/namespace { Namespace, Spot }
+import ./tree/namespace { Namespace, Spot, contains_itself }
 import ./tree/path_cache { Ending, PathCache, Request, empty_is_sound }
+import ./tree/plain_walk { Halt, Question }
 import ./tree/trail { Trail }
 import ./tree/walk { Cursor, Stack, Stop, max_links }
 
@@ -70,7 +71,7 @@ WalkError is Shown {
 
 pub type Tree { namespace: Namespace, cache: Cache, paths: PathCache, stack: Stack }
   // Each remembered path is right, or else is known to be out of date.
-  claim @paths.is_sound(@namespace)
+  claim @paths.is_sound(@namespace, @cache.ledger())
   // A place is always the same file, until it's removed or unmounted. Then it's stale for good.
   claim every pub method { @namespace.keeps_places(old @namespace) }
   // A call that fails changes no node, no mount and no name.
@@ -82,9 +83,11 @@ pub type Tree { namespace: Namespace, cache: Cache, paths: PathCache, stack: Sta
 
 // Makes a tree with one empty volume at its root.
 pub fn Tree.new(options: Options = Options {}) -> Tree {
+  claim result.cache.ledger().is_honored
+
   cache = Cache(options.cached_names, options.cached_blocks)
   (namespace, paths) = (Namespace(), PathCache(options.cached_names))
-  proof empty_is_sound(paths, namespace)
+  proof empty_is_sound(paths, namespace, cache.ledger())
   Tree { namespace, cache, paths, stack: [Cursor {}; max_links] }
 }
 
@@ -95,6 +98,11 @@ pub fn Tree.root(self) -> Place { @namespace.folder_place(@namespace.root()) }
 pub fn Tree.resolve(edit self, start: Place, path: [u8], last_link: LastLink = :follow) -> Place
     fails WalkError {
   claim terminates
+
+  // Whatever is remembered, the answer is that of a plain walk of the tree as it is now.
+  spec question = Request { is_confined: false, root: start, start, path, last_link }.question()
+  claim if succeeds { @is_plain_answer(question, result) }
+  claim if fails WalkError(error) { @is_plain_error(question, error) }
 
   @resolve_request(Request { is_confined: false, root: start, start, path, last_link })
 }
@@ -109,6 +117,10 @@ pub fn Tree.resolve_confined(
   last_link: LastLink = :follow,
 ) -> Place fails WalkError {
   claim terminates
+
+  spec question = Request { is_confined: true, root, start, path, last_link }.question()
+  claim if succeeds { @is_plain_answer(question, result) }
+  claim if fails WalkError(error) { @is_plain_error(question, error) }
 
   // No place outside the root is ever given out, even in an error.
   claim if succeeds { @contains(root, result) }
@@ -190,8 +202,8 @@ pub fn Tree.block_reads(self) -> Int { @cache.block_reads() }
 // Drops all that's remembered, so that the next walk is a fresh one. No answer depends on this.
 pub fn Tree.forget(edit self) {
   @paths.clear()
-  proof empty_is_sound(@paths, @namespace)
   @cache.forget()
+  proof empty_is_sound(@paths, @namespace, @cache.ledger())
 }
 
 fn Tree.make(edit self, folder: Place, name: [u8], contents: Contents) -> Place fails Problem {
@@ -200,6 +212,8 @@ fn Tree.make(edit self, folder: Place, name: [u8], contents: Contents) -> Place 
 
 inline fn Tree.resolve_request(edit self, request: Request) -> Place fails WalkError {
   claim terminates
+  claim if succeeds { @is_plain_answer(request.question(), result) }
+  claim if fails WalkError(error) { @is_plain_error(request.question(), error) }
   claim if request.is_confined and succeeds { @contains(request.root, result) }
   claim if request.is_confined and fails WalkError { component: some(failed), .. } {
     @shows_only(request.root, failed)
@@ -207,7 +221,7 @@ inline fn Tree.resolve_request(edit self, request: Request) -> Place fails WalkE
 
   var is_wanted = false
   if @paths.key(request) is some(key) {
-    match @paths.get(@namespace, key) {
+    match @paths.get(@namespace, proof_only(@cache.ledger()), key) {
       :known(Ending { place, missing_at, missing_size }) => {
         if missing_size == 0 { return place }
         name = request.path[missing_at..Int(missing_at) + missing_size]
@@ -233,6 +247,9 @@ fn Tree.walk_from(
   last_link: LastLink,
   should_remember: Bool,
 ) -> Place fails WalkError {
+  spec question = Request { is_confined, root: outer, start, path, last_link }.question()
+  claim if succeeds { @is_plain_answer(question, result) }
+  claim if fails WalkError(error) { @is_plain_error(question, error) }
   claim if is_confined and succeeds { @contains(outer, result) }
   claim if is_confined and fails WalkError { component: some(failed), .. } {
     @shows_only(outer, failed)
@@ -266,7 +283,14 @@ fn Tree.walk_from(
         missing_size: u8(walk.first_component(path[stop.path_offset..]).size),
       }
 
-      @paths.offer(@namespace, wanted, trail, stop.folder.folder, ending)
+      @paths.offer(
+        @namespace,
+        proof_only(@cache.ledger()),
+        wanted,
+        trail,
+        stop.folder.folder,
+        ending,
+      )
     }
 
     fail @explain(stop, path)
@@ -274,7 +298,9 @@ fn Tree.walk_from(
 
   place = @namespace.place(end.folder.mount, end.node)
   if key is some(wanted) {
-    @paths.offer(@namespace, wanted, trail, end.folder.folder, Ending { place })
+    @paths.offer(@namespace, proof_only(@cache.ledger()), wanted, trail, end.folder.folder, Ending {
+      place,
+    })
   }
 
   place
@@ -282,6 +308,18 @@ fn Tree.walk_from(
 
 // Returns a walk's root, and the folder that it begins in.
 fn Tree.begin(self, confined_to: Place?, start: Place, path: [u8]) -> (Spot, Spot) fails Problem {
+  spec question = Question {
+    root: confined_to,
+    start: if path.first() == '/' { none } else { some(start) },
+    path,
+    last_link: :follow,
+  }
+
+  claim succeeds == question.is_allowed(@namespace)
+  claim if succeeds {
+    result == (question.root_in(@namespace), question.first_in(@namespace))
+  }
+
   claim if succeeds {
     @namespace.is_spot(result.0) and @namespace.is_spot(result.1)
   }
@@ -294,6 +332,7 @@ fn Tree.begin(self, confined_to: Place?, start: Place, path: [u8]) -> (Spot, Spo
 
   if path.is_empty() { fail :empty_path }
   root = if confined_to is some(place) { @namespace.folder(place) } else { @namespace.root() }
+  proof contains_itself(@namespace, root)
   if walk.is_absolute(path) { return (root, root) }
 
   // This is checked on each walk, since a rename may have moved the folder out after it was found.
@@ -303,6 +342,11 @@ fn Tree.begin(self, confined_to: Place?, start: Place, path: [u8]) -> (Spot, Spo
 }
 
 fn Tree.explain(self, stop: Stop, path: [u8]) -> WalkError {
+  proved require @namespace.is_spot(stop.folder), stop.component.is_real(@namespace)
+  claim every halt: Halt {
+    if stop.is_like(halt, @namespace, path) { @tells(result, halt) }
+  }
+
   cursor = stop.component
   component = Component {
     name: walk.first_component(walk.text_of(@namespace, cursor, path)[cursor.at..]),
@@ -326,4 +370,39 @@ pub spec fn Tree.contains(self, root: Place, place: Place) -> Bool { @namespace.
 pub spec fn Tree.shows_only(self, root: Place, component: Component) -> Bool {
   @contains(root, component.folder)
     and if component.in_link is some(in_link) { @contains(root, in_link.link) }
+}
+
+// Whether a place is what the plain walk in tree/plain_walk.stet finds. This and the next say
+// nothing once a directory block has given a wrong answer, which only tests rule out.
+spec fn Tree.is_plain_answer(self, question: Question, place: Place) -> Bool {
+  if @cache.ledger().is_honored {
+    question.end(@namespace, @cache.ledger().names) is :found(found)
+      and @namespace.is_place_of(place, found.folder.mount, found.node)
+  }
+}
+
+spec fn Tree.is_plain_error(self, question: Question, error: WalkError) -> Bool {
+  if @cache.ledger().is_honored {
+    match question.end(@namespace, @cache.ledger().names) {
+      :found(_) => false
+      :halted(halt) => @tells(error, halt)
+      :refused => error.component is none
+    }
+  }
+}
+
+// Whether an error has the problem, and exactly the component, that a plain walk halted at.
+spec fn Tree.tells(self, error: WalkError, halt: Halt) -> Bool {
+  error.problem == halt.problem
+    and error.component is some(component)
+    and component.name == halt.name
+    and component.offset == halt.path_offset
+    and @namespace.is_place_of(component.folder, halt.folder.mount, halt.folder.node())
+    and if halt.link is some(link) {
+      component.in_link is some(in_link)
+        and in_link.offset == halt.at
+        and @namespace.is_place_of(in_link.link, link.folder.mount, link.node)
+    } else {
+      component.in_link is none
+    }
 }

@@ -3,14 +3,13 @@
 
 import ./directory { Directories, Directory, Opening }
 import ./disk { Capacity }
-import ./ledger { Ledger, Names }
+import ./ledger { Ledger }
 import ./name { Name }
 import ./node { FolderId, Node }
 
 pub type Catalog {
   directories: Directories,
-  pub readonly ledger: ProofOnly<Ledger> =
-    proof_only(Ledger { names: Names.new(), is_honored: true }),
+  pub readonly ledger: ProofOnly<Ledger> = proof_only(Ledger.new()),
 }
 
 pub fn Catalog.new(cached_blocks: Capacity) -> Catalog {

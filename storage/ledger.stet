@@ -17,6 +17,8 @@ pub spec fn Names.with_name(self, folder: FolderId, name: [u8], node: Node?) -> 
 // says whether every search of them so far has found what was last written for its name.
 pub spec data Ledger { names: Names, is_honored: Bool }
 
+pub spec fn Ledger.new() -> Ledger { Ledger { names: Names.new(), is_honored: true } }
+
 // Whether it came from `before` by searches alone.
 pub spec fn Ledger.has_names_of(self, before: Ledger) -> Bool {
   identical(@names, before.names) and (before.is_honored or not @is_honored)

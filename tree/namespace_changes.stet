@@ -156,3 +156,51 @@ pub proof fn stays_inside(
     transitive(after, root, up, spot)
   }
 }
+
+// A list that has the mount that shows at a spot has the spot's own too.
+pub proof fn shown_lists_its_point(space: Namespace, volumes: [VolumeId], spot: Spot) {
+  decreases space.last_serial - space.serial_of(spot.mount)
+  claim if space.is_listed(space.shown(spot).mount, volumes) {
+    space.is_listed(spot.mount, volumes)
+  }
+
+  if space.mount_on(spot) is some(id) and space.graft(id) is some(mount) {
+    shown_lists_its_point(space, volumes, Spot { mount: id, folder: mount.top })
+  }
+}
+
+pub proof fn shown_stays(before: Namespace, after: Namespace, volumes: [VolumeId], spot: Spot) {
+  require after.spares(before, volumes), before.is_listed(before.shown(spot).mount, volumes)
+  decreases before.last_serial - before.serial_of(spot.mount)
+  claim before.is_listed(spot.mount, volumes) and after.shown(spot) == before.shown(spot)
+
+  shown_lists_its_point(before, volumes, spot)
+  mount_stays(before, after, volumes, spot.mount)
+  prove after.mount_on(spot) == before.mount_on(spot)
+  if before.mount_on(spot) is some(id) and before.graft(id) is some(mount) {
+    shown_stays(before, after, volumes, Spot { mount: id, folder: mount.top })
+    mount_stays(before, after, volumes, id)
+  }
+}
+
+pub proof fn parent_stays(
+  before: Namespace,
+  after: Namespace,
+  volumes: [VolumeId],
+  spot: Spot,
+  root: Spot,
+) {
+  require after.spares(before, volumes), before.is_spot(spot), before.is_listed(spot.mount, volumes)
+  require before.is_listed(before.parent_of(spot, root).mount, volumes)
+  decreases before.serial_of(spot.mount)
+  claim after.step_out(spot, root) == before.step_out(spot, root)
+
+  spot_stays(before, after, volumes, spot)
+  if spot != root and before.hangs_from(spot) is some(up) {
+    if up.mount == spot.mount {
+      shown_stays(before, after, volumes, up)
+    } else {
+      parent_stays(before, after, volumes, up, root)
+    }
+  }
+}

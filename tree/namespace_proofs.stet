@@ -99,6 +99,11 @@ pub spec fn Namespace.spot_of(self, place: Place) -> Spot {
 
 pub spec fn Place.is_folder(self) -> Bool { @node.kind == :folder }
 
+// Whether a place is the one that this node has now, as seen through this mount.
+pub spec fn Namespace.is_place_of(self, place: Place, mount: MountId, node: Node) -> Bool {
+  place.mount == mount and place.node == node and @is_present(place)
+}
+
 pub spec fn Namespace.holds(self, root: Place, place: Place) -> Bool {
   @contains(@spot_of(root), @spot_of(place))
 }

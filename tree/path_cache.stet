@@ -9,13 +9,15 @@ part path_cache_proofs
 
 import masks
 import ../storage/disk { Capacity }
+import ../storage/ledger { Ledger }
 import ../storage/name { Name, mix }
 import ../storage/node { FolderId, Kind, Node, VolumeId }
 import ../storage/ring { Ring }
 import ../storage/volume { Time }
 import ./namespace { Namespace, Place, Spot, mount_stays, node_stays, spot_stays, stays_inside }
+import ./plain_walk { End, Interval, Question, answer_stays }
 import ./trail { Trail, VolumeList, max_volumes }
-import ./walk { Found, LastLink, is_absolute }
+import ./walk { Found, LastLink, covers, is_absolute }
 
 // The offsets in a record. Its key comes first, apart from the path.
 const root_at = 0
@@ -83,23 +85,28 @@ pub inline fn PathCache.key(self, request: Request) -> Key? {
   Key { root: packed_root, start: packed_start, form, path, hash }
 }
 
-pub inline fn PathCache.get(edit self, space: Namespace, key: Key) -> Lookup {
-  proved require @is_sound(space)
-  claim @is_sound(space)
-  claim if result is :known(ending) { is_right(space, key.question(), ending) }
+pub inline fn PathCache.get(
+  edit self,
+  space: Namespace,
+  ledger: ProofOnly<Ledger>,
+  key: Key,
+) -> Lookup {
+  proved require @is_sound(space, ledger)
+  claim @is_sound(space, ledger)
+  claim if result is :known(ending) { is_right(space, ledger, key.question(), ending) }
 
   spec before = self
   found = @find(key)
-  proof fewer_are_sound(before, self, space)
+  proof fewer_are_sound(before, self, space, ledger)
   at = found else {
     spec searched = self
     is_repeat = @ring.is_repeat(key.hash)
-    proof fewer_are_sound(searched, self, space)
+    proof fewer_are_sound(searched, self, space, ledger)
     return if is_repeat { :worth_remembering } else { :unknown }
   }
 
   record = @ring.record(at, key.record_size())
-  proof latest_is_sound(self, space)
+  proof latest_is_sound(self, space, ledger)
   if is_current(record, space) { :known(ending_in(record)) } else { :worth_remembering }
 }
 
@@ -107,27 +114,33 @@ pub inline fn PathCache.get(edit self, space: Namespace, key: Key) -> Lookup {
 pub fn PathCache.offer(
   edit self,
   space: Namespace,
+  ledger: ProofOnly<Ledger>,
   key: Key,
   trail: Trail,
   folder: FolderId,
   ending: Ending,
 ) {
-  proved require @is_sound(space), is_right(space, key.question(), ending)
+  proved require @is_sound(space, ledger), is_right(space, ledger, key.question(), ending)
   proved require ending.is_in(space, folder)
-  claim @is_sound(space)
+  proved require is_traced(space, ledger, key.question(), trail, Spot {
+    mount: ending.place.mount,
+    folder,
+  })
+
+  claim @is_sound(space, ledger)
 
   if not fits(ending.place) { return }
   volumes = trail.volumes(space, ending.place.mount) else return
   header = header_for(key, ending, folder, space.volumes.now(), volumes)
-  prove memo_in(header + key.path).is_sound(space)
+  prove memo_in(header + key.path).is_sound(space, ledger)
 
   spec before = self
   found = @find(key)
-  proof fewer_are_sound(before, self, space)
+  proof fewer_are_sound(before, self, space, ledger)
 
   spec searched = self
   if found is some(at) { @ring.write(at, 0, header) } else { @ring.add(key.hash, header, key.path) }
-  proof one_more_is_sound(searched, self, space, header + key.path)
+  proof one_more_is_sound(searched, self, space, ledger, header + key.path)
 }
 
 pub fn PathCache.clear(edit self) {

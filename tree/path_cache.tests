@@ -13,8 +13,8 @@ test "a key differs by its places, its last link and every byte of its path" {
   (here, there) = (place_with(1), place_with(2))
   path = List.filled(each(1, 7, 8, 15, 16, 17, 33, 40, 49, 63, 64, 65, 100, max_path_size), u8('x'))
   key = cache.key_for(here, here, path, :follow) else panic("it should have a key")
-  cache.offer(Namespace(), key, Trail(), 0, Ending { place: there })
-  expect cache.get(Namespace(), key) == :known(Ending { place: there })
+  cache.offer(Namespace(), proof_only(Ledger.new()), key, Trail(), 0, Ending { place: there })
+  expect cache.get(Namespace(), proof_only(Ledger.new()), key) == :known(Ending { place: there })
 
   // The other keys are looked for under the first one's hash, as if they had collided with it.
   var others: List<(Place?, Place, List<u8>)> = [
@@ -44,6 +44,6 @@ test "a place whose serial number doesn't fit in a record is never remembered" {
     and cache.key_for(none, large, "a", :follow) is none
 
   key = cache.key_for(none, small, "a", :follow) else panic("it should have a key")
-  cache.offer(Namespace(), key, Trail(), 0, Ending { place: large })
-  expect cache.get(Namespace(), key) == :unknown
+  cache.offer(Namespace(), proof_only(Ledger.new()), key, Trail(), 0, Ending { place: large })
+  expect cache.get(Namespace(), proof_only(Ledger.new()), key) == :unknown
 }

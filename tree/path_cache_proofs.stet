@@ -2,9 +2,6 @@
 
 part of path_cache
 
-// All that a walk's answer may depend on, beside the tree. An absolute path has no start.
-pub spec data Question { root: Place?, start: Place?, path: List<u8>, last_link: LastLink }
-
 pub spec fn Request.question(self) -> Question {
   Question {
     root: if @is_confined { some(@root) } else { none },
@@ -25,9 +22,36 @@ spec fn question_for(root: Packed, start: Packed, form: u16, path: [u8]) -> Ques
   }
 }
 
-// What every answer that the cache gives has to satisfy.
-pub spec fn is_right(space: Namespace, question: Question, ending: Ending) -> Bool {
-  if question.root is some(root) { root.is_folder() and space.holds(root, ending.place) }
+// What every answer that the cache gives has to satisfy. It's inside the root, and it's the answer
+// of a plain walk of the tree as it is now.
+pub spec fn is_right(space: Namespace, ledger: Ledger, question: Question, ending: Ending) -> Bool {
+  (if question.root is some(root) { root.is_folder() and space.holds(root, ending.place) })
+    and if ledger.is_honored {
+      ending.tells(question.end(space, ledger.names), space, question.path)
+    }
+}
+
+spec fn Ending.tells(self, end: End, space: Namespace, path: [u8]) -> Bool {
+  match end {
+    :found(found) =>
+      @missing_size == 0 and space.is_place_of(@place, found.folder.mount, found.node)
+    :halted(halt) => @missing_size > 0
+      and halt.problem == :missing
+      and halt.link is none
+      and halt.path_offset == @missing_at
+      and @missing_at + @missing_size <= path.size
+      and halt.name == path[@missing_at..@missing_at + @missing_size]
+      and space.is_place_of(@place, halt.folder.mount, halt.folder.node())
+    :refused => false
+  }
+}
+
+spec fn folder_of(end: End) -> Spot? {
+  match end {
+    :found(found) => found.folder
+    :halted(halt) => halt.folder
+    :refused => none
+  }
 }
 
 // Whether its place is this folder, or a file or a link in it.
@@ -102,52 +126,84 @@ spec fn Memo.is_current(self, space: Namespace) -> Bool {
 }
 
 // While it's current, it's right, and has listed what that depends on.
-spec fn Memo.is_sound(self, space: Namespace) -> Bool {
+spec fn Memo.is_sound(self, space: Namespace, ledger: Ledger) -> Bool {
   @time <= space.volumes.clock
     and if @is_current(space) {
-      is_right(space, @question, @ending)
+      is_right(space, ledger, @question, @ending)
         and @ending.is_in(space, @folder)
         and space.graft(@spot().mount)?.volume == @volumes[0]
         and space.is_listed(@spot().mount, @volumes)
+        and if ledger.is_honored {
+          folder_of(@question.end(space, ledger.names)) == @spot()
+            and @question.keeps_to(@volumes, space, ledger.names)
+        }
     }
 }
 
-spec fn is_sound_record(record: [u8], space: Namespace) -> Bool {
-  opaque
-  record.size >= path_at and memo_in(record).is_sound(space)
+// Whether a walk ended in this folder, and relied on no more than its trail tells.
+pub spec fn is_traced(
+  space: Namespace,
+  ledger: Ledger,
+  question: Question,
+  trail: Trail,
+  last: Spot,
+) -> Bool {
+  if ledger.is_honored {
+    folder_of(question.end(space, ledger.names)) == last
+      and covers(trail, last, question.beginning_in(space), space, ledger.names)
+  }
 }
 
-pub spec fn PathCache.is_sound(self, space: Namespace) -> Bool {
+spec fn is_sound_record(record: [u8], space: Namespace, ledger: Ledger) -> Bool {
+  opaque
+  record.size >= path_at and memo_in(record).is_sound(space, ledger)
+}
+
+pub spec fn PathCache.is_sound(self, space: Namespace, ledger: Ledger) -> Bool {
   opaque
   every id: Int {
-    if @ring.record_in(id) is some(record) { is_sound_record(record.bytes, space) }
+    if @ring.record_in(id) is some(record) { is_sound_record(record.bytes, space, ledger) }
   }
 }
 
 pub spec fn PathCache.is_empty(self) -> Bool { @ring.is_empty() }
 
 // No change to the tree that leaves its marks can make a record wrong and leave it current.
-pub proof fn stays_sound(cache: PathCache, before: Namespace, after: Namespace) {
-  require cache.is_sound(before), after.follows(before)
+pub proof fn stays_sound(
+  cache: PathCache,
+  before: Namespace,
+  earlier: Ledger,
+  after: Namespace,
+  later: Ledger,
+) {
+  require cache.is_sound(before, earlier), after.follows(before)
+  require after.volumes.marks_names(before.volumes, later, earlier)
 
-  about cache.is_sound(before), cache.is_sound(after)
-  claim cache.is_sound(after)
+  about cache.is_sound(before, earlier), cache.is_sound(after, later)
+  claim cache.is_sound(after, later)
 
   prove every id: Int {
-    if cache.ring.record_in(id) is some(record) { is_sound_record(record.bytes, after) }
+    if cache.ring.record_in(id) is some(record) { is_sound_record(record.bytes, after, later) }
   } by {
     if cache.ring.record_in(id) is some(record) {
-      prove is_sound_record(record.bytes, before)
-      unfold is_sound_record(record.bytes, before)
-      memo_stays_sound(memo_in(record.bytes), before, after)
-      unfold is_sound_record(record.bytes, after)
+      prove is_sound_record(record.bytes, before, earlier)
+      unfold is_sound_record(record.bytes, before, earlier)
+      memo_stays_sound(memo_in(record.bytes), before, earlier, after, later)
+      unfold is_sound_record(record.bytes, after, later)
     }
   }
 }
 
-proof fn memo_stays_sound(memo: Memo, before: Namespace, after: Namespace) {
-  require memo.is_sound(before), after.follows(before)
-  claim memo.is_sound(after)
+proof fn memo_stays_sound(
+  memo: Memo,
+  before: Namespace,
+  earlier: Ledger,
+  after: Namespace,
+  later: Ledger,
+) {
+  require memo.is_sound(before, earlier), after.follows(before)
+  require after.volumes.marks_names(before.volumes, later, earlier)
+  claim memo.is_sound(after, later)
 
   if memo.is_current(after) {
     prove memo.is_current(before) and after.spares(before, memo.volumes)
@@ -159,32 +215,44 @@ proof fn memo_stays_sound(memo: Memo, before: Namespace, after: Namespace) {
     if memo.question.root is some(root) {
       stays_inside(before, after, memo.volumes, before.spot_of(root), spot)
     }
+
+    if later.is_honored {
+      answer_stays(Interval { before, earlier, after, later, volumes: memo.volumes }, memo.question)
+    }
   }
 }
 
-pub proof fn empty_is_sound(cache: PathCache, space: Namespace) {
+pub proof fn empty_is_sound(cache: PathCache, space: Namespace, ledger: Ledger) {
   require cache.is_empty()
-  claim cache.is_sound(space)
+  claim cache.is_sound(space, ledger)
 }
 
-proof fn fewer_are_sound(before: PathCache, after: PathCache, space: Namespace) {
-  require before.is_sound(space), after.ring.has_no_more_than(before.ring)
-  claim after.is_sound(space)
+proof fn fewer_are_sound(before: PathCache, after: PathCache, space: Namespace, ledger: Ledger) {
+  require before.is_sound(space, ledger), after.ring.has_no_more_than(before.ring)
+  claim after.is_sound(space, ledger)
 }
 
-proof fn one_more_is_sound(before: PathCache, after: PathCache, space: Namespace, record: [u8]) {
-  require before.is_sound(space), record.size >= path_at, memo_in(record).is_sound(space)
+proof fn one_more_is_sound(
+  before: PathCache,
+  after: PathCache,
+  space: Namespace,
+  ledger: Ledger,
+  record: [u8],
+) {
+  require before.is_sound(space, ledger),
+    record.size >= path_at,
+    memo_in(record).is_sound(space, ledger)
   require after.ring.has_no_more_than(before.ring)
     or (after.ring.has_no_others_than(before.ring)
       and after.ring.record_in(after.ring.latest)?.bytes == record)
-  claim after.is_sound(space)
+  claim after.is_sound(space, ledger)
 
-  prove is_sound_record(record, space)
+  prove is_sound_record(record, space, ledger)
 }
 
-proof fn latest_is_sound(cache: PathCache, space: Namespace) {
-  require cache.is_sound(space)
+proof fn latest_is_sound(cache: PathCache, space: Namespace, ledger: Ledger) {
+  require cache.is_sound(space, ledger)
   claim if cache.ring.record_in(cache.ring.latest) is some(record) {
-    record.bytes.size >= path_at and memo_in(record.bytes).is_sound(space)
+    record.bytes.size >= path_at and memo_in(record.bytes).is_sound(space, ledger)
   }
 }

@@ -1,11 +1,44 @@
 // What a walk has to find, said with no caches, blocks or fixed stack. None of this is compiled.
 
+part reliance
+
 import ../problem { Problem }
-import ../storage/ledger { Names }
+import ../storage/ledger { Ledger, Names }
 import ../storage/name { max_name_size }
-import ../storage/node { Node }
-import ./namespace { Namespace, Spot }
+import ../storage/node { Node, VolumeId }
+import ../storage/volume { Time }
+import ./namespace {
+  Namespace, Place, Spot, mount_stays, node_stays, parent_stays, shown_stays, spot_stays,
+  stays_inside,
+}
 import ./walk { Found, LastLink, max_links }
+
+// All that a walk's answer may depend on, beside the tree. An absolute path has no start.
+pub spec data Question { root: Place?, start: Place?, path: List<u8>, last_link: LastLink }
+
+pub spec fn Question.end(self, space: Namespace, names: Names) -> End {
+  if @is_allowed(space) { @beginning_in(space).end(space, names) } else { :refused }
+}
+
+pub spec fn Question.is_allowed(self, space: Namespace) -> Bool {
+  not @path.is_empty()
+    and (if @start is some(start) { space.is_usable(start) })
+    and if @root is some(root) {
+      space.is_usable(root) and space.contains(@root_in(space), @first_in(space))
+    }
+}
+
+pub spec fn Question.root_in(self, space: Namespace) -> Spot {
+  if @root is some(root) { space.shown(space.spot_of(root)) } else { space.whole_root() }
+}
+
+pub spec fn Question.first_in(self, space: Namespace) -> Spot {
+  if @start is some(start) { space.shown(space.spot_of(start)) } else { @root_in(space) }
+}
+
+pub spec fn Question.beginning_in(self, space: Namespace) -> Progress {
+  beginning(@root_in(space), @first_in(space), @path, @last_link)
+}
 
 // An offset in the caller's path, or in a link's target.
 pub spec data Reading { link: Found?, text: List<u8>, at: Int }
@@ -31,7 +64,7 @@ pub spec data Halt {
   path_offset: Int,
 }
 
-pub spec type End = found(Found) | halted(Halt) | refused(Problem)
+pub spec type End = found(Found) | halted(Halt) | refused
 
 pub spec type Step = on(Progress) | ended(End)
 
@@ -146,7 +179,9 @@ pub spec fn Progress.has_less_left_than(self, other: Progress) -> Bool {
 
 // The node that the next step looks up and finds, if it does.
 pub spec fn Progress.looked_up(self, names: Names) -> Node? {
-  name = @next.name()
-  if name.is_empty() or name == "." or name == ".." or name.size > max_name_size { return none }
-  names.get(@here.folder, name)
+  if @next.has_name_to_look_up() { names.get(@here.folder, @next.name()) } else { none }
+}
+
+pub spec fn Reading.has_name_to_look_up(self) -> Bool {
+  1 <= @name().size <= max_name_size and @name() != "." and @name() != ".."
 }

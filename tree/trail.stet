@@ -26,6 +26,12 @@ pub spec fn Trail.is_listed(self, space: Namespace, volumes: VolumeList) -> Bool
 pub fn Trail.new() -> Trail { Trail {} }
 
 pub inline fn Trail.note(edit self, mount: MountId) {
+  claim every space: Namespace, volumes: VolumeList {
+    if @is_listed(space, volumes) {
+      (old self).is_listed(space, volumes) and space.is_listed(mount, volumes)
+    }
+  }
+
   if mount == @last { return }
   if @count < max_stops { @stops[@count] = mount }
   @count += 1

@@ -8,11 +8,12 @@ part walk_proofs
 import masks
 import ../problem { Problem }
 import ../storage/cache { Cache }
+import ../storage/ledger { Names }
 import ../storage/name { Name, max_name_size }
 import ../storage/node { Node }
-import ./namespace { Namespace, Spot, contains_itself }
+import ./namespace { Namespace, Spot, contains_itself, shown_lists_its_point }
 import ./plain_walk { Halt, Progress, Reading, beginning, end_of_run }
-import ./trail { Trail }
+import ./trail { Trail, VolumeList }
 
 // The most links that one walk follows. Counting them all, and not just the nested ones, also stops
 // a few links that each name the next one twice from taking exponential time.
@@ -71,6 +72,15 @@ pub fn walk(
     plain_end is :halted(halt) and stop.is_like(halt, space, path)
   }
 
+  // A list with the volumes of its trail and of its last folder has all that it relied on.
+  claim if succeeds and cache.ledger().is_honored {
+    covers(trail, result.folder, beginning(root, start, path, last_link), space, names)
+  }
+
+  claim if fails Stop { folder, .. } and cache.ledger().is_honored {
+    covers(trail, folder, beginning(root, start, path, last_link), space, names)
+  }
+
   // From inside the root, a walk ends inside it, whether it finds its file or fails.
   spec is_confined = space.contains(root, start)
   claim if is_confined and succeeds { result.is_inside(space, root) }
@@ -107,6 +117,17 @@ pub fn walk(
     }
 
     invariant if cache.ledger().is_honored { now.end(space, names) == plain_end }
+    invariant if cache.ledger().is_honored {
+      every volumes: VolumeList {
+        if trail.is_listed(space, volumes) {
+          space.is_listed(root.mount, volumes)
+            and if now.keeps_to(volumes, space, names) {
+              beginning(root, start, path, last_link).keeps_to(volumes, space, names)
+            }
+        }
+      }
+    }
+
     invariant if is_confined { space.contains(root, here) and next.is_inside(space, root) }
     invariant if is_confined {
       every i in 0..depth { stack[i].is_inside(space, root) }
@@ -149,7 +170,15 @@ pub fn walk(
 
     is_last = end == text.size and depth == 0
     match node.kind {
-      :folder => here = space.through_mounts(space.child(here, node.id))
+      :folder => {
+        child = space.child(here, node.id)
+        here = space.through_mounts(child)
+        prove every volumes: VolumeList {
+          if space.is_listed(here.mount, volumes) { space.is_listed(child.mount, volumes) }
+        } by {
+          shown_lists_its_point(space, volumes, child)
+        }
+      }
       :file => if is_last { return found } else { fail Stop { ..stop, problem: :not_folder } }
       :link => {
         if is_last and last_link == :keep { return found }

@@ -22,3 +22,18 @@ pub spec fn Stop.is_like(self, halt: Halt, space: Namespace, path: [u8]) -> Bool
 pub spec fn Cursor.is_real(self, space: Namespace) -> Bool {
   if @link is some(link) { link.is_real(space) }
 }
+
+// Whether a trail, with the folder that its walk ended in, tells all the volumes that it kept to.
+pub spec fn covers(
+  trail: Trail,
+  last: Spot,
+  first: Progress,
+  space: Namespace,
+  names: Names,
+) -> Bool {
+  every volumes: VolumeList {
+    if trail.is_listed(space, volumes) and space.is_listed(last.mount, volumes) {
+      space.is_listed(first.root.mount, volumes) and first.keeps_to(volumes, space, names)
+    }
+  }
+}
