@@ -25,4 +25,4 @@
 - A place that was found through a bound folder is `:stale` while its file is moved out of that folder.
 - Names are compared byte for byte. A file has one name, since there are no hard links.
 - Folders and links are numbered in 32 bits across the whole tree, and files in 32 bits for each volume, so making more than about four billion at once panics. However large `cached_names` is, each cache's records take at most 8 GB.
-- A place or a volume means nothing to another tree. Passing one there may fail, panic or name some other file.
+- A place or a volume means nothing to another tree. Passing one there may fail, panic or name some other file, but rules 1 to 3 still hold for whatever it names.

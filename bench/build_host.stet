@@ -1,4 +1,4 @@
-// Times the work of a build host, as TICKET.md describes it. Names and paths are made in batches
+// Times the work of a build host. Names and paths are made in batches
 // while the clock is stopped, so the times are the tree's own.
 //
 // A busy path belongs to one jail. With the argument "roaming", any jail may walk it.
