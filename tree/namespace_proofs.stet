@@ -139,6 +139,15 @@ pub proof fn contains_itself(space: Namespace, spot: Spot) { claim space.contain
 proof fn step_down(space: Namespace, spot: Spot, child: Spot) {
   require space.hangs_from(child) == spot
   claim space.contains(spot, child)
+
+  // Naming the number of steps saves the prover a long search.
+  prove space.ancestor(child, 1) == spot by { unfold space.ancestor(child, 1) 2 }
+  climb_shows(space, spot, child, Steps { count: 1 })
+}
+
+proof fn climb_shows(space: Namespace, root: Spot, spot: Spot, steps: Steps) {
+  require space.ancestor(spot, steps.count) == root
+  claim space.contains(root, spot)
 }
 
 proof fn step_up(space: Namespace, root: Spot, spot: Spot, up: Spot) {
