@@ -11,7 +11,7 @@ import ./storage/disk
 import ./storage/node { VolumeId }
 import ./storage/volume { Contents }
 import ./tree/namespace { Namespace, Spot, contains_itself }
-import ./tree/path_cache { Ending, PathCache, Request, empty_is_sound }
+import ./tree/path_cache { Ending, PathCache, Request }
 import ./tree/plain_walk { Halt, Question }
 import ./tree/trail { Trail }
 import ./tree/walk { Cursor, Stack, Stop, max_links }
@@ -86,9 +86,8 @@ pub fn Tree.new(options: Options = Options {}) -> Tree {
   claim result.cache.ledger().is_honored
 
   cache = Cache(options.cached_names, options.cached_blocks)
-  (namespace, paths) = (Namespace(), PathCache(options.cached_names))
-  proof empty_is_sound(paths, namespace, cache.ledger())
-  Tree { namespace, cache, paths, stack: [Cursor {}; max_links] }
+  paths = PathCache(options.cached_names)
+  Tree { namespace: Namespace(), cache, paths, stack: [Cursor {}; max_links] }
 }
 
 pub fn Tree.root(self) -> Place { @namespace.folder_place(@namespace.root()) }
@@ -203,7 +202,6 @@ pub fn Tree.block_reads(self) -> Int { @cache.block_reads() }
 pub fn Tree.forget(edit self) {
   @paths.clear()
   @cache.forget()
-  proof empty_is_sound(@paths, @namespace, @cache.ledger())
 }
 
 fn Tree.make(edit self, folder: Place, name: [u8], contents: Contents) -> Place fails Problem {

@@ -105,6 +105,7 @@ pub proof fn leaf_changes_nothing(before: Lineage, after: Lineage, leaf: FolderI
   claim every folder: FolderId, top: FolderId {
     folder == leaf or after.is_within(folder, top) == before.is_within(folder, top)
   } by {
+    // No climb passes through the leaf, either before or after.
     if folder != leaf {
       needs_a_child(before, folder, leaf)
       needs_a_child(after, folder, leaf)
@@ -127,6 +128,7 @@ pub proof fn move_parts_no_more(before: Lineage, after: Lineage, moved: FolderId
       after.is_within(folder, top)
     }
   } by {
+    // A climb that passes the moved folder goes on from its new parent. Any other is as it was.
     if before.is_within(folder, moved) and not before.is_within(top, moved) {
       stays_within(before, after, moved, folder, moved)
       stays_within(before, after, moved, to, top)

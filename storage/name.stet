@@ -106,20 +106,4 @@ proof fn shift_pads(word: [u8], size: Size) {
 proof fn words_tell_all(first: [u8], second: [u8]) {
   require first.size == second.size
   claim if first.size <= 16 and words_of(first) == words_of(second) { first == second }
-
-  if first.size <= 16 and words_of(first) == words_of(second) {
-    unfold words_of(first)
-    unfold words_of(second)
-    if first.size >= 8 {
-      same_word(first, second, 0)
-      same_word(first, second, first.size - 8)
-    } else {
-      prove every k in 0..8 { k >= first.size or first[k] == second[k] }
-    }
-  }
-}
-
-proof fn same_word(first: [u8], second: [u8], at: Size) {
-  require at + 8 <= first.size, at + 8 <= second.size, first.load_le64(at) == second.load_le64(at)
-  claim every k in at..at + 8 { first[k] == second[k] }
 }

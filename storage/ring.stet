@@ -133,7 +133,6 @@ pub inline fn Ring.find(edit self, hash: u64, size: Size, has_key: fn([u8]) -> B
   var matches = tags_like(hash, bucket)
   while matches != 0 {
     decreases matches
-    invariant matches < 1 << slots_per_bucket
     invariant every k in 0..slots_per_bucket {
       if @record_in(first + k) is some(other) and other.hash == hash and other.bytes.size == size {
         (matches >> k) & 1 == 1 or not has_key(other.bytes)
@@ -196,7 +195,6 @@ pub inline fn Ring.write(edit self, at: Size, offset: Size, part: [u8]) {
     and @record_in(@latest)
       == Record { ..found, bytes: found.bytes[..offset] + part + found.bytes[offset + part.size..] }
 
-  proof latest_is_apart(self)
   @bytes[at + offset..at + offset + part.size].copy_from(part)
 }
 
@@ -261,8 +259,6 @@ fn Ring.oldest_slot(self, hash: u64) -> Size {
   bucket = @buckets[first..first + bucket_size]
   var oldest = u64(bucket.load_le32(position_at(0))) * 16
   for k in 1..slots_per_bucket {
-    invariant oldest % 16 < slots_per_bucket
-
     oldest = min(oldest, u64(bucket.load_le32(position_at(k))) * 16 + u64(k))
   }
 
@@ -301,9 +297,7 @@ fn Ring.renew(edit self, slot: Size, at: Size, size: Size) -> Size {
   claim @record_in(slot)?.at == result
 
   if @added <= @capacity or not @has_positions_for(size) { return at }
-  spec before = @bytes[at..at + size]
   new_at = @give(slot, @buckets[slot], proof_only(@slots[slot].hash), size)
-  prove @bytes[at..at + size] == before
   proof latest_is_apart(self)
   @bytes.copy_items(at, new_at, size)
   new_at

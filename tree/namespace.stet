@@ -228,7 +228,6 @@ pub fn Namespace.is_inside(self, spot: Spot, root: Spot) -> Bool {
 
     up = @above(at) else return false
     proof step_down(self, up, at)
-    proof step_up(self, root, at, up)
     at = up
   }
 

@@ -150,10 +150,8 @@ pub proof fn stays_inside(
   spot_stays(before, after, volumes, spot)
   contains_itself(after, spot)
   if spot != root and before.hangs_from(spot) is some(up) {
-    step_up(before, root, spot, up)
     stays_inside(before, after, volumes, root, up)
     step_down(after, up, spot)
-    transitive(after, root, up, spot)
   }
 }
 
@@ -179,7 +177,6 @@ pub proof fn shown_stays(before: Namespace, after: Namespace, volumes: [VolumeId
   prove after.mount_on(spot) == before.mount_on(spot)
   if before.mount_on(spot) is some(id) and before.graft(id) is some(mount) {
     shown_stays(before, after, volumes, Spot { mount: id, folder: mount.top })
-    mount_stays(before, after, volumes, id)
   }
 }
 

@@ -110,8 +110,6 @@ pub spec fn Namespace.holds(self, root: Place, place: Place) -> Bool {
 
 proof fn cover_tells(space: Namespace, point: Spot) {
   claim if space.mount_on(point) is not none { space.volumes.cover_of(point.folder) != 0 }
-
-  mounts_are_counted(space)
 }
 
 proof fn mounts_are_counted(space: Namespace) {
@@ -141,13 +139,7 @@ proof fn step_down(space: Namespace, spot: Spot, child: Spot) {
   claim space.contains(spot, child)
 
   // Naming the number of steps saves the prover a long search.
-  prove space.ancestor(child, 1) == spot by { unfold space.ancestor(child, 1) 2 }
-  climb_shows(space, spot, child, Steps { count: 1 })
-}
-
-proof fn climb_shows(space: Namespace, root: Spot, spot: Spot, steps: Steps) {
-  require space.ancestor(spot, steps.count) == root
-  claim space.contains(root, spot)
+  prove space.ancestor(child, 1) == spot
 }
 
 proof fn step_up(space: Namespace, root: Spot, spot: Spot, up: Spot) {

@@ -95,18 +95,11 @@ pub inline fn PathCache.get(
   claim @is_sound(space, ledger)
   claim if result is :known(ending) { is_right(space, ledger, key.question(), ending) }
 
-  spec before = self
-  found = @find(key)
-  proof fewer_are_sound(before, self, space, ledger)
-  at = found else {
-    spec searched = self
-    is_repeat = @ring.is_repeat(key.hash)
-    proof fewer_are_sound(searched, self, space, ledger)
-    return if is_repeat { :worth_remembering } else { :unknown }
+  at = @find(key) else {
+    return if @ring.is_repeat(key.hash) { :worth_remembering } else { :unknown }
   }
 
   record = @ring.record(at, key.record_size())
-  proof latest_is_sound(self, space, ledger)
   if is_current(record, space) { :known(ending_in(record)) } else { :worth_remembering }
 }
 
@@ -132,11 +125,8 @@ pub fn PathCache.offer(
   if not fits(ending.place) { return }
   volumes = trail.volumes(space, ending.place.mount) else return
   header = header_for(key, ending, folder, space.volumes.now(), volumes)
-  prove memo_in(header + key.path).is_sound(space, ledger)
 
-  spec before = self
   found = @find(key)
-  proof fewer_are_sound(before, self, space, ledger)
 
   spec searched = self
   if found is some(at) { @ring.write(at, 0, header) } else { @ring.add(key.hash, header, key.path) }

@@ -186,10 +186,7 @@ pub proof fn stays_sound(
     if cache.ring.record_in(id) is some(record) { is_sound_record(record.bytes, after, later) }
   } by {
     if cache.ring.record_in(id) is some(record) {
-      prove is_sound_record(record.bytes, before, earlier)
-      unfold is_sound_record(record.bytes, before, earlier)
       memo_stays_sound(memo_in(record.bytes), before, earlier, after, later)
-      unfold is_sound_record(record.bytes, after, later)
     }
   }
 }
@@ -222,16 +219,6 @@ proof fn memo_stays_sound(
   }
 }
 
-pub proof fn empty_is_sound(cache: PathCache, space: Namespace, ledger: Ledger) {
-  require cache.is_empty()
-  claim cache.is_sound(space, ledger)
-}
-
-proof fn fewer_are_sound(before: PathCache, after: PathCache, space: Namespace, ledger: Ledger) {
-  require before.is_sound(space, ledger), after.ring.has_no_more_than(before.ring)
-  claim after.is_sound(space, ledger)
-}
-
 proof fn one_more_is_sound(
   before: PathCache,
   after: PathCache,
@@ -246,13 +233,4 @@ proof fn one_more_is_sound(
     or (after.ring.has_no_others_than(before.ring)
       and after.ring.record_in(after.ring.latest)?.bytes == record)
   claim after.is_sound(space, ledger)
-
-  prove is_sound_record(record, space, ledger)
-}
-
-proof fn latest_is_sound(cache: PathCache, space: Namespace, ledger: Ledger) {
-  require cache.is_sound(space, ledger)
-  claim if cache.ring.record_in(cache.ring.latest) is some(record) {
-    record.bytes.size >= path_at and memo_in(record.bytes).is_sound(space, ledger)
-  }
 }

@@ -57,7 +57,6 @@ pub proof fn answer_stays(span: Interval, question: Question) {
 
   Interval { before, after, volumes, .. } = span
   (root, first) = (question.root_in(before), question.first_in(before))
-  prove before.is_spot(first) and before.is_listed(first.mount, volumes)
   mount_stays(before, after, volumes, root.mount)
   if question.root is some(place) {
     folder_stays(span, place)
@@ -67,8 +66,6 @@ pub proof fn answer_stays(span: Interval, question: Question) {
   }
 
   if question.start is some(place) { folder_stays(span, place) }
-  prove question.root_in(after) == root and question.first_in(after) == first
-  prove question.is_allowed(after)
   end_stays(span, question.beginning_in(before))
 }
 
@@ -145,11 +142,6 @@ proof fn step_stays(span: Interval, progress: Progress) {
     == progress.step(span.before, span.earlier.names)
 
   Interval { before, after, volumes, .. } = span
-  unfold progress.step(before, span.earlier.names)
-  unfold progress.step(after, span.later.names)
-  if progress.step(before, span.earlier.names) is :on(later) {
-    prove before.is_listed(later.here.mount, volumes)
-  }
 
   if progress.next.name() == ".." {
     parent_stays(before, after, volumes, progress.here, progress.root)

@@ -54,6 +54,8 @@ pub fn Trail.volumes(self, space: Namespace, end: MountId) -> VolumeList? {
   list.volumes[0] = space.volume_id(end)
   for k in 0..@count {
     invariant list.is_valid() and space.graft(end)?.volume == list.volumes[0]
+
+    // However the list is finished, it has the volumes of the stops so far.
     invariant every whole: VolumeList {
       if list.begins(whole) {
         every done in 0..k { space.is_listed(@stops[done], whole) }

@@ -256,10 +256,7 @@ inline fn slash_in_window(text: [u8], start: Size) -> Size {
 
   // Near the end of the text, the window moves back, and a bit after it stands for the end.
   first = min(start, text.size - 16)
-  mask = masks.bitmask_x16(k => text[first + k] == '/')
-  distance = next_bit(mask, start - first)
-  prove every i in first..first + 16 { ((u64(mask) >> (i - first)) & 1 == 1) == (text[i] == '/') }
-  distance
+  next_bit(masks.bitmask_x16(k => text[first + k] == '/'), start - first)
 }
 
 inline fn next_bit(mask: u16, from: Size) -> Size {
