@@ -59,3 +59,29 @@ fn check_against_map(seed: u32, name_count: Size, steps: Size) -> Size {
   expect directory.is_empty() and store.vacant.size == store.indexes.size
   store.indexes.size
 }
+
+// The most nodes of the index that a search passes through.
+fn Directories.depth(self, directory: Directory) -> Int {
+  if directory.is_empty() or directory.block() is not none { return 0 }
+  node = @indexes[directory.index()]
+  var deepest = 0
+
+  // allow(may-not-terminate): each call is a level further down a B-tree.
+  for at in 0..node.count { deepest = max(deepest, @depth(node.child(at))) }
+  deepest + 1
+}
+
+// Only three of these fit in a block.
+fn long_name(n: Int) -> Text { n.zero_pad(5).pad_end(255) }
+
+test "a spool folder's index stays shallow, though each batch of jobs leaves one behind" {
+  var directory = Directory(), store = Directories(0)
+  for batch in 0..150 {
+    names = List.filled_by(90, n => long_name(batch * 90 + n))
+    for name in names { store.add(edit directory, Name(name), file(0)) }
+    for name in names[1..] { store.remove(edit directory, Name(name)) }
+  }
+
+  // This is as deep as it would be if no job had been removed.
+  expect store.depth(directory) <= 4
+}
