@@ -85,3 +85,21 @@ test "a spool folder's index stays shallow, though each batch of jobs leaves one
   // This is as deep as it would be if no job had been removed.
   expect store.depth(directory) <= 4
 }
+
+// A node splits only after it has gained 15 children, so each level takes 15 times as many names.
+test "an index gains a level only as the names ever added multiply, in any order" (seed: u32) {
+  var rng = random.new(seed), directory = Directory(), store = Directories(0), added = 0
+  (batch_size, is_rising) = (rng.between(20, 100), rng.chance(0.5))
+  while added < 3000 {
+    var names = List.filled_by(batch_size, n => {
+      long_name(if is_rising { added + n } else { 9999 - added - n })
+    })
+
+    for name in names { store.add(edit directory, Name(name), file(0)) }
+    added += batch_size
+    expect 15.pow(max(store.depth(directory) - 1, 0)) <= added
+
+    if rng.chance(0.3) { rng.shuffle(edit names) }
+    for name in names[rng.below(3)..] { store.remove(edit directory, Name(name)) }
+  }
+}
