@@ -27,6 +27,8 @@ fn Directory.block(self) -> BlockId? {
   if @bits % line_size != 0 { @bits } else { none }
 }
 
+fn Directory.is_index(self) -> Bool { not @is_empty() and @block() is none }
+
 fn Directory.index(self) -> Size { Int(@bits / line_size) - 1 }
 
 pub type Directories { disk: Disk, indexes: List<Index<Directory>> = [], vacant: List<Size> = [] }
@@ -101,28 +103,42 @@ pub inline fn Directories.insert(
 
 // Removes a name that's in the folder.
 pub fn Directories.remove(edit self, edit directory: Directory, name: Name) {
-  if directory.block() is some(id) {
+  @remove_below(edit directory, name)
+
+  // Only the root gives way to its last child, so all blocks stay at one depth. A block that rose
+  // above the others would fill the upper nodes as it split, and the index would keep deepening.
+  while directory.is_index() and @indexes[directory.index()].count == 1 {
+    @vacant.push(directory.index())
+    directory = @indexes[directory.index()].child(0)
+  }
+}
+
+fn Directories.remove_below(edit self, edit part: Directory, name: Name) {
+  if part.block() is some(id) {
     edit bytes = @disk.read(id)
     block.remove(edit bytes, Block { bytes }.find(name) else panic("the name isn't in its block"))
     if Block { bytes }.count() == 0 {
       @disk.release(id)
-      directory = Directory()
+      part = Directory()
     }
 
     return
   }
 
-  id = directory.index()
+  id = part.index()
   at = @indexes[id].position_for(name.bytes)
   var child = @indexes[id].child(at)
 
   // allow(may-not-terminate): each call is a level further down a B-tree.
-  @remove(edit child, name)
+  @remove_below(edit child, name)
 
   edit node = @indexes[id]
-  if child.is_empty() { node.remove(at) } else { node.child(at) = child }
-  if node.count == 1 {
-    directory = node.child(0)
+  if not child.is_empty() {
+    node.child(at) = child
+  } else if node.count > 1 {
+    node.remove(at)
+  } else {
+    part = Directory()
     @vacant.push(id)
   }
 }

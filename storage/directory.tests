@@ -62,7 +62,7 @@ fn check_against_map(seed: u32, name_count: Size, steps: Size) -> Size {
 
 // The most nodes of the index that a search passes through.
 fn Directories.depth(self, directory: Directory) -> Int {
-  if directory.is_empty() or directory.block() is not none { return 0 }
+  if not directory.is_index() { return 0 }
   node = @indexes[directory.index()]
   var deepest = 0
 
