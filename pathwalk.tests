@@ -141,3 +141,11 @@ test "a walk relies on the first mount that it leaves" {
   tree.rename(jail, "home", jail, "away")
   expect tree.answer(walk).1 == `"home" at byte 5: no such name`
 }
+
+test "paths that are walked in the same order each time are all remembered whole" {
+  var tree = sample(Options { cached_names: 100 })
+  jail = at(edit tree, "jail")
+  paths = List.filled_by(80, n => "/pkgs/v1/{n}.h")
+  for path in paths + paths { _ = tree.answer(Walk { root: jail, start: jail, path }) }
+  expect paths.count(path => not tree.knows(Walk { root: jail, start: jail, path })) == 0
+}

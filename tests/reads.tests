@@ -88,3 +88,12 @@ test "a folder doesn't inherit the names of the one whose node it took" {
   add(edit tree, "a/g")
   expect error_at(edit tree, "a/f").problem == :missing
 }
+
+test "names that are walked in the same order each time get into a full cache" {
+  var tree = tree_of(["f"], Options { cached_names: 100, cached_blocks: 0 })
+  for n in 0..2000 { _ = reads_for(edit tree, "old-{n}") }
+
+  names = List.filled_by(400, n => "new-{n}")
+  for name in names + names { _ = reads_for(edit tree, name) }
+  expect names.sum(name => reads_for(edit tree, name)) == 0
+}
