@@ -1,6 +1,7 @@
 // Counts the blocks that walks read.
 
 import pathwalk { Options, Tree }
+import random
 import ./helpers { add, at, error_at, tree_of }
 
 const names_only = Options { cached_blocks: 0 }
@@ -96,4 +97,29 @@ test "names that are walked in the same order each time get into a full cache" {
   names = List.filled_by(400, n => "new-{n}")
   for name in names + names { _ = reads_for(edit tree, name) }
   expect names.sum(name => reads_for(edit tree, name)) == 0
+}
+
+// Walks some paths again and again, in one order or in many, and returns the most that one cost.
+fn most_reads(edit tree: Tree, edit rng: random.Rng, paths: [Text]) -> Int {
+  var order = List.filled_by(paths.size, at => at), reads = List.filled(paths.size, 0)
+  reorder_chance = rng.below(3)
+  for _ in 0..12 {
+    if rng.below(2) < reorder_chance { rng.shuffle(edit order) }
+    for at in order { reads[at] += reads_for(edit tree, paths[at]) }
+  }
+
+  reads.max() else 0
+}
+
+test "names that fit in the cache are read twice at most, whatever came before" (seed: u32) {
+  var rng = random.new(seed)
+  capacity = rng.between(1, 60)
+  var tree = tree_of(["f"], Options { cached_names: capacity, cached_blocks: 0 })
+  for _ in 0..rng.below(5 * capacity) {
+    _ = reads_for(edit tree, "old-{rng.below(2 * capacity)}".pad_end(255))
+  }
+
+  size = rng.between(1, 200)
+  names = List.filled_by(capacity, n => "{seed}-{n}".pad_end(size))
+  expect most_reads(edit tree, edit rng, names) <= 2
 }
