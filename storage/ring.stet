@@ -22,19 +22,23 @@ type Position = Int where 0 <= it <= max_position
 
 // A bucket is one line of the processor's cache.
 //
-//   | tags (1 byte each) | 16 bits each of two recent hashes | positions (4 bytes each) |
+//   | tags (1 byte each) | 4 unused bytes | positions (4 bytes each) |
 //
 // A slot's tag is a byte of its record's hash. Buckets are plain bytes, since a list of zero bytes
 // takes no time to make and no memory until it's used.
 const bucket_size = 64
 const slots_per_bucket = 12
-const recent_at = slots_per_bucket
 const positions_at = 16
+
+// Each bucket has a mark of two bytes for each of its latest misses. There are as many as it has
+// slots, or keys that fit in it and take turns would keep pushing out each other's marks.
+const marks_size = 2 * slots_per_bucket
 
 pub type Ring {
   // A record isn't split at the end of the ring, so there's room for the largest one after that.
   bytes: List<u8>,
   buckets: List<u8>,
+  marks: List<u8>,
   units: Position,
   // The positions of the first record, of the ring's first byte and of the next record. They start
   // at one lap and one unit, so that an unused slot's position of 0 is already too old.
@@ -88,6 +92,7 @@ pub fn Ring.new(capacity: Size, record_size: Size, min_size: Size, buckets: Size
   Ring {
     bytes: List.filled(units * unit + min_size + 255 + unit, u8(0)),
     buckets: List.filled(buckets_size, u8(0)),
+    marks: List.filled(max(buckets, 1) * marks_size, u8(0)),
     units,
     start: units + 1,
     lap_start: units + 1,
@@ -160,10 +165,16 @@ pub inline fn Ring.find(edit self, hash: u64, size: Size, has_key: fn([u8]) -> B
 pub inline fn Ring.is_repeat(edit self, hash: u64) -> Bool {
   claim @has_no_more_than(old self) and @min_size == old @min_size
 
-  at = bucket_at(hash, @buckets.size) + recent_at
-  (mark, latest) = (u16.wrap(hash >> 8), @buckets.load_le32(at))
-  @buckets.store_le32(at, (latest <<% 16) | mark)
-  u16.wrap(latest) == mark or latest >> 16 == mark
+  at = bucket_at(hash, @buckets.size) / bucket_size * marks_size
+  edit marks = @marks[at..at + marks_size]
+  mark = u16.wrap(hash >> 8)
+  for k in 0..slots_per_bucket {
+    if marks.load_le16(2 * k) == mark { return true }
+  }
+
+  marks.copy_items(0, 2, marks_size - 2)
+  marks.store_le16(0, mark)
+  false
 }
 
 // Adds a record that's made of two parts, unless it's too large.

@@ -56,10 +56,16 @@ test "a key that's in use outlasts keys that are seen once" {
   expect not ring.has_room()
 }
 
-test "a hash is a repeat until two others have come to its bucket" {
+test "a hash is a repeat until as many others have come to its bucket as that has slots" {
   var ring = ring_of(0)
-  hashes: List<u64> = [0x100, 0x100, 0x200, 0x100, 0x300, 0x400, 0x100]
-  expect hashes.map(hash => ring.is_repeat(hash)) == [false, true, false, true, false, false, false]
+  others = each(0..=slots_per_bucket)
+  expect not ring.is_repeat(0x100)
+  for n in 0..others {
+    hash = u64(n + 2) << 8
+    expect not ring.is_repeat(hash) and ring.is_repeat(hash)
+  }
+
+  expect ring.is_repeat(0x100) == (others < slots_per_bucket)
 }
 
 test "nothing is found after a clear" {
