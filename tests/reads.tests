@@ -123,3 +123,25 @@ test "names that fit in the cache are read twice at most, whatever came before" 
   names = List.filled_by(capacity, n => "{seed}-{n}".pad_end(size))
   expect most_reads(edit tree, edit rng, names) <= 2
 }
+
+test "200 busy blocks stay in a cache of 256" {
+  var rng = random.new(1), tree = Tree(Options { cached_names: 0, cached_blocks: 256 })
+  for n in 0..600 {
+    add(edit tree, "{n}/")
+    add(edit tree, "{n}/f")
+  }
+
+  paths = List.filled_by(7000, _ => "{rng.below(200)}/f")
+  for path in paths[..5000] { _ = reads_for(edit tree, path) }
+  expect paths[5000..].sum(path => reads_for(edit tree, path)) == 0
+}
+
+test "100 of the longest names stay in a cache of 100 that has been full" {
+  var rng = random.new(1), tree = tree_of(["f"], Options { cached_names: 100, cached_blocks: 0 })
+  for n in 0..200 { _ = reads_for(edit tree, "old-{n}".pad_end(255)) }
+
+  // The slash makes each path too long to be remembered whole.
+  paths = List.filled_by(5000, _ => "/" + "{rng.below(100)}".pad_end(255))
+  for path in paths[..4000] { _ = reads_for(edit tree, path) }
+  expect paths[4000..].sum(path => reads_for(edit tree, path)) == 0
+}
