@@ -61,6 +61,39 @@ test "the cache keeps blocks while it has room, and never has too many" (
   }
 }
 
+test "blocks that fit in the cache are read three times at most, whatever came before" (seed: u32) {
+  var rng = random.new(seed)
+  capacity = rng.between(1, 20)
+  var disk = Disk(capacity), ids = List.filled_by(2 * capacity, _ => disk.add_filled(1, 0))
+  for _ in 0..rng.below(100) {
+    at = rng.below(ids.size)
+    _ = disk.read(ids[at])
+    match rng.below(20) {
+      0 => disk.forget()
+      1..=4 => ids[at] = disk.write(ids[at], rng.between(1, block_size), (edit _) => {})
+      5..=8 => {
+        disk.release(ids[at])
+        ids[at] = disk.add_filled(1, 0)
+      }
+      else => {}
+    }
+  }
+
+  expect ids.count(id => not disk.would_read(id)) <= capacity
+
+  // The busy blocks grow too. If they leave room, another block comes and goes beside them.
+  var reads = List.filled(rng.between(1, capacity), 0)
+  for _ in 0..20 * reads.size {
+    (at, before) = (rng.below(reads.size), disk.reads)
+    _ = disk.read(ids[at])
+    reads[at] += disk.reads - before
+    ids[at] = disk.write(ids[at], rng.between(1, block_size), (edit _) => {})
+    if reads.size < capacity and rng.chance(0.2) { disk.release(disk.add_filled(1, 0)) }
+  }
+
+  expect reads.all(count => count <= 3)
+}
+
 test "blocks show what was last written, as they grow and are released" (seed: u32) {
   var rng = random.new(seed), disk = Disk(rng.below(3)), blocks = List<(BlockId, u8)>()
   for step in 0..300 {

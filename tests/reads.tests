@@ -119,7 +119,7 @@ test "names that fit in the cache are read twice at most, whatever came before" 
     _ = reads_for(edit tree, "old-{rng.below(2 * capacity)}".pad_end(255))
   }
 
-  size = rng.between(1, 200)
+  size = if rng.chance(0.5) { 255 } else { rng.between(1, 255) }
   names = List.filled_by(capacity, n => "{seed}-{n}".pad_end(size))
   expect most_reads(edit tree, edit rng, names) <= 2
 }
