@@ -2,8 +2,8 @@
 //
 // A block has room for 1 KB, but the simulation only stores the lines of it that are in use, packed
 // into one list. Nor does it keep a second copy of a cached block, since writes go straight through
-// and the two would always be equal. Instead a block gets a numbered ticket when it enters the
-// cache, and has left once that ticket is older than the cache's capacity.
+// and the two would always be equal. Instead a block is in the cache for as long as one of the
+// cache's frames names it.
 //
 // The list is private, so nothing can look at a block without going through the cache.
 
@@ -12,7 +12,7 @@ pub const block_size = 1024
 // The size of a line in the processor's cache.
 pub const line_size = 64
 
-// The first bytes of each block, which hold its ticket.
+// The first bytes of each block, which hold the number of the last frame that it had.
 pub const reserved_size = 8
 
 const block_lines = block_size / line_size
@@ -27,6 +27,9 @@ pub type BlockId = u64
 // Some free lines.
 data Gap { at: Size, size: Size }
 
+// Room for one block in the cache. It's in use if the block was read again since the hand passed.
+data Frame { offset: Size? = none, is_in_use: Bool = false }
+
 pub type Disk {
   bytes: List<u8> = [],
   // The offsets of the gaps with each number of lines that a block can have.
@@ -36,16 +39,18 @@ pub type Disk {
   // How many bytes have been released since the gaps were last joined.
   released_size: Size = 0,
   capacity: Capacity,
-  last_ticket: u64,
-  // The cache is full from this ticket on.
-  full_at: u64,
+  frames: List<Frame> = [],
+  // The frames from here on haven't had a block since the cache was emptied.
+  first_fresh: Size = 0,
+  // The frames whose blocks were released.
+  vacant: List<Size> = [],
+  // Goes around the frames of a full cache, to pick the block that has to leave.
+  hand: Size = 0,
   // How many blocks have been read.
   pub readonly reads: Int = 0,
 }
 
-pub fn Disk.new(capacity: Capacity) -> Disk {
-  Disk { capacity, last_ticket: 0, full_at: u64(capacity) }
-}
+pub fn Disk.new(capacity: Capacity) -> Disk { Disk { capacity } }
 
 pub fn stored_size(id: BlockId) -> Size { Int(id % line_size) * line_size }
 
@@ -54,12 +59,11 @@ pub inline fn Disk.read(edit self, id: BlockId) -> edit [u8] {
   (at, size) = (offset_of(id), stored_size(id))
   for line in at..at + size by line_size { @bytes.prefetch(line) }
 
-  age = @last_ticket - @bytes.load_le64(at)
-  if age >= u64(@capacity) {
+  if @frame_of(id) is some(frame) {
+    @frames[frame].is_in_use = true
+  } else {
     @reads += 1
-    @admit(at)
-  } else if age > u64(@capacity) / 2 and @last_ticket > @full_at {
-    @admit(at)  // A block that's in use moves to the back of the queue.
+    @admit(id)
   }
 
   @bytes[at..at + size]
@@ -68,7 +72,10 @@ pub inline fn Disk.read(edit self, id: BlockId) -> edit [u8] {
 // Writes a new block of at least `size` bytes, which `fill` has to set up.
 pub inline fn Disk.add(edit self, size: Size, fill: fn(edit [u8])) -> BlockId {
   id = @allocate(size)
-  @admit(offset_of(id))
+
+  // There's a frame for every block that could be cached, so that a read never has to allocate.
+  @frames.grow_to(min(@capacity, @bytes.size / line_size), Frame {})
+  @admit(id)
   fill(edit @bytes[offset_of(id)..offset_of(id) + stored_size(id)])
   id
 }
@@ -81,6 +88,11 @@ pub inline fn Disk.write(edit self, id: BlockId, size: Size, change: fn(edit [u8
 }
 
 pub fn Disk.release(edit self, id: BlockId) {
+  if @frame_of(id) is some(frame) {
+    @frames[frame] = Frame {}
+    @vacant.push(frame)
+  }
+
   @released_size += stored_size(id)
   @add_gap(Gap { at: offset_of(id), size: stored_size(id) })
 }
@@ -93,20 +105,47 @@ pub fn Disk.take_out(edit self, id: BlockId, edit buffer: [u8]) {
 
 // Empties the cache.
 pub fn Disk.forget(edit self) {
-  @last_ticket += u64(@capacity)
-  @full_at = @last_ticket + u64(@capacity)
+  @first_fresh = 0
+  @vacant.clear()
 }
 
 fn offset_of(id: BlockId) -> Size { Int(id - id % line_size) }
 
-inline fn Disk.admit(edit self, at: Size) {
-  @last_ticket += 1
-  @bytes.store_le64(at, @last_ticket)
+inline fn Disk.frame_of(self, id: BlockId) -> Size? {
+  frame = @bytes.load_le64(offset_of(id))
+  if frame < @first_fresh and @frames[Int(frame)].offset == offset_of(id) {
+    Size(frame)
+  } else {
+    none
+  }
+}
+
+inline fn Disk.admit(edit self, id: BlockId) {
+  if @capacity == 0 { return }
+  frame = @vacant.pop() else { @take_frame() }
+  @frames[frame] = Frame { offset: offset_of(id) }
+  @bytes.store_le64(offset_of(id), u64(frame))
+}
+
+// Returns a fresh frame, or else the next one whose block isn't in use.
+inline fn Disk.take_frame(edit self) -> Size {
+  if @first_fresh < @frames.size {
+    @first_fresh += 1
+    return @first_fresh - 1
+  }
+
+  for _ in 0..=@frames.size {
+    @hand = if @hand + 1 < @frames.size { @hand + 1 } else { 0 }
+    if not replace(edit @frames[@hand].is_in_use, false) { break }
+  }
+
+  @hand
 }
 
 fn Disk.move(edit self, id: BlockId, size: Size) -> BlockId {
   new_id = @allocate(size)
   @bytes.copy_items(offset_of(id), offset_of(new_id), stored_size(id))
+  if @frame_of(id) is some(frame) { @frames[frame].offset = offset_of(new_id) }
   @release(id)
   new_id
 }

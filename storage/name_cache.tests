@@ -29,7 +29,9 @@ test "there's room for as many of the longest names as was asked for" {
 
 test "a full cache takes a new folder at once, and another name the second time" {
   var cache = NameCache(4)
-  for n in 0..100 { cache.offer(0, Name("{n}"), none) }
+  for n in 0..200 { cache.offer(0, Name("{n}"), none) }
+  expect not cache.ring.has_room()
+
   cache.correct(0, Name("folder"), Node { kind: :folder, id: 1 })
   expect cache.get(0, Name("folder")) is not none
   for is_remembered in [false, true] {

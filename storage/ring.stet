@@ -45,9 +45,6 @@ pub type Ring {
   start: Position,
   lap_start: Position,
   end: Position,
-  // Renewing a record wastes its old copy, so none is renewed until more than `capacity` are added.
-  capacity: Size,
-  added: Size = 0,
   pub readonly min_size: Size,
   // What each slot was last given, by the offset of its tag.
   slots: ProofOnly<List<Slot>>,
@@ -87,7 +84,9 @@ pub type Ring {
 pub fn Ring.new(capacity: Size, record_size: Size, min_size: Size, buckets: Size) -> Ring {
   claim result.is_empty() and result.min_size == min_size
 
-  units = min(capacity * units_for(record_size), max_units)
+  // A record is renewed in the last eighth of its life, which wastes its old copy. That eighth is
+  // extra, so records that fit come to rest, and don't keep renewing each other out of the ring.
+  units = min((capacity * units_for(record_size) * 8).ceil_div(7), max_units)
   buckets_size = max(buckets, 1) * bucket_size
   Ring {
     bytes: List.filled(units * unit + min_size + 255 + unit, u8(0)),
@@ -97,7 +96,6 @@ pub fn Ring.new(capacity: Size, record_size: Size, min_size: Size, buckets: Size
     start: units + 1,
     lap_start: units + 1,
     end: units + 1,
-    capacity,
     min_size,
     slots: proof_only(unused_slots(buckets_size)),
   }
@@ -191,7 +189,6 @@ pub inline fn Ring.add(edit self, hash: u64, header: [u8], rest: [u8]) {
   if units_for(size) > @units { return }
   if not @has_positions_for(size) { @restart() }
 
-  @added += 1
   at = @give(@oldest_slot(hash), u8.wrap(hash), proof_only(hash), size)
   @write(at, 0, header)
   @write(at, header.size, rest)
@@ -228,7 +225,7 @@ fn Ring.start_at(edit self, position: Position) {
   proved require every slot in @slots { slot.position + @units < position }
   claim @is_empty()
 
-  (@start, @lap_start, @end, @added) = (position, position, position, 0)
+  (@start, @lap_start, @end) = (position, position, position)
 }
 
 inline fn bucket_at(hash: u64, buckets_size: Size) -> Size {
@@ -307,7 +304,7 @@ fn Ring.renew(edit self, slot: Size, at: Size, size: Size) -> Size {
   claim @latest == slot and @has_no_more_than(old self) and @min_size == old @min_size
   claim @record_in(slot)?.at == result
 
-  if @added <= @capacity or not @has_positions_for(size) { return at }
+  if not @has_positions_for(size) { return at }
   new_at = @give(slot, @buckets[slot], proof_only(@slots[slot].hash), size)
   proof latest_is_apart(self)
   @bytes.copy_items(at, new_at, size)
