@@ -89,6 +89,28 @@ proof fn within_is_transitive(lineage: Lineage, folder: Int, middle: Int, top: I
   }
 }
 
+pub proof fn within_all_above(lineage: Lineage, folder: Int, middle: Int) {
+  claim every top: FolderId {
+    if lineage.is_within(folder, middle) and lineage.is_within(middle, top) {
+      lineage.is_within(folder, top)
+    }
+  } by {
+    if lineage.is_within(folder, middle) and lineage.is_within(middle, top) {
+      within_is_transitive(lineage, folder, middle, top)
+    }
+  }
+}
+
+// Of two folders that a third is within, one is within the other.
+pub proof fn ancestors_nest(lineage: Lineage, folder: Int, one: Int, other: Int) {
+  decreases lineage.rank(folder)
+  claim if lineage.is_within(folder, one) and lineage.is_within(folder, other) {
+    lineage.is_within(one, other) or lineage.is_within(other, one)
+  }
+
+  if lineage.parent(folder) is some(up) { ancestors_nest(lineage, up, one, other) }
+}
+
 // Only a folder that's some folder's parent has anything else within it.
 pub proof fn needs_a_child(lineage: Lineage, folder: Int, top: FolderId) {
   require lineage.parents.count_of(top) == 0, folder != top

@@ -59,6 +59,11 @@ pub spec fn Volumes.mounts_of(self, folder: FolderId) -> Int {
   @details.get(folder)?.mounts_of else 0
 }
 
+// Whether a mount could have a folder as its top. The first mount isn't counted, and has a root.
+pub spec fn Volumes.is_top(self, folder: FolderId) -> Bool {
+  @mounts_of(folder) > 0 or @parent_of(folder) == folder
+}
+
 pub spec fn Volumes.root_of(self, volume: VolumeId) -> FolderId? { @volumes.get(volume)?.root }
 
 pub spec fn Volumes.cover_of(self, folder: FolderId) -> u32 { @folders.get(folder)?.cover else 0 }

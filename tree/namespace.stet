@@ -4,7 +4,7 @@ part namespace_proofs, namespace_changes
 
 import ../problem { Problem }
 import ../storage/cache { Cache }
-import ../storage/lineage { ranks_fall }
+import ../storage/lineage { ancestors_nest, ranks_fall }
 import ../storage/node { FolderId, Node, VolumeId, no_folder }
 import ../storage/volume {
   Contents, Entry, Standing, Time, Volumes, checked_name, within_one_volume,
@@ -351,6 +351,18 @@ fn Namespace.would_strand_a_mount(
 ) -> Bool {
   proved require @volumes.is_folder(volume, moved), @volumes.is_folder(volume, new_parent)
   claim result or every point, _ in @mount_at { not @would_strand(point, moved, new_parent) }
+
+  // Few moves leave a top at all. Finding that out is only worth as many steps as there are mounts.
+  if not @volumes.may_leave_a_top(moved, new_parent, max_steps: @mount_at.size) {
+    prove every point, _ in @mount_at { not @would_strand(point, moved, new_parent) } by {
+      if @graft(point.mount) is some(outer) {
+        mounts_are_counted(self)
+        ancestors_nest(@volumes.lineage, point.folder, moved, outer.top)
+      }
+    }
+
+    return false
+  }
 
   @mount_at.any((point, _) => @strands(point, volume, moved, new_parent))
 }
