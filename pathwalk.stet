@@ -361,7 +361,8 @@ fn Tree.explain(self, stop: Stop, path: [u8]) -> WalkError {
 
 // The claims above are written in these terms, which are never compiled.
 
-// Whether climbing from a place, through its folders and mount points, reaches `root`.
+// Whether climbing from a place, through its folders and mount points, reaches what shows at
+// `root`.
 pub spec fn Tree.contains(self, root: Place, place: Place) -> Bool { @namespace.holds(root, place) }
 
 // Whether both of a component's places are inside `root`.

@@ -14,7 +14,9 @@ import ../storage/name { Name, mix }
 import ../storage/node { FolderId, Kind, Node, VolumeId }
 import ../storage/ring { Ring }
 import ../storage/volume { Time }
-import ./namespace { Namespace, Place, Spot, mount_stays, node_stays, spot_stays, stays_inside }
+import ./namespace {
+  Namespace, Place, Spot, mount_stays, node_stays, shown_stays, spot_stays, stays_inside,
+}
 import ./plain_walk { End, Interval, Question, answer_stays }
 import ./trail { Trail, VolumeList, max_volumes }
 import ./walk { Found, LastLink, covers, is_absolute }
