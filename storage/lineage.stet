@@ -94,10 +94,6 @@ pub proof fn within_all_above(lineage: Lineage, folder: Int, middle: Int) {
     if lineage.is_within(folder, middle) and lineage.is_within(middle, top) {
       lineage.is_within(folder, top)
     }
-  } by {
-    if lineage.is_within(folder, middle) and lineage.is_within(middle, top) {
-      within_is_transitive(lineage, folder, middle, top)
-    }
   }
 }
 

@@ -209,7 +209,6 @@ pub fn Volumes.may_leave_a_top(self, moved: FolderId, to: FolderId, max_steps: S
 
   var at = moved
   for _ in 0..max_steps {
-    invariant @are_in_one_volume(at, to)
     invariant every top: FolderId {
       if @is_top(top) and top != moved and @lineage.is_within(moved, top) {
         @lineage.is_within(@parent(at), top)
