@@ -35,7 +35,7 @@ pub data FileId { volume: Volume, serial: Int }
 // How much a tree remembers. The memory is reserved when the tree is made.
 pub data Options {
   // Room for this many of the longest names, found or missing, or about ten times as many usual
-  // ones, and for about this many whole paths. Each takes about 500 bytes.
+  // ones, and for about this many whole paths. Each takes about 600 bytes.
   cached_names: Capacity = 4096,
   // Directory blocks. One read then answers for the names beside the first, too.
   cached_blocks: Capacity = 256,
