@@ -1,24 +1,31 @@
 # Notes
 
 ## Open questions about the spec
-- Should a confined walk that tries to leave its root fail, or stay inside? It stays inside, as under chroot: `..` at the root is the root, and an absolute path or link starts there.
-- How are link loops told from long chains, on a fixed stack? They aren't. As on Linux, a walk follows at most 40 links.
-- What counts as a block read? Only directory blocks, which hold the names. A volume keeps its table of nodes in memory, with each node's parent, each link's target and each folder's list of blocks.
-- Does `cached_names` count names or memory? It's room for that many of the longest names, so more short ones fit, and it also sizes the cache of whole paths. With the defaults, the caches take about 2.5 MB.
-- Should a huge `cached_names` mean no limit? It doesn't. All the memory is reserved at once, so `Tree` panics if the machine refuses it, as it will for the largest value. The alternative is a lower limit, or caches that grow.
-- Should a tree refuse another tree's places and volumes? It can't tell them from its own, so a call may fail, panic or act on some other file, though rules 1 to 3 still hold for whatever it names. A copy of a tree is another tree for all that's made after the copy, and gives out the same file ids for different files. The alternative is a tag in each place, from the caller or from a random source.
+- Is a file or a link that's made at a taken name, with a trailing slash, refused for the slash or for the name? For the slash, as `:not_folder`. A folder that's made there gets `:exists`, and with the option so does a last link that loops or dangles.
+- Where does the error point when open-or-make follows a link, and a slash demands a folder of the final name? It counts as a refusal of the change, so it points at the last name in the caller's path. Any other failure in the target points into the link, as a walk's does.
+- Which path is at fault when a mount point is renamed? The old one, whatever is wrong with the new. But renaming it to its own name succeeds and does nothing, as it does by folder and name. A move that would strand a mount is a problem of the pair.
 
 ## Rules that must always hold
 1. A confined walk never leaves its root, whatever the links, parent steps, mounts and renames.
 2. Every walk ends, and a loop of links ends in an error.
-3. A remembered lookup gives the same answer as a fresh walk, even after renames and unmounts.
+3. A remembered lookup gives the same answer as a fresh walk, after any change, including renames and unmounts.
 4. I get the file that my path names, or else the exact component that failed.
-5. A walk uses a small fixed stack, however long the path is.
+5. A walk or a change by path uses a small fixed stack, however long the path is and however many folders it makes or removes.
 6. A name costs at most one block read, and a remembered name, found or missing, costs none.
 7. A place that was removed or unmounted never turns into some other file, and a change that's refused changes nothing.
 8. If I keep using no more names or blocks than I made room for, they soon stop costing reads, whatever the cache held before.
+9. A confined change alters no folder outside its root, and gives out no place outside it, whatever the links, parent steps and mounts.
+10. A change by path happens whole or not at all.
+11. A removal by path, or a rename that replaces something, gives me the file id of everything that went, once each.
+12. A call that makes or removes many folders takes time in proportion to their number, even inside a bound folder.
 
 ## Other rules that a user would notice
+- A confined walk that tries to leave its root stays inside, as under chroot: `..` at the root is the root, and an absolute path or link starts there.
+- A loop of links isn't told from a long chain. As on Linux, a path may lead through at most 40, and a last link that's followed counts with those before it.
+- Only directory blocks, which hold the names, count as reads. A volume keeps its table of nodes in memory, with each node's parent, each link's target and each folder's list of blocks.
+- `cached_names` is room for that many of the longest names, so more short ones fit, and it also sizes the cache of whole paths. With the defaults, the caches take about 2.5 MB.
+- A huge `cached_names` doesn't mean no limit. All the memory is reserved at once, so `Tree` panics if the machine refuses it, as it will for the largest value.
+- A tree can't tell another tree's places and volumes from its own, so a call with one may fail, panic or act on some other file, though rules 1 to 3 still hold for whatever it names. A copy of a tree is another tree for all that's made after the copy, and gives out the same file ids for different files.
 - An absolute path ignores its starting folder, even a stale one. A confined walk of a relative path fails with `:outside_root` if it starts outside the root, and finding that out takes a step in memory for each folder between them.
 - A folder with a mount on it stands for what's mounted there, as a start, as a root and in every call that takes a folder. A place that's hidden below it still works, but is outside a root at the covered folder.
 - Mounts on one folder stack, and come off from the top. `unmount` takes the place that `mount` or `bind` returned, or that a walk to it did, and is `:busy` while other mounts are on it or inside it.
@@ -26,6 +33,11 @@
 - A mount point can't be removed, replaced or renamed, and a bound folder can't be removed or replaced. The folders above them can be renamed.
 - A rename can't go from one mount to another, even of the same volume. It's `:busy` if it would move a mount point out of the bound folder that it was mounted through.
 - A place that was found through a bound folder is `:stale` while its file is moved out of that folder.
+- A change by path first walks all but the last name, so a failure there comes before any refusal. Then it checks a link's target for being empty, the last name, a trailing slash, and the change itself, in that order.
+- The option to make missing folders makes only those in the caller's own path, and none if `..` comes after a missing name. An error for a name below them gives the last folder that exists.
+- A trailing slash never makes a change follow a last link. A path that ends in `.` or `..`, or is only slashes, is a `:bad_name`, except in making a folder with that option.
+- Removing with contents is `:busy` if the folder, or any below it, is bound or has a mount on it, wherever that shows.
+- A folder that's bound inside a root is inside it, so a confined change there also shows wherever else that folder does.
 - Some calls take time in memory, though no reads, that grows with the tree. Using a place that was found through a bound folder takes a step for each folder between them. Renaming a folder can take one for each folder above it, and moving it out of a bound folder looks at every mount. Crossing a stack of mounts takes a step for each.
 - A job that cycles through more names than fit in the cache may get nothing from it.
 - Names are compared byte for byte. A file has one name, since there are no hard links.
