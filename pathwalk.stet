@@ -5,14 +5,17 @@
 
 pub module
 
+part by_path
+
 import ./problem
 import ./storage/cache { Cache }
 import ./storage/disk
-import ./storage/node { VolumeId }
-import ./storage/volume { Contents }
+import ./storage/node { Node, VolumeId }
+import ./storage/volume { Contents, checked_name }
 import ./tree/namespace { Namespace, Spot, contains_itself }
 import ./tree/path_cache { Ending, PathCache, Request }
 import ./tree/plain_walk { Halt, Question }
+import ./tree/site { Route, Site }
 import ./tree/trail { Trail }
 import ./tree/walk { Cursor, Stack, Stop, max_links }
 
@@ -43,11 +46,12 @@ pub data Options {
 
 pub data WalkError {
   problem: Problem,
-  // This is none if the walk couldn't begin, because the path was empty or a place was at fault.
+  // This is none if the walk couldn't begin, because the path was empty or a place was at fault, or
+  // if a change was refused and its path has no name.
   component: Component? = none,
 }
 
-// The part of a path at which a walk failed.
+// The part of a path at which a walk failed, or the last name if a change by path was refused.
 pub data Component {
   name: List<u8>,
   // The folder that the walk had reached, in which it looked for the name.

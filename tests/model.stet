@@ -1,6 +1,8 @@
 // A plain version of the tree, which shares no code with the real one. It has no blocks or caches,
 // and never reuses a number. It keeps names in maps, and follows links by recursion.
 
+part model_by_path
+
 import pathwalk { Problem }
 
 pub type Thing = file | folder | link(Text)
@@ -86,6 +88,7 @@ fn Model.walk(self, job: Job, start: Spot, path: Str, edit links: Int) -> Spot
     offset = job.via.map(via => via.1) else at
     in_link = job.via.map(via => (via.0, at))
     failure = Failure { problem: :missing, name, folder: here, offset, in_link }
+    if name.size > 255 { fail Failure { ..failure, problem: :name_too_long } }
     found = Spot { ..here, node: @child(here, name) else fail failure }
     needs_folder = job.needs_folder or index < parts.size - 1
     match @things[found.node] {

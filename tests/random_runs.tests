@@ -19,6 +19,20 @@ test "a tree agrees with the model, however much it remembers" (seed: u32) {
   }
 }
 
+test "changes by path agree with the model, and so do remembered walks after them" (seed: u32) {
+  var rng = random.new(seed)
+  for (cached_names, cached_blocks) in [(0, 0), (5, 1), (1000, 1000)] {
+    var run = Run(rng.next(), Options { cached_names, cached_blocks })
+    for _ in 0..100 {
+      run.change()
+      run.change_by_path()
+      run.repeat_a_walk()
+      _ = run.twins.list(run.some_place())
+      run.twins.describe(run.any_place())
+    }
+  }
+}
+
 type Run {
   rng: Rng,
   twins: Twins,
@@ -48,6 +62,31 @@ fn Run.change(edit self) {
     14 => @twins.remove(place, name)
     else => @twins.rename(place, name, other, new_name)
   }
+}
+
+fn Run.change_by_path(edit self) {
+  walk = @some_route()
+
+  // Two walks get a path remembered whole.
+  for _ in 0..2 { _ = @twins.walk(walk) }
+  @twins.remove_at(walk)
+  _ = @twins.walk(walk)
+}
+
+// Unlike most walks, this usually starts inside its root and ends in a name.
+fn Run.some_route(edit self) -> Walk {
+  var walk = @some_walk()
+  if @rng.chance(0.3) { walk.root = walk.start }
+  walk.path = @some_path_to_change()
+  walk
+}
+
+fn Run.some_path_to_change(edit self) -> Text {
+  if @rng.chance(0.2) { return @some_path() }
+  var path = if @rng.chance(0.4) { "{@some_path()}/" } else { "" }
+  while @rng.chance(0.3) { path.add("{@some_name()}/") }
+  if @rng.chance(0.03) { path.add("x".repeat(256) + "/".repeat(@rng.below(2))) }
+  path + @some_name() + "/".repeat(Int(@rng.chance(0.15)))
 }
 
 fn Run.some_walk(edit self) -> Walk {

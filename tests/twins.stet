@@ -1,7 +1,9 @@
 // Makes each call on a tree and on the plain model, and panics at the first answer that differs.
 
+part twins_by_path
+
 import pathwalk { FileId, Kind, LastLink, Options, Place, Problem, Tree, Volume, WalkError }
-import ./model { Failure, Model, Spot, Thing }
+import ./model { Failure, Model, Route, Spot, Thing }
 
 // One file, folder or link, as each of the two knows it.
 pub data Pair { place: Place, spot: Spot }

@@ -1,0 +1,62 @@
+// Changes the tree by path. Each call walks its path from `start`, as `resolve_confined` does if
+// `root` is a folder, and as `resolve` does if it's none. It doesn't follow a last link unless it
+// says so, and a trailing slash demands a folder.
+
+part of pathwalk
+
+// Removes a file, a link or an empty folder, and returns the id that it had.
+pub fn Tree.remove_at(edit self, root: Place?, start: Place, path: [u8]) -> FileId fails WalkError {
+  site = @locate(@route(root, start, path))
+  id = @id_in(site.folder, @existing(site))
+  @namespace.remove(edit @cache, site.folder, site.name) catch reason {
+    fail @refusal(site, reason)
+  }
+
+  id
+}
+
+fn Tree.route(self, confined_to: Place?, start: Place, path: [u8]) -> Route fails WalkError {
+  from path
+
+  (root, first) = @begin(confined_to, start, path) catch reason {
+    fail WalkError { problem: reason }
+  }
+
+  Route { root, first, path }
+}
+
+fn Tree.locate(edit self, route: Route) -> Site fails WalkError {
+  from route
+
+  route.site(@namespace, edit @cache, edit @stack) catch stop { fail @explain(stop, route.path) }
+}
+
+// Returns what has a site's name, if anything does.
+fn Tree.occupant(edit self, site: Site) -> Node? fails WalkError {
+  name = checked_name(site.name) catch reason { fail @refusal(site, reason) }
+  Spot { mount, folder } = site.folder
+  @namespace.volumes.lookup(edit @cache, @namespace.volume_id(mount), folder, name)
+}
+
+// Returns what's to be removed or moved.
+fn Tree.existing(edit self, site: Site) -> Node fails WalkError {
+  node = @occupant(site) else fail @refusal(site, :missing)
+  if site.has_slash and node.kind != :folder { fail @refusal(site, :not_folder) }
+  node
+}
+
+// Unlike `file_id`, this takes no longer deep inside a bound folder.
+fn Tree.id_in(self, folder: Spot, node: Node) -> FileId {
+  id = @namespace.volume_id(folder.mount)
+  FileId { volume: Volume { id }, serial: @namespace.volumes.serial(id, node) }
+}
+
+// Returns the error for a change that's refused, which points at the last name if there is one.
+fn Tree.refusal(self, site: Site, reason: Problem) -> WalkError {
+  if site.name.is_empty() { return WalkError { problem: reason } }
+  folder = @namespace.folder_place(site.folder)
+  WalkError {
+    problem: reason,
+    component: Component { name: site.name, folder, offset: site.offset },
+  }
+}

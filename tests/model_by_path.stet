@@ -1,0 +1,45 @@
+// The model's changes by path, each built from its walks and its changes of one name.
+
+part of model
+
+pub data Route { jail: Spot?, start: Spot, path: Text }
+
+// Returns the number of the thing that went.
+pub fn Model.remove_at(edit self, route: Route) -> Int fails Problem | Failure {
+  last = @last_name(route)
+  node = @thing_to_take(route, last)
+  @remove(last.folder, last.name) catch problem { fail Failure { ..last, problem } }
+  node
+}
+
+// Returns the failure that a path would have if its last name were missing.
+fn Model.last_name(self, route: Route) -> Failure fails Problem | Failure {
+  Route { jail, start, path } = route
+  parts = path.split('/').list()
+  index = parts.find_last_where(part => part != "") else {
+    _ = @resolve(jail, start, path, follows_last: true)
+    fail Problem.bad_name
+  }
+
+  offset = parts[..index].sum(part => part.size + 1)
+  folder = @resolve(jail, start, "{path[..offset]}.", follows_last: true)
+  Failure { problem: :missing, name: parts[index], folder, offset, in_link: none }
+}
+
+fn check_name(last: Failure) fails Failure {
+  if last.name == "." or last.name == ".." { fail Failure { ..last, problem: :bad_name } }
+  if last.name.size > 255 { fail Failure { ..last, problem: :name_too_long } }
+}
+
+fn Model.thing_to_take(self, route: Route, last: Failure) -> Int fails Failure {
+  check_name(last)
+  node = @child(last.folder, last.name) else fail last
+  check_slash(route, last, @things[node])
+  node
+}
+
+fn check_slash(route: Route, last: Failure, thing: Thing) fails Failure {
+  if route.path.ends_with("/") and thing != :folder {
+    fail Failure { ..last, problem: :not_folder }
+  }
+}

@@ -1,0 +1,42 @@
+// Makes each change by path on both twins. A walk's arguments say where, and its `last_link` is
+// ignored.
+
+part of twins
+
+pub fn Twins.remove_at(edit self, walk: Walk) {
+  @call = "removing {walk.path} from {walk.start.spot}"
+  actual = outcome(() => @tree.remove_at(walk.root?.place, walk.start.place, walk.path))
+  expected = modeled(() => @model.remove_at(walk.route()))
+  (id, node) = @both(actual, expected) else return
+  @ensure(id == @ids[node], "what went")
+}
+
+fn Walk.route(self) -> Route { Route { jail: @root?.spot, start: @start.spot, path: @path } }
+
+type Refusal = plain(Problem) | at_name(Failure)
+
+fn modeled<T: Owned>(call: fn() -> T fails Problem | Failure) -> Outcome<T, Refusal> {
+  :done(call() catch failure {
+    return :failed(match failure {
+      Problem(problem) => :plain(problem)
+      Failure(own) => :at_name(own)
+    })
+  })
+}
+
+// Returns the two answers, or none if the calls failed in the same way.
+fn Twins.both<A: Owned, B: Owned>(
+  edit self,
+  take actual: Outcome<A, WalkError>,
+  take expected: Outcome<B, Refusal>,
+) -> (A, B)? {
+  match (take actual, take expected) {
+    (:done(answer), :done(wanted)) => return (answer, wanted)
+    (:failed(error), :failed(:plain(problem))) =>
+      @ensure(error == WalkError { problem }, "the error")
+    (:failed(error), :failed(:at_name(failure))) => @compare_errors(error, failure)
+    else => @differ("the success")
+  }
+
+  none
+}
