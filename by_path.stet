@@ -4,6 +4,24 @@
 
 part of pathwalk
 
+pub fn Tree.make_file_at(edit self, root: Place?, start: Place, path: [u8]) -> Place
+    fails WalkError {
+  @make_at(@locate(@route(root, start, path)), :file)
+}
+
+pub fn Tree.make_folder_at(edit self, root: Place?, start: Place, path: [u8]) -> Place
+    fails WalkError {
+  @make_at(@locate(@route(root, start, path)), :folder)
+}
+
+// The target is kept as it's given, as with `make_link`.
+pub fn Tree.make_link_at(edit self, root: Place?, start: Place, path: [u8], target: [u8]) -> Place
+    fails WalkError {
+  site = @locate(@route(root, start, path))
+  if target.is_empty() { fail @refusal(site, :empty_path) }
+  @make_at(site, :link(target))
+}
+
 // Removes a file, a link or an empty folder, and returns the id that it had.
 pub fn Tree.remove_at(edit self, root: Place?, start: Place, path: [u8]) -> FileId fails WalkError {
   site = @locate(@route(root, start, path))
@@ -13,6 +31,14 @@ pub fn Tree.remove_at(edit self, root: Place?, start: Place, path: [u8]) -> File
   }
 
   id
+}
+
+fn Tree.make_at(edit self, site: Site, contents: Contents) -> Place fails WalkError {
+  _ = @name_at(site)
+  if site.has_slash and contents is not :folder { fail @refusal(site, :not_folder) }
+  @namespace.create(edit @cache, site.folder, site.name, contents) catch reason {
+    fail @refusal(site, reason)
+  }
 }
 
 fn Tree.route(self, confined_to: Place?, start: Place, path: [u8]) -> Route fails WalkError {
@@ -31,11 +57,16 @@ fn Tree.locate(edit self, route: Route) -> Site fails WalkError {
   route.site(@namespace, edit @cache, edit @stack) catch stop { fail @explain(stop, route.path) }
 }
 
+fn Tree.name_at(self, site: Site) -> Name fails WalkError {
+  from site
+
+  checked_name(site.name) catch reason { fail @refusal(site, reason) }
+}
+
 // Returns what has a site's name, if anything does.
 fn Tree.occupant(edit self, site: Site) -> Node? fails WalkError {
-  name = checked_name(site.name) catch reason { fail @refusal(site, reason) }
   Spot { mount, folder } = site.folder
-  @namespace.volumes.lookup(edit @cache, @namespace.volume_id(mount), folder, name)
+  @namespace.volumes.lookup(edit @cache, @namespace.volume_id(mount), folder, @name_at(site))
 }
 
 // Returns what's to be removed or moved.

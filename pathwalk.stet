@@ -10,6 +10,7 @@ part by_path
 import ./problem
 import ./storage/cache { Cache }
 import ./storage/disk
+import ./storage/name { Name }
 import ./storage/node { Node, VolumeId }
 import ./storage/volume { Contents, checked_name }
 import ./tree/namespace { Namespace, Spot, contains_itself }

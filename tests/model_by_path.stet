@@ -4,6 +4,13 @@ part of model
 
 pub data Route { jail: Spot?, start: Spot, path: Text }
 
+pub fn Model.make_at(edit self, route: Route, thing: Thing) -> Spot fails Problem | Failure {
+  last = @last_name(route)
+  check_name(last)
+  check_slash(route, last, thing)
+  @make(last.folder, last.name, thing) catch problem { fail Failure { ..last, problem } }
+}
+
 // Returns the number of the thing that went.
 pub fn Model.remove_at(edit self, route: Route) -> Int fails Problem | Failure {
   last = @last_name(route)

@@ -69,7 +69,13 @@ fn Run.change_by_path(edit self) {
 
   // Two walks get a path remembered whole.
   for _ in 0..2 { _ = @twins.walk(walk) }
-  @twins.remove_at(walk)
+  match @rng.below(6) {
+    0 => @twins.make_at(walk, :file)
+    1 | 2 => @twins.make_at(walk, :folder)
+    3 => @twins.make_at(walk, :link(@some_path_to_change()))
+    else => @twins.remove_at(walk)
+  }
+
   _ = @twins.walk(walk)
 }
 

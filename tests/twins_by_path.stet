@@ -3,6 +3,19 @@
 
 part of twins
 
+pub fn Twins.make_at(edit self, walk: Walk, thing: Thing) {
+  @call = "making {thing} at {walk.path} from {walk.start.spot}"
+  (root, start) = (walk.root?.place, walk.start.place)
+  actual = outcome(() => match thing {
+    :file => @tree.make_file_at(root, start, walk.path)
+    :folder => @tree.make_folder_at(root, start, walk.path)
+    :link(target) => @tree.make_link_at(root, start, walk.path, target)
+  })
+
+  expected = modeled(() => @model.make_at(walk.route(), thing))
+  if @both(actual, expected) is some((place, spot)) { _ = @pair(place, spot) }
+}
+
 pub fn Twins.remove_at(edit self, walk: Walk) {
   @call = "removing {walk.path} from {walk.start.spot}"
   actual = outcome(() => @tree.remove_at(walk.root?.place, walk.start.place, walk.path))
