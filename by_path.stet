@@ -4,20 +4,50 @@
 
 part of pathwalk
 
-pub fn Tree.make_file_at(edit self, root: Place?, start: Place, path: [u8]) -> Place
-    fails WalkError {
-  @make_at(@locate(@route(root, start, path)), :file)
+// With `:make`, this and the other calls that make something also make the missing folders that the
+// path itself names, unless `..` comes after one.
+pub fn Tree.make_file_at(
+  edit self,
+  root: Place?,
+  start: Place,
+  path: [u8],
+  missing_folders: MissingFolders = :refuse,
+) -> Place fails WalkError {
+  @make_at(@locate(@route(root, start, path), missing_folders), :file)
 }
 
-pub fn Tree.make_folder_at(edit self, root: Place?, start: Place, path: [u8]) -> Place
-    fails WalkError {
-  @make_at(@locate(@route(root, start, path)), :folder)
+// With `:make`, if the path already leads to a folder, even through a last link, this returns that.
+pub fn Tree.make_folder_at(
+  edit self,
+  root: Place?,
+  start: Place,
+  path: [u8],
+  missing_folders: MissingFolders = :refuse,
+) -> Place fails WalkError {
+  route = @route(root, start, path)
+  if missing_folders == :make and route.folder(@namespace, edit @cache, edit @stack) is some(spot) {
+    return @namespace.folder_place(spot)
+  }
+
+  site = @locate(route, missing_folders)
+  if site.name == "." and not site.unmade.is_empty() {
+    folder = @namespace.create_folders(edit @cache, site.folder, site.unmade)
+    return @namespace.folder_place(folder)
+  }
+
+  @make_at(site, :folder)
 }
 
 // The target is kept as it's given, as with `make_link`.
-pub fn Tree.make_link_at(edit self, root: Place?, start: Place, path: [u8], target: [u8]) -> Place
-    fails WalkError {
-  site = @locate(@route(root, start, path))
+pub fn Tree.make_link_at(
+  edit self,
+  root: Place?,
+  start: Place,
+  path: [u8],
+  target: [u8],
+  missing_folders: MissingFolders = :refuse,
+) -> Place fails WalkError {
+  site = @locate(@route(root, start, path), missing_folders)
   if target.is_empty() { fail @refusal(site, :empty_path) }
   @make_at(site, :link(target))
 }
@@ -36,8 +66,16 @@ pub fn Tree.remove_at(edit self, root: Place?, start: Place, path: [u8]) -> File
 fn Tree.make_at(edit self, site: Site, contents: Contents) -> Place fails WalkError {
   _ = @name_at(site)
   if site.has_slash and contents is not :folder { fail @refusal(site, :not_folder) }
-  @namespace.create(edit @cache, site.folder, site.name, contents) catch reason {
-    fail @refusal(site, reason)
+  if site.unmade.is_empty() {
+    return @namespace.create(edit @cache, site.folder, site.name, contents) catch reason {
+      fail @refusal(site, reason)
+    }
+  }
+
+  // All that could refuse the change has been checked, so nothing has to be undone.
+  folder = @namespace.create_folders(edit @cache, site.folder, site.unmade)
+  @namespace.create(edit @cache, folder, site.name, contents) catch _ {
+    panic("a new folder refused a good name")
   }
 }
 
@@ -51,10 +89,13 @@ fn Tree.route(self, confined_to: Place?, start: Place, path: [u8]) -> Route fail
   Route { root, first, path }
 }
 
-fn Tree.locate(edit self, route: Route) -> Site fails WalkError {
+fn Tree.locate(edit self, route: Route, missing_folders: MissingFolders = :refuse) -> Site
+    fails WalkError {
   from route
 
-  route.site(@namespace, edit @cache, edit @stack) catch stop { fail @explain(stop, route.path) }
+  route.site(@namespace, edit @cache, edit @stack, missing_folders) catch stop {
+    fail @explain(stop, route.path)
+  }
 }
 
 fn Tree.name_at(self, site: Site) -> Name fails WalkError {
@@ -65,8 +106,10 @@ fn Tree.name_at(self, site: Site) -> Name fails WalkError {
 
 // Returns what has a site's name, if anything does.
 fn Tree.occupant(edit self, site: Site) -> Node? fails WalkError {
+  name = @name_at(site)
+  if not site.unmade.is_empty() { return none }
   Spot { mount, folder } = site.folder
-  @namespace.volumes.lookup(edit @cache, @namespace.volume_id(mount), folder, @name_at(site))
+  @namespace.volumes.lookup(edit @cache, @namespace.volume_id(mount), folder, name)
 }
 
 // Returns what's to be removed or moved.

@@ -4,11 +4,50 @@ part of model
 
 pub data Route { jail: Spot?, start: Spot, path: Text }
 
-pub fn Model.make_at(edit self, route: Route, thing: Thing) -> Spot fails Problem | Failure {
-  last = @last_name(route)
-  check_name(last)
-  check_slash(route, last, thing)
-  @make(last.folder, last.name, thing) catch problem { fail Failure { ..last, problem } }
+pub fn Model.make_at(edit self, route: Route, thing: Thing, makes_folders: Bool) -> Spot
+    fails Problem | Failure {
+  @with_folders(route, makes_folders, (edit draft) => {
+    if makes_folders and thing == :folder and draft.folder_at(route) is some(spot) { return spot }
+    last = draft.last_name(route)
+    check_name(last)
+    check_slash(route, last, thing)
+    draft.make(last.folder, last.name, thing) catch problem { fail Failure { ..last, problem } }
+  })
+}
+
+fn Model.folder_at(self, route: Route) -> Spot? {
+  @folder(@resolve(route.jail, route.start, route.path, follows_last: true)) catch _ { none }
+}
+
+// Makes the missing folders one at a time in a copy, and keeps that if the change then succeeds.
+fn Model.with_folders<T: Owned>(
+  edit self,
+  route: Route,
+  makes_folders: Bool,
+  change: fn(edit Model) -> T fails Problem | Failure,
+) -> T fails Problem | Failure {
+  var draft = self, last_that_exists: Spot? = none
+  while makes_folders and draft.folder_to_make(route) is some(missing) {
+    last_that_exists = last_that_exists else missing.folder
+    _ = draft.make(missing.folder, missing.name, :folder)
+  }
+
+  answer = change(edit draft) catch Failure(failure) {
+    fail Failure { ..failure, folder: last_that_exists else failure.folder }
+  }
+
+  self = draft
+  answer
+}
+
+fn Model.folder_to_make(self, route: Route) -> Failure? {
+  _ = @last_name(route) catch reason {
+    Failure(failure) = reason else return none
+    climbs = "{route.path[failure.offset..]}/".contains("/../")
+    if failure.problem == :missing and failure.in_link is none and not climbs { return failure }
+  }
+
+  none
 }
 
 // Returns the number of the thing that went.

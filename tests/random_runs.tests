@@ -1,6 +1,6 @@
 // Makes random calls on a small, busy tree and on the plain model, and expects the same answers.
 
-import pathwalk { Options }
+import pathwalk { MissingFolders, Options }
 import random { Rng }
 import ./twins { Pair, Twins, Walk }
 
@@ -66,13 +66,14 @@ fn Run.change(edit self) {
 
 fn Run.change_by_path(edit self) {
   walk = @some_route()
+  option: MissingFolders = if @rng.chance(0.5) { :make } else { :refuse }
 
   // Two walks get a path remembered whole.
   for _ in 0..2 { _ = @twins.walk(walk) }
   match @rng.below(6) {
-    0 => @twins.make_at(walk, :file)
-    1 | 2 => @twins.make_at(walk, :folder)
-    3 => @twins.make_at(walk, :link(@some_path_to_change()))
+    0 => @twins.make_at(walk, :file, option)
+    1 | 2 => @twins.make_at(walk, :folder, option)
+    3 => @twins.make_at(walk, :link(@some_path_to_change()), option)
     else => @twins.remove_at(walk)
   }
 

@@ -2,7 +2,9 @@
 
 part twins_by_path
 
-import pathwalk { FileId, Kind, LastLink, Options, Place, Problem, Tree, Volume, WalkError }
+import pathwalk {
+  FileId, Kind, LastLink, MissingFolders, Options, Place, Problem, Tree, Volume, WalkError,
+}
 import ./model { Failure, Model, Route, Spot, Thing }
 
 // One file, folder or link, as each of the two knows it.

@@ -3,17 +3,18 @@
 
 part of twins
 
-pub fn Twins.make_at(edit self, walk: Walk, thing: Thing) {
+pub fn Twins.make_at(edit self, walk: Walk, thing: Thing, option: MissingFolders) {
   @call = "making {thing} at {walk.path} from {walk.start.spot}"
   (root, start) = (walk.root?.place, walk.start.place)
   actual = outcome(() => match thing {
-    :file => @tree.make_file_at(root, start, walk.path)
-    :folder => @tree.make_folder_at(root, start, walk.path)
-    :link(target) => @tree.make_link_at(root, start, walk.path, target)
+    :file => @tree.make_file_at(root, start, walk.path, option)
+    :folder => @tree.make_folder_at(root, start, walk.path, option)
+    :link(target) => @tree.make_link_at(root, start, walk.path, target, option)
   })
 
-  expected = modeled(() => @model.make_at(walk.route(), thing))
+  expected = modeled(() => @model.make_at(walk.route(), thing, option == :make))
   if @both(actual, expected) is some((place, spot)) { _ = @pair(place, spot) }
+  @walk_the_way(walk)
 }
 
 pub fn Twins.remove_at(edit self, walk: Walk) {
@@ -22,6 +23,13 @@ pub fn Twins.remove_at(edit self, walk: Walk) {
   expected = modeled(() => @model.remove_at(walk.route()))
   (id, node) = @both(actual, expected) else return
   @ensure(id == @ids[node], "what went")
+}
+
+// Compares each folder on a path, which finds those that were made and any that were left behind.
+fn Twins.walk_the_way(edit self, walk: Walk) {
+  for at, byte in walk.path.bytes {
+    if byte == '/' { _ = @walk(Walk { ..walk, path: walk.path[..at + 1] }) }
+  }
 }
 
 fn Walk.route(self) -> Route { Route { jail: @root?.spot, start: @start.spot, path: @path } }

@@ -302,6 +302,22 @@ pub inline fn Namespace.create(
   )
 }
 
+// Makes a folder for each name in a path, each inside the one before, and returns the last. The
+// first name has to be free, and the others good.
+pub fn Namespace.create_folders(edit self, edit cache: Cache, spot: Spot, path: [u8]) -> Spot {
+  var last = spot
+  for name in path.split('/') {
+    if name.is_empty() or name == "." { continue }
+    made = @create(edit cache, last, name, :folder) catch _ {
+      panic("a missing folder was refused")
+    }
+
+    last.folder = made.node.id
+  }
+
+  last
+}
+
 pub fn Namespace.remove(edit self, edit cache: Cache, spot: Spot, name: [u8]) {
   proved require @is_spot(spot)
   claim if fails {

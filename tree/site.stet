@@ -2,16 +2,23 @@
 // all that might refuse it before it begins.
 
 import ../storage/cache { Cache }
+import ../storage/name { max_name_size }
 import ./namespace { Namespace, Spot }
 import ./trail { Trail }
-import ./walk { Found, Stack, Stop }
+import ./walk { Cursor, Found, Stack, Stop }
 
 // A path, with its root and the folder that its walk begins in.
 pub data Route { root: Spot, first: Spot, path: [u8] }
 
-// A path's last name, and the folder that the rest of the path leads to.
+// What to do about folders that a path names, and that aren't there.
+pub type MissingFolders = refuse | make
+
+// A path's last name, and the way to it.
 pub data Site {
+  // The last folder on the way that exists.
   folder: Spot,
+  // The part of the path from there to the name. It has no `..`, and no name that's too long.
+  unmade: [u8] = [],
   // This hasn't been checked, and is empty if the path is only slashes.
   name: [u8],
   offset: Size,
@@ -19,19 +26,52 @@ pub data Site {
 }
 
 // Walks all but the last name.
-pub fn Route.site(self, space: Namespace, edit cache: Cache, edit stack: Stack) -> Site fails Stop {
+pub fn Route.site(
+  self,
+  space: Namespace,
+  edit cache: Cache,
+  edit stack: Stack,
+  missing_folders: MissingFolders,
+) -> Site fails Stop {
   from self
 
   trimmed = @path.trim_end_chars("/")
   offset = if trimmed.find_last('/') is some(slash) { slash + 1 } else { 0 }
+  (name, has_slash) = (trimmed[offset..], trimmed.size < @path.size)
 
   // What's walked is empty or ends in a slash, so it can only lead to a folder.
-  found = @walk_to(offset, space, edit cache, edit stack)
-  Site {
-    folder: found.folder,
-    name: trimmed[offset..],
-    offset,
-    has_slash: trimmed.size < @path.size,
+  found = @walk_to(offset, space, edit cache, edit stack) catch stop {
+    if missing_folders == :refuse or not @could_make(stop) { fail stop }
+    @check_sizes(stop, offset)
+    unmade = @path[stop.path_offset..offset]
+    return Site { folder: stop.folder, unmade, name, offset, has_slash }
+  }
+
+  Site { folder: found.folder, name, offset, has_slash }
+}
+
+// Returns the folder that the whole path leads to, if it leads to one.
+pub fn Route.folder(self, space: Namespace, edit cache: Cache, edit stack: Stack) -> Spot? {
+  found = @walk_to(@path.size, space, edit cache, edit stack) catch _ { return none }
+  if found.node.kind == :folder { found.folder } else { none }
+}
+
+// Whether a walk stopped for a folder that the caller named, and that the path stays below.
+fn Route.could_make(self, stop: Stop) -> Bool {
+  stop.problem == :missing
+    and stop.component.link is none
+    and not @path[stop.path_offset..].split('/').any(name => name == "..")
+}
+
+// Fails as the walk would have, if a name between its stop and `end` is too long.
+fn Route.check_sizes(self, stop: Stop, end: Size) fails Stop {
+  var at = stop.path_offset
+  for name in @path[at..end].split('/') {
+    if name.size > max_name_size {
+      fail Stop { ..stop, problem: :name_too_long, component: Cursor { at }, path_offset: at }
+    }
+
+    at += name.size + 1
   }
 }
 
