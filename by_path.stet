@@ -4,6 +4,8 @@
 
 part of pathwalk
 
+pub data Opened { place: Place, is_new: Bool }
+
 // With `:make`, this and the other calls that make something also make the missing folders that the
 // path itself names, unless `..` comes after one.
 pub fn Tree.make_file_at(
@@ -50,6 +52,43 @@ pub fn Tree.make_link_at(
   site = @locate(@route(root, start, path), missing_folders)
   if target.is_empty() { fail @refusal(site, :empty_path) }
   @make_at(site, :link(target))
+}
+
+// Returns the file that a path leads to, and follows a last link. If only the final name is
+// missing, this makes the file there.
+pub fn Tree.open_or_make_at(
+  edit self,
+  root: Place?,
+  start: Place,
+  path: [u8],
+  missing_folders: MissingFolders = :refuse,
+) -> Opened fails WalkError {
+  route = @route(root, start, path)
+  site = @locate(route, missing_folders)
+  node = @occupant(site) else return Opened { place: @make_at(site, :file), is_new: true }
+
+  // A link's path is walked again from its start, so that all its links count toward one limit.
+  destination: Destination = if node.kind == :link {
+    route.follow(@namespace, edit @cache, edit @stack) catch stop { fail @explain(stop, path) }
+  } else {
+    :found(Found { node, folder: site.folder })
+  }
+
+  match destination {
+    :found(found) => {
+      if found.node.kind == :folder { fail @refusal(site, :is_folder) }
+      if site.has_slash { fail @refusal(site, :not_folder) }
+      Opened { place: @namespace.place(found.folder.mount, found.node), is_new: false }
+    }
+    :free(folder, name) => {
+      place = @namespace.create(edit @cache, folder, name, :file) catch reason {
+        fail @refusal(site, reason)
+      }
+
+      Opened { place, is_new: true }
+    }
+    :lacks_folder => fail @refusal(site, :not_folder)
+  }
 }
 
 // Removes a file, a link or an empty folder, and returns the id that it had.

@@ -16,9 +16,9 @@ import ./storage/volume { Contents, checked_name }
 import ./tree/namespace { Namespace, Spot, contains_itself }
 import ./tree/path_cache { Ending, PathCache, Request }
 import ./tree/plain_walk { Halt, Question }
-import ./tree/site { Route, Site }
+import ./tree/site { Destination, Route, Site }
 import ./tree/trail { Trail }
-import ./tree/walk { Cursor, Stack, Stop, max_links }
+import ./tree/walk { Cursor, Found, Stack, Stop, max_links }
 
 // A file, folder or link. Use it only with the tree that it came from.
 pub type Place = namespace.Place

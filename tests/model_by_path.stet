@@ -15,6 +15,50 @@ pub fn Model.make_at(edit self, route: Route, thing: Thing, makes_folders: Bool)
   })
 }
 
+// Returns the file, and whether it's new.
+pub fn Model.open_or_make_at(edit self, route: Route, makes_folders: Bool) -> (Spot, Bool)
+    fails Problem | Failure {
+  @with_folders(route, makes_folders, (edit draft) => {
+    last = draft.last_name(route)
+    check_name(last)
+    (folder, name, has_slash) = draft.final_name(route, last)
+    found = draft.child(folder, name)
+    if name is "" | "." | ".." or (found is some(node) and draft.things[node] == :folder) {
+      fail Failure { ..last, problem: :is_folder }
+    }
+
+    if has_slash { fail Failure { ..last, problem: :not_folder } }
+    if found is some(node) { return (Spot { ..folder, node }, false) }
+    (draft.make(folder, name, :file), true)
+  })
+}
+
+// Follows last links one at a time. Returns the name that isn't one, with its folder, and whether
+// any slash came after it.
+fn Model.final_name(self, route: Route, last: Failure) -> (Spot, Text, Bool)
+    fails Problem | Failure {
+  root = @folder(route.jail else @root())
+  var here = if route.path.starts_with("/") { root } else { @folder(route.start) }
+  var job = Job { root, follows_last: true }, text = copy route.path
+  var links = 0, has_slash = false
+  loop {
+    has_slash = has_slash or text.ends_with("/")
+    trimmed = text.trim_end_chars("/")
+    name = trimmed.split('/').last() else ""
+    at = trimmed.size - name.size
+    here = @walk(job, here, "{text[..at]}.", edit links)
+    in_link = job.via.map(via => (via.0, at))
+    failure = Failure { ..last, name, folder: here, in_link }
+    if name.size > 255 { fail Failure { ..failure, problem: :name_too_long } }
+    node = @child(here, name) else return (here, name, has_slash)
+    :link(target) = @things[node] else return (here, name, has_slash)
+    links += 1
+    if links > 40 { fail Failure { ..failure, problem: :too_many_links } }
+    job.via = (Spot { ..here, node }, last.offset)
+    text = target
+  }
+}
+
 fn Model.folder_at(self, route: Route) -> Spot? {
   @folder(@resolve(route.jail, route.start, route.path, follows_last: true)) catch _ { none }
 }

@@ -17,6 +17,19 @@ pub fn Twins.make_at(edit self, walk: Walk, thing: Thing, option: MissingFolders
   @walk_the_way(walk)
 }
 
+pub fn Twins.open_or_make_at(edit self, walk: Walk, option: MissingFolders) {
+  @call = "opening or making {walk.path} from {walk.start.spot}"
+  (root, start) = (walk.root?.place, walk.start.place)
+  actual = outcome(() => @tree.open_or_make_at(root, start, walk.path, option))
+  expected = modeled(() => @model.open_or_make_at(walk.route(), option == :make))
+  if @both(actual, expected) is some((opened, (spot, is_new))) {
+    @ensure(opened.is_new == is_new, "being new")
+    _ = @pair(opened.place, spot)
+  }
+
+  @walk_the_way(walk)
+}
+
 pub fn Twins.remove_at(edit self, walk: Walk) {
   @call = "removing {walk.path} from {walk.start.spot}"
   actual = outcome(() => @tree.remove_at(walk.root?.place, walk.start.place, walk.path))

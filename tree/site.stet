@@ -56,6 +56,37 @@ pub fn Route.folder(self, space: Namespace, edit cache: Cache, edit stack: Stack
   if found.node.kind == :folder { found.folder } else { none }
 }
 
+// Where a path leads, if it gets as far as its final name.
+pub type Destination = found(Found) | free(Spot, List<u8>) | lacks_folder
+
+// Walks the whole path. It ends in `:lacks_folder` if a slash demands one of the final name, which
+// is a file or is missing.
+pub fn Route.follow(self, space: Namespace, edit cache: Cache, edit stack: Stack) -> Destination
+    fails Stop {
+  found = @walk_to(@path.size, space, edit cache, edit stack) catch stop {
+    rest = @text_from(stop.component, space)
+    name = walk.first_component(rest)
+    is_final = has_no_name(rest[name.size..])
+      and stack[..stop.depth].all(cursor => has_no_name(@text_from(cursor, space)))
+    if not is_final or stop.problem is not :missing | :not_folder { fail stop }
+
+    // A text is only set aside if a slash follows its link.
+    return if name.size < rest.size or stop.depth > 0 {
+      :lacks_folder
+    } else {
+      :free(stop.folder, name)
+    }
+  }
+
+  :found(found)
+}
+
+fn Route.text_from(self, cursor: Cursor, space: Namespace) -> [u8] {
+  walk.text_of(space, cursor, @path)[cursor.at..]
+}
+
+fn has_no_name(text: [u8]) -> Bool { text.all(byte => byte == '/') }
+
 // Whether a walk stopped for a folder that the caller named, and that the path stays below.
 fn Route.could_make(self, stop: Stop) -> Bool {
   stop.problem == :missing

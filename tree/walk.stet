@@ -39,6 +39,8 @@ pub data Stop {
   component: Cursor,
   // The component of the caller's path that failed, or whose link led to the one that did.
   path_offset: Size,
+  // How many texts were set aside, which are still on the stack.
+  depth: Size,
 }
 
 // Walks a path from `start`. Both `root` and `start` are folders.
@@ -162,7 +164,14 @@ pub fn walk(
       continue
     }
 
-    stop = Stop { problem: :missing, folder: here, component: Cursor { ..next, at }, path_offset }
+    stop = Stop {
+      problem: :missing,
+      folder: here,
+      component: Cursor { ..next, at },
+      path_offset,
+      depth,
+    }
+
     if end - at > max_name_size { fail Stop { ..stop, problem: :name_too_long } }
     (volume, name) = (space.volume_id(here.mount), Name.within(text, at, end))
     node = space.volumes.lookup(edit cache, volume, here.folder, name) else fail stop
