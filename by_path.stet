@@ -102,6 +102,20 @@ pub fn Tree.remove_at(edit self, root: Place?, start: Place, path: [u8]) -> File
   id
 }
 
+// Removes a file, a link, or a folder with all that's in it, and returns their ids in any order. It
+// follows no link inside, and is `:busy` if any of the folders is bound or has a mount on it.
+pub fn Tree.remove_all_at(edit self, root: Place?, start: Place, path: [u8]) -> List<FileId>
+    fails WalkError {
+  site = @locate(@route(root, start, path))
+  _ = @existing(site)
+  serials = @namespace.remove_all(edit @cache, site.folder, site.name) catch reason {
+    fail @refusal(site, reason)
+  }
+
+  own = Volume { id: @namespace.volume_id(site.folder.mount) }
+  serials.map(serial => FileId { volume: own, serial })
+}
+
 fn Tree.make_at(edit self, site: Site, contents: Contents) -> Place fails WalkError {
   _ = @name_at(site)
   if site.has_slash and contents is not :folder { fail @refusal(site, :not_folder) }

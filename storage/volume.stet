@@ -314,12 +314,78 @@ fn Volumes.remove_entry(edit self, edit cache: Cache, volume: VolumeId, entry: E
 
   node = entry.node
   if node.kind == :folder {
-    if @details[node.id].mounts_on > 0 or @details[node.id].mounts_of > 0 { fail Problem.busy }
+    if @has_mounts(node.id) { fail Problem.busy }
     if not @folders[node.id].directory.is_empty() { fail Problem.not_empty }
   }
 
   @remove_name(edit cache, entry.folder, entry.name)
   @remove_node(volume, entry.folder, node)
+}
+
+fn Volumes.has_mounts(self, folder: FolderId) -> Bool {
+  @details[folder].mounts_on > 0 or @details[folder].mounts_of > 0
+}
+
+// Removes a name with all that's below it, and returns the serial numbers of what went.
+pub fn Volumes.remove_all(
+  edit self,
+  edit cache: Cache,
+  volume: VolumeId,
+  folder: FolderId,
+  name: Name,
+) -> List<Int> {
+  node = @lookup(edit cache, volume, folder, name) else fail Problem.missing
+  emptied = if node.kind == :folder { @folders_to_empty(edit cache, volume, node.id) } else { [] }
+
+  // Nothing can be refused from here on, since each folder is emptied before its parent is.
+  var serials = List<Int>()
+  for inner in reverse emptied {
+    for own in @names(edit cache, inner) {
+      serials.push(@remove_leaf(edit cache, volume, inner, Name(own)))
+    }
+  }
+
+  serials.push(@remove_leaf(edit cache, volume, folder, name))
+  serials
+}
+
+// Returns a folder and all those below it, each after its parent, unless a mount needs one of them.
+fn Volumes.folders_to_empty(
+  self,
+  edit cache: Cache,
+  volume: VolumeId,
+  top: FolderId,
+) -> List<FolderId> {
+  var found: List<FolderId> = [top], searched: Size = 0
+  while searched < found.size {
+    folder = found[searched]
+    searched += 1
+    if @has_mounts(folder) { fail Problem.busy }
+    if @details[folder].subfolders == 0 { continue }
+    for own in @names(edit cache, folder) {
+      node = @lookup(edit cache, volume, folder, Name(own)) else panic("a listed name is missing")
+      if node.kind == :folder { found.push(node.id) }
+    }
+  }
+
+  found
+}
+
+// Removes a name that has nothing below it and no mounts, and returns its node's serial number.
+fn Volumes.remove_leaf(
+  edit self,
+  edit cache: Cache,
+  volume: VolumeId,
+  folder: FolderId,
+  name: Name,
+) -> Int {
+  node = @lookup(edit cache, volume, folder, name) else panic("a listed name is missing")
+  serial = @serial(volume, node)
+  @remove_entry(edit cache, volume, Entry { folder, name, node }) catch _ {
+    panic("a folder wasn't ready to be removed")
+  }
+
+  serial
 }
 
 // A node, with the folder and the name that it was found under.

@@ -102,6 +102,24 @@ pub fn Model.remove_at(edit self, route: Route) -> Int fails Problem | Failure {
   node
 }
 
+pub fn Model.remove_all_at(edit self, route: Route) -> List<Int> fails Problem | Failure {
+  last = @last_name(route)
+  top = @thing_to_take(route, last)
+  gone = @parents.keys().filter(node => @is_below(node, top))
+  if @mounts.any((_, mount) => gone.any(node => mount.top == node or mount.point?.node == node)) {
+    fail Failure { ..last, problem: :busy }
+  }
+
+  _ = @names[last.folder.node].swap_remove(last.name)
+  for node in gone { _ = @parents.swap_remove(node) }
+  gone
+}
+
+fn Model.is_below(self, node: Int, top: Int) -> Bool {
+  // allow(may-not-terminate): each call is a step nearer a volume's root.
+  node == top or (@parents.get(node) is some(parent) and @is_below(parent, top))
+}
+
 // Returns the failure that a path would have if its last name were missing.
 fn Model.last_name(self, route: Route) -> Failure fails Problem | Failure {
   Route { jail, start, path } = route

@@ -38,6 +38,15 @@ pub fn Twins.remove_at(edit self, walk: Walk) {
   @ensure(id == @ids[node], "what went")
 }
 
+pub fn Twins.remove_all_at(edit self, walk: Walk) {
+  @call = "removing {walk.path} with its contents from {walk.start.spot}"
+  actual = outcome(() => @tree.remove_all_at(walk.root?.place, walk.start.place, walk.path))
+  expected = modeled(() => @model.remove_all_at(walk.route()))
+  (ids, nodes) = @both(actual, expected) else return
+  wanted = nodes.map(node => @ids[node])
+  @ensure(ids.sorted_by(id => id.serial) == wanted.sorted_by(id => id.serial), "what went")
+}
+
 // Compares each folder on a path, which finds those that were made and any that were left behind.
 fn Twins.walk_the_way(edit self, walk: Walk) {
   for at, byte in walk.path.bytes {

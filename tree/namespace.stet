@@ -330,6 +330,11 @@ pub fn Namespace.remove(edit self, edit cache: Cache, spot: Spot, name: [u8]) {
   @volumes.remove(edit cache, @volume_id(spot.mount), spot.folder, checked_name(name))
 }
 
+// Returns the serial numbers of all that went, which were in the spot's own volume.
+pub fn Namespace.remove_all(edit self, edit cache: Cache, spot: Spot, name: [u8]) -> List<Int> {
+  @volumes.remove_all(edit cache, @volume_id(spot.mount), spot.folder, checked_name(name))
+}
+
 pub fn Namespace.rename(
   edit self,
   edit cache: Cache,
