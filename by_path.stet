@@ -6,6 +6,18 @@ part of pathwalk
 
 pub data Opened { place: Place, is_new: Bool }
 
+pub table Side | description: Str {
+  old_path     | "the old path"
+  new_path     | "the new path"
+}
+
+// The old path is checked first, and a problem with the pair belongs to the new one.
+pub data RenameError { side: Side, cause: WalkError }
+
+RenameError is Shown {
+  fn text(self) -> Text { "in {@side.description}, {@cause}" }
+}
+
 // With `:make`, this and the other calls that make something also make the missing folders that the
 // path itself names, unless `..` comes after one.
 pub fn Tree.make_file_at(
@@ -114,6 +126,41 @@ pub fn Tree.remove_all_at(edit self, root: Place?, start: Place, path: [u8]) -> 
 
   own = Volume { id: @namespace.volume_id(site.folder.mount) }
   serials.map(serial => FileId { volume: own, serial })
+}
+
+// Moves what one path names to another, by the rules of `rename`. Returns the id of what that
+// replaced, if anything.
+pub fn Tree.rename_at(edit self, root: Place?, start: Place, path: [u8], new_path: [u8]) -> FileId?
+    fails RenameError {
+  from = @locate(@route(root, start, path)) catch cause {
+    fail RenameError { side: :old_path, cause }
+  }
+
+  node = @existing(from) catch cause { fail RenameError { side: :old_path, cause } }
+  @move(from, node, @locate(@route(root, start, new_path))) catch cause {
+    // This is the old path's fault, but it can't be told sooner, since a mount point may be renamed
+    // to the name that it has.
+    if @namespace.volumes.is_mount_point(node) {
+      fail RenameError { side: :old_path, cause: @refusal(from, :busy) }
+    }
+
+    fail RenameError { side: :new_path, cause }
+  }
+}
+
+fn Tree.move(edit self, from: Site, node: Node, to: Site) -> FileId? fails WalkError {
+  replaced = if @occupant(to) is some(other) and other != node {
+    some(@id_in(to.folder, other))
+  } else {
+    none
+  }
+
+  if to.has_slash and node.kind != :folder { fail @refusal(to, :not_folder) }
+  @namespace.rename(edit @cache, from.folder, from.name, to.folder, to.name) catch reason {
+    fail @refusal(to, reason)
+  }
+
+  replaced
 }
 
 fn Tree.make_at(edit self, site: Site, contents: Contents) -> Place fails WalkError {

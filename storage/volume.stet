@@ -130,6 +130,11 @@ pub spec fn Volumes.parent_of(self, folder: FolderId) -> FolderId? { @folders.ge
 
 pub fn Volumes.cover(self, folder: FolderId) -> u32 { @folders[folder].cover }
 
+// Whether a mount is on a node, wherever that shows.
+pub fn Volumes.is_mount_point(self, node: Node) -> Bool {
+  node.kind == :folder and @details[node.id].mounts_on > 0
+}
+
 pub inline fn Volumes.target(self, link: LinkId) -> [u8] {
   claim result == @target_of(link)
 

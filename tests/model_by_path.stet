@@ -115,6 +115,31 @@ pub fn Model.remove_all_at(edit self, route: Route) -> List<Int> fails Problem |
   gone
 }
 
+// Makes the checks that a rename's old path gets before its new one is looked at.
+pub fn Model.check_old_path(self, route: Route, new_route: Route) fails Problem | Failure {
+  last = @last_name(route)
+  node = @thing_to_take(route, last)
+  stays = (@last_name(new_route) catch _ { none }) is some(new)
+    and (new.folder, new.name) == (last.folder, last.name)
+  if @mounts.any((_, mount) => mount.point?.node == node) and not stays {
+    fail Failure { ..last, problem: :busy }
+  }
+}
+
+// Returns the number of the thing that was replaced.
+pub fn Model.rename_at(edit self, route: Route, new_route: Route) -> Int? fails Problem | Failure {
+  (from, to) = (@last_name(route), @last_name(new_route))
+  node = @thing_to_take(route, from)
+  check_name(to)
+  check_slash(new_route, to, @things[node])
+  replaced = @child(to.folder, to.name)
+  @rename(from.folder, from.name, to.folder, to.name) catch problem {
+    fail Failure { ..to, problem }
+  }
+
+  if replaced == node { none } else { replaced }
+}
+
 fn Model.is_below(self, node: Int, top: Int) -> Bool {
   // allow(may-not-terminate): each call is a step nearer a volume's root.
   node == top or (@parents.get(node) is some(parent) and @is_below(parent, top))

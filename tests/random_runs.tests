@@ -70,13 +70,14 @@ fn Run.change_by_path(edit self) {
 
   // Two walks get a path remembered whole.
   for _ in 0..2 { _ = @twins.walk(walk) }
-  match @rng.below(9) {
+  match @rng.below(13) {
     0 => @twins.make_at(walk, :file, option)
     1 | 2 => @twins.make_at(walk, :folder, option)
     3 => @twins.make_at(walk, :link(@some_path_to_change()), option)
     4 | 5 => @twins.open_or_make_at(walk, option)
     6 | 7 => @twins.remove_all_at(walk)
-    else => @twins.remove_at(walk)
+    8 => @twins.remove_at(walk)
+    else => @twins.rename_at(walk, @some_path_to_change())
   }
 
   _ = @twins.walk(walk)

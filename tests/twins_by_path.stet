@@ -47,6 +47,27 @@ pub fn Twins.remove_all_at(edit self, walk: Walk) {
   @ensure(ids.sorted_by(id => id.serial) == wanted.sorted_by(id => id.serial), "what went")
 }
 
+pub fn Twins.rename_at(edit self, walk: Walk, new_path: Str) {
+  @call = "renaming {walk.path} to {new_path} from {walk.start.spot}"
+  (route, new_route) = (walk.route(), Route { ..walk.route(), path: new_path })
+  is_old_at_fault = not succeeds_in(() => @model.check_old_path(route, new_route))
+  expected = modeled(() => {
+    @model.check_old_path(route, new_route)
+    @model.rename_at(route, new_route)
+  })
+
+  actual = outcome(() => {
+    @tree.rename_at(walk.root?.place, walk.start.place, walk.path, new_path) catch error {
+      @ensure((error.side == :old_path) == is_old_at_fault, "the path at fault")
+      fail error.cause
+    }
+  })
+
+  (id, node) = @both(actual, expected) else return
+  @ensure(id == node.map(replaced => @ids[replaced]), "what went")
+  _ = @walk(Walk { ..walk, path: new_path, last_link: :keep })
+}
+
 // Compares each folder on a path, which finds those that were made and any that were left behind.
 fn Twins.walk_the_way(edit self, walk: Walk) {
   for at, byte in walk.path.bytes {
@@ -82,4 +103,9 @@ fn Twins.both<A: Owned, B: Owned>(
   }
 
   none
+}
+
+fn succeeds_in(call: fn() fails Problem | Failure) -> Bool {
+  call() catch _ { return false }
+  true
 }
