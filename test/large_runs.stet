@@ -1,7 +1,7 @@
 // Makes a few million random calls on large trees, and compares each answer with the plain model's.
 // Their folders have deep indexes, which grow and then shrink, and their caches turn over often.
 
-import pathwalk { Options }
+import pathwalk { MissingFolders, Options }
 import random { Rng }
 import ../tests/twins { Pair, Twins, Walk }
 
@@ -88,6 +88,31 @@ fn Run.change(edit self) {
   }
 }
 
+fn Run.change_by_path(edit self) {
+  (start, name) = @some_entry()
+  path = match @rng.below(8) {
+    0 => @some_path()
+    1 => "{name}/{@some_path()}"
+    2 => "{name}/{@some_name()}/{@some_name()}"
+    else => name
+  }
+
+  root: Pair? = if @rng.chance(0.5) { start } else { none }
+  walk = Walk { root, start, path, last_link: :follow }
+  option: MissingFolders = if @rng.chance(0.7) { :make } else { :refuse }
+  for _ in 0..2 { _ = @twins.walk(walk) }
+  match @rng.below(12) {
+    0 | 1 => @twins.make_at(walk, :folder, option)
+    2 | 3 => @twins.make_at(walk, :link(@some_path()), option)
+    4..=7 => @twins.open_or_make_at(walk, option)
+    8 => @twins.remove_at(walk)
+    9 => @twins.remove_all_at(walk)
+    else => @twins.rename_at(walk, @some_path())
+  }
+
+  _ = @twins.walk(walk)
+}
+
 fn Run.mount(edit self, source: Pair) {
   point = @folders[@rng.below(@folders.size)]
   top = (if @rng.chance(0.5) {
@@ -132,7 +157,7 @@ fn Run.look_around(edit self) {
 }
 
 // Fills the root, makes random changes, and then removes all that it can.
-fn run(seed: Int, name_count: Size, changes: Size, options: Options) {
+fn run(seed: Int, name_count: Size, changes: Size, options: Options, uses_paths: Bool) {
   twins = Twins(options, volumes: 8)
   root = twins.pairs[0]
   names = List.filled_by(name_count, numbered_name)
@@ -144,6 +169,7 @@ fn run(seed: Int, name_count: Size, changes: Size, options: Options) {
 
   for _ in 0..changes {
     run.change()
+    if uses_paths { run.change_by_path() }
     run.look_around()
   }
 
@@ -167,6 +193,12 @@ fn main() {
       else => (2 + seed % 4, 500)
     }
 
-    run(seed, name_count, changes, Options { cached_names, cached_blocks })
+    options = Options { cached_names, cached_blocks }
+    run(seed, name_count, changes, options, uses_paths: false)
+
+    // The model copies itself for a change by path, which would be too slow in the largest trees.
+    if name_count <= 500 {
+      run(seed, name_count, min(changes, 1000), options, uses_paths: true)
+    }
   }
 }
