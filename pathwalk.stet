@@ -5,15 +5,15 @@
 
 pub module
 
-part by_path
+part by_path, by_path_proofs
 
 import ./problem
 import ./storage/cache { Cache }
 import ./storage/disk
 import ./storage/name { Name }
-import ./storage/node { Node, VolumeId }
+import ./storage/node { FolderId, Node, VolumeId }
 import ./storage/volume { Contents, checked_name }
-import ./tree/namespace { Namespace, Spot, contains_itself }
+import ./tree/namespace { Namespace, Spot, all_within_are_inside, contains_itself }
 import ./tree/path_cache { Ending, PathCache, Request }
 import ./tree/plain_walk { Halt, Question }
 import ./tree/site { Destination, Route, Site }

@@ -275,6 +275,11 @@ pub inline fn Volumes.create(
   }
 
   claim @marks_names(old self, cache.ledger(), old cache.ledger())
+  claim if succeeds {
+    @has_added(old self, volume, folder, result)
+      and (result.kind == :folder) == (contents is :folder)
+      and cache.ledger().has_names_of((old cache.ledger()).after_writing(folder, bytes, result))
+  }
 
   name = checked_name(bytes)
   vacancy = cache.vacancy_for(@folders[folder].directory, folder, name) else fail Problem.exists
@@ -297,6 +302,9 @@ pub fn Volumes.remove(
   }
 
   claim @marks_names(old self, cache.ledger(), old cache.ledger())
+  claim every other: FolderId {
+    other == folder or @keeps_folder(old self, cache.ledger(), old cache.ledger(), other)
+  }
 
   node = @lookup(edit cache, volume, folder, name) else fail Problem.missing
   @remove_entry(edit cache, volume, Entry { folder, name, node })
@@ -308,6 +316,7 @@ fn Volumes.remove_entry(edit self, edit cache: Cache, volume: VolumeId, entry: E
   claim @keeps_mounts(old self) and @keeps_lines(old self)
   claim if succeeds {
     @differs_only_at(old self, volume, gone)
+      and @standing(volume, gone) is none
       and @marks(old self, volume, entry.folder, gone)
       and identical(
         cache.ledger(),
@@ -339,18 +348,48 @@ pub fn Volumes.remove_all(
   folder: FolderId,
   name: Name,
 ) -> List<Int> {
+  proved require @is_folder(volume, folder)
+  claim @is_pruned(old self, cache.ledger(), old cache.ledger(), folder)
+  claim if fails {
+    identical(self, old self) and cache.ledger().has_names_of(old cache.ledger())
+  }
+
   node = @lookup(edit cache, volume, folder, name) else fail Problem.missing
   emptied = if node.kind == :folder { @folders_to_empty(edit cache, volume, node.id) } else { [] }
+
+  spec first = Stage { volumes: old self, ledger: old cache.ledger() }
 
   // Nothing can be refused from here on, since each folder is emptied before its parent is.
   var serials = List<Int>()
   for inner in reverse emptied {
+    invariant @is_pruned(old self, cache.ledger(), old cache.ledger(), folder)
+
+    proof lineage.within_all_above((old self).lineage, inner, node.id)
+    prove (old self).lineage.is_within(inner, folder)
     for own in @names(edit cache, inner) {
+      invariant @is_pruned(old self, cache.ledger(), old cache.ledger(), folder)
+
+      spec before = Stage { volumes: self, ledger: cache.ledger() }
       serials.push(@remove_leaf(edit cache, volume, inner, Name(own)))
+      proof pruning_goes_on(
+        first,
+        before,
+        Stage { volumes: self, ledger: cache.ledger() },
+        folder,
+        inner,
+      )
     }
   }
 
+  spec before = Stage { volumes: self, ledger: cache.ledger() }
   serials.push(@remove_leaf(edit cache, volume, folder, name))
+  proof pruning_goes_on(
+    first,
+    before,
+    Stage { volumes: self, ledger: cache.ledger() },
+    folder,
+    folder,
+  )
   serials
 }
 
@@ -361,13 +400,21 @@ fn Volumes.folders_to_empty(
   volume: VolumeId,
   top: FolderId,
 ) -> List<FolderId> {
+  proved require @is_folder(volume, top)
+  claim cache.ledger().has_names_of(old cache.ledger())
+  claim if succeeds { @are_within(result, volume, top) }
+
   var found: List<FolderId> = [top], searched: Size = 0
   while searched < found.size {
+    invariant cache.ledger().has_names_of(old cache.ledger()) and @are_within(found, volume, top)
+
     folder = found[searched]
     searched += 1
     if @has_mounts(folder) { fail Problem.busy }
     if @details[folder].subfolders == 0 { continue }
     for own in @names(edit cache, folder) {
+      invariant cache.ledger().has_names_of(old cache.ledger()) and @are_within(found, volume, top)
+
       node = @lookup(edit cache, volume, folder, Name(own)) else panic("a listed name is missing")
       if node.kind == :folder { found.push(node.id) }
     }
@@ -384,6 +431,13 @@ fn Volumes.remove_leaf(
   folder: FolderId,
   name: Name,
 ) -> Int {
+  claim (old self).is_folder(volume, folder)
+    and @has_removed(old self, cache.ledger(), old cache.ledger(), folder)
+
+  if @details[folder].serial == removed or @details[folder].volume != volume {
+    panic("a folder went before its contents")
+  }
+
   node = @lookup(edit cache, volume, folder, name) else panic("a listed name is missing")
   serial = @serial(volume, node)
   @remove_entry(edit cache, volume, Entry { folder, name, node }) catch _ {
@@ -417,6 +471,11 @@ pub fn Volumes.rename(
   }
 
   claim @marks_names(old self, cache.ledger(), old cache.ledger())
+  claim every other: FolderId {
+    other == moved.folder
+      or other == new_folder
+      or @keeps_folder(old self, cache.ledger(), old cache.ledger(), other)
+  }
 
   Entry { folder, name, node } = moved
   if new_folder == folder and new_name.bytes == name.bytes { return }
@@ -477,6 +536,8 @@ inline fn Volumes.add_node(
   proved require @is_folder(volume, folder)
   claim @keeps_mounts(old self) and @keeps_lines(old self)
   claim @is_changed(volume, folder, since: old @clock)
+  claim @has_added(old self, volume, folder, result)
+  claim (result.kind == :folder) == (contents is :folder)
 
   @note_change(volume, folder)
   match contents {
@@ -502,6 +563,7 @@ inline fn Volumes.take_serial(edit self, volume: VolumeId) -> Int {
 fn Volumes.add_folder(edit self, volume: VolumeId, parent: FolderId) -> FolderId {
   proved require @is_folder(volume, parent)
   claim @keeps_mounts(old self) and @keeps_lines(old self)
+  claim @has_added(old self, volume, parent, Node { kind: :folder, id: result })
 
   serial = @take_serial(volume)
   id = @vacant_folders.pop() else { @grow_folders() }
@@ -521,6 +583,7 @@ fn Volumes.remove_node(edit self, volume: VolumeId, folder: FolderId, node: Node
   proved require node.kind != :folder or (@mounts_on(node.id) == 0 and @mounts_of(node.id) == 0)
   claim @keeps_mounts(old self) and @keeps_lines(old self)
   claim @differs_only_at(old self, volume, node) and @marks(old self, volume, folder, node)
+  claim @standing(volume, node) is none
 
   @note_change(volume, folder)
   if node.kind != :file { @note_reshaping(volume) }
@@ -547,6 +610,7 @@ fn Volumes.move_node(edit self, volume: VolumeId, node: Node, from: FolderId, to
   proved require node.kind != :folder or not @lineage.is_within(to, node.id)
   claim @keeps_mounts(old self) and @keeps_lines_but_for(old self, node, to)
   claim @marks(old self, volume, from, node) and @is_changed(volume, to, since: old @clock)
+  claim @differs_only_at(old self, volume, node) and @is_child(volume, node, to)
 
   @note_change(volume, from)
   @note_change(volume, to)

@@ -47,6 +47,12 @@ pub spec fn Volumes.are_in_one_volume(self, folder: FolderId, other: FolderId) -
   @details.get(folder) is some(own) and own.serial != removed and @is_folder(own.volume, other)
 }
 
+spec fn Volumes.are_within(self, folders: [FolderId], volume: VolumeId, top: FolderId) -> Bool {
+  every folder in folders {
+    @is_folder(volume, folder) and @lineage.is_within(folder, top)
+  }
+}
+
 pub spec fn Volumes.is_child(self, volume: VolumeId, node: Node, folder: FolderId) -> Bool {
   @standing(volume, node)?.folder == folder and (node.kind != :folder or node.id != folder)
 }
@@ -238,6 +244,77 @@ pub spec fn Volumes.has_nodes_of(self, before: Volumes) -> Bool {
   every volume: VolumeId, node: Node { @standing(volume, node) == before.standing(volume, node) }
 }
 
+// A folder has the names that it had, and the same nodes are in it.
+pub spec fn Volumes.keeps_folder(
+  self,
+  before: Volumes,
+  ledger: Ledger,
+  earlier: Ledger,
+  folder: FolderId,
+) -> Bool {
+  (every name: List<u8> {
+    ledger.names.get(folder, name) == earlier.names.get(folder, name)
+  })
+    and every volume: VolumeId, node: Node {
+      @is_child(volume, node, folder) == before.is_child(volume, node, folder)
+    }
+}
+
+pub spec fn Volumes.has_added(
+  self,
+  before: Volumes,
+  volume: VolumeId,
+  folder: FolderId,
+  node: Node,
+) -> Bool {
+  @differs_only_at(before, volume, node)
+    and before.standing(volume, node) is none
+    and (node.kind != :folder or not before.is_there(node.id))
+    and @is_child(volume, node, folder)
+}
+
+// Nodes have gone, and none has come or moved.
+spec fn Volumes.has_only_lost(self, before: Volumes) -> Bool {
+  every volume: VolumeId, node: Node {
+    @standing(volume, node) is none or @standing(volume, node) == before.standing(volume, node)
+  }
+}
+
+// What one removal from `folder` keeps.
+spec fn Volumes.has_removed(
+  self,
+  before: Volumes,
+  ledger: Ledger,
+  earlier: Ledger,
+  folder: FolderId,
+) -> Bool {
+  @has_shrunk(before, ledger, earlier) and every other: FolderId {
+    other == folder or @keeps_folder(before, ledger, earlier, other)
+  }
+}
+
+// What any number of removals from `top` and the folders below it keep.
+pub spec fn Volumes.is_pruned(
+  self,
+  before: Volumes,
+  ledger: Ledger,
+  earlier: Ledger,
+  top: FolderId,
+) -> Bool {
+  @has_shrunk(before, ledger, earlier) and every other: FolderId {
+    before.lineage.is_within(other, top) or @keeps_folder(before, ledger, earlier, other)
+  }
+}
+
+spec fn Volumes.has_shrunk(self, before: Volumes, ledger: Ledger, earlier: Ledger) -> Bool {
+  @has_only_lost(before)
+    and @keeps_mounts(before)
+    and @keeps_lines(before)
+    and @keeps_identities(before)
+    and @follows(before)
+    and @marks_names(before, ledger, earlier)
+}
+
 // Only times and names differ.
 spec fn Volumes.has_tables_of(self, before: Volumes) -> Bool {
   @volumes == before.volumes
@@ -279,4 +356,38 @@ pub proof fn within_one_volume(
 proof fn removed_has_no_children(volumes: Volumes, folder: FolderId) {
   require not volumes.is_there(folder)
   claim volumes.lineage.parents.count_of(folder) == 0
+}
+
+spec data Stage { volumes: Volumes, ledger: Ledger }
+
+proof fn pruning_goes_on(
+  first: Stage,
+  before: Stage,
+  after: Stage,
+  top: FolderId,
+  folder: FolderId,
+) {
+  require before.volumes.is_pruned(first.volumes, before.ledger, first.ledger, top)
+  require after.volumes.has_removed(before.volumes, after.ledger, before.ledger, folder)
+  require before.volumes.is_there(folder), first.volumes.lineage.is_within(folder, top)
+  claim after.volumes.is_pruned(first.volumes, after.ledger, first.ledger, top)
+
+  prove every other: FolderId {
+    if after.volumes.is_there(other) { before.volumes.is_there(other) }
+  } by {
+    if after.volumes.details.get(other) is some(own) {
+      prove if after.volumes.is_there(other) {
+        before.volumes.standing(own.volume, Node { kind: :folder, id: other }) is not none
+      }
+    }
+  }
+
+  prove every volume: VolumeId {
+    if first.volumes.is_folder(volume, folder) { before.volumes.is_folder(volume, folder) }
+  } by {
+    prove first.volumes.standing(before.volumes.details[folder].volume, Node {
+      kind: :folder,
+      id: folder,
+    }) is not none
+  }
 }

@@ -1,9 +1,10 @@
 // Joins volumes into one tree, and says how to move around it.
 
-part namespace_proofs, namespace_changes
+part namespace_proofs, namespace_changes, namespace_reach
 
 import ../problem { Problem }
 import ../storage/cache { Cache }
+import ../storage/ledger { Ledger }
 import ../storage/lineage { ancestors_nest, ranks_fall }
 import ../storage/node { FolderId, Node, VolumeId, no_folder }
 import ../storage/volume {
@@ -294,6 +295,14 @@ pub inline fn Namespace.create(
   }
 
   claim @volumes.marks_names(old @volumes, cache.ledger(), old cache.ledger())
+  claim @extends(old self)
+  claim @alters_only(old self, cache.ledger(), old cache.ledger(), spot.folder, spot.folder)
+  claim if succeeds {
+    result.mount == spot.mount
+      and result.is_folder() == (contents is :folder)
+      and @is_in(spot, result.node)
+      and not (result.is_folder() and (old @volumes).is_there(result.node.id))
+  }
 
   proof mounts_are_counted(self)
   @place(
@@ -305,14 +314,32 @@ pub inline fn Namespace.create(
 // Makes a folder for each name in a path, each inside the one before, and returns the last. The
 // first name has to be free, and the others good.
 pub fn Namespace.create_folders(edit self, edit cache: Cache, spot: Spot, path: [u8]) -> Spot {
+  proved require @is_spot(spot)
+  claim @volumes.marks_names(old @volumes, cache.ledger(), old cache.ledger())
+  claim @extends(old self) and @is_spot(result) and @contains(spot, result)
+  claim @alters_only(old self, cache.ledger(), old cache.ledger(), spot.folder, spot.folder)
+  claim result == spot or not (old @volumes).is_there(result.folder)
+
   var last = spot
+  proof contains_itself(self, spot)
   for name in path.split('/') {
+    invariant @extends(old self) and @is_spot(last) and @contains(spot, last)
+    invariant @volumes.follows(old @volumes) and @volumes.keeps_identities(old @volumes)
+    invariant @volumes.marks_names(old @volumes, cache.ledger(), old cache.ledger())
+    invariant @alters_only(old self, cache.ledger(), old cache.ledger(), spot.folder, spot.folder)
+    invariant last == spot or not (old @volumes).is_there(last.folder)
+
     if name.is_empty() or name == "." { continue }
+    spec before = self
     made = @create(edit cache, last, name, :folder) catch _ {
       panic("a missing folder was refused")
     }
 
-    last.folder = made.node.id
+    proof extension_keeps(before, self, spot, last)
+    proof extension_keeps_folders(old self, before)
+    proof extension_keeps_folders(before, self)
+    prove not before.volumes.is_there(made.node.id)
+    last = @child(last, made.node.id)
   }
 
   last
@@ -325,6 +352,7 @@ pub fn Namespace.remove(edit self, edit cache: Cache, spot: Spot, name: [u8]) {
   }
 
   claim @volumes.marks_names(old @volumes, cache.ledger(), old cache.ledger())
+  claim @alters_only(old self, cache.ledger(), old cache.ledger(), spot.folder, spot.folder)
 
   proof mounts_are_counted(self)
   @volumes.remove(edit cache, @volume_id(spot.mount), spot.folder, checked_name(name))
@@ -332,6 +360,14 @@ pub fn Namespace.remove(edit self, edit cache: Cache, spot: Spot, name: [u8]) {
 
 // Returns the serial numbers of all that went, which were in the spot's own volume.
 pub fn Namespace.remove_all(edit self, edit cache: Cache, spot: Spot, name: [u8]) -> List<Int> {
+  proved require @is_spot(spot)
+  claim if fails {
+    identical(self, old self) and cache.ledger().has_names_of(old cache.ledger())
+  }
+
+  claim @volumes.is_pruned(old @volumes, cache.ledger(), old cache.ledger(), spot.folder)
+
+  proof mounts_are_counted(self)
   @volumes.remove_all(edit cache, @volume_id(spot.mount), spot.folder, checked_name(name))
 }
 
@@ -349,6 +385,7 @@ pub fn Namespace.rename(
   }
 
   claim @volumes.marks_names(old @volumes, cache.ledger(), old cache.ledger())
+  claim @alters_only(old self, cache.ledger(), old cache.ledger(), from.folder, to.folder)
 
   if from.mount != to.mount { fail Problem.crosses_mounts }
   (volume, old_name) = (@volume_id(from.mount), checked_name(name))
