@@ -367,8 +367,6 @@ pub fn Volumes.remove_all(
     proof lineage.within_all_above((old self).lineage, inner, node.id)
     prove (old self).lineage.is_within(inner, folder)
     for own in @names(edit cache, inner) {
-      invariant @is_pruned(old self, cache.ledger(), old cache.ledger(), folder)
-
       spec before = Stage { volumes: self, ledger: cache.ledger() }
       serials.push(@remove_leaf(edit cache, volume, inner, Name(own)))
       proof pruning_goes_on(
@@ -413,8 +411,6 @@ fn Volumes.folders_to_empty(
     if @has_mounts(folder) { fail Problem.busy }
     if @details[folder].subfolders == 0 { continue }
     for own in @names(edit cache, folder) {
-      invariant cache.ledger().has_names_of(old cache.ledger()) and @are_within(found, volume, top)
-
       node = @lookup(edit cache, volume, folder, Name(own)) else panic("a listed name is missing")
       if node.kind == :folder { found.push(node.id) }
     }

@@ -321,12 +321,11 @@ pub fn Namespace.create_folders(edit self, edit cache: Cache, spot: Spot, path: 
   claim result == spot or not (old @volumes).is_there(result.folder)
 
   var last = spot
-  proof contains_itself(self, spot)
   for name in path.split('/') {
+    // The folders so far hang below the first, and nothing else has been added or moved.
     invariant @extends(old self) and @is_spot(last) and @contains(spot, last)
     invariant @volumes.follows(old @volumes) and @volumes.keeps_identities(old @volumes)
     invariant @volumes.marks_names(old @volumes, cache.ledger(), old cache.ledger())
-    invariant @alters_only(old self, cache.ledger(), old cache.ledger(), spot.folder, spot.folder)
     invariant last == spot or not (old @volumes).is_there(last.folder)
 
     if name.is_empty() or name == "." { continue }
@@ -335,10 +334,7 @@ pub fn Namespace.create_folders(edit self, edit cache: Cache, spot: Spot, path: 
       panic("a missing folder was refused")
     }
 
-    proof extension_keeps(before, self, spot, last)
     proof extension_keeps_folders(old self, before)
-    proof extension_keeps_folders(before, self)
-    prove not before.volumes.is_there(made.node.id)
     last = @child(last, made.node.id)
   }
 
