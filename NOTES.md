@@ -4,6 +4,7 @@
 - Is a file or a link that's made at a taken name, with a trailing slash, refused for the slash or for the name? For the slash, as `:not_folder`. A folder that's made there gets `:exists`, and with the option so does a last link that loops or dangles.
 - Where does the error point when open-or-make follows a link, and a slash demands a folder of the final name? It counts as a refusal of the change, so it points at the last name in the caller's path. Any other failure in the target points into the link, as a walk's does.
 - Which path is at fault when a mount point is renamed? The old one, whatever is wrong with the new. But renaming it to its own name succeeds and does nothing, as it does by folder and name. A move that would strand a mount is a problem of the pair.
+- Should `:is_folder` be reworded? Open-or-make gives it for a folder, but its text is still "only a folder can replace a folder", since `rename` keeps its answers.
 
 ## Rules that must always hold
 1. A confined walk never leaves its root, whatever the links, parent steps, mounts and renames.

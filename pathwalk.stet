@@ -1,5 +1,6 @@
 // A path resolver that walks several simulated volumes through symbolic links, mount points and
-// confined roots, reading as few directory blocks as it can.
+// confined roots, reading as few directory blocks as it can. The changes by path are in
+// by_path.stet.
 //
 // Names and paths are bytes, and text can be passed for them. A call that fails changes nothing.
 
