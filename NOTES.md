@@ -1,10 +1,7 @@
 # Notes
 
 ## Open questions about the spec
-- Is a file or a link that's made at a taken name, with a trailing slash, refused for the slash or for the name? For the slash, as `:not_folder`. A folder that's made there gets `:exists`, and with the option so does a last link that loops or dangles.
-- Where does the error point when open-or-make follows a link, and a slash demands a folder of the final name? It counts as a refusal of the change, so it points at the last name in the caller's path. Any other failure in the target points into the link, as a walk's does.
-- Which path is at fault when a mount point is renamed? The old one, whatever is wrong with the new. But renaming it to its own name succeeds and does nothing, as it does by folder and name. A move that would strand a mount is a problem of the pair.
-- Should `:is_folder` be reworded? Open-or-make gives it for a folder, but its text is still "only a folder can replace a folder", since `rename` keeps its answers.
+- May a confined removal with `:unmount` take off a mount that's outside its root, such as a bind of one of its folders somewhere on the host? The ticket makes no exception, but that would change what a folder outside shows, against rule 9. So the call is `:busy`, and takes nothing off. That goes by where the mount is, so it also covers one that's on a removed folder through a view outside the root, or that's hidden under the root.
 
 ## Rules that must always hold
 1. A confined walk never leaves its root, whatever the links, parent steps, mounts and renames.
@@ -15,10 +12,11 @@
 6. A name costs at most one block read, and a remembered name, found or missing, costs none.
 7. A place that was removed or unmounted never turns into some other file, and a change that's refused changes nothing.
 8. If I keep using no more names or blocks than I made room for, they soon stop costing reads, whatever the cache held before.
-9. A confined change alters no folder outside its root, and gives out no place outside it, whatever the links, parent steps and mounts.
-10. A change by path happens whole or not at all.
+9. A confined change alters no folder outside its root, takes off no mount outside it, and gives out no place outside it, whatever the links, parent steps and mounts.
+10. A change by path happens whole or not at all, so one that's refused takes no mount off.
 11. A removal by path, or a rename that replaces something, gives me the file id of everything that went, once each.
 12. A call that makes or removes many folders takes time in proportion to their number, even inside a bound folder.
+13. A file is never removed just because a mount showed it below the folder that I removed.
 
 ## Other rules that a user would notice
 - A confined walk that tries to leave its root stays inside, as under chroot: `..` at the root is the root, and an absolute path or link starts there.
@@ -37,7 +35,11 @@
 - A change by path first walks all but the last name, so a failure there comes before any refusal. Then it checks a link's target for being empty, the last name, a trailing slash, and the change itself, in that order.
 - The option to make missing folders makes only those in the caller's own path, and none if `..` comes after a missing name. An error for a name below them gives the last folder that exists.
 - A trailing slash never makes a change follow a last link. A path that ends in `.` or `..`, or is only slashes, is a `:bad_name`, except in making a folder with that option.
-- Removing with contents is `:busy` if the folder, or any below it, is bound or has a mount on it, wherever that shows.
+- A file or a link that's made at a taken name, with a trailing slash, is refused for the slash, as `:not_folder`. A folder that's made there gets `:exists`, and with `:make` so does a last link that loops or dangles.
+- If open-or-make follows a link, and a slash demands a folder of the final name, the error points at the last name in the caller's path. Any other failure in the target points into the link, as a walk's does.
+- Renaming a mount point by path is the old path's fault, whatever is wrong with the new. But renaming it to its own name succeeds and does nothing. A move that would strand a mount is a problem of the pair.
+- Removing with contents is `:busy` if the folder, or any below it, is bound or has a mount on it, wherever that shows. With `:unmount` those mounts come off instead, along with all that are stacked on them or inside them, hidden or not.
+- A removal with `:unmount` may take off a mount that its own path went through, or that its starting folder is in. It still removes the folder that the path named when the call began.
 - A folder that's bound inside a root is inside it, so a confined change there also shows wherever else that folder does.
 - Some calls take time in memory, though no reads, that grows with the tree. Using a place that was found through a bound folder takes a step for each folder between them. Renaming a folder can take one for each folder above it, and moving it out of a bound folder looks at every mount. Crossing a stack of mounts takes a step for each.
 - A job that cycles through more names than fit in the cache may get nothing from it.
