@@ -9,7 +9,7 @@ pub table Problem | message: Str {
   too_many_links  | "a loop of links, or more than 40 in one walk"
   not_link        | "not a link"
   not_empty       | "the folder isn't empty"
-  is_folder       | "only a folder can replace a folder"
+  is_folder       | "that is a folder"
   into_itself     | "a folder can't be moved into itself"
   busy            | "a mount is in the way"
   crosses_mounts  | "a rename can't leave its mount"
