@@ -10,6 +10,7 @@ import ../storage/node { FolderId, Node, VolumeId, no_folder }
 import ../storage/volume {
   Contents, Entry, Standing, Time, Volumes, checked_name, within_one_volume,
 }
+import ./groups { Groups }
 
 pub type MountId = u32
 
@@ -46,6 +47,10 @@ pub type Namespace {
   // Each point has one mount. A second one in the same place goes on the first one's top.
   mount_at: Map<Spot, MountId> = Map(),
   last_serial: Int = 0,
+  // The mounts by the folder that they're on, the folder that they show, and the mount they're in.
+  by_point: Groups = Groups(),
+  by_top: Groups = Groups(),
+  by_outer: Groups = Groups(),
 }
   claim @mounts.get(0) is some(some(first))
     and first.point is none
@@ -262,6 +267,9 @@ pub fn Namespace.attach(edit self, volume: VolumeId, top: FolderId, point: Spot)
   @last_serial += 1
   @mounts[id] = Mount { serial: @last_serial, volume, top, point }
   @mount_at[point] = id
+  @by_point.add(point.folder, id)
+  @by_top.add(top, id)
+  @by_outer.add(point.mount, id)
   @volumes.add_mount(id, top, outer_volume, point.folder)
   @folder_place(Spot { mount: id, folder: top })
 }
@@ -278,6 +286,9 @@ pub fn Namespace.detach(edit self, top: Place) {
   @mount(point.mount).children -= 1
   @volumes.remove_mount(mount.top, outer_volume, point.folder)
   _ = @mount_at.swap_remove(point)
+  @by_point.remove(point.folder, top.mount)
+  @by_top.remove(mount.top, top.mount)
+  @by_outer.remove(point.mount, top.mount)
   @mounts[top.mount] = none
   @vacant.push(top.mount)
 }
