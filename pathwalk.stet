@@ -28,6 +28,7 @@ pub type Kind = node.Kind
 pub type Capacity = disk.Capacity
 pub type LastLink = walk.LastLink
 pub type MissingFolders = site.MissingFolders
+pub type MountsInTheWay = namespace.MountsInTheWay
 
 // A volume keeps its files whether or not it's mounted. Use it only with the tree that made it.
 pub type Volume { id: VolumeId }

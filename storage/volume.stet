@@ -340,26 +340,23 @@ fn Volumes.has_mounts(self, folder: FolderId) -> Bool {
   @details[folder].mounts_on > 0 or @details[folder].mounts_of > 0
 }
 
-// Removes a name with all that's below it, and returns the serial numbers of what went.
+// Removes a name with all that's below it, and returns the serial numbers of what went. `emptied`
+// comes from `folders_to_empty`, and no mount may need any of those.
 pub fn Volumes.remove_all(
   edit self,
   edit cache: Cache,
   volume: VolumeId,
-  folder: FolderId,
-  name: Name,
+  entry: Entry,
+  emptied: [FolderId],
 ) -> List<Int> {
-  proved require @is_folder(volume, folder)
-  claim @is_pruned(old self, cache.ledger(), old cache.ledger(), folder)
-  claim if fails {
-    identical(self, old self) and cache.ledger().has_names_of(old cache.ledger())
-  }
+  proved require @is_folder(volume, entry.folder), @is_child(volume, entry.node, entry.folder)
+  proved require @are_within(emptied, volume, entry.node)
+  claim @is_pruned(old self, cache.ledger(), old cache.ledger(), entry.folder)
 
-  node = @lookup(edit cache, volume, folder, name) else fail Problem.missing
-  emptied = if node.kind == :folder { @folders_to_empty(edit cache, volume, node.id) } else { [] }
-
+  Entry { folder, name, node } = entry
   spec first = Stage { volumes: old self, ledger: old cache.ledger() }
 
-  // Nothing can be refused from here on, since each folder is emptied before its parent is.
+  // Nothing can be refused, since each folder is emptied before its parent is.
   var serials = List<Int>()
   for inner in reverse emptied {
     invariant @is_pruned(old self, cache.ledger(), old cache.ledger(), folder)
@@ -391,24 +388,27 @@ pub fn Volumes.remove_all(
   serials
 }
 
-// Returns a folder and all those below it, each after its parent, unless a mount needs one of them.
-fn Volumes.folders_to_empty(
+// Returns a folder and all those below it, each after its parent, or nothing for a file or a link.
+// With `refuses_mounts`, this fails at the first that a mount needs.
+pub fn Volumes.folders_to_empty(
   self,
   edit cache: Cache,
   volume: VolumeId,
-  top: FolderId,
+  top: Node,
+  refuses_mounts: Bool,
 ) -> List<FolderId> {
-  proved require @is_folder(volume, top)
+  proved require @standing(volume, top) is not none
   claim cache.ledger().has_names_of(old cache.ledger())
   claim if succeeds { @are_within(result, volume, top) }
 
-  var found: List<FolderId> = [top], searched: Size = 0
+  if top.kind != :folder { return [] }
+  var found: List<FolderId> = [top.id], searched: Size = 0
   while searched < found.size {
     invariant cache.ledger().has_names_of(old cache.ledger()) and @are_within(found, volume, top)
 
     folder = found[searched]
     searched += 1
-    if @has_mounts(folder) { fail Problem.busy }
+    if refuses_mounts and @has_mounts(folder) { fail Problem.busy }
     if @details[folder].subfolders == 0 { continue }
     for own in @names(edit cache, folder) {
       node = @lookup(edit cache, volume, folder, Name(own)) else panic("a listed name is missing")

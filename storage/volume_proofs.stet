@@ -47,9 +47,9 @@ pub spec fn Volumes.are_in_one_volume(self, folder: FolderId, other: FolderId) -
   @details.get(folder) is some(own) and own.serial != removed and @is_folder(own.volume, other)
 }
 
-spec fn Volumes.are_within(self, folders: [FolderId], volume: VolumeId, top: FolderId) -> Bool {
+pub spec fn Volumes.are_within(self, folders: [FolderId], volume: VolumeId, top: Node) -> Bool {
   every folder in folders {
-    @is_folder(volume, folder) and @lineage.is_within(folder, top)
+    top.kind == :folder and @is_folder(volume, folder) and @lineage.is_within(folder, top.id)
   }
 }
 

@@ -1,6 +1,6 @@
 // Joins volumes into one tree, and says how to move around it.
 
-part namespace_proofs, namespace_changes, namespace_reach
+part teardown, namespace_proofs, namespace_changes, namespace_reach
 
 import ../problem { Problem }
 import ../storage/cache { Cache }
@@ -363,19 +363,6 @@ pub fn Namespace.remove(edit self, edit cache: Cache, spot: Spot, name: [u8]) {
 
   proof mounts_are_counted(self)
   @volumes.remove(edit cache, @volume_id(spot.mount), spot.folder, checked_name(name))
-}
-
-// Returns the serial numbers of all that went, which were in the spot's own volume.
-pub fn Namespace.remove_all(edit self, edit cache: Cache, spot: Spot, name: [u8]) -> List<Int> {
-  proved require @is_spot(spot)
-  claim if fails {
-    identical(self, old self) and cache.ledger().has_names_of(old cache.ledger())
-  }
-
-  claim @volumes.is_pruned(old @volumes, cache.ledger(), old cache.ledger(), spot.folder)
-
-  proof mounts_are_counted(self)
-  @volumes.remove_all(edit cache, @volume_id(spot.mount), spot.folder, checked_name(name))
 }
 
 pub fn Namespace.rename(
