@@ -101,12 +101,13 @@ fn Run.change_by_path(edit self) {
   walk = Walk { root, start, path, last_link: :follow }
   option: MissingFolders = if @rng.chance(0.7) { :make } else { :refuse }
   for _ in 0..2 { _ = @twins.walk(walk) }
-  match @rng.below(12) {
+  match @rng.below(13) {
     0 | 1 => @twins.make_at(walk, :folder, option)
     2 | 3 => @twins.make_at(walk, :link(@some_path()), option)
     4..=7 => @twins.open_or_make_at(walk, option)
     8 => @twins.remove_at(walk)
-    9 => @twins.remove_all_at(walk)
+    9 => @twins.remove_all_at(walk, :refuse)
+    10 => @twins.remove_all_at(walk, :unmount)
     else => @twins.rename_at(walk, @some_path())
   }
 

@@ -102,17 +102,42 @@ pub fn Model.remove_at(edit self, route: Route) -> Int fails Problem | Failure {
   node
 }
 
-pub fn Model.remove_all_at(edit self, route: Route) -> List<Int> fails Problem | Failure {
+pub fn Model.remove_all_at(edit self, route: Route, unmounts: Bool) -> List<Int>
+    fails Problem | Failure {
   last = @last_name(route)
   top = @thing_to_take(route, last)
   gone = @parents.keys().filter(node => @is_below(node, top))
-  if @mounts.any((_, mount) => gone.any(node => mount.top == node or mount.point?.node == node)) {
-    fail Failure { ..last, problem: :busy }
+  var doomed = List<Spot>()
+  for spot in @tops() {
+    trail = @trail(spot)
+    if not trail.any(step => @is_in_the_way(step.mount, gone)) { continue }
+
+    // The end of the trail is the mount's own top, so a root there has the mount outside it.
+    is_outside = route.jail is some(jail) and not trail[..trail.size - 1].has(@folder(jail))
+    if not unmounts or is_outside { fail Failure { ..last, problem: :busy } }
+    doomed.push(spot)
+  }
+
+  // An unmount that's busy gets another try in the next round.
+  while not doomed.is_empty() {
+    doomed.retain(spot => {
+      @unmount(spot) catch _ { return true }
+      false
+    })
   }
 
   _ = @names[last.folder.node].swap_remove(last.name)
   for node in gone { _ = @parents.swap_remove(node) }
   gone
+}
+
+fn Model.is_in_the_way(self, id: Int, gone: [Int]) -> Bool {
+  mount = @mounts[id]
+  gone.any(node => mount.top == node or mount.point?.node == node)
+}
+
+pub fn Model.tops(self) -> List<Spot> {
+  @mounts.map((id, mount) => Spot { mount: id, node: mount.top })
 }
 
 // Makes the checks that a rename's old path gets before its new one is looked at.

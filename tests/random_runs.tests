@@ -33,6 +33,20 @@ test "changes by path agree with the model, and so do remembered walks after the
   }
 }
 
+test "tearing down agrees with the model, in a tree that's full of mounts" (seed: u32) {
+  var rng = random.new(seed)
+  for (cached_names, cached_blocks) in [(0, 0), (1000, 1000)] {
+    var run = Run(rng.next(), Options { cached_names, cached_blocks })
+    for _ in 0..30 {
+      for _ in 0..3 { run.change() }
+      run.add_a_mount()
+      run.tear_down()
+      run.repeat_a_walk()
+      run.twins.describe(run.any_place())
+    }
+  }
+}
+
 type Run {
   rng: Rng,
   twins: Twins,
@@ -70,16 +84,41 @@ fn Run.change_by_path(edit self) {
 
   // Two walks get a path remembered whole.
   for _ in 0..2 { _ = @twins.walk(walk) }
-  match @rng.below(13) {
+  match @rng.below(14) {
     0 => @twins.make_at(walk, :file, option)
     1 | 2 => @twins.make_at(walk, :folder, option)
     3 => @twins.make_at(walk, :link(@some_path_to_change()), option)
     4 | 5 => @twins.open_or_make_at(walk, option)
-    6 | 7 => @twins.remove_all_at(walk)
-    8 => @twins.remove_at(walk)
+    6 | 7 => @twins.remove_all_at(walk, :refuse)
+    8 => @twins.remove_all_at(walk, :unmount)
+    9 => @twins.remove_at(walk)
     else => @twins.rename_at(walk, @some_path_to_change())
   }
 
+  _ = @twins.walk(walk)
+}
+
+fn Run.add_a_mount(edit self) {
+  (place, source) = (@some_place(), @some_place())
+  point = @twins.make(place, @some_name(), :folder) else place
+  _ = if @rng.chance(0.5) {
+    @twins.mount(@rng.below(@twins.volumes.size), point)
+  } else {
+    @twins.bind(source, point)
+  }
+}
+
+fn Run.tear_down(edit self) {
+  start = @some_place()
+  root: Pair? = match @rng.below(3) {
+    0 => none
+    1 => some(start)
+    else => some(@some_place())
+  }
+
+  walk = Walk { root, start, path: @some_name(), last_link: :follow }
+  for _ in 0..2 { _ = @twins.walk(walk) }
+  @twins.remove_all_at(walk, :unmount)
   _ = @twins.walk(walk)
 }
 

@@ -3,7 +3,8 @@
 part twins_by_path
 
 import pathwalk {
-  FileId, Kind, LastLink, MissingFolders, Options, Place, Problem, Tree, Volume, WalkError,
+  FileId, Kind, LastLink, MissingFolders, MountsInTheWay, Options, Place, Problem, Tree, Volume,
+  WalkError,
 }
 import ./model { Failure, Model, Route, Spot, Thing }
 

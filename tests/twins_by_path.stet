@@ -38,13 +38,17 @@ pub fn Twins.remove_at(edit self, walk: Walk) {
   @ensure(id == @ids[node], "what went")
 }
 
-pub fn Twins.remove_all_at(edit self, walk: Walk) {
+pub fn Twins.remove_all_at(edit self, walk: Walk, option: MountsInTheWay) {
   @call = "removing {walk.path} with its contents from {walk.start.spot}"
-  actual = outcome(() => @tree.remove_all_at(walk.root?.place, walk.start.place, walk.path))
-  expected = modeled(() => @model.remove_all_at(walk.route()))
-  (ids, nodes) = @both(actual, expected) else return
-  wanted = nodes.map(node => @ids[node])
-  @ensure(ids.sorted_by(id => id.serial) == wanted.sorted_by(id => id.serial), "what went")
+  tops = @model.tops()
+  actual = outcome(() => @tree.remove_all_at(walk.root?.place, walk.start.place, walk.path, option))
+  expected = modeled(() => @model.remove_all_at(walk.route(), option == :unmount))
+  if @both(actual, expected) is some((ids, nodes)) {
+    wanted = nodes.map(node => @ids[node])
+    @ensure(ids.sorted_by(id => id.serial) == wanted.sorted_by(id => id.serial), "what went")
+  }
+
+  for spot in tops { @describe(Pair { place: @places[spot], spot }) }
 }
 
 pub fn Twins.rename_at(edit self, walk: Walk, new_path: Str) {

@@ -1,5 +1,4 @@
-// Removes a folder with its contents, and takes off the mounts that are in the way if it's asked
-// to.
+// Removes a folder with its contents, and can take off the mounts that are in the way.
 
 part of namespace
 
