@@ -60,7 +60,24 @@ fn Namespace.mounts_in_the_way(self, folders: [FolderId]) -> List<MountId> {
 
 // Whether the point of each of these mounts is inside `root`. That of the root's own mount isn't.
 fn Namespace.are_inside(self, ids: [MountId], root: Spot) -> Bool {
-  ids.all(id => @mount(id).point is some(point) and @is_inside(point, root))
+  // A climb ends where it meets an earlier one, or many deep mounts would take quadratic time.
+  var inside = Set<Spot>(), climbed = List<Spot>()
+  inside.add(root)
+  for id in ids {
+    var at = @mount(id).point else return false
+    while not inside.has(at) {
+      climbed.push(at)
+
+      // In any mount but the root's, no folder on the way to the top can be the root.
+      at = (if at.mount == root.mount { @above(at) } else { @mount(at.mount).point })
+        else return false
+    }
+
+    inside.extend(climbed)
+    climbed.clear()
+  }
+
+  true
 }
 
 // Each mount has to come before the one that it's in.
