@@ -351,7 +351,12 @@ pub fn Volumes.remove_all(
 ) -> List<Int> {
   proved require @is_folder(volume, entry.folder), @is_child(volume, entry.node, entry.folder)
   proved require @are_within(emptied, volume, entry.node)
+  proved require if cache.ledger().is_honored {
+    cache.ledger().names.get(entry.folder, entry.name.bytes) == entry.node
+  }
+
   claim @is_pruned(old self, cache.ledger(), old cache.ledger(), entry.folder)
+  claim if cache.ledger().is_honored { @loses_only(old self, volume, entry.node) }
 
   Entry { folder, name, node } = entry
   spec first = Stage { volumes: old self, ledger: old cache.ledger() }
@@ -360,7 +365,12 @@ pub fn Volumes.remove_all(
   var serials = List<Int>()
   for inner in reverse emptied {
     invariant @is_pruned(old self, cache.ledger(), old cache.ledger(), folder)
+    invariant @loses_only(old self, volume, node)
+    invariant cache.ledger().names.get(folder, name.bytes)
+      == first.ledger.names.get(folder, name.bytes)
 
+    proof lineage.ranks_fall((old self).lineage, inner, node.id)
+    prove inner != folder
     proof lineage.within_all_above((old self).lineage, inner, node.id)
     prove (old self).lineage.is_within(inner, folder)
     for own in @names(edit cache, inner) {
@@ -429,6 +439,15 @@ fn Volumes.remove_leaf(
 ) -> Int {
   claim (old self).is_folder(volume, folder)
     and @has_removed(old self, cache.ledger(), old cache.ledger(), folder)
+  claim every other_volume: VolumeId, other: Node {
+    if @standing(other_volume, other) != (old self).standing(other_volume, other) {
+      other_volume == volume
+        and (old self).is_child(volume, other, folder)
+        and if cache.ledger().is_honored {
+          (old cache.ledger()).names.get(folder, name.bytes) == other
+        }
+    }
+  }
 
   if @details[folder].serial == removed or @details[folder].volume != volume {
     panic("a folder went before its contents")

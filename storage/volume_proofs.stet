@@ -188,6 +188,11 @@ spec fn Volumes.keeps_mounted_folders(self, before: Volumes) -> Bool {
     }
 }
 
+// No node has come, gone or moved.
+pub spec fn Volumes.has_tree_of(self, before: Volumes) -> Bool {
+  @has_nodes_of(before) and identical(@lineage, before.lineage) and @volumes == before.volumes
+}
+
 // The nodes are as they were, but a mount of `top` on `point` has been counted, or taken off.
 pub spec fn Volumes.has_counted(
   self,
@@ -196,14 +201,11 @@ pub spec fn Volumes.has_counted(
   point: FolderId,
   step: Int,
 ) -> Bool {
-  @has_nodes_of(before)
-    and identical(@lineage, before.lineage)
-    and @volumes == before.volumes
-    and every folder: FolderId {
-      @mounts_on(folder) == before.mounts_on(folder) + (if folder == point { step } else { 0 })
-        and @mounts_of(folder) == before.mounts_of(folder) + (if folder == top { step } else { 0 })
-        and (folder == point or @cover_of(folder) == before.cover_of(folder))
-    }
+  @has_tree_of(before) and every folder: FolderId {
+    @mounts_on(folder) == before.mounts_on(folder) + (if folder == point { step } else { 0 })
+      and @mounts_of(folder) == before.mounts_of(folder) + (if folder == top { step } else { 0 })
+      and (folder == point or @cover_of(folder) == before.cover_of(folder))
+  }
 }
 
 // Each folder that's still there is within just the folders that it was.
@@ -278,6 +280,20 @@ spec fn Volumes.has_only_lost(self, before: Volumes) -> Bool {
   every volume: VolumeId, node: Node {
     @standing(volume, node) is none or @standing(volume, node) == before.standing(volume, node)
   }
+}
+
+// Each node is as it was, in every volume, unless it's `top` or was below it in its own volume.
+pub spec fn Volumes.loses_only(self, before: Volumes, own: VolumeId, top: Node) -> Bool {
+  every volume: VolumeId, node: Node {
+    @standing(volume, node) == before.standing(volume, node)
+      or (volume == own and (node == top or before.is_below(volume, node, top)))
+  }
+}
+
+spec fn Volumes.is_below(self, volume: VolumeId, node: Node, top: Node) -> Bool {
+  top.kind == :folder
+    and @standing(volume, node) is some(own)
+    and @lineage.is_within(own.folder, top.id)
 }
 
 // What one removal from `folder` keeps.
