@@ -41,7 +41,7 @@
 - Removing with contents is `:busy` if the folder, or any below it, is bound or has a mount on it, wherever that shows. With `:unmount` those mounts come off instead, along with all that are stacked on them or inside them, hidden or not.
 - A removal with `:unmount` may take off a mount that its own path went through, or that its starting folder is in. It still removes the folder that the path named when the call began.
 - A folder that's bound inside a root is inside it, so a confined change there also shows wherever else that folder does.
-- Some calls take time in memory, though no reads, that grows with the tree. Using a place that was found through a bound folder takes a step for each folder between them. Renaming a folder can take one for each folder above it, and moving it out of a bound folder looks at every mount. Crossing a stack of mounts takes a step for each.
+- Some calls take time in memory, though no reads, that grows with the tree. Using a place that was found through a bound folder takes a step for each folder between them. Renaming a folder can take one for each folder above it, and moving it out of a bound folder looks at every mount. Crossing a stack of mounts takes a step for each. A confined removal with `:unmount` takes one for each folder or mount between its root and the mounts that come off.
 - A job that cycles through more names than fit in the cache may get nothing from it.
 - Names are compared byte for byte. A file has one name, since there are no hard links.
 - Folders and links are numbered in 32 bits across the whole tree, and files in 32 bits for each volume, so making more than about four billion at once panics. However large `cached_names` is, each cache's records take at most 8 GB, beside the tables that find them.
