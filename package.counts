@@ -116,9 +116,12 @@
 =Volumes_root#bdd67f6f d46542e1 1024 321180
 =removed_link#9e337d27 00000000 2048 000080
 =target_of#927a9954 33a63c03 2048 1b74800000013f5280
+@./tree/groups
+=Groups_add#74fbeb29 202a7be9 4096 ec0d80725d7cec0d80725d7e03d48040397d000080
+=Groups_remove#9295be35 f34e8c6c 2048 6e5780403980403901a3b88040397d000080
 @./tree/namespace
-=Namespace_attach#6ae1947a aa79ceae 1024 121680f0807e00017e10dd8000017e585b7e6e5780ad7380000480cbac017ac001c12801000101403980c93b01000080000001000001000001
-=Namespace_detach#19cc3158 f730840b 512 abc3803e808010dd801b74800000019aed80d1f880000001000001000001000001
+=Namespace_attach#6ae1947a df69dd43 1024 121680f0807e00017e10dd8000017e585b7e6e5780502d80000480cbac017ac001c12801000101403980c93b01000080000001000001000001
+=Namespace_detach#19cc3158 da7e6f67 512 abc3803e808010dd801b74800000019aed808cdc80000001000001000001000001
 =Namespace_is_inside#50c3fd62 49fb42ed 131072 0001803e80830000806e578210dd82000101585b8210dd82000182000001000001
 =Namespace_mount_of#92fa1387 1cb11ced 512 909d80000101cad980a3b88010dd80a3b801000101000480ec7a01909d801b748010dd80253e80000101909d011b740110dd01253e010001010002800004809e0e01000180c93b01abc380000180a3b801cd4901585b01253e0100028000018000010100000100010100000100010110dd80cad980000080000001000001
 =Namespace_outer_mount#07fd7715 81826819 65536 6e578010dd8000007f00007d000001
