@@ -2,7 +2,7 @@
 // came from the package as it was before it was tuned. These trees are too large for the plain
 // model in tests/, and their caches fill and turn over many times.
 
-import pathwalk { FileId, LastLink, Options, Place, Tree, Volume }
+import pathwalk { FileId, LastLink, Options, Place, Problem, Tree, Volume }
 import random { Rng }
 
 const expected: u64 = 0x9daa_215c_dbd1_2f6e
@@ -138,10 +138,15 @@ fn Run.walk(edit self) {
   if @tree.kind(place) == :folder and @rng.chance(0.01) { @folders.push(place) }
 }
 
+// One message has been reworded since the digest was taken. tests/tear_down.tests has its new text.
+fn first_wording(problem: Problem) -> Text {
+  if problem == :is_folder { "only a folder can replace a folder" } else { "{problem}" }
+}
+
 fn digest_of(seed: Int, name_count: Size, changes: Size, options: Options) -> u64 {
   var run = Run(seed, name_count, options)
   for _ in 0..changes {
-    run.change() catch problem { run.note("{problem}") }
+    run.change() catch problem { run.note(first_wording(problem)) }
     for _ in 0..4 { run.walk() }
   }
 
