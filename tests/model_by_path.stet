@@ -114,7 +114,12 @@ pub fn Model.remove_all_at(edit self, route: Route, unmounts: Bool) -> List<Int>
 
     // The end of the trail is the mount's own top, so a root there has the mount outside it.
     is_outside = route.jail is some(jail) and not trail[..trail.size - 1].has(@folder(jail))
-    if not unmounts or is_outside { fail Failure { ..last, problem: :busy } }
+
+    // The way to a mount that's on a removed folder, or is on or inside such a one, passes a point
+    // that's removed.
+    is_other_bind = route.jail is not none
+      and not trail.any(step => @mounts[step.mount].point is some(point) and gone.has(point.node))
+    if not unmounts or is_outside or is_other_bind { fail Failure { ..last, problem: :busy } }
     doomed.push(spot)
   }
 
