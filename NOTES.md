@@ -1,7 +1,7 @@
 # Notes
 
 ## Open questions about the spec
-- May a confined removal with `:unmount` take off a mount that's outside its root, such as a bind of one of its folders somewhere on the host? The ticket makes no exception, but that would change what a folder outside shows, against rule 9. So the call is `:busy`, and takes nothing off. That goes by where the mount is, so it also covers one that's on a removed folder through a view outside the root, or that's hidden under the root.
+None.
 
 ## Rules that must always hold
 1. A confined walk never leaves its root, whatever the links, parent steps, mounts and renames.
@@ -17,6 +17,7 @@
 11. A removal by path, or a rename that replaces something, gives me the file id of everything that went, once each.
 12. A call that makes or removes many folders takes time in proportion to their number, even inside a bound folder.
 13. A file is never removed just because a mount showed it below the folder that I removed.
+14. A confined teardown never takes a mount off a place that's still in the tree afterwards.
 
 ## Other rules that a user would notice
 - A confined walk that tries to leave its root stays inside, as under chroot: `..` at the root is the root, and an absolute path or link starts there.
@@ -39,6 +40,7 @@
 - If open-or-make follows a link, and a slash demands a folder of the final name, the error points at the last name in the caller's path. Any other failure in the target points into the link, as a walk's does.
 - Renaming a mount point by path is the old path's fault, whatever is wrong with the new. But renaming it to its own name succeeds and does nothing. A move that would strand a mount is a problem of the pair.
 - Removing with contents is `:busy` if the folder, or any below it, is bound or has a mount on it, wherever that shows. With `:unmount` those mounts come off instead, along with all that are stacked on them or inside them, hidden or not.
+- A confined teardown is `:busy` for a mount outside its root. That goes by where the mount is, so it covers one that's on a removed folder through a view outside the root, or that's hidden under the root.
 - A removal with `:unmount` may take off a mount that its own path went through, or that its starting folder is in. It still removes the folder that the path named when the call began.
 - A folder that's bound inside a root is inside it, so a confined change there also shows wherever else that folder does.
 - Some calls take time in memory, though no reads, that grows with the tree. Using a place that was found through a bound folder takes a step for each folder between them. Renaming a folder can take one for each folder above it, and moving it out of a bound folder looks at every mount. Crossing a stack of mounts takes a step for each. A confined removal with `:unmount` takes one for each folder or mount between its root and the mounts that come off.

@@ -137,7 +137,8 @@ pub fn Tree.remove_at(edit self, root: Place?, start: Place, path: [u8]) -> File
 // follows no link inside, and is `:busy` if any of the folders is bound or has a mount on it.
 //
 // With `:unmount`, it first takes those mounts off, with all that are on them or inside them, and
-// their volumes keep their files. It's then only `:busy` if one of them is outside `root`.
+// their volumes keep their files. It's then only `:busy` if there's a `root`, and one of them is
+// outside it, or is a bind on a place that would stay in the tree.
 pub fn Tree.remove_all_at(
   edit self,
   root: Place?,

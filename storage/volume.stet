@@ -357,6 +357,7 @@ pub fn Volumes.remove_all(
 
   claim @is_pruned(old self, cache.ledger(), old cache.ledger(), entry.folder)
   claim if cache.ledger().is_honored { @loses_only(old self, volume, entry.node) }
+  claim every inner in emptied { not @is_there(inner) }
 
   Entry { folder, name, node } = entry
   spec first = Stage { volumes: old self, ledger: old cache.ledger() }
@@ -365,7 +366,7 @@ pub fn Volumes.remove_all(
   var serials = List<Int>()
   for inner in reverse emptied {
     invariant @is_pruned(old self, cache.ledger(), old cache.ledger(), folder)
-    invariant @loses_only(old self, volume, node)
+    invariant @loses_only(old self, volume, node) and @is_child(volume, node, folder)
     invariant cache.ledger().names.get(folder, name.bytes)
       == first.ledger.names.get(folder, name.bytes)
 
@@ -387,7 +388,8 @@ pub fn Volumes.remove_all(
   }
 
   spec before = Stage { volumes: self, ledger: cache.ledger() }
-  serials.push(@remove_leaf(edit cache, volume, folder, name))
+  serials.push(@serial(volume, node))
+  @remove_entry(edit cache, volume, entry) catch _ { panic("a folder wasn't ready to be removed") }
   proof pruning_goes_on(
     first,
     before,
@@ -395,6 +397,12 @@ pub fn Volumes.remove_all(
     folder,
     folder,
   )
+
+  // A folder that was left would still be within the one that has just gone.
+  prove every inner in emptied { not @is_there(inner) } by {
+    if @details.get(inner) is some(own) { within_one_volume(self, own.volume, inner, node.id) }
+  }
+
   serials
 }
 

@@ -18,6 +18,7 @@ type Job =
   | mount
   | bind
   | tear_down
+  | tear_down_confined
   | walk
   | list
 
@@ -64,6 +65,12 @@ fn Host.run(edit self, job: Job) {
     :tear_down => {
       box = @tree.make_folder(work, "box")
       _ = @tree.bind(box, other)
+      _ = @tree.mount(@spare, @tree.mount(@spare, box))
+      _ = @tree.remove_all_at(none, work, "box", :unmount)
+    }
+    :tear_down_confined => {
+      box = @tree.make_folder(work, "box")
+      _ = @tree.bind(box, @tree.make_folder(box, "view"))
       _ = @tree.mount(@spare, @tree.mount(@spare, box))
       _ = @tree.remove_all_at(@tree.root(), work, "box", :unmount)
     }

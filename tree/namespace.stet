@@ -275,7 +275,12 @@ pub fn Namespace.attach(edit self, volume: VolumeId, top: FolderId, point: Spot)
 }
 
 pub fn Namespace.detach(edit self, top: Place) {
-  claim if succeeds { @is_gone(top) } else { identical(self, old self) }
+  claim if succeeds {
+    @is_gone(top) and @graft(top.mount) is none
+  } else {
+    identical(self, old self)
+  }
+
   claim @has_only_detached(old self, [top.mount])
 
   mount = @mount_of(top)
