@@ -18,6 +18,7 @@ None.
 12. A call that makes or removes many folders takes time in proportion to their number, even inside a bound folder.
 13. A file is never removed just because a mount showed it below the folder that I removed.
 14. A confined teardown never takes a mount off a place that's still in the tree afterwards.
+15. A dropped volume, its places and its file ids never come to stand for anything else.
 
 ## Other rules that a user would notice
 - A confined walk that tries to leave its root stays inside, as under chroot: `..` at the root is the root, and an absolute path or link starts there.
@@ -42,6 +43,8 @@ None.
 - Removing with contents is `:busy` if the folder, or any below it, is bound or has a mount on it, wherever that shows. With `:unmount` those mounts come off instead, along with all that are stacked on them or inside them, hidden or not.
 - A confined teardown is `:busy` for a mount outside its root. That goes by where the mount is, so it covers one that's on a removed folder through a view outside the root, or that's hidden under the root.
 - A removal with `:unmount` may take off a mount that its own path went through, or that its starting folder is in. It still removes the folder that the path named when the call began.
+- The tree's first volume can never be dropped, even while a mount covers its root. Mounting a dropped volume is `:stale`, whatever is wrong with the folder.
+- The tree keeps most of a dropped volume's memory for later folders, links and names, and doesn't shrink.
 - A folder that's bound inside a root is inside it, so a confined change there also shows wherever else that folder does.
 - Some calls take time in memory, though no reads, that grows with the tree. Using a place that was found through a bound folder takes a step for each folder between them. Renaming a folder can take one for each folder above it, and moving it out of a bound folder looks at every mount. Crossing a stack of mounts takes a step for each. A confined removal with `:unmount` takes one for each folder or mount between its root and the mounts that come off.
 - A job that cycles through more names than fit in the cache may get nothing from it.

@@ -30,8 +30,9 @@ pub type LastLink = walk.LastLink
 pub type MissingFolders = site.MissingFolders
 pub type MountsInTheWay = namespace.MountsInTheWay
 
-// A volume keeps its files whether or not it's mounted. Use it only with the tree that made it.
-pub type Volume { id: VolumeId }
+// A volume keeps its files until it's dropped, whether or not it's mounted. Use it only with the
+// tree that made it.
+pub type Volume { id: VolumeId, generation: Int }
 
 pub Volume is Equal
 
@@ -82,6 +83,12 @@ pub type Tree { namespace: Namespace, cache: Cache, paths: PathCache, stack: Sta
   claim @paths.is_sound(@namespace, @cache.ledger())
   // A place is always the same file, until it's removed or unmounted. Then it's stale for good.
   claim every pub method { @namespace.keeps_places(old @namespace) }
+  // A volume that has been dropped stays dropped.
+  claim every pub method {
+    every volume: Volume {
+      if (old self).has_dropped(volume) { @has_dropped(volume) }
+    }
+  }
   // A call that fails changes no node, no mount and no name.
   claim every pub method {
     if fails {
@@ -139,8 +146,10 @@ pub fn Tree.resolve_confined(
 pub fn Tree.kind(self, place: Place) -> Kind fails Problem { @namespace.node(place).kind }
 
 pub fn Tree.file_id(self, place: Place) -> FileId fails Problem {
+  claim if succeeds { not @has_dropped(result.volume) }
+
   (id, serial) = @namespace.identify(place)
-  FileId { volume: Volume { id }, serial }
+  FileId { volume: @volume_at(id), serial }
 }
 
 pub fn Tree.link_target(self, link: Place) -> [u8] fails Problem {
@@ -184,13 +193,36 @@ pub fn Tree.rename(edit self, folder: Place, name: [u8], new_folder: Place, new_
 }
 
 // Makes an empty volume, which isn't mounted anywhere yet.
-pub fn Tree.add_volume(edit self) -> Volume { Volume { id: @namespace.add_volume() } }
+pub fn Tree.add_volume(edit self) -> Volume {
+  claim not @has_dropped(result)
+
+  id = @namespace.add_volume()
+  @volume_at(id)
+}
+
+// Removes a volume with all that's in it, so that its memory is used again, and returns the ids of
+// its top and its contents in any order. It's `:busy` while the volume is mounted or any of its
+// folders is bound. Afterwards the volume is stale for good.
+pub fn Tree.drop_volume(edit self, volume: Volume) -> List<FileId> fails Problem {
+  claim if (old self).has_dropped(volume) { fails :stale }
+  claim if succeeds { @has_dropped(volume) }
+
+  // Nothing that's in the tree is lost.
+  claim if (old @namespace).shows(volume.id) { fails }
+  claim @namespace.has_mounts_of(old @namespace)
+  claim @namespace.volumes.keeps_others(old @namespace.volumes, volume.id)
+
+  serials = @namespace.drop_volume(edit @cache, @id_of(volume))
+  serials.map(serial => FileId { volume, serial })
+}
 
 // Shows a volume in place of a folder, and returns the mount's top. The folder's own names are
 // hidden until it's unmounted. A volume can be mounted in several places at once.
 pub fn Tree.mount(edit self, source: Volume, on: Place) -> Place fails Problem {
-  point = @namespace.folder(on)
-  @namespace.attach(source.id, @namespace.volumes.root(source.id), point)
+  claim if (old self).has_dropped(source) { fails :stale }
+
+  (id, point) = (@id_of(source), @namespace.folder(on))
+  @namespace.attach(id, @namespace.volumes.root(id), point)
 }
 
 // Like `mount`, but shows a folder that's already in the tree, without any mounts inside it.
@@ -210,6 +242,15 @@ pub fn Tree.block_reads(self) -> Int { @cache.block_reads() }
 pub fn Tree.forget(edit self) {
   @paths.clear()
   @cache.forget()
+}
+
+fn Tree.volume_at(self, id: VolumeId) -> Volume {
+  Volume { id, generation: @namespace.volumes.generation(id) }
+}
+
+fn Tree.id_of(self, volume: Volume) -> VolumeId fails Problem {
+  if @volume_at(volume.id) != volume { fail :stale }
+  volume.id
 }
 
 fn Tree.make(edit self, folder: Place, name: [u8], contents: Contents) -> Place fails Problem {
@@ -372,6 +413,10 @@ fn Tree.explain(self, stop: Stop, path: [u8]) -> WalkError {
 // Whether climbing from a place, through its folders and mount points, reaches what shows at
 // `root`.
 pub spec fn Tree.contains(self, root: Place, place: Place) -> Bool { @namespace.holds(root, place) }
+
+pub spec fn Tree.has_dropped(self, volume: Volume) -> Bool {
+  volume.generation < @namespace.volumes.generation_of(volume.id)
+}
 
 // Whether both of a component's places are inside `root`.
 pub spec fn Tree.shows_only(self, root: Place, component: Component) -> Bool {

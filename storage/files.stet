@@ -124,6 +124,14 @@ pub fn Files.remove(edit self, slot: FileSlot) {
   @removed.push(slot)
 }
 
+// Gives back the memory of a table whose files have all been removed.
+pub fn Files.release(edit self) {
+  require @folders.all(folder => folder == no_folder)
+  claim every slot: FileSlot { @file(slot) is none and (old self).file(slot) is none }
+
+  self = Files()
+}
+
 fn Files.grow(edit self, serial: Int) -> FileSlot {
   claim old @folders.size <= result < @folders.size and @folders[result] == no_folder
   claim @removed == old @removed

@@ -26,3 +26,16 @@ test "a name is any 1 to 255 bytes that a path could spell" {
   for name in names { _ = volumes.create(edit cache, volume, root, name, :file) }
   expect volumes.names(edit cache, root) == names
 }
+
+test "volumes that come and go leave no table larger than one of them needs" {
+  var volumes = Volumes(), cache = small_cache()
+  for _ in 0..5 {
+    volume = volumes.add()
+    folder = volumes.create(edit cache, volume, volumes.root(volume), "folder", :folder).id
+    _ = volumes.create(edit cache, volume, folder, "link", :link("file"))
+    _ = volumes.create(edit cache, volume, folder, "file", :file)
+    expect volumes.drop(edit cache, volume).size == 4
+    expect volumes.volumes[volume].files == Files()
+    expect (volumes.volumes.size, volumes.folders.size, volumes.links.size) == (1, 2, 1)
+  }
+}

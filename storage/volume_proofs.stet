@@ -78,6 +78,10 @@ pub spec fn Volumes.last_serial(self, volume: VolumeId) -> Int {
   @volumes.get(volume)?.last_serial else -1
 }
 
+pub spec fn Volumes.generation_of(self, volume: VolumeId) -> Int {
+  @volumes.get(volume)?.generation else 0
+}
+
 spec fn Volumes.history(self, volume: VolumeId) -> History {
   @histories.get(volume) else History {}
 }
@@ -104,7 +108,8 @@ spec fn has_no_repeats(ids: [u32]) -> Bool {
 
 // Each node is one that was there, with its serial number and its target, or has a new number.
 pub spec fn Volumes.keeps_identities(self, before: Volumes) -> Bool {
-  (every volume: VolumeId { @last_serial(volume) >= before.last_serial(volume) })
+  @keeps_dropped(before)
+    and (every volume: VolumeId { @last_serial(volume) >= before.last_serial(volume) })
     and every volume: VolumeId, node: Node {
       if @standing(volume, node) is some(now) and now.serial <= before.last_serial(volume) {
         before.standing(volume, node) is some(was)
@@ -112,6 +117,11 @@ pub spec fn Volumes.keeps_identities(self, before: Volumes) -> Bool {
           and was.target == now.target
       }
     }
+}
+
+// No position goes back to a volume that had it before.
+pub spec fn Volumes.keeps_dropped(self, before: Volumes) -> Bool {
+  every volume: VolumeId { @generation_of(volume) >= before.generation_of(volume) }
 }
 
 // A file is where it was unless its folder is marked as changed, and a folder or a link is unless
@@ -287,6 +297,13 @@ pub spec fn Volumes.loses_only(self, before: Volumes, own: VolumeId, top: Node) 
   every volume: VolumeId, node: Node {
     @standing(volume, node) == before.standing(volume, node)
       or (volume == own and (node == top or before.is_below(volume, node, top)))
+  }
+}
+
+// Each node of every other volume is as it was.
+pub spec fn Volumes.keeps_others(self, before: Volumes, own: VolumeId) -> Bool {
+  every volume: VolumeId, node: Node {
+    volume == own or @standing(volume, node) == before.standing(volume, node)
   }
 }
 

@@ -114,7 +114,7 @@ pub proof fn extension_shows_the_same(before: Namespace, after: Namespace, spot:
   }
 }
 
-proof fn extension_keeps_folders(before: Namespace, after: Namespace) {
+pub proof fn extension_keeps_folders(before: Namespace, after: Namespace) {
   require after.extends(before)
   claim every volume: VolumeId, folder: FolderId {
     if before.volumes.is_folder(volume, folder) { after.volumes.is_folder(volume, folder) }
