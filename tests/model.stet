@@ -20,6 +20,7 @@ pub type Model {
   parents: Map<Int, Int> = Map(),
   mounts: Map<Int, Mount> = Map.of_pairs([(0, Mount { top: 0, point: none })]),
   last_mount: Int = 0,
+  dropped: Set<Int> = Set(),
 }
 
 pub fn Model.new() -> Model { Model {} }
@@ -126,6 +127,16 @@ fn Model.child(self, folder: Spot, name: Str) -> Int? { @names[folder.node].get(
 
 pub fn Model.add_volume(edit self) -> Int { @add(:folder) }
 
+// Returns the numbers of the things that went.
+pub fn Model.drop_volume(edit self, volume: Int) -> List<Int> fails Problem {
+  if @dropped.has(volume) { fail Problem.stale }
+  if @mounts.any((_, mount) => @is_below(mount.top, volume)) { fail Problem.busy }
+  @dropped.add(volume)
+  gone = @parents.keys().filter(node => @is_below(node, volume))
+  for node in gone { _ = @parents.swap_remove(node) }
+  gone + [volume]
+}
+
 fn Model.add(edit self, thing: Thing) -> Int {
   @things.push(thing)
   @names.push(Map())
@@ -182,6 +193,7 @@ fn Model.is_stale(self, spot: Spot) -> Bool {
 }
 
 pub fn Model.mount(edit self, top: Int, on: Spot) -> Spot fails Problem {
+  if @dropped.has(top) { fail Problem.stale }
   point = @folder(on)
   @last_mount += 1
   @mounts[@last_mount] = Mount { top, point }

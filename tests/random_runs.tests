@@ -47,6 +47,21 @@ test "tearing down agrees with the model, in a tree that's full of mounts" (seed
   }
 }
 
+test "volumes that are dropped and added agree with the model" (seed: u32) {
+  var rng = random.new(seed)
+  for (cached_names, cached_blocks) in [(0, 0), (1000, 1000)] {
+    var run = Run(rng.next(), Options { cached_names, cached_blocks })
+    for _ in 0..60 {
+      run.use_a_volume()
+      if rng.chance(0.3) { run.tear_down() }
+      position = rng.below(run.twins.volumes.size)
+      if run.twins.drop_volume(position) { run.twins.add_volume() }
+      run.repeat_a_walk()
+      run.twins.describe(run.any_place())
+    }
+  }
+}
+
 type Run {
   rng: Rng,
   twins: Twins,
@@ -106,6 +121,17 @@ fn Run.add_a_mount(edit self) {
   } else {
     @twins.bind(source, point)
   }
+}
+
+// Mounts a volume, makes some changes, and usually unmounts it again.
+fn Run.use_a_volume(edit self) {
+  top = @twins.mount(@rng.below(@twins.volumes.size), @some_place()) else return
+  folder = @twins.make(top, @some_name(), :folder) else top
+  _ = @twins.make(folder, @some_name(), if @rng.chance(0.5) { :file } else { :link(@some_path()) })
+  if @rng.chance(0.2) { _ = @twins.bind(folder, @some_place()) }
+  @change()
+  for _ in 0..2 { @repeat_a_walk() }
+  if @rng.chance(0.9) { _ = @twins.unmount(top) }
 }
 
 fn Run.tear_down(edit self) {

@@ -16,6 +16,7 @@ pub data Walk { root: Pair?, start: Pair, path: Text, last_link: LastLink }
 pub type Twins {
   tree: Tree,
   model: Model = Model(),
+  // Every volume that was added, even those that have been dropped.
   pub readonly volumes: List<(Volume, Int)> = [],
   // Every place that a call has returned, even those that are stale by now.
   pub readonly pairs: List<Pair> = [],
@@ -32,10 +33,7 @@ pub type Twins {
 pub fn Twins.new(options: Options, volumes: Size) -> Twins {
   var twins = Twins { tree: Tree(options) }
   twins.volumes.push((twins.id_of(twins.tree.root()).volume, 0))
-  for _ in 1..volumes {
-    twins.volumes.push((twins.tree.add_volume(), twins.model.add_volume()))
-  }
-
+  for _ in 1..volumes { twins.add_volume() }
   _ = twins.pair(twins.tree.root(), twins.model.root())
   twins
 }
@@ -69,6 +67,34 @@ pub fn Twins.rename(edit self, folder: Pair, name: Str, new_folder: Pair, new_na
   actual = refusal(() => @tree.rename(folder.place, name, new_folder.place, new_name))
   expected = refusal(() => @model.rename(folder.spot, name, new_folder.spot, new_name))
   @ensure(actual == expected, "the refusal")
+}
+
+pub fn Twins.add_volume(edit self) {
+  @call = "adding a volume"
+  volume = @tree.add_volume()
+  @ensure(not @volumes.any(known => known.0 == volume), "being new")
+  @volumes.push((volume, @model.add_volume()))
+}
+
+// Returns whether it was dropped.
+pub fn Twins.drop_volume(edit self, position: Size) -> Bool {
+  @call = "dropping volume {position}"
+  (volume, top) = @volumes[position]
+  actual = outcome(() => @tree.drop_volume(volume).sorted_by(id => id.serial))
+  nodes = @model.drop_volume(top) catch problem {
+    @ensure(actual == :failed(problem), "the refusal")
+    return false
+  }
+
+  // Only the top of a volume that was never mounted can have an id that hasn't been seen.
+  :done(ids) = actual else @differ("the refusal")
+  if not @ids.has(top) {
+    @ensure(ids.map(id => id.volume) == [volume], "what went")
+  } else {
+    @ensure(ids == nodes.map(node => @ids[node]).sorted_by(id => id.serial), "what went")
+  }
+
+  true
 }
 
 pub fn Twins.mount(edit self, position: Size, on: Pair) -> Pair? {
