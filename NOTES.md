@@ -9,9 +9,9 @@ None.
 3. A remembered lookup gives the same answer as a fresh walk, after any change, including renames and unmounts.
 4. I get the file that my path names, or else the exact component that failed.
 5. A walk or a change by path uses a small fixed stack, however long the path is and however many folders it makes or removes.
-6. A name costs at most one block read, and a remembered name, found or missing, costs none.
+6. Looking up a name costs at most one block read, and a remembered name, found or missing, costs none. A removal or a rename may read more.
 7. A place that was removed or unmounted never turns into some other file, and a change that's refused changes nothing.
-8. If I keep using no more names or blocks than I made room for, they soon stop costing reads, whatever the cache held before.
+8. If I keep using no more names or blocks than I made room for, they soon stop costing reads, even in calls that are refused, and whatever the cache held before.
 9. A confined change alters no folder outside its root, takes off no mount outside it, and gives out no place outside it, whatever the links, parent steps and mounts.
 10. A change by path happens whole or not at all, so one that's refused takes no mount off.
 11. A removal by path, or a rename that replaces something, gives me the file id of everything that went, once each.

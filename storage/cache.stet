@@ -72,8 +72,13 @@ pub inline fn Cache.vacancy_for(
 
   remembered = @names.get(folder, name)
   if remembered is some(:found(_)) { return none }
-  opening = try @catalog.opening_for(directory, folder, name)
-  Vacancy { opening, is_remembered: remembered is not none }
+  match @catalog.placement(directory, folder, name) {
+    :free(opening) => Vacancy { opening, is_remembered: remembered is not none }
+    :taken(node) => {
+      if remembered is none { @names.offer(folder, name, node) }
+      none
+    }
+  }
 }
 
 pub inline fn Cache.insert(

@@ -1,7 +1,7 @@
 // The only way to the directory blocks, which enters each write and each search in a ledger. The
 // proofs stop here.
 
-import ./directory { Directories, Directory, Opening }
+import ./directory { Directories, Directory, Opening, Placement }
 import ./disk { Capacity }
 import ./ledger { Ledger }
 import ./name { Name }
@@ -27,18 +27,22 @@ pub inline fn Catalog.find(edit self, directory: Directory, folder: FolderId, na
   found
 }
 
-pub inline fn Catalog.opening_for(
+pub inline fn Catalog.placement(
   edit self,
   directory: Directory,
   folder: FolderId,
   name: Name,
-) -> Opening? {
-  spec is_free = old @ledger.names.get(folder, name.bytes) is none
-  claim identical(@ledger, (old @ledger).after_search((result is not none) == is_free))
+) -> Placement {
+  spec written = old @ledger.names.get(folder, name.bytes)
+  claim identical(@ledger, (old @ledger).after_search(occupant(result) == written))
 
-  opening = @directories.opening_for(directory, name)
-  @ledger = proof_only(@ledger.after_search((opening is not none) == is_free))
-  opening
+  found = @directories.placement(directory, name)
+  @ledger = proof_only(@ledger.after_search(occupant(found) == written))
+  found
+}
+
+spec fn occupant(placement: Placement) -> Node? {
+  if placement is :taken(node) { node } else { none }
 }
 
 pub inline fn Catalog.insert(

@@ -39,6 +39,9 @@ data Leaf { block: BlockId, index: Size? = none, at: Size = 0 }
 // The block that a new name goes in, and the size that it will then have.
 pub type Opening { leaf: Leaf, size: Size }
 
+// Where a name would go, or else what it already stands for.
+pub type Placement = free(Opening) | taken(Node)
+
 // The upper half of a block or a node that had to be split, which its parent has to take in.
 data Overflow { separator: List<u8>, upper: Directory }
 
@@ -59,9 +62,8 @@ pub inline fn Directories.find(edit self, directory: Directory, name: Name) -> N
   stored.node_of(try stored.find(name))
 }
 
-// Returns where a name would go, unless the folder already has it.
-pub inline fn Directories.opening_for(edit self, directory: Directory, name: Name) -> Opening? {
-  if directory.is_empty() { return Opening { leaf: Leaf { block: 0 }, size: 0 } }
+pub inline fn Directories.placement(edit self, directory: Directory, name: Name) -> Placement {
+  if directory.is_empty() { return :free(Opening { leaf: Leaf { block: 0 }, size: 0 }) }
 
   leaf = if directory.block() is some(id) {
     Leaf { block: id }
@@ -70,8 +72,8 @@ pub inline fn Directories.opening_for(edit self, directory: Directory, name: Nam
   }
 
   stored = Block { bytes: @disk.read(leaf.block) }
-  if stored.find(name) is not none { return none }
-  Opening { leaf, size: stored.size_with(name) }
+  if stored.find(name) is some(entry) { return :taken(stored.node_of(entry)) }
+  :free(Opening { leaf, size: stored.size_with(name) })
 }
 
 // Adds a name whose opening has just been found.

@@ -3,7 +3,7 @@ import random
 fn file(id: Size) -> Node { Node { kind: :file, id: u32(id) } }
 
 fn Directories.add(edit self, edit directory: Directory, name: Name, node: Node) {
-  opening = @opening_for(directory, name) else panic("the name is taken")
+  :free(opening) = @placement(directory, name) else panic("the name is taken")
   @insert(edit directory, opening, name, node)
 }
 
@@ -43,8 +43,8 @@ fn check_against_map(seed: u32, name_count: Size, steps: Size) -> Size {
   for node in 0..steps {
     name = names[rng.below(names.size)]
     expect store.find(directory, Name(name)) == model.get(name)
-    if model.swap_remove(name) is not none {
-      expect store.opening_for(directory, Name(name)) is none
+    if model.swap_remove(name) is some(owner) {
+      expect store.placement(directory, Name(name)) is :taken(found) and found == owner
       store.remove(edit directory, Name(name))
     } else {
       store.add(edit directory, Name(name), file(node))
