@@ -23,7 +23,7 @@ None.
 ## Other rules that a user would notice
 - A confined walk that tries to leave its root stays inside, as under chroot: `..` at the root is the root, and an absolute path or link starts there.
 - A loop of links isn't told from a long chain. As on Linux, a path may lead through at most 40, and a last link that's followed counts with those before it.
-- Only directory blocks, which hold the names, count as reads. A volume keeps its table of nodes in memory, with each node's parent, each link's target and each folder's list of blocks.
+- Only directory blocks, which hold the names, count as reads. A volume keeps its table of nodes in memory, with each node's parent, each link's target and each folder's subfolders and list of blocks.
 - `cached_names` is room for that many of the longest names, so more short ones fit, and it also sizes the cache of whole paths. With the defaults, the caches take about 2.5 MB.
 - A huge `cached_names` doesn't mean no limit. All the memory is reserved at once, so `Tree` panics if the machine refuses it, as it will for the largest value.
 - A tree can't tell another tree's places and volumes from its own, so a call with one may fail, panic or act on some other file, though rules 1 to 3 still hold for whatever it names. A copy of a tree is another tree for all that's made after the copy, and gives out the same file ids for different files.

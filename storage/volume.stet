@@ -7,6 +7,7 @@ import ../problem { Problem }
 import ./cache { Cache }
 import ./directory { Directory }
 import ./files { Files }
+import ./groups { Groups }
 import ./ledger { Ledger }
 import ./lineage { Lineage, leaf_changes_nothing, move_parts_no_more, within_all_above }
 import ./name { Name, max_name_size }
@@ -62,6 +63,8 @@ pub type Volumes {
   volumes: List<Volume> = [],
   folders: List<Folder> = [],
   details: List<FolderDetails> = [],
+  // Each folder's subfolders, so that looking for mounts below one costs no reads.
+  by_parent: Groups = Groups(),
   links: List<Link> = [],
   vacant_volumes: List<VolumeId> = [],
   vacant_folders: List<FolderId> = [],
@@ -462,7 +465,7 @@ pub fn Volumes.drop(edit self, edit cache: Cache, volume: VolumeId) -> List<Int>
   }
 
   root = Node { kind: :folder, id: @root(volume) }
-  emptied = @folders_to_empty(edit cache, volume, root, refuses_mounts: true)
+  emptied = @folders_to_empty(volume, root, refuses_mounts: true)
   var serials = @remove_contents(edit cache, volume, root.id, emptied)
   serials.push(@serial(volume, root))
   @retire(volume)
@@ -495,28 +498,27 @@ fn Volumes.retire(edit self, volume: VolumeId) {
 // With `refuses_mounts`, this fails at the first that a mount needs.
 pub fn Volumes.folders_to_empty(
   self,
-  edit cache: Cache,
   volume: VolumeId,
   top: Node,
   refuses_mounts: Bool,
 ) -> List<FolderId> {
   proved require @standing(volume, top) is not none
-  claim cache.ledger().has_names_of(old cache.ledger())
   claim if succeeds { @are_within(result, volume, top) }
 
   if top.kind != :folder { return [] }
   var found: List<FolderId> = [top.id], searched: Size = 0
   while searched < found.size {
-    invariant cache.ledger().has_names_of(old cache.ledger()) and @are_within(found, volume, top)
+    invariant @are_within(found, volume, top)
 
     folder = found[searched]
     searched += 1
     if refuses_mounts and @has_mounts(folder) { fail Problem.busy }
-    if @details[folder].subfolders == 0 { continue }
-    for own in @names(edit cache, folder) {
-      node = @lookup(edit cache, volume, folder, Name(own)) else panic("a listed name is missing")
-      if node.kind == :folder { found.push(node.id) }
-    }
+    @by_parent.each(folder, child => {
+      invariant @are_within(found, volume, top)
+
+      if @parent(child) != folder or child == folder { panic("a folder lists another's child") }
+      found.push(child)
+    })
   }
 
   found
@@ -681,6 +683,7 @@ fn Volumes.add_folder(edit self, volume: VolumeId, parent: FolderId) -> FolderId
   @folders[id].parent = parent
   (@details[id].serial, @details[id].volume) = (serial, volume)
   @details[parent].subfolders += 1
+  @by_parent.add(parent, id)
   @lineage = proof_only(@lineage.with_parent(id, parent))
   proof leaf_changes_nothing(before, @lineage, id)
   id
@@ -702,6 +705,7 @@ fn Volumes.remove_node(edit self, volume: VolumeId, folder: FolderId, node: Node
       @details[node.id].serial = removed
       @folders[node.id].parent = node.id
       @details[folder].subfolders -= 1
+      @by_parent.remove(folder, node.id)
       @vacant_folders.push(node.id)
       @lineage = proof_only(@lineage.with_parent(node.id, none))
       proof leaf_changes_nothing(old @lineage, @lineage, node.id)
@@ -729,6 +733,8 @@ fn Volumes.move_node(edit self, volume: VolumeId, node: Node, from: FolderId, to
       @folders[node.id].parent = to
       @details[from].subfolders -= 1
       @details[to].subfolders += 1
+      @by_parent.remove(from, node.id)
+      @by_parent.add(to, node.id)
       @lineage = proof_only(@lineage.with_parent(node.id, to))
       proof move_parts_no_more(old @lineage, @lineage, node.id, to)
     }

@@ -4,13 +4,13 @@ part teardown, namespace_proofs, namespace_changes, namespace_reach
 
 import ../problem { Problem }
 import ../storage/cache { Cache }
+import ../storage/groups { Groups }
 import ../storage/ledger { Ledger }
 import ../storage/lineage { ancestors_nest, ranks_fall }
 import ../storage/node { FolderId, Node, VolumeId, no_folder }
 import ../storage/volume {
   Contents, Entry, Standing, Time, Volumes, checked_name, within_one_volume,
 }
-import ./groups { Groups }
 
 pub type MountId = u32
 

@@ -42,7 +42,7 @@ pub fn Namespace.remove_all(
 
   (volume, own_name) = (@volume_id(spot.mount), checked_name(name))
   node = @volumes.lookup(edit cache, volume, spot.folder, own_name) else fail Problem.missing
-  emptied = @volumes.folders_to_empty(edit cache, volume, node, refuses_mounts: mounts == :refuse)
+  emptied = @volumes.folders_to_empty(volume, node, refuses_mounts: mounts == :refuse)
   if mounts == :unmount {
     in_the_way = @mounts_in_the_way(emptied)
     if root is some(jail) {
