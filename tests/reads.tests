@@ -145,3 +145,40 @@ test "100 of the longest names stay in a cache of 100 that has been full" {
   for path in paths[..4000] { _ = reads_for(edit tree, path) }
   expect paths[4000..].sum(path => reads_for(edit tree, path)) == 0
 }
+
+test "2,000 names that share their first 208 bytes soon cost no reads" {
+  var tree = Tree()
+  folder = tree.make_folder(tree.root(), "folder")
+  prefix: List<u8> = [0x15, 0x7c, 0x4a, 0x7f, 0xb9, 0x79, 0x37, 0x9e]
+  names = List.filled_by(2000, n => concat([prefix, "x".repeat(200), "{n}"]))
+  for name in names { _ = tree.make_file(folder, name) }
+  tree.forget()
+
+  for round in 1..=7 {
+    before = tree.block_reads()
+    for name in names { _ = tree.resolve(folder, name) }
+    if round >= 5 { expect tree.block_reads() - before == 0 }
+  }
+}
+
+test "one name in 200 projects of 2,584 folders soon costs no reads" {
+  set_time_limit(120s)
+  var tree = Tree(Options { cached_names: 256, cached_blocks: 16 })
+  names = List.filled_by(2583, n => "{n}")
+  projects = List.filled_by(200, n => {
+    project = tree.make_folder(tree.root(), "project-{n}")
+    _ = tree.make_file(project, "Makefile")
+    for name in names { _ = tree.make_folder(project, name) }
+    project
+  })
+
+  tree.forget()
+  for round in 1..=7 {
+    before = tree.block_reads()
+    for project in projects {
+      expect not tree.open_or_make_at(none, project, "Makefile").is_new
+    }
+
+    if round >= 5 { expect tree.block_reads() - before == 0 }
+  }
+}
