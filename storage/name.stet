@@ -95,6 +95,14 @@ pub inline fn mix(first: u64, second: u64) -> u64 {
 // order as the names.
 pub inline fn sort_key(bytes: [u8]) -> u64 { bytes.load_le64_padded().swap_bytes() }
 
+// No word, however it's chosen, makes a hash lose what came before it or what comes after.
+pub proof fn mixing_loses_nothing(hash: u64, other_hash: u64, word: u64, other_word: u64) {
+  claim if hash != other_hash { mix(hash, word) != mix(other_hash, word) }
+  claim if mix(hash, word) != mix(hash, other_word) {
+    mix(other_hash, word) != mix(other_hash, other_word)
+  }
+}
+
 proof fn shift_pads(word: [u8], size: Size) {
   require word.size == 8, 1 <= size < 8
   claim word.load_le64(0) >> (8 * (8 - size)) == word[8 - size..].load_le64_padded() by {

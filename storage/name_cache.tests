@@ -39,3 +39,35 @@ test "a full cache takes a new folder at once, and another name the second time"
     expect (cache.get(0, Name("file")) is not none) == is_remembered
   }
 }
+
+// Whether the cache, once it's emptied, takes in all of these and still has them afterwards.
+fn NameCache.holds_all(edit self, keys: [(FolderId, List<u8>)]) -> Bool {
+  @clear()
+  for (folder, name) in keys { @offer(folder, Name(name), file) }
+  keys.all(((folder, name)) => @get(folder, Name(name)) is not none)
+}
+
+test "there's room for one name in folders that are any distance apart" {
+  var cache = NameCache(each(40, 256))
+  name = copy each("Makefile", "a", "a-name-of-more-than-sixteen-bytes").bytes
+  distances = List.filled_by(3000, n => n + 1) + List.filled_by(15, n => 1 << (n + 12))
+  expect distances.filter(distance => {
+    not cache.holds_all(List.filled_by(40, n => (FolderId(1 + n * distance), name)))
+  }) == []
+}
+
+type WordCount = Int where 2 <= it <= 31
+
+test "there's room for names that differ in two bytes, whatever they share" (
+  common: u64,
+  words: WordCount,
+  position: u8,
+) {
+  var cache = NameCache(64), name = List<u8>()
+  for _ in 0..words { name.put_le64(common) }
+  at = Int(position) % (name.size - 1)
+  expect cache.holds_all(List.filled_by(64, n => {
+    name.store_le16(at, u16(n * 257))
+    (FolderId(1), name)
+  }))
+}
