@@ -11,7 +11,7 @@ None.
 5. A walk or a change by path uses a small fixed stack, however long the path is and however many folders it makes or removes.
 6. Looking up a name costs at most one block read, and a remembered name, found or missing, costs none. A removal or a rename may read more.
 7. A place that was removed or unmounted never turns into some other file, and a change that's refused changes nothing.
-8. If I keep using no more names or blocks than I made room for, they soon stop costing reads, even in calls that are refused, and whatever the cache held before.
+8. If I keep using no more names or blocks than I made room for, they soon stop costing reads, even in calls that are refused, and whatever the cache held before. README.md gives the one limit, for names that are chosen to collide.
 9. A confined change alters no folder outside its root, takes off no mount outside it, and gives out no place outside it, whatever the links, parent steps and mounts.
 10. A change by path happens whole or not at all, so one that's refused takes no mount off.
 11. A removal by path, or a rename that replaces something, gives me the file id of everything that went, once each.

@@ -52,7 +52,7 @@ pub inline fn Name.within(text: [u8], start: Size, end: Size) -> Name {
 }
 
 inline fn hash_with(first_word: u64, last_word: u64, bytes: [u8]) -> u64 {
-  ends = mix(first_word, last_word +% u64(bytes.size))
+  ends = mix(stir(first_word), last_word) +% u64(bytes.size)
   if bytes.size > 16 { mix_middle(ends, bytes) } else { ends }
 }
 
@@ -85,10 +85,14 @@ fn mix_middle(ends: u64, bytes: [u8]) -> u64 {
   hash
 }
 
-// Stirs two words into a hash, all of whose bits depend on both.
-pub inline fn mix(first: u64, second: u64) -> u64 {
-  (a, b) = (first ^ 0x9e37_79b9_7f4a_7c15, second ^ 0xd1b5_4a32_d192_ed03)
-  a.mul_high(b) ^ (a *% b)
+// Adds a word to a hash. The two aren't multiplied together, or one could wipe out the other.
+pub inline fn mix(hash: u64, word: u64) -> u64 { hash.rotate_left(23) ^ stir(word) }
+
+// Spreads a word over all the bits. Evenly spaced words come out evenly spaced, and at some
+// spacings close together, so a hash is stirred once more before it picks a bucket.
+pub inline fn stir(word: u64) -> u64 {
+  factor: u64 = 0x9e37_79b9_7f4a_7c15
+  word.mul_high(factor) ^ (word *% factor)
 }
 
 // Returns the first eight bytes as a number. If two names' numbers differ, they're in the same

@@ -8,7 +8,7 @@
 part name_cache_proofs
 
 import ./disk { Capacity }
-import ./name { Name, max_name_size, name_hash }
+import ./name { Name, max_name_size, mix, name_hash, stir }
 import ./node { FolderId, Kind, Node }
 import ./ring { Record, Ring }
 
@@ -93,9 +93,7 @@ pub fn NameCache.clear(edit self) {
   @ring.clear()
 }
 
-inline fn hash_of(folder: FolderId, own_hash: u64) -> u64 {
-  own_hash +% (u64(folder) *% 0x9e37_79b9_7f4a_7c15)
-}
+inline fn hash_of(folder: FolderId, own_hash: u64) -> u64 { stir(mix(own_hash, folder)) }
 
 inline fn NameCache.find(edit self, folder: FolderId, name: Name) -> Size? {
   claim @has_no_more_than(old self)
