@@ -46,7 +46,7 @@ None.
 - The tree's first volume can never be dropped, even while a mount covers its root. Mounting a dropped volume is `:stale`, whatever is wrong with the folder.
 - The tree keeps most of a dropped volume's memory for later folders, links and names, and doesn't shrink.
 - A folder that's bound inside a root is inside it, so a confined change there also shows wherever else that folder does.
-- Some calls take time in memory, though no reads, that grows with the tree. Using a place that was found through a bound folder takes a step for each folder between them. Renaming a folder can take one for each folder above it, and moving it out of a bound folder looks at every mount. Crossing a stack of mounts takes a step for each. A confined removal with `:unmount` takes one for each folder or mount between its root and the mounts that come off.
+- Some calls take time in memory, though no reads, that grows with the tree. Using a place that was found through a bound folder takes a step for each folder between them. Renaming a folder can take one for each folder above it. Moving it out of a bound folder looks at every mount, and once at the folders above those that are inside binds. So does renaming one that has more folders above it than there are mounts. Crossing a stack of mounts takes a step for each, and a walk inside nested mounts of one volume can take one for each of those. A removal with contents or a drop that's `:busy` can take one for each of its folders. A confined removal with `:unmount` takes one for each folder or mount between its root and the mounts that come off.
 - A job that cycles through more names than fit in the cache may get nothing from it.
 - Names are compared byte for byte. A file has one name, since there are no hard links.
 - Folders and links are numbered in 32 bits across the whole tree, and files in 32 bits for each volume, so making more than about four billion at once panics. However large `cached_names` is, each cache's records take at most 8 GB, beside the tables that find them.

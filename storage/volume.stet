@@ -56,6 +56,9 @@ type Volume { root: FolderId, files: Files = Files(), last_serial: Int = 0, gene
 // a walk aside before its last name: a folder or a link that goes or moves, or a mount on a folder.
 type History { changed_at: Time = 0, reshaped_at: Time = 0 }
 
+// A climb only leaves an answer after this many steps, so a short one allocates nothing.
+const steps_per_answer = 16
+
 // No place has this serial number.
 const removed = -1
 
@@ -213,6 +216,55 @@ pub inline fn Volumes.is_within(self, folder: FolderId, top: FolderId) -> Bool {
   }
 
   at == top
+}
+
+// Like `is_within`, for asking about many folders and one top. A climb ends at an answer that an
+// earlier one left in `known`, or many deep folders would take quadratic time.
+pub fn Volumes.is_within_cached(
+  self,
+  folder: FolderId,
+  top: FolderId,
+  edit known: Map<FolderId, Bool>,
+) -> Bool {
+  proved require @are_answers(known, top)
+  claim result == @lineage.is_within(folder, top) and @are_answers(known, top)
+
+  var at = folder, steps: Size = 0, passed = List<FolderId>()
+  while at != top and @parent(at) != at and not known.has(at) {
+    invariant @lineage.is_within(at, top) == @lineage.is_within(folder, top)
+    invariant every below in passed {
+      @lineage.is_within(below, top) == @lineage.is_within(folder, top)
+    }
+
+    steps += 1
+    if steps % steps_per_answer == 0 { passed.push(at) }
+    at = @parent(at)
+  }
+
+  answer = known.get(at) else { at == top }
+  for below in passed { known[below] = answer }
+  answer
+}
+
+// Whether a folder is within each of these, which takes one climb.
+pub fn Volumes.is_within_all(self, folder: FolderId, take tops: Set<FolderId>) -> Bool {
+  claim result == every top in old tops { @lineage.is_within(folder, top) }
+
+  var at = folder
+  while not tops.is_empty() {
+    invariant @lineage.is_within(folder, at)
+    invariant every top in old tops { tops.has(top) or @lineage.is_within(folder, top) }
+    invariant every top in tops {
+      (old tops).has(top) and @lineage.is_within(folder, top) == @lineage.is_within(at, top)
+    }
+
+    _ = tops.swap_remove(at)
+    if @parent(at) == at { break }
+    proof within_all_above(@lineage, folder, at)
+    at = @parent(at)
+  }
+
+  tops.is_empty()
 }
 
 // Whether a move would take a folder out from under some mount's top. This is also true if it would

@@ -53,6 +53,11 @@ pub spec fn Volumes.are_within(self, folders: [FolderId], volume: VolumeId, top:
   }
 }
 
+// Whether a map rightly says which of its folders are within `top`.
+pub spec fn Volumes.are_answers(self, known: Map<FolderId, Bool>, top: FolderId) -> Bool {
+  every folder, answer in known { answer == @lineage.is_within(folder, top) }
+}
+
 pub spec fn Volumes.is_child(self, volume: VolumeId, node: Node, folder: FolderId) -> Bool {
   @standing(volume, node)?.folder == folder and (node.kind != :folder or node.id != folder)
 }
@@ -363,7 +368,7 @@ spec fn Volumes.has_tables_of(self, before: Volumes) -> Bool {
 }
 
 // Every folder of a volume is within the one that has no parent.
-proof fn root_has_all(volumes: Volumes, folder: FolderId, top: FolderId) {
+pub proof fn root_has_all(volumes: Volumes, folder: FolderId, top: FolderId) {
   decreases volumes.lineage.rank(folder)
   claim if volumes.are_in_one_volume(folder, top) and volumes.parent_of(top) == top {
     volumes.lineage.is_within(folder, top)

@@ -9,7 +9,7 @@ import ../storage/ledger { Ledger }
 import ../storage/lineage { ancestors_nest, ranks_fall }
 import ../storage/node { FolderId, Node, VolumeId, no_folder }
 import ../storage/volume {
-  Contents, Entry, Standing, Time, Volumes, checked_name, within_one_volume,
+  Contents, Entry, Standing, Time, Volumes, checked_name, root_has_all, within_one_volume,
 }
 
 pub type MountId = u32
@@ -426,7 +426,7 @@ fn Namespace.would_strand_a_mount(
   new_parent: FolderId,
 ) -> Bool {
   proved require @volumes.is_folder(volume, moved), @volumes.is_folder(volume, new_parent)
-  claim result or every point, _ in @mount_at { not @would_strand(point, moved, new_parent) }
+  claim result == any point, _ in @mount_at { @would_strand(point, moved, new_parent) }
 
   // Few moves leave a top at all. Finding that out is only worth as many steps as there are mounts.
   if not @volumes.may_leave_a_top(moved, new_parent, max_steps: @mount_at.size) {
@@ -440,28 +440,35 @@ fn Namespace.would_strand_a_mount(
     return false
   }
 
-  @mount_at.any((point, _) => @strands(point, volume, moved, new_parent))
-}
+  // A point that moves without its mount's top has to land under that top again. Nothing can leave
+  // a volume's root.
+  root = @volumes.root(volume)
+  var tops = Set<FolderId>(), known = Map<FolderId, Bool>()
+  for point, _ in @mount_at {
+    invariant @volumes.are_answers(known, moved)
+    invariant every top in tops {
+      @volumes.lineage.is_within(new_parent, top)
+        or any seen, _ in @mount_at { @would_strand(seen, moved, new_parent) }
+    }
 
-fn Namespace.strands(
-  self,
-  point: Spot,
-  volume: VolumeId,
-  moved: FolderId,
-  new_parent: FolderId,
-) -> Bool {
-  claim if @is_spot(point)
-      and @volumes.is_folder(volume, moved)
-      and @volumes.is_folder(volume, new_parent) {
-    result == @would_strand(point, moved, new_parent)
+    invariant every seen, _ in @mount_at {
+      if not _rest.has(seen) and @would_strand(seen, moved, new_parent) {
+        @graft(seen.mount) is some(own) and tops.has(own.top)
+      }
+    }
+
+    outer = @mount(point.mount)
+    proof within_one_volume(@volumes, outer.volume, point.folder, moved)
+    proof root_has_all(@volumes, new_parent, root)
+    if outer.volume == volume
+        and outer.top != root
+        and @volumes.is_within_cached(point.folder, moved, edit known)
+        and not @volumes.is_within_cached(outer.top, moved, edit known) {
+      tops.add(outer.top)
+    }
   }
 
-  outer = @mount(point.mount)
-  proof within_one_volume(@volumes, outer.volume, point.folder, moved)
-  outer.volume == volume
-    and @volumes.is_within(point.folder, moved)
-    and not @volumes.is_within(outer.top, moved)
-    and not @volumes.is_within(new_parent, outer.top)
+  not @volumes.is_within_all(new_parent, tops)
 }
 
 fn Namespace.mount_of(self, place: Place) -> Mount {
