@@ -541,6 +541,7 @@ fn Volumes.retire(edit self, volume: VolumeId) {
     if folder != root { lineage.needs_a_child(@lineage, folder, root) }
   }
 
+  // allow(slow-guard): it looks once at each slot of a table that's about to be freed.
   @volumes[volume].files.release()
   @volumes[volume].generation += 1
   @vacant_volumes.push(volume)
