@@ -17,7 +17,7 @@ None.
 11. A removal by path, or a rename that replaces something, gives me the file id of everything that went, once each.
 12. A call that makes or removes many folders takes time in proportion to their number, even inside a bound folder.
 13. A file is never removed just because a mount showed it below the folder that I removed.
-14. A confined teardown never takes a mount off a place that's still in the tree afterwards.
+14. A confined teardown, which is a removal with `:unmount`, never takes a mount off a place that's still in the tree afterwards.
 15. A dropped volume, its places and its file ids never come to stand for anything else.
 
 ## Other rules that a user would notice
@@ -40,7 +40,7 @@ None.
 - A file or a link that's made at a taken name, with a trailing slash, is refused for the slash, as `:not_folder`. A folder that's made there gets `:exists`, and with `:make` so does a last link that loops or dangles.
 - If open-or-make follows a link, and a slash demands a folder of the final name, the error points at the last name in the caller's path. Any other failure in the target points into the link, as a walk's does.
 - Renaming a mount point by path is the old path's fault, whatever is wrong with the new. But renaming it to its own name succeeds and does nothing. A move that would strand a mount is a problem of the pair.
-- Removing with contents is `:busy` if the folder, or any below it, is bound or has a mount on it, wherever that shows. With `:unmount` those mounts come off instead, along with all that are stacked on them or inside them, hidden or not.
+- Removing with contents is `:busy` if the folder, or any below it, is bound or has a mount on it, wherever that shows. With `:unmount` those mounts come off instead, along with all that are stacked on them or inside them, hidden or not. But a confined call is still `:busy` for a bind that's neither on a removed folder nor on or inside a mount that is.
 - A confined teardown is `:busy` for a mount outside its root. That goes by where the mount is, so it covers one that's on a removed folder through a view outside the root, or that's hidden under the root.
 - A removal with `:unmount` may take off a mount that its own path went through, or that its starting folder is in. It still removes the folder that the path named when the call began.
 - The tree's first volume can never be dropped, even while a mount covers its root. Mounting a dropped volume is `:stale`, whatever is wrong with the folder.
