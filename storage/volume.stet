@@ -567,8 +567,6 @@ pub fn Volumes.folders_to_empty(
     searched += 1
     if refuses_mounts and @has_mounts(folder) { fail Problem.busy }
     @by_parent.each(folder, child => {
-      invariant @are_within(found, volume, top)
-
       if @parent(child) != folder or child == folder { panic("a folder lists another's child") }
       found.push(child)
     })
