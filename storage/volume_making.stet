@@ -54,7 +54,7 @@ inline fn Volumes.add_node(
     :link(target) => {
       serial = @take_serial(volume)
       id = @vacant_links.pop() else { @grow_links() }
-      @links[id] = Link { serial, volume, folder, target: target_of(target) }
+      @links[id] = Link { serial, volume, folder, target: stored_target(target) }
       Node { kind: :link, id }
     }
   }
@@ -106,7 +106,7 @@ fn Volumes.grow_links(edit self) -> LinkId {
   LinkId(@links.size - 1)
 }
 
-fn target_of(text: [u8]) -> Target {
+fn stored_target(text: [u8]) -> Target {
   if text.size > short_target_size { return :long(text) }
   var bytes = [u8(0); short_target_size]
   bytes[..text.size].copy_from(text)

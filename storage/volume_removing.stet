@@ -1,7 +1,16 @@
 // Removes one name, or a folder with all that's in it.
+//
+// Every removal comes down to `unlink`, which erases one name and frees its node:
+//
+//   remove      -> unlink
+//   remove_all  -> empty_folders, and then unlink for the top
+//                  empty_folders -> unlink_listed for each name -> unlink
+//
+// A rename also calls `unlink` for what it replaces, and a drop calls `empty_folders`.
 
 part of volume
 
+// Removes a file, a link or an empty folder.
 pub fn Volumes.remove(
   edit self,
   edit cache: Cache,
@@ -21,7 +30,7 @@ pub fn Volumes.remove(
   }
 
   node = @lookup(edit cache, volume, folder, name) else fail Problem.missing
-  @remove_entry(edit cache, volume, Entry { folder, name, node })
+  @unlink(edit cache, volume, Entry { folder, name, node })
 }
 
 // Returns a folder and all those below it, each after its parent, or nothing for a file or a link.
@@ -75,7 +84,7 @@ pub fn Volumes.remove_all(
   spec first = Stage { volumes: old self, ledger: old cache.ledger() }
   var serials = List<Int>()
   if node.kind == :folder {
-    serials = @remove_contents(edit cache, volume, node.id, emptied)
+    serials = @empty_folders(edit cache, volume, node.id, emptied)
     prove not (old self).lineage.is_within(folder, node.id) by {
       if (old self).lineage.is_within(folder, node.id) {
         lineage.ranks_fall((old self).lineage, folder, node.id)
@@ -93,7 +102,7 @@ pub fn Volumes.remove_all(
 
   spec before = Stage { volumes: self, ledger: cache.ledger() }
   serials.push(@serial(volume, node))
-  @remove_entry(edit cache, volume, entry) catch _ { panic("a folder wasn't ready to be removed") }
+  @unlink(edit cache, volume, entry) catch _ { panic("a folder wasn't ready to be removed") }
   proof pruning_goes_on(
     first,
     before,
@@ -110,8 +119,9 @@ pub fn Volumes.remove_all(
   serials
 }
 
-// Removes all that's below a folder, and returns the serial numbers of what went.
-fn Volumes.remove_contents(
+// Removes all that's in `top` and the other folders from `folders_to_empty`, and returns the serial
+// numbers of what went.
+fn Volumes.empty_folders(
   edit self,
   edit cache: Cache,
   volume: VolumeId,
@@ -133,7 +143,7 @@ fn Volumes.remove_contents(
 
     for own in @names(edit cache, inner) {
       spec before = Stage { volumes: self, ledger: cache.ledger() }
-      serials.push(@remove_leaf(edit cache, volume, inner, Name(own)))
+      serials.push(@unlink_listed(edit cache, volume, inner, Name(own)))
       proof pruning_goes_on(
         first,
         before,
@@ -147,8 +157,9 @@ fn Volumes.remove_contents(
   serials
 }
 
-// Removes a name that has nothing below it and no mounts, and returns its node's serial number.
-fn Volumes.remove_leaf(
+// Unlinks a name that its folder has just listed, and returns its node's serial number. It has to
+// have nothing below it, and no mounts.
+fn Volumes.unlink_listed(
   edit self,
   edit cache: Cache,
   volume: VolumeId,
@@ -173,14 +184,15 @@ fn Volumes.remove_leaf(
 
   node = @lookup(edit cache, volume, folder, name) else panic("a listed name is missing")
   serial = @serial(volume, node)
-  @remove_entry(edit cache, volume, Entry { folder, name, node }) catch _ {
+  @unlink(edit cache, volume, Entry { folder, name, node }) catch _ {
     panic("a folder wasn't ready to be removed")
   }
 
   serial
 }
 
-fn Volumes.remove_entry(edit self, edit cache: Cache, volume: VolumeId, entry: Entry) {
+// Erases a name and frees its node, unless that's a folder which has names or that a mount needs.
+fn Volumes.unlink(edit self, edit cache: Cache, volume: VolumeId, entry: Entry) {
   spec gone = entry.node
   proved require @is_folder(volume, entry.folder), @is_child(volume, gone, entry.folder)
   claim @keeps_mounts(old self) and @keeps_lines(old self)
@@ -202,15 +214,12 @@ fn Volumes.remove_entry(edit self, edit cache: Cache, volume: VolumeId, entry: E
     if not @folders[node.id].directory.is_empty() { fail Problem.not_empty }
   }
 
-  @remove_name(edit cache, entry.folder, entry.name)
-  @remove_node(volume, entry.folder, node)
+  @erase_name(edit cache, entry.folder, entry.name)
+  @free_node(volume, entry.folder, node)
 }
 
-fn Volumes.has_mounts(self, folder: FolderId) -> Bool {
-  @details[folder].mounts_on > 0 or @details[folder].mounts_of > 0
-}
-
-fn Volumes.remove_node(edit self, volume: VolumeId, folder: FolderId, node: Node) {
+// Takes a node out of the tables, so that its position can be used again.
+fn Volumes.free_node(edit self, volume: VolumeId, folder: FolderId, node: Node) {
   proved require @is_folder(volume, folder), @is_child(volume, node, folder)
   proved require node.kind != :folder or (@mounts_on(node.id) == 0 and @mounts_of(node.id) == 0)
   claim @keeps_mounts(old self) and @keeps_lines(old self)

@@ -42,11 +42,11 @@ pub fn Volumes.rename(
     }
 
     // This is the last step that can fail, and the first that changes anything.
-    @remove_entry(edit cache, volume, Entry { folder: new_folder, name: new_name, node: replaced })
+    @unlink(edit cache, volume, Entry { folder: new_folder, name: new_name, node: replaced })
   }
 
-  @remove_name(edit cache, folder, name)
-  @add_name(edit cache, new_folder, new_name, node)
+  @erase_name(edit cache, folder, name)
+  @write_name(edit cache, new_folder, new_name, node)
   @move_node(volume, node, folder, new_folder)
 }
 
