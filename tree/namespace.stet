@@ -1,6 +1,6 @@
 // Joins volumes into one tree, and says how to move around it.
 
-part teardown, namespace_proofs, namespace_changes, namespace_reach
+part teardown, namespace_proofs, namespace_changes_proofs, namespace_reach_proofs
 
 import ../problem { Problem }
 import ../storage/cache { Cache }

@@ -1,6 +1,6 @@
 // What a walk has to find, said with no caches, blocks or fixed stack. None of this is compiled.
 
-part reliance
+part plain_walk_proofs
 
 import ../problem { Problem }
 import ../storage/ledger { Ledger, Names }

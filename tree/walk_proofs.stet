@@ -1,6 +1,25 @@
-// Ties a walk's variables to those of the plain walk.
+// The terms that the claims about a walk are written in, which also tie its variables to those of
+// the plain walk. None of this is compiled.
 
 part of walk
+
+// Whether the folder is there, and the node is that folder or else a file or a link in it.
+pub spec fn Found.is_real(self, space: Namespace) -> Bool {
+  space.is_spot(@folder)
+    and if @node.kind == :folder { @node.id == @folder.folder } else { space.is_in(@folder, @node) }
+}
+
+pub spec fn Found.is_inside(self, space: Namespace, root: Spot) -> Bool {
+  @is_real(space) and space.contains(root, @folder)
+}
+
+pub spec fn Cursor.is_real(self, space: Namespace) -> Bool {
+  if @link is some(link) { link.is_real(space) }
+}
+
+pub spec fn Cursor.is_inside(self, space: Namespace, root: Spot) -> Bool {
+  if @link is some(link) { link.is_inside(space, root) }
+}
 
 spec fn Cursor.reading(self, space: Namespace, path: [u8]) -> Reading {
   text = if @link is some(link) { space.volumes.target_of(link.node.id) } else { path }
@@ -17,10 +36,6 @@ pub spec fn Stop.is_like(self, halt: Halt, space: Namespace, path: [u8]) -> Bool
     and halt.path_offset == @path_offset
     and halt.at < text.size
     and halt.name == text[halt.at..end_of_run(text, halt.at, of_slashes: false)]
-}
-
-pub spec fn Cursor.is_real(self, space: Namespace) -> Bool {
-  if @link is some(link) { link.is_real(space) }
 }
 
 // Whether a trail, with the folder that its walk ended in, tells all the volumes that it kept to.

@@ -1,48 +1,7 @@
-// What every change to the tree keeps.
+// What every change to the tree keeps, and what stays as it was in the volumes that a change hasn't
+// reshaped. None of this is compiled.
 
 part of namespace
-
-// A mount, without its count.
-pub spec data Graft { serial: Int, volume: VolumeId, top: FolderId, point: Spot? }
-
-pub spec fn Namespace.graft(self, id: MountId) -> Graft? {
-  Mount { serial, volume, top, point, .. } = try (try @mounts.get(id))
-  Graft { serial, volume, top, point }
-}
-
-pub spec fn Namespace.shows(self, volume: VolumeId) -> Bool {
-  any id: MountId { @graft(id)?.volume == volume }
-}
-
-pub spec fn Spot.node(self) -> Node { Node { kind: :folder, id: @folder } }
-
-pub spec fn Namespace.standing_at(self, spot: Spot, node: Node) -> Standing? {
-  @volumes.standing((try @graft(spot.mount)).volume, node)
-}
-
-pub spec fn Namespace.is_changed_at(self, spot: Spot, since: Time) -> Bool {
-  @graft(spot.mount) is some(mount) and @volumes.is_changed(mount.volume, spot.folder, since)
-}
-
-pub spec fn Namespace.standing_of(self, place: Place) -> Standing? {
-  @volumes.standing((try @graft(place.mount)).volume, place.node)
-}
-
-// Whether a place's mount and its node are both still there. Any other place is stale.
-pub spec fn Namespace.is_present(self, place: Place) -> Bool {
-  @graft(place.mount)?.serial == place.mount_serial
-    and @standing_of(place)?.serial == place.node_serial
-}
-
-// Whether a place isn't present, and its serial numbers are too old to be given again.
-pub spec fn Namespace.is_gone(self, place: Place) -> Bool {
-  not @is_present(place)
-    and if @graft(place.mount) is some(mount) and mount.serial == place.mount_serial {
-      place.node_serial <= @volumes.last_serial(mount.volume)
-    } else {
-      place.mount_serial <= @last_serial
-    }
-}
 
 // A place is the file that it was until it's gone, and then it's gone for good. A file is known by
 // its volume, and by the kind and the serial number in its place. A dropped volume is gone for good
@@ -72,7 +31,9 @@ pub spec fn Namespace.follows(self, before: Namespace) -> Bool {
     }
 }
 
-pub spec fn Namespace.mount_on(self, point: Spot) -> MountId? { @mount_at.get(point) }
+pub spec fn Namespace.is_changed_at(self, spot: Spot, since: Time) -> Bool {
+  @graft(spot.mount) is some(mount) and @volumes.is_changed(mount.volume, spot.folder, since)
+}
 
 spec fn Namespace.is_reshaped_at(self, point: Spot, before: Namespace) -> Bool {
   before.graft(point.mount) is some(outer)

@@ -1,4 +1,5 @@
-// Which folders a change alters, and why those that a confined one alters are inside its root.
+// Which folders a change alters, and why those that a confined one alters are inside its root. None
+// of this is compiled.
 
 part of namespace
 
