@@ -91,9 +91,7 @@ pub type Tree { namespace: Namespace, cache: Cache, paths: PathCache, stack: Sta
   }
   // A call that fails changes no node, no mount and no name.
   claim every pub method {
-    if fails {
-      identical(@namespace, old @namespace) and @cache.ledger().has_names_of(old @cache.ledger())
-    }
+    if fails { @only_looked(old self) }
   }
 
 // Makes a tree with one empty volume at its root.

@@ -10,6 +10,10 @@ pub spec fn Tree.has_dropped(self, volume: Volume) -> Bool {
   volume.generation < @namespace.volumes.generation_of(volume.id)
 }
 
+spec fn Tree.only_looked(self, before: Tree) -> Bool {
+  @cache.stage(@namespace).only_looked(before.cache.stage(before.namespace))
+}
+
 // Whether both of a component's places are inside `root`.
 pub spec fn Tree.shows_only(self, root: Place, component: Component) -> Bool {
   @contains(root, component.folder)

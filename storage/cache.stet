@@ -4,7 +4,7 @@
 import ./catalog { Catalog }
 import ./directory { Directory, Opening }
 import ./disk { Capacity }
-import ./ledger { Ledger }
+import ./ledger { Ledger, Stage }
 import ./name { Name }
 import ./name_cache { NameCache }
 import ./node { FolderId, Node }
@@ -20,6 +20,8 @@ pub type Cache { names: NameCache, catalog: Catalog }
   }
 
 pub spec fn Cache.ledger(self) -> Ledger { @catalog.ledger }
+
+pub spec fn Cache.stage<T>(self, tree: T) -> Stage<T> { Stage { tree, ledger: @ledger() } }
 
 // Room for a name that its folder doesn't have. It's only good until the cache is next used.
 pub type Vacancy { opening: Opening, is_remembered: Bool }

@@ -5,6 +5,7 @@
 // without waiting for memory.
 
 import ./node { FileSlot, FolderId, no_folder }
+import ./positions_proofs { has_no_repeats }
 
 const page_size = 1024
 
@@ -25,9 +26,7 @@ pub type Files {
     page.serials.is_empty() or page.serials.size == min(@folders.size - at * page_size, page_size)
   }
   claim every slot in @removed { slot < @folders.size and @folders[slot] == no_folder }
-  claim every j in 0..@removed.size {
-    every i in 0..j { @removed[i] != @removed[j] }
-  }
+  claim has_no_repeats(@removed)
 
 pub spec data File { folder: FolderId, serial: Int }
 

@@ -31,3 +31,11 @@ pub spec fn Ledger.after_writing(self, folder: FolderId, name: [u8], node: Node?
 pub spec fn Ledger.after_search(self, was_right: Bool) -> Ledger {
   Ledger { ..self, is_honored: @is_honored and was_right }
 }
+
+// A tree, or a layer of one, with the ledger of its names at the same moment.
+pub spec data Stage<T> { tree: T, ledger: Ledger }
+
+// Whether nothing has changed since `before`, though names may have been looked up.
+pub spec fn Stage.only_looked(self, before: Stage<T>) -> Bool {
+  identical(@tree, before.tree) and @ledger.has_names_of(before.ledger)
+}

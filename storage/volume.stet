@@ -12,10 +12,11 @@ import ./cache { Cache }
 import ./directory { Directory }
 import ./files { Files }
 import ./groups { Groups }
-import ./ledger { Ledger }
+import ./ledger { Ledger, Stage }
 import ./lineage { Lineage, leaf_changes_nothing, move_parts_no_more, within_all_above }
 import ./name { Name, max_name_size }
 import ./node { FolderId, LinkId, Node, VolumeId, no_folder }
+import ./positions_proofs { has_no_repeats }
 
 // A node, with the folder and the name that it was found under.
 pub data Entry { folder: FolderId, name: Name, node: Node }

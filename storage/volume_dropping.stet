@@ -7,10 +7,7 @@ part of volume
 pub fn Volumes.drop(edit self, edit cache: Cache, volume: VolumeId) -> List<Int> {
   claim @keeps_mounts(old self) and @keeps_lines(old self)
   claim @marks_names(old self, cache.ledger(), old cache.ledger())
-  claim if fails {
-    identical(self, old self) and cache.ledger().has_names_of(old cache.ledger())
-  }
-
+  claim if fails { cache.stage(self).only_looked(old cache.stage(self)) }
   claim @keeps_others(old self, volume)
   claim if succeeds {
     @generation_of(volume) > (old self).generation_of(volume) and every folder: FolderId {

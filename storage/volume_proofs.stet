@@ -103,12 +103,6 @@ pub spec fn Volumes.is_changed(self, volume: VolumeId, folder: FolderId, since: 
   @history(volume).changed_at > since and @changed_at(folder) > since
 }
 
-spec fn has_no_repeats(ids: [u32]) -> Bool {
-  every j in 0..ids.size {
-    every i in 0..j { ids[i] != ids[j] }
-  }
-}
-
 // The rest of these compare the volumes with how they were before a change.
 
 // Each node is one that was there, with its serial number and its target, or has a new number.
@@ -396,34 +390,32 @@ proof fn removed_has_no_children(volumes: Volumes, folder: FolderId) {
   claim volumes.lineage.parents.count_of(folder) == 0
 }
 
-spec data Stage { volumes: Volumes, ledger: Ledger }
-
 proof fn pruning_goes_on(
-  first: Stage,
-  before: Stage,
-  after: Stage,
+  first: Stage<Volumes>,
+  before: Stage<Volumes>,
+  after: Stage<Volumes>,
   top: FolderId,
   folder: FolderId,
 ) {
-  require before.volumes.is_pruned(first.volumes, before.ledger, first.ledger, top)
-  require after.volumes.has_removed(before.volumes, after.ledger, before.ledger, folder)
-  require before.volumes.is_there(folder), first.volumes.lineage.is_within(folder, top)
-  claim after.volumes.is_pruned(first.volumes, after.ledger, first.ledger, top)
+  require before.tree.is_pruned(first.tree, before.ledger, first.ledger, top)
+  require after.tree.has_removed(before.tree, after.ledger, before.ledger, folder)
+  require before.tree.is_there(folder), first.tree.lineage.is_within(folder, top)
+  claim after.tree.is_pruned(first.tree, after.ledger, first.ledger, top)
 
   prove every other: FolderId {
-    if after.volumes.is_there(other) { before.volumes.is_there(other) }
+    if after.tree.is_there(other) { before.tree.is_there(other) }
   } by {
-    if after.volumes.details.get(other) is some(own) {
-      prove if after.volumes.is_there(other) {
-        before.volumes.standing(own.volume, Node { kind: :folder, id: other }) is not none
+    if after.tree.details.get(other) is some(own) {
+      prove if after.tree.is_there(other) {
+        before.tree.standing(own.volume, Node { kind: :folder, id: other }) is not none
       }
     }
   }
 
   prove every volume: VolumeId {
-    if first.volumes.is_folder(volume, folder) { before.volumes.is_folder(volume, folder) }
+    if first.tree.is_folder(volume, folder) { before.tree.is_folder(volume, folder) }
   } by {
-    prove first.volumes.standing(before.volumes.details[folder].volume, Node {
+    prove first.tree.standing(before.tree.details[folder].volume, Node {
       kind: :folder,
       id: folder,
     }) is not none

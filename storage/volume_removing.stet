@@ -20,10 +20,7 @@ pub fn Volumes.remove(
 ) {
   proved require @is_folder(volume, folder)
   claim @keeps_mounts(old self) and @keeps_lines(old self)
-  claim if fails {
-    identical(self, old self) and cache.ledger().has_names_of(old cache.ledger())
-  }
-
+  claim if fails { cache.stage(self).only_looked(old cache.stage(self)) }
   claim @marks_names(old self, cache.ledger(), old cache.ledger())
   claim every other: FolderId {
     other == folder or @keeps_folder(old self, cache.ledger(), old cache.ledger(), other)
@@ -81,7 +78,7 @@ pub fn Volumes.remove_all(
   claim every inner in emptied { not @is_there(inner) }
 
   Entry { folder, node, .. } = entry
-  spec first = Stage { volumes: old self, ledger: old cache.ledger() }
+  spec first = old cache.stage(self)
   var serials = List<Int>()
   if node.kind == :folder {
     serials = @empty_folders(edit cache, volume, node.id, emptied)
@@ -100,16 +97,10 @@ pub fn Volumes.remove_all(
     }
   }
 
-  spec before = Stage { volumes: self, ledger: cache.ledger() }
+  spec before = cache.stage(self)
   serials.push(@serial(volume, node))
   @unlink(edit cache, volume, entry) catch _ { panic("a folder wasn't ready to be removed") }
-  proof pruning_goes_on(
-    first,
-    before,
-    Stage { volumes: self, ledger: cache.ledger() },
-    folder,
-    folder,
-  )
+  proof pruning_goes_on(first, before, cache.stage(self), folder, folder)
 
   // A folder that was left would still be within the one that has just gone.
   prove every inner in emptied { not @is_there(inner) } by {
@@ -133,7 +124,7 @@ fn Volumes.empty_folders(
   claim @is_pruned(old self, cache.ledger(), old cache.ledger(), top)
   claim @loses_only(old self, volume, node)
 
-  spec first = Stage { volumes: old self, ledger: old cache.ledger() }
+  spec first = old cache.stage(self)
 
   // Nothing can be refused, since each folder is emptied before its parent is.
   var serials = List<Int>()
@@ -142,15 +133,9 @@ fn Volumes.empty_folders(
     invariant @loses_only(old self, volume, node)
 
     for own in @names(edit cache, inner) {
-      spec before = Stage { volumes: self, ledger: cache.ledger() }
+      spec before = cache.stage(self)
       serials.push(@unlink_listed(edit cache, volume, inner, Name(own)))
-      proof pruning_goes_on(
-        first,
-        before,
-        Stage { volumes: self, ledger: cache.ledger() },
-        top,
-        inner,
-      )
+      proof pruning_goes_on(first, before, cache.stage(self), top, inner)
     }
   }
 

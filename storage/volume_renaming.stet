@@ -18,10 +18,7 @@ pub fn Volumes.rename(
   }
 
   claim @keeps_mounts(old self) and @keeps_lines_but_for(old self, moved.node, new_folder)
-  claim if fails {
-    identical(self, old self) and cache.ledger().has_names_of(old cache.ledger())
-  }
-
+  claim if fails { cache.stage(self).only_looked(old cache.stage(self)) }
   claim @marks_names(old self, cache.ledger(), old cache.ledger())
   claim every other: FolderId {
     other == moved.folder

@@ -8,6 +8,7 @@ import ../storage/groups { Groups }
 import ../storage/ledger { Ledger }
 import ../storage/lineage { ancestors_nest, ranks_fall }
 import ../storage/node { FolderId, Node, VolumeId, no_folder }
+import ../storage/positions_proofs { has_no_repeats }
 import ../storage/volume {
   Contents, Entry, Standing, Time, Volumes, checked_name, root_has_all, within_one_volume,
 }
@@ -90,9 +91,7 @@ pub type Namespace {
       and (@volumes.mounts_on(folder) == 0 or @volumes.cover_of(folder) != 0)
   }
   claim every id in @vacant { id < @mounts.size and @mounts[id] is none }
-  claim every j in 0..@vacant.size {
-    every i in 0..j { @vacant[i] != @vacant[j] }
-  }
+  claim has_no_repeats(@vacant)
   claim every pub method { @keeps_places(old self) and @follows(old self) }
 
 const base = Spot { mount: 0, folder: 0 }
@@ -261,10 +260,7 @@ pub fn Namespace.add_volume(edit self) -> VolumeId { @volumes.add() }
 
 // Returns the serial numbers of all that was in the volume.
 pub fn Namespace.drop_volume(edit self, edit cache: Cache, volume: VolumeId) -> List<Int> {
-  claim if fails {
-    identical(self, old self) and cache.ledger().has_names_of(old cache.ledger())
-  }
-
+  claim if fails { cache.stage(self).only_looked(old cache.stage(self)) }
   claim @volumes.marks_names(old @volumes, cache.ledger(), old cache.ledger())
   claim @has_mounts_of(old self) and @volumes.keeps_others(old @volumes, volume)
   claim if succeeds {
@@ -328,10 +324,7 @@ pub inline fn Namespace.create(
   contents: Contents,
 ) -> Place {
   proved require @is_spot(spot)
-  claim if fails {
-    identical(self, old self) and cache.ledger().has_names_of(old cache.ledger())
-  }
-
+  claim if fails { cache.stage(self).only_looked(old cache.stage(self)) }
   claim @volumes.marks_names(old @volumes, cache.ledger(), old cache.ledger())
   claim @extends(old self)
   claim @alters_only(old self, cache.ledger(), old cache.ledger(), spot.folder, spot.folder)
@@ -381,10 +374,7 @@ pub fn Namespace.create_folders(edit self, edit cache: Cache, spot: Spot, path: 
 
 pub fn Namespace.remove(edit self, edit cache: Cache, spot: Spot, name: [u8]) {
   proved require @is_spot(spot)
-  claim if fails {
-    identical(self, old self) and cache.ledger().has_names_of(old cache.ledger())
-  }
-
+  claim if fails { cache.stage(self).only_looked(old cache.stage(self)) }
   claim @volumes.marks_names(old @volumes, cache.ledger(), old cache.ledger())
   claim @alters_only(old self, cache.ledger(), old cache.ledger(), spot.folder, spot.folder)
 
@@ -401,10 +391,7 @@ pub fn Namespace.rename(
   new_name: [u8],
 ) {
   proved require @is_spot(from), @is_spot(to)
-  claim if fails {
-    identical(self, old self) and cache.ledger().has_names_of(old cache.ledger())
-  }
-
+  claim if fails { cache.stage(self).only_looked(old cache.stage(self)) }
   claim @volumes.marks_names(old @volumes, cache.ledger(), old cache.ledger())
   claim @alters_only(old self, cache.ledger(), old cache.ledger(), from.folder, to.folder)
 

@@ -9,7 +9,7 @@ part path_cache_proofs
 
 import masks
 import ../storage/disk { Capacity }
-import ../storage/ledger { Ledger }
+import ../storage/ledger { Ledger, Stage }
 import ../storage/name { Name, mix, stir }
 import ../storage/node { FolderId, Kind, Node, VolumeId }
 import ../storage/ring { Ring }

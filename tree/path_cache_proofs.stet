@@ -215,7 +215,13 @@ proof fn memo_stays_sound(
     }
 
     if later.is_honored {
-      answer_stays(Interval { before, earlier, after, later, volumes: memo.volumes }, memo.question)
+      span = Interval {
+        before: Stage { tree: before, ledger: earlier },
+        after: Stage { tree: after, ledger: later },
+        volumes: memo.volumes,
+      }
+
+      answer_stays(span, memo.question)
     }
   }
 }

@@ -3,7 +3,7 @@
 part plain_walk_proofs
 
 import ../problem { Problem }
-import ../storage/ledger { Ledger, Names }
+import ../storage/ledger { Names, Stage }
 import ../storage/name { max_name_size }
 import ../storage/node { Node, VolumeId }
 import ../storage/volume { Time }

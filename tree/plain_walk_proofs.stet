@@ -33,127 +33,125 @@ pub spec fn End.is_spoiled(self, space: Namespace, since: Time) -> Bool {
 
 // The tree and its names at two times, between which none of these volumes was reshaped.
 pub spec data Interval {
-  before: Namespace,
-  earlier: Ledger,
-  after: Namespace,
-  later: Ledger,
+  before: Stage<Namespace>,
+  after: Stage<Namespace>,
   volumes: List<VolumeId>,
 }
 
 pub spec fn Interval.is_calm(self) -> Bool {
-  @after.spares(@before, @volumes)
-    and @later.is_honored
-    and @after.volumes.marks_names(@before.volumes, @later, @earlier)
+  @after.tree.spares(@before.tree, @volumes)
+    and @after.ledger.is_honored
+    and @after.tree.volumes.marks_names(@before.tree.volumes, @after.ledger, @before.ledger)
 }
 
 pub proof fn answer_stays(span: Interval, question: Question) {
-  spec end = question.end(span.before, span.earlier.names)
+  spec (before, after, volumes) = (span.before, span.after, span.volumes)
+  spec end = question.end(before.tree, before.ledger.names)
 
-  require span.is_calm(), question.keeps_to(span.volumes, span.before, span.earlier.names)
-  require not end.is_spoiled(span.after, since: span.before.volumes.clock)
+  require span.is_calm(), question.keeps_to(volumes, before.tree, before.ledger.names)
+  require not end.is_spoiled(after.tree, since: before.tree.volumes.clock)
 
-  claim question.end(span.after, span.later.names) == end
-  claim question.keeps_to(span.volumes, span.after, span.later.names)
+  claim question.end(after.tree, after.ledger.names) == end
+  claim question.keeps_to(volumes, after.tree, after.ledger.names)
 
-  Interval { before, after, volumes, .. } = span
-  (root, first) = (question.root_in(before), question.first_in(before))
-  mount_stays(before, after, volumes, root.mount)
+  (root, first) = (question.root_in(before.tree), question.first_in(before.tree))
+  mount_stays(before.tree, after.tree, volumes, root.mount)
   if question.root is some(place) {
     folder_stays(span, place)
-    stays_inside(before, after, volumes, root, first)
+    stays_inside(before.tree, after.tree, volumes, root, first)
   } else {
-    shown_stays(before, after, volumes, Spot { mount: 0, folder: 0 })
+    shown_stays(before.tree, after.tree, volumes, Spot { mount: 0, folder: 0 })
   }
 
   if question.start is some(place) { folder_stays(span, place) }
-  end_stays(span, question.beginning_in(before))
+  end_stays(span, question.beginning_in(before.tree))
 }
 
 proof fn folder_stays(span: Interval, place: Place) {
-  spec shown = span.before.shown(span.before.spot_of(place))
+  spec (before, after, volumes) = (span.before, span.after, span.volumes)
+  spec shown = before.tree.shown(before.tree.spot_of(place))
 
-  require span.is_calm(),
-    span.before.is_usable(place),
-    span.before.is_listed(shown.mount, span.volumes)
+  require span.is_calm(), before.tree.is_usable(place), before.tree.is_listed(shown.mount, volumes)
 
-  claim span.after.is_usable(place) and span.after.shown(span.after.spot_of(place)) == shown
+  claim after.tree.is_usable(place) and after.tree.shown(after.tree.spot_of(place)) == shown
 
-  spot = span.before.spot_of(place)
-  shown_stays(span.before, span.after, span.volumes, spot)
-  mount_stays(span.before, span.after, span.volumes, spot.mount)
-  spot_stays(span.before, span.after, span.volumes, spot)
+  spot = before.tree.spot_of(place)
+  shown_stays(before.tree, after.tree, volumes, spot)
+  mount_stays(before.tree, after.tree, volumes, spot.mount)
+  spot_stays(before.tree, after.tree, volumes, spot)
 }
 
 proof fn end_stays(span: Interval, progress: Progress) {
-  spec end = progress.end(span.before, span.earlier.names)
+  spec (before, after, volumes) = (span.before, span.after, span.volumes)
+  spec end = progress.end(before.tree, before.ledger.names)
 
-  require span.is_calm(), progress.keeps_to(span.volumes, span.before, span.earlier.names)
-  require not end.is_spoiled(span.after, since: span.before.volumes.clock)
+  require span.is_calm(), progress.keeps_to(volumes, before.tree, before.ledger.names)
+  require not end.is_spoiled(after.tree, since: before.tree.volumes.clock)
   decreases (max(progress.links_left, 0), progress.set_aside.size, progress.next.bytes_left())
 
-  claim progress.end(span.after, span.later.names) == end
-  claim progress.keeps_to(span.volumes, span.after, span.later.names)
+  claim progress.end(after.tree, after.ledger.names) == end
+  claim progress.keeps_to(volumes, after.tree, after.ledger.names)
 
-  mount_stays(span.before, span.after, span.volumes, progress.here.mount)
-  spot_stays(span.before, span.after, span.volumes, progress.here)
+  mount_stays(before.tree, after.tree, volumes, progress.here.mount)
+  spot_stays(before.tree, after.tree, volumes, progress.here)
   lookup_stays(span, progress)
   step_stays(span, progress)
-  if progress.step(span.before, span.earlier.names) is :on(later) { end_stays(span, later) }
+  if progress.step(before.tree, before.ledger.names) is :on(later) { end_stays(span, later) }
 }
 
 proof fn lookup_stays(span: Interval, progress: Progress) {
-  spec end = progress.end(span.before, span.earlier.names)
-  spec looked_up = progress.looked_up(span.earlier.names)
+  spec (before, after, volumes) = (span.before, span.after, span.volumes)
+  spec end = progress.end(before.tree, before.ledger.names)
+  spec looked_up = progress.looked_up(before.ledger.names)
 
-  require span.is_calm(), progress.keeps_to(span.volumes, span.before, span.earlier.names)
-  require not end.is_spoiled(span.after, since: span.before.volumes.clock)
+  require span.is_calm(), progress.keeps_to(volumes, before.tree, before.ledger.names)
+  require not end.is_spoiled(after.tree, since: before.tree.volumes.clock)
 
-  claim progress.looked_up(span.later.names) == looked_up
+  claim progress.looked_up(after.ledger.names) == looked_up
   claim if looked_up is some(node) {
-    span.after.is_in(progress.here, node)
-      and span.after.standing_at(progress.here, node)
-        == span.before.standing_at(progress.here, node)
+    after.tree.is_in(progress.here, node)
+      and after.tree.standing_at(progress.here, node)
+        == before.tree.standing_at(progress.here, node)
   }
 
-  mount_stays(span.before, span.after, span.volumes, progress.here.mount)
+  mount_stays(before.tree, after.tree, volumes, progress.here.mount)
   if progress.next.has_name_to_look_up() {
     // A walk ends at a file or a missing name, so this is the folder that it ended in.
     if looked_up is none or looked_up?.kind == :file {
-      unfold progress.step(span.before, span.earlier.names)
-      prove not span.after.is_changed_at(progress.here, since: span.before.volumes.clock)
+      unfold progress.step(before.tree, before.ledger.names)
+      prove not after.tree.is_changed_at(progress.here, since: before.tree.volumes.clock)
     }
 
     if looked_up is some(node) {
-      node_stays(span.before, span.after, span.volumes, progress.here, node)
+      node_stays(before.tree, after.tree, volumes, progress.here, node)
     }
   }
 }
 
 proof fn step_stays(span: Interval, progress: Progress) {
-  spec looked_up = progress.looked_up(span.earlier.names)
+  spec (before, after, volumes) = (span.before, span.after, span.volumes)
+  spec looked_up = progress.looked_up(before.ledger.names)
 
-  require span.is_calm(), progress.keeps_to(span.volumes, span.before, span.earlier.names)
-  require progress.looked_up(span.later.names) == looked_up
+  require span.is_calm(), progress.keeps_to(volumes, before.tree, before.ledger.names)
+  require progress.looked_up(after.ledger.names) == looked_up
   require if looked_up is some(node) {
-    span.after.standing_at(progress.here, node) == span.before.standing_at(progress.here, node)
+    after.tree.standing_at(progress.here, node) == before.tree.standing_at(progress.here, node)
   }
 
-  claim progress.step(span.after, span.later.names)
-    == progress.step(span.before, span.earlier.names)
-
-  Interval { before, after, volumes, .. } = span
+  claim progress.step(after.tree, after.ledger.names)
+    == progress.step(before.tree, before.ledger.names)
 
   if progress.next.name() == ".." {
-    parent_stays(before, after, volumes, progress.here, progress.root)
+    parent_stays(before.tree, after.tree, volumes, progress.here, progress.root)
   }
 
   if looked_up is some(node) {
     if node.kind == :folder {
-      shown_stays(before, after, volumes, Spot { ..progress.here, folder: node.id })
+      shown_stays(before.tree, after.tree, volumes, Spot { ..progress.here, folder: node.id })
     }
 
     if node.kind == :link {
-      prove after.volumes.target_of(node.id) == before.volumes.target_of(node.id)
+      prove after.tree.volumes.target_of(node.id) == before.tree.volumes.target_of(node.id)
     }
   }
 }

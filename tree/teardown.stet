@@ -16,10 +16,7 @@ pub fn Namespace.remove_all(
   root: Spot?,
 ) -> List<Int> {
   proved require @is_spot(spot)
-  claim if fails {
-    identical(self, old self) and cache.ledger().has_names_of(old cache.ledger())
-  }
-
+  claim if fails { cache.stage(self).only_looked(old cache.stage(self)) }
   claim @volumes.marks_names(old @volumes, cache.ledger(), old cache.ledger())
   claim every other: FolderId {
     (old @volumes).lineage.is_within(other, spot.folder)
