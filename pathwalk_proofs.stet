@@ -20,6 +20,18 @@ pub spec fn Tree.shows_only(self, root: Place, component: Component) -> Bool {
     and if component.in_link is some(in_link) { @contains(root, in_link.link) }
 }
 
+// Whether a place is inside `root`, if there is one.
+pub spec fn Tree.may_show(self, root: Place?, place: Place) -> Bool {
+  if root is some(root_place) { @contains(root_place, place) }
+}
+
+// The same of every place in an error.
+pub spec fn Tree.may_tell(self, root: Place?, error: WalkError) -> Bool {
+  if root is some(root_place) and error.component is some(component) {
+    @shows_only(root_place, component)
+  }
+}
+
 // Whether a place is what the plain walk in tree/plain_walk.stet finds. This and the next say
 // nothing once a directory block has given a wrong answer, which only tests rule out.
 spec fn Tree.is_plain_answer(self, question: Question, place: Place) -> Bool {
@@ -53,4 +65,28 @@ spec fn Tree.tells(self, error: WalkError, halt: Halt) -> Bool {
     } else {
       component.in_link is none
     }
+}
+
+// The folder that a walk ended in.
+spec fn Outcome.folder(self) -> Spot {
+  match self {
+    :found(found) => found.folder
+    :stopped(stop) => stop.folder
+  }
+}
+
+// Whether what a walk ended at is there.
+spec fn Outcome.is_real(self, space: Namespace, path: [u8]) -> Bool {
+  match self {
+    :found(found) => found.is_real(space)
+    :stopped(stop) => stop.is_real(space, path)
+  }
+}
+
+// Whether a walk has ended as the plain one did.
+spec fn Outcome.is_like(self, end: End, space: Namespace, path: [u8]) -> Bool {
+  match self {
+    :found(found) => end == :found(found)
+    :stopped(stop) => end is :halted(halt) and stop.is_like(halt, space, path)
+  }
 }

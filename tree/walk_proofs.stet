@@ -21,6 +21,15 @@ pub spec fn Cursor.is_inside(self, space: Namespace, root: Spot) -> Bool {
   if @link is some(link) { link.is_inside(space, root) }
 }
 
+// Whether its folder and its link are there. One in the caller's path is at the start of a name.
+pub spec fn Stop.is_real(self, space: Namespace, path: [u8]) -> Bool {
+  space.is_spot(@folder)
+    and @component.is_real(space)
+    and if @component.link is none {
+      @component.at == @path_offset and path.get(@path_offset) is some(first) and first != '/'
+    }
+}
+
 spec fn Cursor.reading(self, space: Namespace, path: [u8]) -> Reading {
   text = if @link is some(link) { space.volumes.target_of(link.node.id) } else { path }
   Reading { link: @link, text, at: @at }
