@@ -28,7 +28,7 @@ pub type Kind = node.Kind
 pub type Capacity = disk.Capacity
 pub type LastLink = walk.LastLink
 pub type MissingFolders = site.MissingFolders
-pub type MountsInTheWay = namespace.MountsInTheWay
+pub type MountsInTheWay = volume.MountsInTheWay
 
 // A volume keeps its files until it's dropped, whether or not it's mounted. Use it only with the
 // tree that made it.

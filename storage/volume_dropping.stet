@@ -16,7 +16,7 @@ pub fn Volumes.drop(edit self, edit cache: Cache, volume: VolumeId) -> List<Int>
   }
 
   root = Node { kind: :folder, id: @root(volume) }
-  emptied = @folders_to_empty(volume, root, refuses_mounts: true)
+  emptied = @folders_to_empty(volume, root, mounts: :refuse)
   var serials = @empty_folders(edit cache, volume, root.id, emptied)
   serials.push(@serial(volume, root))
   @retire(volume)

@@ -10,6 +10,9 @@
 
 part of volume
 
+// What to do about a mount that's on a folder which is to be removed, or that shows one.
+pub type MountsInTheWay = refuse | unmount
+
 // Removes a file, a link or an empty folder.
 pub fn Volumes.remove(
   edit self,
@@ -31,12 +34,12 @@ pub fn Volumes.remove(
 }
 
 // Returns a folder and all those below it, each after its parent, or nothing for a file or a link.
-// With `refuses_mounts`, this fails at the first that a mount needs.
+// If mounts are refused, this is busy at the first that one needs, without looking at the rest.
 pub fn Volumes.folders_to_empty(
   self,
   volume: VolumeId,
   top: Node,
-  refuses_mounts: Bool,
+  mounts: MountsInTheWay,
 ) -> List<FolderId> {
   proved require @standing(volume, top) is not none
   claim if succeeds { @are_within(result, volume, top) }
@@ -48,7 +51,7 @@ pub fn Volumes.folders_to_empty(
 
     folder = found[searched]
     searched += 1
-    if refuses_mounts and @has_mounts(folder) { fail Problem.busy }
+    if mounts == :refuse and @has_mounts(folder) { fail Problem.busy }
     @by_parent.each(folder, child => {
       if @parent(child) != folder or child == folder { panic("a folder lists another's child") }
       found.push(child)

@@ -10,7 +10,8 @@ import ../storage/lineage { ancestors_nest, ranks_fall }
 import ../storage/node { FolderId, Node, VolumeId, no_folder }
 import ../storage/positions_proofs { has_no_repeats }
 import ../storage/volume {
-  Contents, Entry, Standing, Time, Volumes, checked_name, root_has_all, within_one_volume,
+  Contents, Entry, MountsInTheWay, Standing, Time, Volumes, checked_name, root_has_all,
+  within_one_volume,
 }
 
 pub type MountId = u32
