@@ -43,6 +43,7 @@ fn Run.some_entry(edit self) -> (Pair, Text) {
   @made[@rng.below(@made.size)]
 }
 
+// This may be empty.
 fn Run.some_path(edit self) -> Text {
   var parts = List<Text>()
   for _ in 0..=@rng.below(5) {
@@ -54,7 +55,7 @@ fn Run.some_path(edit self) -> Text {
     })
   }
 
-  if parts == [""] { "/" } else { parts.join("/") }
+  parts.join("/")
 }
 
 fn Run.make(edit self, folder: Pair) {

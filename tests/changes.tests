@@ -79,3 +79,25 @@ test "a rename that's refused changes nothing" {
   expect tree.list(root).join(" ") == "a empty f".bytes
   expect tree.list(at(edit tree, "a")).join(" ") == "b".bytes
 }
+
+test "serial numbers count all that has been made in a volume, from 0 for its top" {
+  var tree = tree_of(["mnt/"])
+  (root, top) = (tree.root(), tree.mount(tree.add_volume(), at(edit tree, "mnt")))
+  expect tree.file_id(root).serial == 0 and tree.file_id(top).serial == 0
+
+  for n in 1..=3000 {
+    place = match n % 7 {
+      0 => tree.make_folder(top, "{n}")
+      1 => tree.make_link(top, "{n}", "target")
+      else => tree.make_file(top, "{n}")
+    }
+
+    // A refusal, a rename and a removal neither take a number nor give one back.
+    expect tree.make_file(top, "{n}") fails :exists
+    tree.rename(top, "{n}", top, "moved-{n}")
+    expect tree.file_id(place).serial == n
+    if n > 1500 and n % 3 == 0 { tree.remove(top, "moved-{n}") }
+  }
+
+  expect tree.file_id(tree.make_file(root, "f")).serial == 2
+}

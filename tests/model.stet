@@ -10,6 +10,11 @@ pub data Spot { mount: Int, node: Int }
 
 pub data Failure { problem: Problem, name: Text, folder: Spot, offset: Int, in_link: (Spot, Int)? }
 
+pub fn Failure.text(self) -> Text {
+  way = if @in_link is none { "" } else { " through the link" }
+  "\"{@name}\"{way} at byte {@offset}: {@problem}"
+}
+
 data Mount { top: Int, point: Spot? }
 
 // All volumes share one list of things, and a volume is just the number of its root folder.
@@ -144,6 +149,7 @@ fn Model.add(edit self, thing: Thing) -> Int {
 }
 
 pub fn Model.make(edit self, place: Spot, name: Str, thing: Thing) -> Spot fails Problem {
+  if thing == :link("") { fail Problem.empty_path }
   folder = @folder(place)
   if @child(folder, name) is not none { fail Problem.exists }
   node = @add(thing)

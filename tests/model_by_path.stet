@@ -8,7 +8,14 @@ pub fn Model.make_at(edit self, route: Route, thing: Thing, makes_folders: Bool)
     fails Problem | Failure {
   @with_folders(route, makes_folders, (edit draft) => {
     if makes_folders and thing == :folder and draft.folder_at(route) is some(spot) { return spot }
-    last = draft.last_name(route)
+
+    // An empty target is refused after the walk, and before the last name is looked at.
+    is_empty_link = thing == :link("")
+    last = draft.last_name(route) catch Problem(problem) {
+      fail if is_empty_link and problem == :bad_name { Problem.empty_path } else { problem }
+    }
+
+    if is_empty_link { fail Failure { ..last, problem: :empty_path } }
     check_name(last)
     check_slash(route, last, thing)
     draft.make(last.folder, last.name, thing) catch problem { fail Failure { ..last, problem } }

@@ -184,6 +184,7 @@ fn Twins.compare_errors(edit self, error: WalkError, expected: Failure) {
   @ensure(error.problem == expected.problem, "the problem")
   @ensure(component.name == expected.name.bytes and component.offset == expected.offset, "the name")
   @ensure(component.in_link?.offset == expected.in_link.map(in_link => in_link.1), "the link")
+  @ensure("{error}" == expected.text(), "the text")
   _ = @pair(component.folder, expected.folder)
   if component.in_link is some(in_link) and expected.in_link is some((link, _)) {
     _ = @pair(in_link.link, link)
