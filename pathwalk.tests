@@ -1,14 +1,14 @@
 // Checks when whole walks are remembered, which a caller can only tell by the time that they take.
 
-import ./tests/helpers { add, at, tree_of }
+import ./tests/helpers { add, at, mount_new, tree_of }
 
 // A jail on its own volume, with a bound folder and a scratch volume.
 fn sample(options: Options = Options {}) -> Tree {
   var tree = tree_of(["pkgs/", "pkgs/v1/", "pkgs/v1/f", "pkgs/current -> v1", "jail/"], options)
-  _ = tree.mount(tree.add_volume(), at(edit tree, "jail"))
+  _ = mount_new(edit tree, "jail")
   for line in ["jail/pkgs/", "jail/tmp/", "jail/home/", "jail/home/me/"] { add(edit tree, line) }
   _ = tree.bind(at(edit tree, "pkgs"), at(edit tree, "jail/pkgs"))
-  _ = tree.mount(tree.add_volume(), at(edit tree, "jail/tmp"))
+  _ = mount_new(edit tree, "jail/tmp")
   for line in ["jail/tmp/d/", "jail/tmp/d/out", "jail/tmp/opt -> /pkgs"] { add(edit tree, line) }
   tree
 }
@@ -54,7 +54,7 @@ test "changes in other folders, and mounts in other jails, leave a path remember
   tmp = at(edit tree, "jail/tmp")
   tree.rename(tmp, "a", tmp, "b")
   tree.remove(tmp, "b")
-  tree.unmount(tree.mount(tree.add_volume(), at(edit tree, "jail/tmp/inner")))
+  tree.unmount(mount_new(edit tree, "jail/tmp/inner"))
   expect tree.knows(walk)
 }
 
@@ -103,7 +103,7 @@ test "a walk through more volumes or mounts than a record can list stays right" 
   is_nested = each(true, false)
   for n in 0..depth {
     add(edit tree, "jail{path}/{n}/")
-    _ = tree.mount(tree.add_volume(), at(edit tree, "jail{path}/{n}"))
+    _ = mount_new(edit tree, "jail{path}/{n}")
     add(edit tree, "jail{path}/{n}/d/")
     path += if is_nested { "/{n}/d" } else { "/{n}/d/../.." }
   }
@@ -123,7 +123,7 @@ test "a walk through as many volumes as a record can list still relies on the ba
   for _ in 0..4 {
     path += "/m"
     add(edit tree, "{path}/")
-    _ = tree.mount(tree.add_volume(), at(edit tree, path))
+    _ = mount_new(edit tree, path)
   }
 
   walk = Walk { root: tree.root(), start: tree.root(), path }

@@ -1,10 +1,7 @@
 // Runs built code on inputs far larger than the other tests use.
 
 import pathwalk { Options, Tree }
-
-fn ensure(holds: Bool, rule: Str) {
-  if not holds { panic("not so: {rule}") }
-}
+import ../tests/checks { ensure }
 
 fn a_million_names_in_one_folder() {
   count = 1_000_000

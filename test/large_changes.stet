@@ -1,10 +1,7 @@
 // Runs built code on changes by path that make or remove a great deal at once.
 
 import pathwalk { FileId, Options, Place, Tree }
-
-fn ensure(holds: Bool, rule: Str) {
-  if not holds { panic("not so: {rule}") }
-}
+import ../tests/checks { ensure }
 
 fn are_different(ids: [FileId]) -> Bool { Set.of(ids.map(id => id.serial)).size == ids.size }
 

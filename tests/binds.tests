@@ -1,5 +1,5 @@
 import pathwalk { Tree, WalkError }
-import ./helpers { add, at, error_at, tree_of }
+import ./helpers { add, at, error_at, mount_new, tree_of }
 
 // The folder /srv/www also shows at /site.
 fn sample() -> Tree {
@@ -51,7 +51,7 @@ test "a folder that's moved out of a bound one is no way into the rest of its vo
 
 test "a rename can't take a mount out of reach" {
   var tree = sample()
-  top = tree.mount(tree.add_volume(), at(edit tree, "site/img/mnt"))
+  top = mount_new(edit tree, "site/img/mnt")
   (srv, www) = (at(edit tree, "srv"), at(edit tree, "srv/www"))
   expect tree.rename(www, "img", srv, "img") fails :busy
 

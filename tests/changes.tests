@@ -1,5 +1,5 @@
 import pathwalk { Tree, WalkError }
-import ./helpers { at, error_at, tree_of }
+import ./helpers { at, error_at, mount_new, tree_of }
 
 test "a folder lists what was made in it, in order" {
   var tree = Tree()
@@ -82,7 +82,7 @@ test "a rename that's refused changes nothing" {
 
 test "serial numbers count all that has been made in a volume, from 0 for its top" {
   var tree = tree_of(["mnt/"])
-  (root, top) = (tree.root(), tree.mount(tree.add_volume(), at(edit tree, "mnt")))
+  (root, top) = (tree.root(), mount_new(edit tree, "mnt"))
   expect tree.file_id(root).serial == 0 and tree.file_id(top).serial == 0
 
   for n in 1..=3000 {

@@ -1,5 +1,5 @@
 import pathwalk { Place, Tree, WalkError }
-import ./helpers { add, at, tree_of }
+import ./helpers { add, at, mount_new, tree_of }
 
 fn sample() -> Tree {
   tree_of([
@@ -39,7 +39,7 @@ test "an error shows nothing outside the root" {
 
 test "a root that's a mount's top isn't left through its point" {
   var tree = sample()
-  top = tree.mount(tree.add_volume(), at(edit tree, "jail/home"))
+  top = mount_new(edit tree, "jail/home")
   add(edit tree, "jail/home/up -> ..")
   expect tree.resolve_confined(top, top, each("..", "up/up")) == top
   expect in_jail(edit tree, top, "../..") == at(edit tree, "jail")

@@ -1,6 +1,6 @@
 import pathwalk { FileId, Place, Tree, Volume }
-import ./helpers { add, at, error_at, tree_of }
-import ./jail { id_at, names_at }
+import ./checks { in_order }
+import ./helpers { add, at, error_at, id_at, mount_new, names_at, tree_of }
 
 // Makes a folder, a file and a link in a mounted volume, and returns their ids and its top's.
 fn fill(edit tree: Tree, top: Str) -> List<FileId> {
@@ -9,14 +9,10 @@ fn fill(edit tree: Tree, top: Str) -> List<FileId> {
   paths.map(path => id_at(edit tree, "{top}{path}"))
 }
 
-fn mount_new(edit tree: Tree, path: Str) -> (Volume, Place) {
-  volume = tree.add_volume()
-  (volume, tree.mount(volume, at(edit tree, path)))
-}
-
 test "a volume is busy while any mount shows it, and once it's dropped it's stale for good" {
   var tree = tree_of(["box/", "box/tmp/", "view/"])
-  (volume, _) = mount_new(edit tree, "/box/tmp")
+  volume = tree.add_volume()
+  _ = tree.mount(volume, at(edit tree, "/box/tmp"))
   ids = fill(edit tree, "box/tmp")
   view = tree.bind(at(edit tree, "/box/tmp/a"), at(edit tree, "/view"))
   expect tree.drop_volume(volume) fails :busy
@@ -26,11 +22,12 @@ test "a volume is busy while any mount shows it, and once it's dropped it's stal
   expect id_at(edit tree, "/view/b") == ids[2]
 
   tree.unmount(view)
-  expect tree.drop_volume(volume).sorted_by(id => id.serial) == ids
+  expect in_order(tree.drop_volume(volume)) == ids
   expect tree.mount(volume, tree.root()) fails :stale
   expect tree.drop_volume(volume) fails :stale
 
-  (next, _) = mount_new(edit tree, "/view")
+  next = tree.add_volume()
+  _ = tree.mount(next, at(edit tree, "/view"))
   expect next != volume and names_at(edit tree, "/view") == ""
   expect not fill(edit tree, "view").any(id => ids.has(id))
   expect tree.mount(volume, tree.root()) fails :stale
@@ -59,7 +56,8 @@ test "a volume that was never mounted has just its top, and later volumes all di
 
 test "the next volume gets none of a dropped one's places, or what was remembered of it" {
   var tree = tree_of(["view/"])
-  (volume, top) = mount_new(edit tree, "/view")
+  volume = tree.add_volume()
+  top = tree.mount(volume, at(edit tree, "/view"))
   _ = fill(edit tree, "view")
   var places: List<Place> = [top]
   for _ in 0..3 {

@@ -1,4 +1,6 @@
-import pathwalk { Options, Place, Tree, WalkError }
+// What any test may use to build a tree, and to ask about it.
+
+import pathwalk { Component, FileId, Options, Place, Problem, Tree, WalkError }
 
 // Makes a tree from lines such as "etc/" for a folder, "etc/hosts" for a file and "a -> b" for a
 // link.
@@ -23,8 +25,29 @@ pub fn add(edit tree: Tree, line: Str) {
 
 pub fn at(edit tree: Tree, path: Str) -> Place { tree.resolve(tree.root(), path) }
 
-// Returns the error from a walk that has to fail.
-pub fn error_at(edit tree: Tree, path: Str) -> WalkError {
-  _ = at(edit tree, path) catch error { return error }
-  panic("{path} was found")
+pub fn id_at(edit tree: Tree, path: Str) -> FileId {
+  tree.file_id(tree.resolve(tree.root(), path, :keep))
 }
+
+pub fn names_at(edit tree: Tree, path: Str) -> Text {
+  tree.list(at(edit tree, path)).join(" ").utf8_lossy()
+}
+
+// Mounts a new volume, and returns its top.
+pub fn mount_new(edit tree: Tree, path: Str) -> Place {
+  tree.mount(tree.add_volume(), at(edit tree, path))
+}
+
+// Returns the error from a call that has to fail.
+pub fn failure<T: Owned, E: Owned>(call: fn() -> T fails E) -> E {
+  _ = call() catch reason { return reason }
+  panic("the call succeeded")
+}
+
+// The error for a name of the caller's own path.
+pub fn error(problem: Problem, name: Str, offset: Size, folder: Place) -> WalkError {
+  WalkError { problem, component: Component { name: name.bytes, folder, offset } }
+}
+
+// Returns the error from a walk that has to fail.
+pub fn error_at(edit tree: Tree, path: Str) -> WalkError { failure(() => at(edit tree, path)) }

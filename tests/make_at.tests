@@ -1,6 +1,6 @@
 import pathwalk { WalkError }
-import ./helpers { at, error_at }
-import ./jail { error, failure, id_at, names_at, sample }
+import ./helpers { at, error, error_at, failure, id_at, names_at }
+import ./jail { sample }
 
 test "a file, a folder and a link are made where their paths lead" {
   var (tree, jail) = sample()

@@ -1,8 +1,7 @@
 // Checks the text that callers show to people.
 
 import pathwalk { Kind, Problem }
-import ./helpers { tree_of }
-import ./jail { failure }
+import ./helpers { failure, tree_of }
 
 table text_of(problem: Problem) -> Str {
   :missing        => "no such name"

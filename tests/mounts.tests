@@ -1,9 +1,5 @@
 import pathwalk { Place, Tree, WalkError }
-import ./helpers { add, at, error_at, tree_of }
-
-fn mount_new(edit tree: Tree, path: Str) -> Place {
-  tree.mount(tree.add_volume(), at(edit tree, path))
-}
+import ./helpers { add, at, error_at, mount_new, tree_of }
 
 test "a mount hides a folder's names until it's unmounted, and keeps its own" {
   var tree = tree_of(["mnt/", "mnt/old"])

@@ -1,6 +1,6 @@
 import pathwalk { Opened }
-import ./helpers { add, at }
-import ./jail { error, failure, names_at, sample }
+import ./helpers { add, at, error, failure, names_at }
+import ./jail { sample }
 
 test "a file is new the first time, and is made where a last link leads" {
   var (tree, jail) = sample()

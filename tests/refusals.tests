@@ -2,8 +2,7 @@
 
 import pathwalk { Kind, Options, Place, Problem, Tree }
 import random
-import ./helpers { at, tree_of }
-import ./jail { failure }
+import ./helpers { at, failure, mount_new, tree_of }
 
 fn make_lock(edit tree: Tree, kind: Kind, job: Int, folder: Place?) -> Problem {
   (root, path) = (tree.root(), "/job-{job}/lock")
@@ -90,7 +89,7 @@ fn is_refused(edit tree: Tree, attempt: Attempt) -> Bool {
 // Returns a tree and some of its folders. The first is in a volume that only binds still show.
 fn busy_tree(options: Options) -> (Tree, List<Place>) {
   var tree = tree_of(["mnt/", "home/", "view/"], options)
-  top = tree.mount(tree.add_volume(), at(edit tree, "mnt"))
+  top = mount_new(edit tree, "mnt")
   home = tree.bind(tree.make_folder(top, "home"), at(edit tree, "home"))
   tree.unmount(top)
 

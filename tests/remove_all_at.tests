@@ -1,8 +1,7 @@
 import pathwalk { FileId, WalkError }
-import ./helpers { add, at, error_at }
-import ./jail { error, failure, id_at, names_at, sample }
-
-fn in_order(ids: [FileId]) -> List<FileId> { ids.sorted_by(id => id.serial) }
+import ./checks { in_order }
+import ./helpers { add, at, error, error_at, failure, id_at, names_at }
+import ./jail { sample }
 
 test "a folder that's bound below is safe until it's unmounted, and after" {
   var (tree, jail) = sample()

@@ -1,6 +1,6 @@
 import pathwalk { WalkError }
-import ./helpers { add, at, error_at }
-import ./jail { error, failure, id_at, names_at, sample }
+import ./helpers { add, at, error, error_at, failure, id_at, mount_new, names_at }
+import ./jail { sample }
 
 test "a confined removal can't reach what an unconfined one can" {
   var (tree, jail) = sample()
@@ -24,7 +24,7 @@ test "a folder has to be empty, and free of mounts" {
   var (tree, jail) = sample()
   (usr, lib) = (at(edit tree, "jail/usr"), id_at(edit tree, "jail/usr/lib"))
   expect failure(() => tree.remove_at(jail, jail, "/usr")) == error(:not_empty, "usr", 1, jail)
-  top = tree.mount(tree.add_volume(), at(edit tree, "jail/usr/lib"))
+  top = mount_new(edit tree, "jail/usr/lib")
   expect failure(() => tree.remove_at(jail, jail, "usr/lib")) == error(:busy, "lib", 4, usr)
   tree.unmount(top)
   expect tree.remove_at(jail, jail, "usr//lib//") == lib

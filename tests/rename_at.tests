@@ -1,6 +1,6 @@
 import pathwalk { RenameError, WalkError }
-import ./helpers { add, at, error_at }
-import ./jail { error, failure, id_at, names_at, sample }
+import ./helpers { add, at, error, error_at, failure, id_at, names_at }
+import ./jail { sample }
 
 fn in_old(cause: WalkError) -> RenameError { RenameError { side: :old_path, cause } }
 

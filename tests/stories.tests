@@ -1,8 +1,7 @@
 // Longer sequences of calls, each of which crosses several features.
 
 import pathwalk { Tree, WalkError }
-import ./helpers { at, error_at, tree_of }
-import ./jail { error, failure, id_at }
+import ./helpers { at, error, error_at, failure, id_at, mount_new, tree_of }
 
 test "a place that was found through a bind is stale only while its file is moved out" {
   var tree = tree_of(["srv/", "srv/www/", "srv/www/img/", "srv/www/img/logo", "site/"])
@@ -20,14 +19,14 @@ test "a place that was found through a bind is stale only while its file is move
 test "a bind shows a jail what a mount hides, until it's hidden there too" {
   var tree = tree_of(["data/", "data/keys/", "data/keys/k", "jail/", "jail/data/"])
   (jail, key) = (at(edit tree, "/jail"), id_at(edit tree, "/data/keys/k"))
-  cover = tree.mount(tree.add_volume(), at(edit tree, "/data/keys"))
+  cover = mount_new(edit tree, "/data/keys")
   _ = tree.bind(at(edit tree, "/data"), at(edit tree, "/jail/data"))
   expect error_at(edit tree, "/data/keys/k") == error(:missing, "k", 11, cover)
 
   found = tree.resolve_confined(jail, jail, "/data/keys/k")
   expect tree.kind(found) == :file and tree.file_id(found) == key
 
-  inner_cover = tree.mount(tree.add_volume(), at(edit tree, "/jail/data/keys"))
+  inner_cover = mount_new(edit tree, "/jail/data/keys")
   expect failure(() => tree.resolve_confined(jail, jail, "/data/keys/k"))
     == error(:missing, "k", 11, inner_cover)
 }
@@ -57,7 +56,7 @@ test "a volume that's mounted twice has two places for each file, and is busy un
 test "a confined teardown can take off the mount that it starts in" {
   var tree = tree_of(["jail/", "jail/box/", "jail/box/tmp/", "jail/keep"])
   (jail, keep) = (at(edit tree, "/jail"), at(edit tree, "/jail/keep"))
-  top = tree.mount(tree.add_volume(), at(edit tree, "/jail/box/tmp"))
+  top = mount_new(edit tree, "/jail/box/tmp")
 
   expect tree.remove_all_at(jail, top, "../../box", :unmount).size == 2
   expect tree.resolve_confined(jail, top, "keep") fails WalkError {

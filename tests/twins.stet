@@ -6,6 +6,7 @@ import pathwalk {
   FileId, Kind, LastLink, MissingFolders, MountsInTheWay, Options, Place, Problem, Tree, Volume,
   WalkError,
 }
+import ./checks { in_order }
 import ./model { Failure, Model, Route, Spot, Thing }
 
 // One file, folder or link, as each of the two knows it.
@@ -80,7 +81,7 @@ pub fn Twins.add_volume(edit self) {
 pub fn Twins.drop_volume(edit self, position: Size) -> Bool {
   @call = "dropping volume {position}"
   (volume, top) = @volumes[position]
-  actual = outcome(() => @tree.drop_volume(volume).sorted_by(id => id.serial))
+  actual = outcome(() => in_order(@tree.drop_volume(volume)))
   nodes = @model.drop_volume(top) catch problem {
     @ensure(actual == :failed(problem), "the refusal")
     return false
@@ -91,7 +92,7 @@ pub fn Twins.drop_volume(edit self, position: Size) -> Bool {
   if not @ids.has(top) {
     @ensure(ids.map(id => id.volume) == [volume], "what went")
   } else {
-    @ensure(ids == nodes.map(node => @ids[node]).sorted_by(id => id.serial), "what went")
+    @ensure(ids == in_order(nodes.map(node => @ids[node])), "what went")
   }
 
   true

@@ -45,7 +45,7 @@ pub fn Twins.remove_all_at(edit self, walk: Walk, option: MountsInTheWay) {
   expected = modeled(() => @model.remove_all_at(walk.route(), option == :unmount))
   if @both(actual, expected) is some((ids, nodes)) {
     wanted = nodes.map(node => @ids[node])
-    @ensure(ids.sorted_by(id => id.serial) == wanted.sorted_by(id => id.serial), "what went")
+    @ensure(in_order(ids) == in_order(wanted), "what went")
   }
 
   for spot in tops { @describe(Pair { place: @places[spot], spot }) }
