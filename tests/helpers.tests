@@ -51,3 +51,16 @@ pub fn error(problem: Problem, name: Str, offset: Size, folder: Place) -> WalkEr
 
 // Returns the error from a walk that has to fail.
 pub fn error_at(edit tree: Tree, path: Str) -> WalkError { failure(() => at(edit tree, path)) }
+
+// Does the same work several times, and returns how many blocks each round read.
+pub fn reads_by_round<E>(edit tree: Tree, rounds: Size, work: fn(edit Tree) fails E) -> List<Int>
+    fails E {
+  var reads = List<Int>()
+  for _ in 0..rounds {
+    before = tree.block_reads()
+    work(edit tree)
+    reads.push(tree.block_reads() - before)
+  }
+
+  reads
+}

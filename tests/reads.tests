@@ -2,7 +2,7 @@
 
 import pathwalk { Options, Tree }
 import random
-import ./helpers { add, at, error_at, tree_of }
+import ./helpers { add, at, error_at, reads_by_round, tree_of }
 
 const names_only = Options { cached_blocks: 0 }
 const remembers_nothing = Options { cached_names: 0, cached_blocks: 0 }
@@ -154,11 +154,11 @@ test "2,000 names that share their first 208 bytes soon cost no reads" {
   for name in names { _ = tree.make_file(folder, name) }
   tree.forget()
 
-  for round in 1..=7 {
-    before = tree.block_reads()
-    for name in names { _ = tree.resolve(folder, name) }
-    if round >= 5 { expect tree.block_reads() - before == 0 }
-  }
+  reads = reads_by_round(edit tree, 7, (edit own) => {
+    for name in names { _ = own.resolve(folder, name) }
+  })
+
+  expect reads[4..] == [0, 0, 0]
 }
 
 test "one name in 200 projects of 2,584 folders soon costs no reads" {
@@ -173,12 +173,11 @@ test "one name in 200 projects of 2,584 folders soon costs no reads" {
   })
 
   tree.forget()
-  for round in 1..=7 {
-    before = tree.block_reads()
+  reads = reads_by_round(edit tree, 7, (edit own) => {
     for project in projects {
-      expect not tree.open_or_make_at(none, project, "Makefile").is_new
+      expect not own.open_or_make_at(none, project, "Makefile").is_new
     }
+  })
 
-    if round >= 5 { expect tree.block_reads() - before == 0 }
-  }
+  expect reads[4..] == [0, 0, 0]
 }

@@ -2,7 +2,7 @@
 
 import pathwalk { Kind, Options, Place, Problem, Tree }
 import random
-import ./helpers { at, failure, mount_new, tree_of }
+import ./helpers { at, failure, mount_new, reads_by_round, tree_of }
 
 fn make_lock(edit tree: Tree, kind: Kind, job: Int, folder: Place?) -> Problem {
   (root, path) = (tree.root(), "/job-{job}/lock")
@@ -31,14 +31,13 @@ test "jobs that keep trying for their lock files soon cost no reads" {
   folders = List.filled_by(1000, job => at(edit tree, "/job-{job}"))
   tree.forget()
 
-  for round in 1..=5 {
-    before = tree.block_reads()
+  reads = reads_by_round(edit tree, 5, (edit own) => {
     for job, folder in folders {
-      expect make_lock(edit tree, kind, job, if is_by_path { none } else { folder }) == :exists
+      expect make_lock(edit own, kind, job, if is_by_path { none } else { folder }) == :exists
     }
+  })
 
-    if round >= 3 { expect tree.block_reads() - before == 0 }
-  }
+  expect reads[2..] == [0, 0, 0]
 }
 
 type Call =
@@ -125,10 +124,7 @@ test "any refused call soon costs no reads, whatever the cache held before" (see
       _ = at(edit tree, "{n}".pad_end(255)) catch _ {}
     }
 
-    for _ in 0..2 { expect is_refused(edit tree, attempt) }
-
-    before = tree.block_reads()
-    expect is_refused(edit tree, attempt)
-    expect tree.block_reads() - before == 0
+    reads = reads_by_round(edit tree, 3, (edit own) => { expect is_refused(edit own, attempt) })
+    expect reads[2] == 0
   }
 }
