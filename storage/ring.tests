@@ -70,7 +70,7 @@ test "a hash is a repeat until as many others have come to its bucket as that ha
 
 test "nothing is found after a clear" {
   var ring = ring_of(2)
-  ring.start_at(each(11, max_position - 25))
+  ring.start_at(each(ring.units + 1, max_position - 25))
   for _ in 0..4 {
     expect not ring.touch(7) and ring.touch(7)
     ring.clear()
