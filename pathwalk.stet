@@ -42,8 +42,9 @@ pub data FileId { volume: Volume, serial: Int }
 
 // How much a tree remembers. The memory is reserved when the tree is made.
 pub data Options {
-  // Room for this many of the longest names, found or missing, or about ten times as many usual
-  // ones, and for about this many whole paths. Each takes about 600 bytes.
+  // Room for this many names of any size, found or missing, and for about this many whole paths.
+  // Each takes about 600 bytes. More short names usually fit, but that isn't promised: with the
+  // defaults, 20,000 like "file-0.txt" soon cost no reads, and 40,000 keep costing some.
   cached_names: Capacity = 4096,
   // Directory blocks. One read then answers for the names beside the first, too.
   cached_blocks: Capacity = 256,

@@ -35,7 +35,8 @@ pub type NameCache { ring: Ring }
     }
   }
 
-// There's room for `capacity` of the longest names, and so for about ten times as many usual ones.
+// There's room for `capacity` of the longest names. More short ones fit, until some buckets
+// overflow. The table has 18 slots for each of `capacity`, and that happens well before it's full.
 pub fn NameCache.new(capacity: Capacity) -> NameCache {
   claim result.is_empty()
 

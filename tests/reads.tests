@@ -161,6 +161,19 @@ test "2,000 names that share their first 208 bytes soon cost no reads" {
   expect reads[4..] == [0, 0, 0]
 }
 
+test "20,000 short names soon cost no reads with the default options" {
+  var tree = Tree()
+  names = List.filled_by(20_000, n => "file-{n}.txt")
+  for name in names { _ = tree.make_file(tree.root(), name) }
+  tree.forget()
+
+  reads = reads_by_round(edit tree, 4, (edit own) => {
+    for name in names { _ = own.resolve(own.root(), name) }
+  })
+
+  expect reads[2..] == [0, 0]
+}
+
 test "one name in 200 projects of 2,584 folders soon costs no reads" {
   set_time_limit(120s)
   var tree = Tree(Options { cached_names: 256, cached_blocks: 16 })
