@@ -67,6 +67,19 @@ spec fn Tree.tells(self, error: WalkError, halt: Halt) -> Bool {
     }
 }
 
+// Whether a walk for this question ended so, inside its root, and left this trail.
+spec fn Tree.is_outcome_of(self, question: Question, outcome: Outcome, trail: Trail) -> Bool {
+  ledger = @cache.ledger()
+  outcome.is_real(@namespace, question.path)
+    and (if question.root is some(root_place) {
+      root_place.is_folder() and @namespace.contains(question.root_in(@namespace), outcome.folder())
+    })
+    and is_traced(@namespace, ledger, question, trail, outcome.folder())
+    and if ledger.is_honored {
+      outcome.is_like(question.end(@namespace, ledger.names), @namespace, question.path)
+    }
+}
+
 // The folder that a walk ended in.
 spec fn Outcome.folder(self) -> Spot {
   match self {
