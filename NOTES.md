@@ -32,16 +32,23 @@ None.
 
 ### Changes by path
 - A change by path first walks all but the last name, so a failure there comes before any refusal. Then it checks a link's target for being empty, the last name, a trailing slash, and the change itself, in that order.
-- With `:make`, an error for a name below the missing folders gives the last folder that exists.
-- A trailing slash never makes a change follow a last link. A file or a link that's made at a taken name, with a trailing slash, is refused for the slash, as `:not_folder`. A folder that's made there gets `:exists`, and with `:make` so does a last link that loops or dangles.
-- If open-or-make follows a link, and a slash demands a folder of the final name, the error points at the last name in the caller's path. Any other failure in the target points into the link, as a walk's does.
-- Renaming a mount point by path is the old path's fault, whatever is wrong with the new. But renaming it to its own name succeeds and does nothing. A move that would strand a mount is a problem of the pair.
-- A mount is in a removal's way wherever it shows, even if that's only through another view of the folder. Whether it's outside a root goes by where the mount is, so one is outside if it's on a removed folder through a view outside the root, or if it's hidden under the root.
-- A removal with `:unmount` may take off a mount that its own path went through, or that its starting folder is in. It still removes the folder that the path named when the call began.
+- `:make` makes only the missing folders that the path itself names. One that's missing in a link's target, or before a `..`, still fails as `:missing`. An error for a name below them gives the last folder that exists. With `:make`, `make_folder_at` returns the folder that the path already leads to, even through a last link.
+- A path that ends in `.` or `..`, or is only slashes, is a `:bad_name`, except to `make_folder_at` with `:make`.
+- A trailing slash demands a folder, but never makes a change follow a last link. A file or a link that's made at a taken name, with a trailing slash, is refused for the slash, as `:not_folder`. A folder that's made there gets `:exists`, and with `:make` so does a last link that loops or dangles.
+- `open_or_make_at` refuses a folder as `:is_folder`. If it follows a link, and a slash demands a folder of the final name, the error points at the last name in the caller's path. Any other failure in the target points into the link, as a walk's does.
+- Each path of a rename has 40 links of its own. The old one is checked first, and any problem with the pair is the new one's, as is a move that would strand a mount.
+- Renaming a mount point by path is the old path's fault, whatever is wrong with the new. But renaming it to its own name succeeds and does nothing.
+- A mount is in a removal's way wherever it shows, even if that's only through another view of the folder.
+- A teardown takes off the mounts on the folder or below it, the binds of those folders, and all that are stacked on these or inside them, hidden or not. Their places become stale, and their volumes keep their files until they're dropped. The folder then goes with its own contents, including any that a mount was hiding.
+- A confined teardown takes off only the mounts on the folders that it removes, and those stacked on or inside them. It's `:busy` if there's any other bind of those folders, even one that hides nothing, or if one of the mounts is outside its root. That goes by where the mount is, so it covers one that's on a removed folder through a view outside the root, or that's hidden under the root.
+- A teardown may take off a mount that its own path went through, or that its starting folder is in. It still removes the folder that the path named when the call began.
 
 ### Reads, time and memory
 - Only directory blocks, which hold the names, count as reads. A volume keeps its table of nodes in memory, with each node's parent, each link's target and each folder's subfolders and list of blocks.
-- A job that cycles through more names than fit in the cache may get nothing from it.
+- `.`, `..`, a link's target and a mount cost no reads. A folder's names are divided by range among blocks of 1 KB. The tree remembers 256 blocks by default, and each answers for all the names in its range.
+- Once the cache of names is full, a name has to be looked for twice to get in, unless it's a new folder or link. With the defaults, the two looks can be about 70,000 misses apart. A job that cycles through more names than fit may get nothing from the cache.
+- A name is remembered by its folder, and not by its path, so neither a rename nor an unmount flushes any names.
+- A path of up to 255 bytes is remembered whole once it's walked twice from the same root and start. That's if it finds its file or one of its own names is missing, and it crosses only a few mounts. It's walked again after its last folder gains or loses a name, or after a folder or link is removed or moved, or a mount changes, in a volume on its way.
 - `cached_names` also sizes the cache of whole paths. With the defaults, the caches take about 2.5 MB. However large it is, each cache's records take at most 8 GB, beside the tables that find them.
 - A huge `cached_names` doesn't mean no limit. All the memory is reserved at once, so `Tree` panics if the machine refuses it, as it will for the largest value.
 - The tree keeps most of a dropped volume's memory for later folders, links and names, and doesn't shrink.
@@ -50,4 +57,4 @@ None.
   - Using a place that was found through a bound folder takes a step for each folder between them. A confined walk of a relative path takes one for each folder between its start and its root.
   - Renaming a folder can take a step for each folder above it. Moving it out of a bound folder looks at every mount, and once at the folders above those that are inside binds. So does renaming one that has more folders above it than there are mounts.
   - Crossing a stack of mounts takes a step for each, and a walk inside nested mounts of one volume can take one for each of those.
-  - A removal with contents or a drop that's `:busy` can take a step for each of its folders. A confined removal with `:unmount` takes one for each folder or mount between its root and the mounts that come off.
+  - A removal with contents or a drop that's `:busy` can take a step for each of its folders. A confined teardown takes one for each folder or mount between its root and the mounts that come off.
