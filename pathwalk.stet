@@ -14,7 +14,7 @@ import ./storage/disk
 import ./storage/name { Name }
 import ./storage/node { FolderId, Node, VolumeId }
 import ./storage/volume { Contents, checked_name }
-import ./tree/namespace { Namespace, Spot, all_within_are_inside, contains_itself }
+import ./tree/namespace { Namespace, Spot, all_within_are_inside }
 import ./tree/path_cache { Ending, Key, PathCache, Request, is_traced }
 import ./tree/plain_walk { End, Halt, Question }
 import ./tree/site { Destination, Route, Site }
@@ -369,7 +369,6 @@ fn Tree.begin(self, root: Place?, start: Place, path: [u8]) -> Route fails Probl
     @namespace.root()
   }
 
-  proof contains_itself(@namespace, root_spot)
   if walk.is_absolute(path) { return Route { root: root_spot, first: root_spot, path } }
 
   // This is checked on each walk, since a rename may have moved the folder out after it was found.

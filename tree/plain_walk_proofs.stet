@@ -149,9 +149,5 @@ proof fn step_stays(span: Interval, progress: Progress) {
     if node.kind == :folder {
       shown_stays(before.tree, after.tree, volumes, Spot { ..progress.here, folder: node.id })
     }
-
-    if node.kind == :link {
-      prove after.tree.volumes.target_of(node.id) == before.tree.volumes.target_of(node.id)
-    }
   }
 }
